@@ -1,0 +1,14 @@
+# Notes
+
+## Open questions about the spec
+- **What if the time goes backward?** The spec doesn't say. Believing an earlier time would be unsafe, since a client's slot may already have been reused. So a time before that of the last admitted request counts as that request's time. The price is that one admitted request with a time far in the future stops all recovery until the clock gets there.
+- **Is a newcomer let through when the table is full?** The spec only says that it's told. The table charges nothing and records nothing, so a caller that lets it through does so outside the limit.
+- **Is there one rate, or one for each client?** One for the whole table, since a slot has room for only a timestamp. Use a table for each tier.
+
+## Rules that must always hold
+1. No client ever gets more than its rate plus its burst, over any stretch of time.
+2. A refused request uses no allowance.
+3. A client who still owes time is never evicted, and nobody is charged for another's request.
+4. A request within the allowance proceeds, unless it's from a newcomer whose two buckets hold only clients who still owe time. That newcomer is told that the table is full.
+5. A client who is told to wait can proceed after exactly that long, and no sooner.
+6. A request never allocates memory, and never panics.
