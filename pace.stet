@@ -1,0 +1,70 @@
+// The arithmetic of one client's allowance, which is the generic cell rate algorithm.
+//
+// All that's known of a client is the moment when its allowance will be full again, and each unit
+// that it spends pushes that moment later. Moments are counted in ticks, whose length is chosen for
+// each limit, so that a rate such as 3 a second loses nothing to rounding.
+
+// A time in microseconds, on any clock that doesn't go backward. The range is about 285 years, and
+// holds every value of Clock.monotonic_micros().
+pub type Micros = Int where 0 <= it <= max_micros
+
+const max_micros = 1 << 53
+
+// These two are about as large as they can be while every moment fits in 64 bits.
+const max_ticks_per_micro = 1000
+const max_recovery_micros = 1461 * 86_400 * 1_000_000  // four years
+
+const max_recovery_ticks = max_recovery_micros * max_ticks_per_micro
+
+// Each client regains `units` of allowance in every `per`, evenly, and can save up `burst` units.
+pub data Limit { units: Int, per: Duration, burst: Int }
+
+pub type BadLimit = not_positive | too_fast | too_slow
+
+pub BadLimit is Shown {
+  fn text(self) -> Text {
+    match self {
+      :not_positive => "a limit's units, period and burst must all be above zero"
+      :too_fast => "the rate is over a billion units a second, so count in larger units"
+      :too_slow => "a whole burst would take over four years to recover"
+    }
+  }
+}
+
+type TicksPerMicro = Int where 1 <= it <= max_ticks_per_micro
+
+// A limit, in ticks.
+pub type Pace {
+  pub readonly ticks_per_micro: TicksPerMicro,
+  pub readonly ticks_per_unit: Int,
+  pub readonly burst: Int,
+} where ticks_per_unit >= 1, burst >= 1, burst <= max_recovery_ticks / ticks_per_unit
+
+// Returns the pace that's closest to the limit's rate without being faster.
+pub fn Pace.new(limit: Limit) -> Pace fails BadLimit {
+  units = i128(limit.units)
+  period = i128(limit.per.micros())
+  if units < 1 or period < 1 or limit.burst < 1 { fail :not_positive }
+  if units > period * max_ticks_per_micro { fail :too_fast }
+
+  (ticks_per_micro, ticks_per_unit) = closest_ticks(units, period)
+  if ticks_per_unit > max_recovery_micros * ticks_per_micro / limit.burst { fail :too_slow }
+  Pace { ticks_per_micro, ticks_per_unit: Int(ticks_per_unit), burst: limit.burst }
+}
+
+// Tries every length of tick, and returns how many of the best are in a microsecond and in a unit's
+// share of the period. The share is rounded up, so that any error makes the rate slower.
+fn closest_ticks(units: i128, period: i128) -> (TicksPerMicro, i128) {
+  require 1 <= units <= Int.max_value(), 1 <= period <= 1 << 60
+
+  var best_per_micro: TicksPerMicro = 1, best_per_unit = (period + units - 1) / units
+  for per_micro in 2..=max_ticks_per_micro {
+    per_unit = (period * per_micro + units - 1) / units
+    if per_unit * best_per_micro < best_per_unit * per_micro {
+      best_per_micro = per_micro
+      best_per_unit = per_unit
+    }
+  }
+
+  (best_per_micro, best_per_unit)
+}
