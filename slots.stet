@@ -1,0 +1,109 @@
+// A fixed hash table from a client to the tick when its allowance will be full again.
+//
+// Each client can be in either of two buckets of eight slots. A slot is occupied only while its
+// tick is in the future, so nothing ever has to be removed. That relies on `now` never decreasing
+// from one store to the next.
+
+const bucket_size = 8
+
+// The table has 16 slots for every 10 clients that it's meant to hold. At that load, about one
+// newcomer in a million finds both of its buckets occupied. With buckets of four, which are about a
+// quarter faster, one in a hundred does.
+const clients_per_pair = 10
+
+// The most clients that a table can be sized for.
+pub type Capacity = Int where 1 <= it <= 1 << 32
+
+type PairCount = Int where 1 <= it <= 1 << 29
+type Lane = Int where 0 <= it < bucket_size
+
+// Each array is the size of a cache line, and is searched by a vector instruction or two.
+type Bucket { clients: [u64; bucket_size], full_at: [Int; bucket_size] }
+
+// A client's first bucket has an even index and its second an odd one, so they're never the same.
+pub type Slots { buckets: List<Bucket>, pairs: PairCount, seed: u64 }
+  where buckets.size == 2 * pairs
+
+pub type Slot { bucket: Size, lane: Lane }
+
+pub fn Slots.new(capacity: Capacity, seed: u64) -> Slots {
+  pairs = capacity.ceil_div(clients_per_pair)
+  empty = Bucket { clients: [0; bucket_size], full_at: [0; bucket_size] }
+  Slots { buckets: List.filled(2 * pairs, empty), pairs, seed }
+}
+
+// Returns the slot that the client occupies, or else a vacant one in the emptier of its buckets.
+// Returns none if other clients occupy both buckets.
+pub inline fn Slots.find(self, client: u64, now: Int) -> Slot? {
+  (first, second) = @buckets_of(client)
+  in_first = @buckets[first].occupied(now)
+  in_second = @buckets[second].occupied(now)
+
+  // These masks have a bit for each of the 16 slots. They're both always worked out, since a branch
+  // on whether the client is known would be hard to predict.
+  own = (in_first & @buckets[first].naming(client))
+    | ((in_second & @buckets[second].naming(client)) << bucket_size)
+
+  // Giving every tie to the first bucket spreads clients more evenly than a fair choice would.
+  vacant = if in_first.count_ones() <= in_second.count_ones() {
+    in_first ^ 0xff
+  } else {
+    (in_second ^ 0xff) << bucket_size
+  }
+
+  choices = if own != 0 { own } else { vacant }
+  if choices == 0 { return none }
+  bit = choices.trailing_zeros()
+  Slot { bucket: if bit < bucket_size { first } else { second }, lane: bit % bucket_size }
+}
+
+// Returns the tick in a slot, which is in the past if the slot is vacant.
+pub inline fn Slots.full_at(self, slot: Slot) -> Int { @buckets[slot.bucket].full_at[slot.lane] }
+
+pub inline fn Slots.store(edit self, slot: Slot, client: u64, full_at: Int) {
+  edit bucket = @buckets[slot.bucket]
+  bucket.clients[slot.lane] = client
+  bucket.full_at[slot.lane] = full_at
+}
+
+// Returns the first tick at which one of the client's 16 slots is vacant, as things stand.
+pub fn Slots.first_vacancy(self, client: u64) -> Int {
+  (first, second) = @buckets_of(client)
+  var earliest = Int.max_value()
+  for lane in 0..bucket_size {
+    earliest = min(earliest, min(@buckets[first].full_at[lane], @buckets[second].full_at[lane]))
+  }
+
+  earliest
+}
+
+inline fn Slots.buckets_of(self, client: u64) -> (Size, Size) {
+  hash = mix(mix(client ^ @seed, 0x9e37_79b9_7f4a_7c15), 0xd1b5_4a32_d192_ed03)
+  (2 * scale(u32(hash >> 32), @pairs), 2 * scale(u32.wrap(hash), @pairs) + 1)
+}
+
+// Folds the two halves of a 128-bit product together, so that each bit depends on all of the input.
+inline fn mix(value: u64, factor: u64) -> u64 { (value *% factor) ^ value.mul_high(factor) }
+
+// Maps a hash evenly onto 0..count, without a division.
+inline fn scale(hash: u32, count: PairCount) -> Size { (Int(hash) * count) >> 32 }
+
+// Returns a bit for each slot whose client still owes time.
+inline fn Bucket.occupied(self, now: Int) -> u32 {
+  var mask: u32 = 0
+  for lane in 0..bucket_size {
+    mask |= if @full_at[lane] > now { u32(1) << lane } else { 0 }
+  }
+
+  mask
+}
+
+// Returns a bit for each slot that has this client's number, whether or not it has recovered.
+inline fn Bucket.naming(self, client: u64) -> u32 {
+  var mask: u32 = 0
+  for lane in 0..bucket_size {
+    mask |= if @clients[lane] == client { u32(1) << lane } else { 0 }
+  }
+
+  mask
+}
