@@ -68,3 +68,17 @@ fn closest_ticks(units: i128, period: i128) -> (TicksPerMicro, i128) {
 
   (best_per_micro, best_per_unit)
 }
+
+// Returns the first tick at which a client's allowance covers a cost.
+pub inline fn Pace.affordable_at(self, full_at: Int, cost: Int) -> Int {
+  require full_at >= 0, 0 <= cost <= @burst
+
+  full_at - (@burst - cost) * @ticks_per_unit
+}
+
+// Returns the time from now until a tick, rounded up so that waiting that long is enough.
+pub inline fn Pace.time_until(self, tick: Int, now: Micros) -> Duration {
+  require tick >= 0
+
+  (tick.ceil_div(@ticks_per_micro) - now) * 1us
+}
