@@ -1,0 +1,120 @@
+// Compares the table with a plain limiter that shares no code with it.
+import random
+import ratetable { Limit, RateTable, Verdict }
+
+// A token bucket for every client that was ever seen. To keep it exact, a unit is worth as many
+// tokens as there are microseconds in the period.
+type Model { limit: Limit, clock: Int = 0, accounts: Map<u64, Account> = Map() }
+type Account { tokens: Int, as_of: Int }
+
+fn Model.price(self, cost: Int) -> Int { cost * @limit.per.micros() }
+
+fn Model.tokens(self, client: u64, time: Int) -> Int {
+  account = @accounts.get(client) else return @price(@limit.burst)
+  min(account.tokens + (time - account.as_of) * @limit.units, @price(@limit.burst))
+}
+
+// Returns the microseconds from a time until the client can afford a cost.
+fn Model.delay(self, client: u64, cost: Int, time: Int) -> Int {
+  max(@price(cost) - @tokens(client, time), 0).ceil_div(@limit.units)
+}
+
+// Returns how long each client who owes time will take to recover.
+fn Model.debts(self, time: Int) -> List<Int> {
+  @accounts.keys().map(client => @delay(client, @limit.burst, time)).filter(delay => delay > 0)
+}
+
+fn Model.request(edit self, client: u64, cost: Int, now: Int, room: Int?) -> Verdict {
+  if cost > @limit.burst { return :over_burst }
+
+  time = max(now, @clock)
+  if room is some(most) and @delay(client, @limit.burst, time) == 0 {
+    debts = @debts(time)
+    if debts.size == most and debts.min() is some(least) {
+      return :full((time + least - now) * 1us)
+    }
+  }
+
+  delay = @delay(client, cost, time)
+  if delay > 0 { return :wait((time + delay - now) * 1us) }
+  @accounts[client] = Account { tokens: @tokens(client, time) - @price(cost), as_of: time }
+  @clock = time
+  :proceed
+}
+
+type Small = Int where 1 <= it <= 12
+type Step = request(Small, Small) | crowd(Small) | forward(u8) | back(Small)
+
+// The smallest table has 16 slots that all clients share, so the model knows just when it's full.
+test "the smallest table answers as the model does" (
+  units: Small,
+  period: Small,
+  burst: Small,
+  seed: u64,
+  steps: List<Step>,
+) {
+  limit = Limit { units, per: period * 7us, burst }
+  var table = RateTable.new(limit, 1, seed), model = Model { limit }, now = 0
+  for step in steps {
+    match step {
+      :request(client, cost) => expect table.request(u64(client - 1), cost - 1, now)
+        == model.request(u64(client - 1), cost - 1, now, 16)
+      :crowd(first) => for client in first..first + 14 {
+        expect table.request(u64(client), 1, now) == model.request(u64(client), 1, now, 16)
+      }
+      :forward(micros) => now += micros
+      :back(micros) => now = max(now - micros, 0)
+    }
+  }
+}
+
+test "an overloaded table forgets nobody, and is only ever full for a newcomer" {
+  seed = each(1..=3)
+  limit = Limit { units: 7, per: 10ms, burst: 5 }
+  var table = RateTable.new(limit, 100, u64(seed)), model = Model { limit }
+  var rng = random.new(seed), time = 100, proceeded = 0, waited = 0, turned_away = 0
+  for _ in 0..20_000 {
+    time += rng.below(20)
+    now = time - rng.below(50)  // Requests arrive slightly out of order.
+    client = u64(rng.below(400))
+    cost = rng.below(7)
+
+    verdict = table.request(client, cost, now)
+    if verdict is :full(_) {
+      expect model.delay(client, limit.burst, max(now, model.clock)) == 0
+      turned_away += 1
+      continue
+    }
+
+    expect verdict == model.request(client, cost, now, none)
+    if verdict is :proceed { proceeded += 1 }
+    if verdict is :wait(_) { waited += 1 }
+  }
+
+  expect proceeded > 1000 and waited > 1000 and turned_away > 1000
+}
+
+// The model can't follow a rate that the table has to round, so this checks the promise itself.
+test "a greedy client stays within its rate and burst over every stretch of time" {
+  limit = Limit { units: each(999_983, 10 << 20, 500_999_999), per: 1s, burst: 3000 }
+  var table = RateTable.new(limit, 1, 0), rng = random.new(1), now = 0
+  var admitted = List<(Int, Int)>()
+  for _ in 0..200 {
+    cost = rng.between(1, 3000)
+    if table.request(7, cost, now) is :wait(wait) {
+      now += wait.micros()
+      expect table.request(7, cost, now - 1) == :wait(1us)
+      expect table.request(7, cost, now) == :proceed
+    }
+
+    admitted.push((now, cost))
+  }
+
+  for first, (start, _) in admitted {
+    var total = 0
+    for (time, cost) in admitted[first..] {
+      total += cost
+      expect (total - limit.burst) * 1_000_000 <= limit.units * (time - start)
+    }
+  }
+}
