@@ -56,3 +56,7 @@ pub fn RateTable.request(edit self, client: u64, cost: Cost, now: Micros) -> Ver
   @clock = clock
   :proceed
 }
+
+// Starts loading a client's buckets into the processor's cache, and changes no answer. In a batch,
+// call it about eight requests ahead, since a large table spends most of its time on memory.
+pub inline fn RateTable.prefetch(self, client: u64) { @slots.prefetch(client) }

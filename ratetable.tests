@@ -79,3 +79,11 @@ test "the finest ticks and the largest burst work at the end of time" {
   expect table.request(client, 1, 1 << 53) == :wait(1us)
   expect table.request(client, burst, 0) == :wait((1 << 53) * 1us + 1461 * 24h)
 }
+
+test "prefetching changes no answer" {
+  var table = small_table(1, 1)
+  table.prefetch(7)
+  expect table.request(7, 1, 0) == :proceed
+  table.prefetch(7)
+  expect table.request(7, 1, 0) == :wait(1s)
+}

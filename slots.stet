@@ -77,6 +77,12 @@ pub fn Slots.first_vacancy(self, client: u64) -> Int {
   earliest
 }
 
+pub inline fn Slots.prefetch(self, client: u64) {
+  (first, second) = @buckets_of(client)
+  @buckets.prefetch(first)
+  @buckets.prefetch(second)
+}
+
 inline fn Slots.buckets_of(self, client: u64) -> (Size, Size) {
   hash = mix(mix(client ^ @seed, 0x9e37_79b9_7f4a_7c15), 0xd1b5_4a32_d192_ed03)
   (2 * scale(u32(hash >> 32), @pairs), 2 * scale(u32.wrap(hash), @pairs) + 1)
