@@ -42,6 +42,8 @@ pub type Pace {
 
 // Returns the pace that's closest to the limit's rate without being faster.
 pub fn Pace.new(limit: Limit) -> Pace fails BadLimit {
+  claim if succeeds { result.is_within(limit) }
+
   units = i128(limit.units)
   period = i128(limit.per.micros())
   if units < 1 or period < 1 or limit.burst < 1 { fail :not_positive }
@@ -56,9 +58,12 @@ pub fn Pace.new(limit: Limit) -> Pace fails BadLimit {
 // share of the period. The share is rounded up, so that any error makes the rate slower.
 fn closest_ticks(units: i128, period: i128) -> (TicksPerMicro, i128) {
   require 1 <= units <= Int.max_value(), 1 <= period <= 1 << 60
+  claim period * result.0 <= units * result.1
 
   var best_per_micro: TicksPerMicro = 1, best_per_unit = (period + units - 1) / units
   for per_micro in 2..=max_ticks_per_micro {
+    invariant period * best_per_micro <= units * best_per_unit and best_per_unit <= 1 << 72
+
     per_unit = (period * per_micro + units - 1) / units
     if per_unit * best_per_micro < best_per_unit * per_micro {
       best_per_micro = per_micro
@@ -81,4 +86,12 @@ pub inline fn Pace.time_until(self, tick: Int, now: Micros) -> Duration {
   require tick >= 0
 
   (tick.ceil_div(@ticks_per_micro) - now) * 1us
+}
+
+// Whether this pace has the limit's burst, and a rate that's no faster.
+pub spec fn Pace.is_within(self, limit: Limit) -> Bool {
+  @burst == limit.burst
+    and limit.units >= 1
+    and limit.per.micros() >= 1
+    and limit.per.micros() * @ticks_per_micro <= limit.units * @ticks_per_unit
 }

@@ -27,6 +27,8 @@ pub type Slots { buckets: List<Bucket>, pairs: PairCount, seed: u64 }
 pub type Slot { bucket: Size, lane: Lane }
 
 pub fn Slots.new(capacity: Capacity, seed: u64) -> Slots {
+  claim result.is_sound(0) and result.is_all_due_by(0)
+
   pairs = capacity.ceil_div(clients_per_pair)
   empty = Bucket { clients: [0; bucket_size], full_at: [0; bucket_size] }
   Slots { buckets: List.filled(2 * pairs, empty), pairs, seed }
@@ -35,6 +37,9 @@ pub fn Slots.new(capacity: Capacity, seed: u64) -> Slots {
 // Returns the slot that the client occupies, or else a vacant one in the emptier of its buckets.
 // Returns none if other clients occupy both buckets.
 pub inline fn Slots.find(self, client: u64, now: Int) -> Slot? {
+  claim (result is none) == @is_crowded_out(client, now)
+  claim if result is some(slot) { @is_place_for(slot, client, now) }
+
   (first, second) = @buckets_of(client)
   in_first = @buckets[first].occupied(now)
   in_second = @buckets[second].occupied(now)
@@ -84,6 +89,8 @@ pub inline fn Slots.prefetch(self, client: u64) {
 }
 
 inline fn Slots.buckets_of(self, client: u64) -> (Size, Size) {
+  claim result.0 < @buckets.size and result.1 < @buckets.size and result.0 != result.1
+
   hash = mix(mix(client ^ @seed, 0x9e37_79b9_7f4a_7c15), 0xd1b5_4a32_d192_ed03)
   (2 * scale(u32(hash >> 32), @pairs), 2 * scale(u32.wrap(hash), @pairs) + 1)
 }
@@ -96,6 +103,9 @@ inline fn scale(hash: u32, count: PairCount) -> Size { (Int(hash) * count) >> 32
 
 // Returns a bit for each slot whose client still owes time.
 inline fn Bucket.occupied(self, now: Int) -> u32 {
+  claim result <= 0xff
+  claim every lane in 0..bucket_size { has_bit32(result, lane) == (@full_at[lane] > now) }
+
   var mask: u32 = 0
   for lane in 0..bucket_size {
     mask |= if @full_at[lane] > now { u32(1) << lane } else { 0 }
@@ -106,10 +116,70 @@ inline fn Bucket.occupied(self, now: Int) -> u32 {
 
 // Returns a bit for each slot that has this client's number, whether or not it has recovered.
 inline fn Bucket.naming(self, client: u64) -> u32 {
+  claim result <= 0xff
+  claim every lane in 0..bucket_size { has_bit32(result, lane) == (@clients[lane] == client) }
+
   var mask: u32 = 0
   for lane in 0..bucket_size {
     mask |= if @clients[lane] == client { u32(1) << lane } else { 0 }
   }
 
   mask
+}
+
+// The claims above are written in terms of these definitions, which are never compiled.
+
+// Whether a slot is one of the 16 that a client can use.
+pub spec fn Slots.is_home(self, slot: Slot, client: u64) -> Bool {
+  slot.bucket == @buckets_of(client).0 or slot.bucket == @buckets_of(client).1
+}
+
+pub spec fn Slots.holds(self, slot: Slot, client: u64, now: Int) -> Bool {
+  @is_home(slot, client) and @buckets[slot.bucket].holds(slot.lane, client, now)
+}
+
+spec fn Bucket.holds(self, lane: Lane, client: u64, now: Int) -> Bool {
+  @clients[lane] == client and @full_at[lane] > now
+}
+
+pub spec fn Slots.is_absent(self, client: u64, now: Int) -> Bool {
+  (first, second) = @buckets_of(client)
+  every lane in 0..bucket_size {
+    not @buckets[first].holds(lane, client, now) and not @buckets[second].holds(lane, client, now)
+  }
+}
+
+// Whether all 16 of a client's slots hold other clients who still owe time.
+pub spec fn Slots.is_crowded_out(self, client: u64, now: Int) -> Bool {
+  (first, second) = @buckets_of(client)
+  @is_absent(client, now) and every lane in 0..bucket_size {
+    @buckets[first].full_at[lane] > now and @buckets[second].full_at[lane] > now
+  }
+}
+
+// Whether a slot is the client's own, or is vacant while the client has none.
+pub spec fn Slots.is_place_for(self, slot: Slot, client: u64, now: Int) -> Bool {
+  @holds(slot, client, now)
+    or (@is_home(slot, client) and @full_at(slot) <= now and @is_absent(client, now))
+}
+
+// No client occupies two slots.
+pub spec fn Slots.is_sound(self, now: Int) -> Bool {
+  every a in 0..@buckets.size {
+    every b in 0..@buckets.size {
+      every i in 0..bucket_size {
+        every j in 0..bucket_size {
+          if @buckets[a].full_at[i] > now and @buckets[b].holds(j, @buckets[a].clients[i], now) {
+            a == b and i == j
+          }
+        }
+      }
+    }
+  }
+}
+
+pub spec fn Slots.is_all_due_by(self, tick: Int) -> Bool {
+  every bucket in @buckets {
+    every lane in 0..bucket_size { bucket.full_at[lane] <= tick }
+  }
 }
