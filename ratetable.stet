@@ -31,21 +31,69 @@ pub unique type RateTable {
   // slot that had recovered by then may have been reused.
   clock: Micros,
 }
+  claim @slots.is_sound(@clock * @pace.ticks_per_micro)
+  claim @slots.is_all_due_by(@clock * @pace.ticks_per_micro + @pace.burst * @pace.ticks_per_unit)
 
 // Allocates a table in which `capacity` clients can owe time at once, at about 26 bytes for each.
 // The seed decides which clients share buckets, so it should be random and secret.
 pub fn RateTable.new(limit: Limit, capacity: Capacity, seed: u64) -> RateTable fails BadLimit {
+  claim if succeeds { result.pace.is_within(limit) and result.clock == 0 }
+  claim if succeeds {
+    every client: u64 {
+      result.debt(client, 0) == 0 and not result.has_no_vacancy(client, 0)
+    }
+  }
+
   RateTable { pace: Pace.new(limit), slots: Slots.new(capacity, seed), clock: 0 }
 }
 
 // Charges the cost to the client if its allowance covers it, and otherwise says why not.
 pub fn RateTable.request(edit self, client: u64, cost: Cost, now: Micros) -> Verdict {
+  spec before = old self
+  spec is_crowded_out = before.debt(client, now) == 0 and before.has_no_vacancy(client, now)
+
+  claim never panics
+  claim never allocates
+
+  // Which answer is given.
+  claim (result is :over_burst) == (cost > @pace.burst)
+  claim (result is :full(_)) == (cost <= @pace.burst and is_crowded_out)
+  claim (result is :proceed) == (before.can_afford(client, cost, now) and not is_crowded_out)
+
+  // A wait is just long enough.
+  claim if result is :wait(wait) {
+    wait > 0s
+      and @can_afford(client, cost, now + wait.micros())
+      and not @can_afford(client, cost, now + wait.micros() - 1)
+  }
+
+  claim if result is :full(wait) {
+    wait > 0s
+      and not @has_no_vacancy(client, now + wait.micros())
+      and @has_no_vacancy(client, now + wait.micros() - 1)
+  }
+
+  // Only a request that proceeds is charged, and nobody else's debt is forgotten or added to.
+  claim result is :proceed or identical(self, before)
+  claim identical(@pace, before.pace)
+  claim if result is :proceed {
+    @clock == max(before.clock, now)
+      and @debt(client, now) == before.debt(client, now) + cost * @pace.ticks_per_unit
+  }
+
+  claim every other: u64 {
+    other == client or @debt(other, now) == before.debt(other, now)
+  }
+
   if cost > @pace.burst { return :over_burst }
 
   clock = max(@clock, now)
   tick = clock * @pace.ticks_per_micro
+  proof slots.time_passes(@slots, @clock * @pace.ticks_per_micro, tick)
   slot =
     @slots.find(client, tick) else return :full(@pace.time_until(@slots.first_vacancy(client), now))
+
+  proof slots.place_has_due(@slots, slot, client, tick)
 
   // A vacant slot's tick is in the past, so a newcomer starts with a full allowance.
   full_at = max(@slots.full_at(slot), tick)
@@ -60,3 +108,22 @@ pub fn RateTable.request(edit self, client: u64, cost: Cost, now: Micros) -> Ver
 // Starts loading a client's buckets into the processor's cache, and changes no answer. In a batch,
 // call it about eight requests ahead, since a large table spends most of its time on memory.
 pub inline fn RateTable.prefetch(self, client: u64) { @slots.prefetch(client) }
+
+// The claims above are written in terms of these definitions, which are never compiled.
+
+// The tick that a time counts as.
+pub spec fn RateTable.tick_at(self, now: Int) -> Int { max(@clock, now) * @pace.ticks_per_micro }
+
+// How many ticks a client's allowance needs to be full again.
+pub spec fn RateTable.debt(self, client: u64, now: Int) -> Int {
+  @slots.due(client, @tick_at(now)) - @tick_at(now)
+}
+
+pub spec fn RateTable.can_afford(self, client: u64, cost: Int, now: Int) -> Bool {
+  @debt(client, now) + cost * @pace.ticks_per_unit <= @pace.burst * @pace.ticks_per_unit
+}
+
+// Whether every slot in the client's two buckets holds a client who still owes time.
+pub spec fn RateTable.has_no_vacancy(self, client: u64, now: Int) -> Bool {
+  @slots.is_all_occupied(client, @tick_at(now))
+}

@@ -37,8 +37,10 @@ pub fn Slots.new(capacity: Capacity, seed: u64) -> Slots {
 // Returns the slot that the client occupies, or else a vacant one in the emptier of its buckets.
 // Returns none if other clients occupy both buckets.
 pub inline fn Slots.find(self, client: u64, now: Int) -> Slot? {
-  claim (result is none) == @is_crowded_out(client, now)
-  claim if result is some(slot) { @is_place_for(slot, client, now) }
+  claim (result is none) == (@is_absent(client, now) and @is_all_occupied(client, now))
+  claim if result is some(slot) {
+    slot.bucket < @buckets.size and @is_place_for(slot, client, now)
+  }
 
   (first, second) = @buckets_of(client)
   in_first = @buckets[first].occupied(now)
@@ -66,6 +68,22 @@ pub inline fn Slots.find(self, client: u64, now: Int) -> Slot? {
 pub inline fn Slots.full_at(self, slot: Slot) -> Int { @buckets[slot.bucket].full_at[slot.lane] }
 
 pub inline fn Slots.store(edit self, slot: Slot, client: u64, full_at: Int) {
+  proved require slot.bucket < @buckets.size
+  spec before = old self
+
+  // Storing in the slot that `find` gave changes this client's tick, and nobody else's.
+  claim every now: Int {
+    if before.is_sound(now) and before.is_place_for(slot, client, now) and full_at >= now {
+      @is_sound(now) and @due(client, now) == full_at and every other: u64 {
+        other == client or @due(other, now) == before.due(other, now)
+      }
+    }
+  }
+
+  claim every bound: Int {
+    if before.is_all_due_by(bound) and full_at <= bound { @is_all_due_by(bound) }
+  }
+
   edit bucket = @buckets[slot.bucket]
   bucket.clients[slot.lane] = client
   bucket.full_at[slot.lane] = full_at
@@ -73,6 +91,8 @@ pub inline fn Slots.store(edit self, slot: Slot, client: u64, full_at: Int) {
 
 // Returns the first tick at which one of the client's 16 slots is vacant, as things stand.
 pub fn Slots.first_vacancy(self, client: u64) -> Int {
+  claim not @is_all_occupied(client, result) and @is_all_occupied(client, result - 1)
+
   (first, second) = @buckets_of(client)
   var earliest = Int.max_value()
   for lane in 0..bucket_size {
@@ -149,10 +169,10 @@ pub spec fn Slots.is_absent(self, client: u64, now: Int) -> Bool {
   }
 }
 
-// Whether all 16 of a client's slots hold other clients who still owe time.
-pub spec fn Slots.is_crowded_out(self, client: u64, now: Int) -> Bool {
+// Whether all 16 of a client's slots hold clients who still owe time.
+pub spec fn Slots.is_all_occupied(self, client: u64, now: Int) -> Bool {
   (first, second) = @buckets_of(client)
-  @is_absent(client, now) and every lane in 0..bucket_size {
+  every lane in 0..bucket_size {
     @buckets[first].full_at[lane] > now and @buckets[second].full_at[lane] > now
   }
 }
@@ -163,18 +183,18 @@ pub spec fn Slots.is_place_for(self, slot: Slot, client: u64, now: Int) -> Bool 
     or (@is_home(slot, client) and @full_at(slot) <= now and @is_absent(client, now))
 }
 
-// No client occupies two slots.
+// No client occupies two of its slots.
 pub spec fn Slots.is_sound(self, now: Int) -> Bool {
-  every a in 0..@buckets.size {
-    every b in 0..@buckets.size {
-      every i in 0..bucket_size {
-        every j in 0..bucket_size {
-          if @buckets[a].full_at[i] > now and @buckets[b].holds(j, @buckets[a].clients[i], now) {
-            a == b and i == j
-          }
-        }
-      }
-    }
+  every client: u64 { @holds_at_most_once(client, now) }
+}
+
+spec fn Slots.holds_at_most_once(self, client: u64, now: Int) -> Bool {
+  first = @buckets[@buckets_of(client).0]
+  second = @buckets[@buckets_of(client).1]
+  every i in 0..bucket_size, j in 0..bucket_size {
+    not (first.holds(i, client, now) and second.holds(j, client, now))
+      and (i == j or not (first.holds(i, client, now) and first.holds(j, client, now)))
+      and (i == j or not (second.holds(i, client, now) and second.holds(j, client, now)))
   }
 }
 
@@ -182,4 +202,44 @@ pub spec fn Slots.is_all_due_by(self, tick: Int) -> Bool {
   every bucket in @buckets {
     every lane in 0..bucket_size { bucket.full_at[lane] <= tick }
   }
+}
+
+// When a client's allowance will be full, which is now if it owes nothing.
+pub spec fn Slots.due(self, client: u64, now: Int) -> Int {
+  claim result >= now and (result == now) == @is_absent(client, now)
+
+  (first, second) = @buckets_of(client)
+  max(@buckets[first].due(client, now, bucket_size), @buckets[second].due(client, now, bucket_size))
+}
+
+// The same, going by a bucket's first few lanes.
+spec fn Bucket.due(self, client: u64, now: Int, lanes: Int) -> Int {
+  require 0 <= lanes <= bucket_size
+  claim result >= now
+  claim every lane in 0..lanes {
+    if @clients[lane] == client { @full_at[lane] <= result }
+  }
+
+  claim result == now
+    or any lane in 0..lanes { @clients[lane] == client and @full_at[lane] == result }
+
+  if lanes == 0 { return now }
+  rest = @due(client, now, lanes - 1)
+  if @clients[lanes - 1] == client { max(rest, @full_at[lanes - 1]) } else { rest }
+}
+
+// Time passing changes nothing, apart from letting clients recover.
+pub proof fn time_passes(slots: Slots, before: Int, now: Int) {
+  require before <= now
+  claim if slots.is_sound(before) { slots.is_sound(now) }
+  claim every client: u64 {
+    slots.due(client, now) == max(slots.due(client, before), now)
+  }
+}
+
+pub proof fn place_has_due(slots: Slots, slot: Slot, client: u64, now: Int) {
+  require slots.is_sound(now), slots.is_place_for(slot, client, now)
+  claim slots.due(client, now) == max(slots.full_at(slot), now)
+
+  prove slots.holds_at_most_once(client, now)
 }
