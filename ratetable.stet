@@ -5,6 +5,8 @@
 
 pub module
 
+part proofs/promise
+
 import ./pace { Pace }
 import ./slots { Slots }
 

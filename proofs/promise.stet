@@ -1,0 +1,57 @@
+// The package's main promise, in a user's terms and with no mention of ticks. A law about many
+// calls is a function that makes them, so this code is only here to be proved.
+part of ratetable
+
+data Request { client: u64, cost: Cost, now: Micros }
+
+// Makes any requests of a new table, in any order of time, up to the time `end`. Returns how many
+// units one client was granted by those that were made at `start` or later.
+fn units_granted(
+  limit: Limit,
+  capacity: Capacity,
+  seed: u64,
+  requests: [Request],
+  client: u64,
+  start: Micros,
+  end: Micros,
+) -> Int {
+  require start <= end, requests.all(request => request.now <= end)
+
+  // This says that result <= burst + rate * (end - start), without dividing.
+  claim if succeeds {
+    (result - limit.burst) * limit.per.micros() <= limit.units * (end - start)
+  }
+
+  var table = RateTable.new(limit, capacity, seed), granted = 0
+  spec pace = table.pace
+  for request in requests {
+    invariant identical(table.pace, pace) and table.clock <= end and granted >= 0
+    invariant granted == 0 or table.clock >= start
+    invariant granted * pace.ticks_per_unit + start * pace.ticks_per_micro
+      <= max(table.due(client), start * pace.ticks_per_micro)
+
+    proof slots.time_passes(table.slots, table.tick_at(0), table.tick_at(request.now))
+    verdict = table.request(request.client, request.cost, request.now)
+    if verdict is :proceed and request.client == client and request.now >= start {
+      granted += request.cost
+    }
+  }
+
+  prove (granted - pace.burst) * pace.ticks_per_unit <= (end - start) * pace.ticks_per_micro
+  proof ticks_to_units(pace, limit, granted - pace.burst, end - start)
+  granted
+}
+
+// The tick at which a client's allowance will be full.
+spec fn RateTable.due(self, client: u64) -> Int { @slots.due(client, @tick_at(0)) }
+
+// Whatever a pace allows in some time, its limit allows too.
+proof fn ticks_to_units(pace: Pace, limit: Limit, units: Int, micros: Int) {
+  require pace.is_within(limit), micros >= 0
+  require units * pace.ticks_per_unit <= micros * pace.ticks_per_micro
+  claim units * limit.per.micros() <= limit.units * micros
+
+  spec period = limit.per.micros()
+  prove units * pace.ticks_per_unit * period <= micros * pace.ticks_per_micro * period
+  prove micros * (period * pace.ticks_per_micro) <= micros * (limit.units * pace.ticks_per_unit)
+}
