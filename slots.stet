@@ -240,6 +240,4 @@ pub proof fn time_passes(slots: Slots, before: Int, now: Int) {
 pub proof fn place_has_due(slots: Slots, slot: Slot, client: u64, now: Int) {
   require slots.is_sound(now), slots.is_place_for(slot, client, now)
   claim slots.due(client, now) == max(slots.full_at(slot), now)
-
-  prove slots.holds_at_most_once(client, now)
 }

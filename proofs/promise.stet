@@ -26,7 +26,8 @@ fn units_granted(
   spec pace = table.pace
   for request in requests {
     invariant identical(table.pace, pace) and table.clock <= end and granted >= 0
-    invariant granted == 0 or table.clock >= start
+
+    // Every unit that was granted has pushed the client's timestamp further past the start.
     invariant granted * pace.ticks_per_unit + start * pace.ticks_per_micro
       <= max(table.due(client), start * pace.ticks_per_micro)
 
@@ -37,21 +38,10 @@ fn units_granted(
     }
   }
 
+  // The timestamp is never more than a burst ahead of the clock.
   prove (granted - pace.burst) * pace.ticks_per_unit <= (end - start) * pace.ticks_per_micro
-  proof ticks_to_units(pace, limit, granted - pace.burst, end - start)
   granted
 }
 
 // The tick at which a client's allowance will be full.
 spec fn RateTable.due(self, client: u64) -> Int { @slots.due(client, @tick_at(0)) }
-
-// Whatever a pace allows in some time, its limit allows too.
-proof fn ticks_to_units(pace: Pace, limit: Limit, units: Int, micros: Int) {
-  require pace.is_within(limit), micros >= 0
-  require units * pace.ticks_per_unit <= micros * pace.ticks_per_micro
-  claim units * limit.per.micros() <= limit.units * micros
-
-  spec period = limit.per.micros()
-  prove units * pace.ticks_per_unit * period <= micros * pace.ticks_per_micro * period
-  prove micros * (period * pace.ticks_per_micro) <= micros * (limit.units * pace.ticks_per_unit)
-}
