@@ -6,9 +6,9 @@
 
 const bucket_size = 8
 
-// The table has 16 slots for every 10 clients that it's meant to hold. At that load, about one
-// newcomer in a million finds both of its buckets occupied. With buckets of four, which are about a
-// quarter faster, one in a hundred does.
+// The table has 16 slots for every 10 clients that it's meant to hold. At that load, a few
+// newcomers in a million find both of their buckets occupied. With buckets of four, which are about
+// a quarter faster, over one in a hundred does.
 const clients_per_pair = 10
 
 // The most clients that a table can be sized for.

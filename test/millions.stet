@@ -1,10 +1,10 @@
-// Runs three generations of clients through a table that has room for one.
+// Runs millions of clients through tables that are at their capacity.
 import ratetable { Limit, RateTable }
 
 const capacity = 5_000_000
 const second = 1_000_000
 
-// About one newcomer in a million should be turned away, and fewer while the table is filling.
+// Hardly anyone should be turned away while a table is filling.
 const most_turned_away = 5
 
 fn run_generation(edit table: RateTable, first_client: u64, now: Int) {
@@ -29,7 +29,22 @@ fn run_generation(edit table: RateTable, first_client: u64, now: Int) {
   }
 }
 
+// One newcomer arrives in each microsecond, and one earlier client recovers.
+fn run_steady_turnover() {
+  var table = RateTable.new(Limit { units: 1, per: 1s, burst: 1 }, second, 0x5eed), turned_away = 0
+  for now in 0..5 * second {
+    turned_away += Int(table.request(u64(now), 1, now) != :proceed)
+  }
+
+  if turned_away > 25 {
+    panic("{turned_away} of five million newcomers were turned away")
+  }
+}
+
 fn main() {
+  run_steady_turnover()
+
+  // Each generation needs the slots of the one before it.
   var table = RateTable.new(Limit { units: 2, per: 1s, burst: 2 }, capacity, 0x5eed)
   for generation in 0..3 {
     run_generation(edit table, u64(generation) << 32, generation * second)
