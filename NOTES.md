@@ -10,5 +10,12 @@
 2. A refused request uses no allowance.
 3. A client who still owes time is never evicted, and nobody is charged for another's request.
 4. A request within the allowance proceeds, unless it's from a newcomer whose two buckets hold only clients who still owe time. That newcomer is told that the table is full.
-5. A client who is told to wait can proceed after exactly that long, and no sooner.
+5. A client who is told to wait can afford its request after exactly that long, and no sooner.
 6. A request never allocates memory, and never panics.
+
+## Other rules
+- A new client starts with its whole burst, and a request is granted in full or not at all.
+- A cost over the burst is answered with `over_burst`, even if the table is full.
+- A request that costs nothing holds no slot, but a newcomer whose buckets are occupied is still told that the table is full.
+- A wait reserves nothing. A client that has fully recovered by the end of its wait is a newcomer again, and may find the table full.
+- Clients are never moved between buckets to make room.
