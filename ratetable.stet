@@ -7,6 +7,9 @@ pub module
 
 part proofs/promise
 
+// A service calls this on every request, so each index and sum has to be proved safe.
+must only panic explicitly
+
 import ./pace { Pace }
 import ./slots { Slots }
 

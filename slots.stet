@@ -65,7 +65,11 @@ pub inline fn Slots.find(self, client: u64, now: Int) -> Slot? {
 }
 
 // Returns the tick in a slot, which is in the past if the slot is vacant.
-pub inline fn Slots.full_at(self, slot: Slot) -> Int { @buckets[slot.bucket].full_at[slot.lane] }
+pub inline fn Slots.full_at(self, slot: Slot) -> Int {
+  proved require slot.bucket < @buckets.size
+
+  @buckets[slot.bucket].full_at[slot.lane]
+}
 
 pub inline fn Slots.store(edit self, slot: Slot, client: u64, full_at: Int) {
   proved require slot.bucket < @buckets.size
