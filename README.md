@@ -48,7 +48,7 @@ These are from bench/main.stet, on one core of a Xeon server, with 20 million re
 |-|-|-|-|
 | 10,000 | 256 KB | 13 to 23 ns | the same |
 | 1 million | 26 MB | 41 to 52 ns | 15 to 24 ns |
-| 5 million | 128 MB | 75 to 85 ns | 27 to 33 ns |
+| 5 million | 128 MB | 75 to 92 ns | 27 to 37 ns |
 
 ## What's proved
 - Whatever requests are made, no client is granted more than its burst plus its rate over any stretch of time. If times arrive out of order, the stretch runs to the latest one so far.

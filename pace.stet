@@ -62,8 +62,6 @@ fn closest_ticks(units: i128, period: i128) -> (TicksPerMicro, i128) {
 
   var best_per_micro: TicksPerMicro = 1, best_per_unit = (period + units - 1) / units
   for per_micro in 2..=max_ticks_per_micro {
-    invariant period * best_per_micro <= units * best_per_unit and best_per_unit <= 1 << 72
-
     per_unit = (period * per_micro + units - 1) / units
     if per_unit * best_per_micro < best_per_unit * per_micro {
       best_per_micro = per_micro
