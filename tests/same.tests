@@ -1,0 +1,87 @@
+// Compares the table with its plain version. Unlike the model, that knows which buckets each client
+// has, so every answer has to be the same, down to which newcomers are told that the table is full.
+import random { Rng }
+import ratetable { Capacity, Cost, Limit, Micros, RateTable, Verdict }
+import ./plain/table { PlainTable }
+
+type Pair { fast: RateTable, plain: PlainTable }
+
+fn Pair.new(limit: Limit, capacity: Capacity, seed: u64) -> Pair {
+  Pair { fast: RateTable.new(limit, capacity, seed), plain: PlainTable.new(limit, capacity, seed) }
+}
+
+fn Pair.request(edit self, client: u64, cost: Cost, now: Micros) -> Verdict {
+  verdict = @plain.request(client, cost, now)
+  expect @fast.request(client, cost, now) == verdict
+  verdict
+}
+
+test "a busy service's traffic, at a thousandth of its size" {
+  // The smaller table is overloaded.
+  var pair = Pair.new(Limit { units: 10, per: 1m, burst: 20 }, each(5000, 2500), 0x5eed)
+  var rng = random.new(1), waited = 0
+  for n in 0..40_000 {
+    client = match rng.below(10) {
+      0..=4 => rng.below(50)
+      5..=8 => 50 + rng.below(20_000)
+      else => 20_050 + n
+    }
+
+    cost = if rng.below(10) < 9 { 1 } else { rng.between(2, 10) }
+    waited += Int(pair.request(u64(client), cost, n * 1000) is :wait(_))
+  }
+
+  expect 17_000 < waited < 20_000
+}
+
+const limits = [
+  Limit { units: 10, per: 1m, burst: 20 },
+  Limit { units: 1, per: 3us, burst: 1 },
+  Limit { units: 1, per: 5us, burst: 2 },
+  Limit { units: 7, per: 10ms, burst: 5 },
+  Limit { units: 999, per: 1s, burst: 2000 },
+  Limit { units: 1, per: (1 << 28) * 1us, burst: 8 },
+  Limit { units: 1, per: (1 << 28) * 1us + 1us, burst: 8 },
+  Limit { units: 100, per: 24h, burst: 100 },
+  Limit { units: 1_000_000_000, per: 1s, burst: 1461 * 86_400 * 1_000_000_000 },
+]
+
+// Favors the costs at the ends and in the middle of the range.
+fn any_cost(edit rng: Rng, burst: Int) -> Cost {
+  match rng.below(8) {
+    0 => rng.below(2) * burst + rng.below(2)
+    1 => burst / 2 + rng.below(2)
+    2 | 3 => rng.between(0, burst)
+    else => burst.ceil_div(8)
+  }
+}
+
+// Mostly moves on by about a step, but sometimes stands still, goes back or leaps.
+fn next_time(edit rng: Rng, now: Micros, step: Int) -> Micros {
+  change = match rng.below(400) {
+    0 => rng.below(1 << rng.below(36))
+    1..=20 => -rng.below(step * 8 + 1)
+    21..=100 => 0
+    else => rng.below(step + 2)
+  }
+
+  (now + change).clamp(0, 1 << 53)
+}
+
+test "any traffic, under any kind of limit" (seed: u64) {
+  var rng = random.new(seed)
+  limit = limits[rng.below(limits.size)]
+  capacity = 1 + rng.below(1 << rng.below(11))
+  clients = 1 + rng.below(capacity * 4 + 30)
+  step = limit.per.micros() * (limit.burst / limit.units + 1) / (1 << rng.between(2, 14))
+
+  var pair = Pair.new(limit, capacity, seed), now = rng.below(1 << rng.below(54))
+  for _ in 0..1000 {
+    now = next_time(edit rng, now, step)
+    client = u64(rng.below(if rng.below(2) == 0 { 5 } else { clients })).rotate_left(capacity % 64)
+    _ = pair.request(client, any_cost(edit rng, limit.burst), now)
+
+    // A refusal mustn't let time pass, however late it's made.
+    if rng.below(100) == 0 { _ = pair.request(client, limit.burst + 1, 1 << 53) }
+  }
+}
