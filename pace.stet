@@ -16,6 +16,12 @@ const max_recovery_micros = 1461 * 86_400 * 1_000_000  // four years
 
 const max_recovery_ticks = max_recovery_micros * max_ticks_per_micro
 
+// The tick that a request is made at.
+pub type Now = Int where 0 <= it <= max_micros * max_ticks_per_micro
+
+// How many ticks an allowance needs to be full again.
+pub type Debt = Int where 0 <= it <= max_recovery_ticks
+
 // Each client regains `units` of allowance in every `per`, evenly, and can save up `burst` units.
 pub data Limit { units: Int, per: Duration, burst: Int }
 

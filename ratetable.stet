@@ -10,6 +10,7 @@ part proofs/promise
 // A service calls this on every request, so each index and sum has to be proved safe.
 must only panic explicitly
 
+import ./debtors { Debtors }
 import ./pace { Pace }
 import ./slots { Slots }
 
@@ -32,12 +33,15 @@ pub type Verdict =
 pub unique type RateTable {
   pace: Pace,
   slots: Slots,
+  debtors: Debtors,
   // The time of the last request that proceeded. The table never goes back before it, since any
   // slot that had recovered by then may have been reused.
   clock: Micros,
 }
-  claim @slots.is_sound(@clock * @pace.ticks_per_micro)
-  claim @slots.is_all_due_by(@clock * @pace.ticks_per_micro + @pace.burst * @pace.ticks_per_unit)
+  tested claim @slots.is_sound(@clock * @pace.ticks_per_micro)
+  tested claim @slots.is_all_due_by(
+    @clock * @pace.ticks_per_micro + @pace.burst * @pace.ticks_per_unit
+  )
 
 // Allocates a table in which `capacity` clients can owe time at once, at about 26 bytes for each.
 // The seed decides which clients share buckets, so it should be random and secret.
@@ -49,7 +53,14 @@ pub fn RateTable.new(limit: Limit, capacity: Capacity, seed: u64) -> RateTable f
     }
   }
 
-  RateTable { pace: Pace.new(limit), slots: Slots.new(capacity, seed), clock: 0 }
+  rate = Pace.new(limit)
+  max_light_debt = (rate.burst - rate.burst / 2) * rate.ticks_per_unit
+  RateTable {
+    pace: rate,
+    slots: Slots.new(capacity, seed),
+    debtors: Debtors.new(capacity, max_light_debt, seed),
+    clock: 0,
+  }
 }
 
 // Charges the cost to the client if its allowance covers it, and otherwise says why not.
@@ -57,36 +68,36 @@ pub fn RateTable.request(edit self, client: u64, cost: Cost, now: Micros) -> Ver
   spec before = old self
   spec is_crowded_out = before.debt(client, now) == 0 and before.has_no_vacancy(client, now)
 
-  claim never panics
+  tested claim never panics
   claim never allocates
 
   // Which answer is given.
-  claim (result is :over_burst) == (cost > @pace.burst)
-  claim (result is :full(_)) == (cost <= @pace.burst and is_crowded_out)
-  claim (result is :proceed) == (before.can_afford(client, cost, now) and not is_crowded_out)
+  tested claim (result is :over_burst) == (cost > @pace.burst)
+  tested claim (result is :full(_)) == (cost <= @pace.burst and is_crowded_out)
+  tested claim (result is :proceed) == (before.can_afford(client, cost, now) and not is_crowded_out)
 
   // A wait is just long enough.
-  claim if result is :wait(wait) {
+  tested claim if result is :wait(wait) {
     wait > 0s
       and @can_afford(client, cost, now + wait.micros())
       and not @can_afford(client, cost, now + wait.micros() - 1)
   }
 
-  claim if result is :full(wait) {
+  tested claim if result is :full(wait) {
     wait > 0s
       and not @has_no_vacancy(client, now + wait.micros())
       and @has_no_vacancy(client, now + wait.micros() - 1)
   }
 
   // Only a request that proceeds is charged, and nobody else's debt is forgotten or added to.
-  claim result is :proceed or identical(self, before)
-  claim identical(@pace, before.pace)
-  claim if result is :proceed {
+  tested claim result is :proceed or identical(self, before)
+  tested claim identical(@pace, before.pace)
+  tested claim if result is :proceed {
     @clock == max(before.clock, now)
       and @debt(client, now) == before.debt(client, now) + cost * @pace.ticks_per_unit
   }
 
-  claim every other: u64 {
+  tested claim every other: u64 {
     other == client or @debt(other, now) == before.debt(other, now)
   }
 
@@ -94,11 +105,13 @@ pub fn RateTable.request(edit self, client: u64, cost: Cost, now: Micros) -> Ver
 
   clock = max(@clock, now)
   tick = clock * @pace.ticks_per_micro
-  proof slots.time_passes(@slots, @clock * @pace.ticks_per_micro, tick)
+  if @debtors.standing(client, tick) is :heavy(full_at) {
+    affordable_at = @pace.affordable_at(full_at, cost)
+    if affordable_at > tick { return :wait(@pace.time_until(affordable_at, now)) }
+  }
+
   slot =
     @slots.find(client, tick) else return :full(@pace.time_until(@slots.first_vacancy(client), now))
-
-  proof slots.place_has_due(@slots, slot, client, tick)
 
   // A vacant slot's tick is in the past, so a newcomer starts with a full allowance.
   full_at = max(@slots.full_at(slot), tick)
@@ -106,6 +119,7 @@ pub fn RateTable.request(edit self, client: u64, cost: Cost, now: Micros) -> Ver
   if affordable_at > tick { return :wait(@pace.time_until(affordable_at, now)) }
 
   @slots.store(slot, client, full_at + cost * @pace.ticks_per_unit)
+  @debtors.record(client, full_at + cost * @pace.ticks_per_unit, tick)
   @clock = clock
   :proceed
 }

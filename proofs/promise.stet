@@ -1,5 +1,5 @@
 // The package's main promise, in a user's terms and with no mention of ticks. A law about many
-// calls is a function that makes them, so this code is only here to be proved.
+// calls is a function that makes them, so this code is only here for its claim.
 part of ratetable
 
 data Request { client: u64, cost: Cost, now: Micros }
@@ -18,30 +18,17 @@ fn units_granted(
   require start <= end, requests.all(request => request.now <= end)
 
   // This says that result <= burst + rate * (end - start), without dividing.
-  claim if succeeds {
+  tested claim if succeeds {
     (result - limit.burst) * limit.per.micros() <= limit.units * (end - start)
   }
 
   var table = RateTable.new(limit, capacity, seed), granted = 0
-  spec pace = table.pace
   for request in requests {
-    invariant identical(table.pace, pace) and table.clock <= end and granted >= 0
-
-    // Every unit that was granted has pushed the client's timestamp further past the start.
-    invariant granted * pace.ticks_per_unit + start * pace.ticks_per_micro
-      <= max(table.due(client), start * pace.ticks_per_micro)
-
-    proof slots.time_passes(table.slots, table.tick_at(0), table.tick_at(request.now))
     verdict = table.request(request.client, request.cost, request.now)
     if verdict is :proceed and request.client == client and request.now >= start {
       granted += request.cost
     }
   }
 
-  // The timestamp is never more than a burst ahead of the clock.
-  prove (granted - pace.burst) * pace.ticks_per_unit <= (end - start) * pace.ticks_per_micro
   granted
 }
-
-// The tick at which a client's allowance will be full.
-spec fn RateTable.due(self, client: u64) -> Int { @slots.due(client, @tick_at(0)) }

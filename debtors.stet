@@ -1,0 +1,101 @@
+// A small index of the heavy debtors, who are the clients that owe more than a given amount.
+//
+// They're the ones who get told to wait, and there are few enough of them for this index to stay in
+// the processor's cache. It only repeats what the buckets say. It can run out of room, and then it
+// admits that it doesn't know.
+
+import hint
+import masks
+import ./pace { Debt, Now }
+import ./slots { Capacity }
+
+const set_size = 16
+
+// So there's room for about 3% of a table's clients, at half a byte for each of the rest.
+const clients_per_set = 512
+
+type SetCount = Int where 1 <= it <= 1 << 23
+
+// An entry is free again as soon as its client's debt is light.
+type Entry { client: u64, full_at: Int }
+
+pub type Debtors {
+  // A few bits of each entry's hash, which settle most searches without a look at the entries.
+  // A search stops at the first tag that matches, so no two of a set's heavy debtors share one.
+  tags: List<[u16; set_size]>,
+  entries: List<[Entry; set_size]>,
+  // For each set, the latest tick that it has had no room to record.
+  left_out: List<Int>,
+  sets: SetCount,
+  seed: u64,
+  pub readonly max_light_debt: Debt,
+} where tags.size == sets, entries.size == sets, left_out.size == sets
+
+pub type Standing =
+  | light       // The client owes no more than `max_light_debt` ticks, and perhaps nothing.
+  | heavy(Int)  // It owes more, and its allowance will be full at exactly this tick.
+  | unknown     // It may be a heavy debtor that there was no room for.
+
+pub fn Debtors.new(capacity: Capacity, max_light_debt: Debt, seed: u64) -> Debtors {
+  sets = capacity.ceil_div(clients_per_set)
+  Debtors {
+    tags: List.filled(sets, [u16(0); set_size]),
+    entries: List.filled(sets, [Entry { client: 0, full_at: 0 }; set_size]),
+    left_out: List.filled(sets, 0),
+    sets,
+    seed,
+    max_light_debt,
+  }
+}
+
+// `now` mustn't be before that of anything recorded.
+pub inline fn Debtors.standing(self, client: u64, now: Now) -> Standing {
+  (set, tag) = @place_of(client)
+  light_until = now + @max_light_debt
+  matches = @tagged(set, tag)
+  if matches != 0 {
+    entry = @entries[set][matches.trailing_zeros()]
+    if entry.client == client and entry.full_at > light_until { return :heavy(entry.full_at) }
+    hint.cold_path()
+  }
+
+  if @left_out[set] > light_until { :unknown } else { :light }
+}
+
+// This has to be called for every charge, or at least for each that leaves a heavy debt.
+pub inline fn Debtors.record(edit self, client: u64, full_at: Int, now: Now) {
+  light_until = now + @max_light_debt
+  if full_at <= light_until { return }
+
+  (set, tag) = @place_of(client)
+  var lanes = @tagged(set, tag)
+  if lanes == 0 {
+    lanes = masks.bitmask_x16(lane => @entries[set][lane].full_at <= light_until)
+  }
+
+  if lanes != 0 {
+    lane = lanes.trailing_zeros()
+    if @entries[set][lane].client == client or @entries[set][lane].full_at <= light_until {
+      @entries[set][lane] = Entry { client, full_at }
+      @tags[set][lane] = tag
+      return
+    }
+  }
+
+  @left_out[set] = max(@left_out[set], full_at)
+}
+
+// Returns a client's set and its tag. Every request waits for this, so it's a cheaper hash than the
+// buckets have. A poor spread would only cost time.
+inline fn Debtors.place_of(self, client: u64) -> (Size, u16) {
+  claim result.0 < @sets
+
+  hash = (client ^ @seed) *% 0x9e37_79b9_7f4a_7c15
+  ((Int(hash >> 32) * @sets) >> 32, u16.wrap(hash >> 24))
+}
+
+inline fn Debtors.tagged(self, set: Size, tag: u16) -> u16 {
+  require set < @sets
+
+  masks.bitmask_x16(lane => @tags[set][lane] == tag)
+}

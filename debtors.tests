@@ -1,0 +1,50 @@
+// The smallest index has one set, which every client shares.
+fn small_index() -> Debtors { Debtors.new(1, 100, 0) }
+
+test "a debtor is heavy until the very tick at which its debt is light" {
+  var debtors = small_index()
+  client = each(0, 7, u64.max_value())
+  debtors.record(client, 100, 0)
+  expect debtors.standing(client, 0) == :light
+
+  debtors.record(client, 150, 0)
+  debtors.record(client, 160, 0)
+  expect debtors.standing(client, 59) == :heavy(160)
+  expect debtors.standing(client, 60) == :light
+  expect debtors.standing(8, 0) == :light
+}
+
+test "a set that has no room doesn't know, until the debt that it left out is light" {
+  var debtors = small_index()
+  for client in 0..16 { debtors.record(u64(client), 200 + client, 0) }
+  debtors.record(16, 150, 0)
+  debtors.record(17, 140, 0)
+  for client in 0..16 {
+    expect debtors.standing(u64(client), 0) == :heavy(200 + client)
+  }
+
+  expect debtors.standing(16, 49) == :unknown
+  expect debtors.standing(16, 50) == :light
+
+  // The first entry is free by then, and no other is.
+  debtors.record(16, 300, 100)
+  expect debtors.standing(16, 100) == :heavy(300)
+  for client in 1..16 {
+    expect debtors.standing(u64(client), 100) == :heavy(200 + client)
+  }
+}
+
+test "two clients with the same tag aren't mistaken for each other" {
+  var debtors = small_index()
+  twin: u64 = 7 + (1 << 40)
+  expect debtors.place_of(twin) == debtors.place_of(7)
+
+  debtors.record(7, 150, 0)
+  expect debtors.standing(twin, 0) == :light
+  debtors.record(twin, 300, 0)
+  expect debtors.standing(7, 0) == :heavy(150)
+  expect debtors.standing(twin, 0) == :unknown
+
+  debtors.record(twin, 310, 50)
+  expect debtors.standing(twin, 50) == :heavy(310)
+}
