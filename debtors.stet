@@ -65,8 +65,11 @@ pub inline fn Debtors.standing(self, client: u64, now: Now) -> Standing {
 // This has to be called for every charge, or at least for each that leaves a heavy debt.
 pub inline fn Debtors.record(edit self, client: u64, full_at: Int, now: Now) {
   light_until = now + @max_light_debt
-  if full_at <= light_until { return }
+  if full_at > light_until { @record_heavy(client, full_at, light_until) }
+}
 
+fn Debtors.record_heavy(edit self, client: u64, full_at: Int, light_until: Int) {
+  hint.no_inline()
   (set, tag) = @place_of(client)
   var lanes = @tagged(set, tag)
   if lanes == 0 {

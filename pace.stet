@@ -85,6 +85,9 @@ pub inline fn Pace.affordable_at(self, full_at: Int, cost: Int) -> Int {
   full_at - (@burst - cost) * @ticks_per_unit
 }
 
+// Half a burst. Most requests cost less than that, and most clients owe less than the other half.
+pub inline fn Pace.max_small_cost(self) -> Int { @burst / 2 }
+
 // Returns the time from now until a tick, rounded up so that waiting that long is enough.
 pub inline fn Pace.time_until(self, tick: Int, now: Micros) -> Duration {
   require tick >= 0

@@ -2,6 +2,10 @@
 //
 // The table keeps one timestamp for each client, which is when its allowance will be full again.
 // After that moment the client is no different from a stranger, so its slot is free for anyone.
+//
+// Reading a bucket from memory takes far longer than the rest of a request, so most requests are
+// answered without waiting for one. A heavy debtor's timestamp is in a small index. Anyone who
+// isn't there can afford a small cost, which is put in a backlog and reaches the buckets later.
 
 pub module
 
@@ -10,9 +14,11 @@ part proofs/promise
 // A service calls this on every request, so each index and sum has to be proved safe.
 must only panic explicitly
 
-import ./debtors { Debtors }
+import hint
+import ./backlog { Charge }
+import ./ledger { Ledger }
 import ./pace { Pace }
-import ./slots { Slots }
+import ./slots
 
 pub type Limit = pace.Limit
 pub type BadLimit = pace.BadLimit
@@ -32,16 +38,14 @@ pub type Verdict =
 // It's unique because a copy would give every client a second allowance.
 pub unique type RateTable {
   pace: Pace,
-  slots: Slots,
-  debtors: Debtors,
+  ledger: Ledger,
   // The time of the last request that proceeded. The table never goes back before it, since any
   // slot that had recovered by then may have been reused.
   clock: Micros,
 }
-  tested claim @slots.is_sound(@clock * @pace.ticks_per_micro)
-  tested claim @slots.is_all_due_by(
-    @clock * @pace.ticks_per_micro + @pace.burst * @pace.ticks_per_unit
-  )
+  tested claim @ledger.settled().is_sound(@clock * @pace.ticks_per_micro)
+  tested claim @ledger.settled()
+    .is_all_due_by(@clock * @pace.ticks_per_micro + @pace.burst * @pace.ticks_per_unit)
 
 // Allocates a table in which `capacity` clients can owe time at once, at about 26 bytes for each.
 // The seed decides which clients share buckets, so it should be random and secret.
@@ -54,17 +58,14 @@ pub fn RateTable.new(limit: Limit, capacity: Capacity, seed: u64) -> RateTable f
   }
 
   rate = Pace.new(limit)
-  max_light_debt = (rate.burst - rate.burst / 2) * rate.ticks_per_unit
-  RateTable {
-    pace: rate,
-    slots: Slots.new(capacity, seed),
-    debtors: Debtors.new(capacity, max_light_debt, seed),
-    clock: 0,
-  }
+
+  // A light debtor can always afford a small cost.
+  max_light_debt = (rate.burst - rate.max_small_cost()) * rate.ticks_per_unit
+  RateTable { pace: rate, ledger: Ledger.new(capacity, max_light_debt, seed), clock: 0 }
 }
 
 // Charges the cost to the client if its allowance covers it, and otherwise says why not.
-pub fn RateTable.request(edit self, client: u64, cost: Cost, now: Micros) -> Verdict {
+pub inline fn RateTable.request(edit self, client: u64, cost: Cost, now: Micros) -> Verdict {
   spec before = old self
   spec is_crowded_out = before.debt(client, now) == 0 and before.has_no_vacancy(client, now)
 
@@ -90,7 +91,8 @@ pub fn RateTable.request(edit self, client: u64, cost: Cost, now: Micros) -> Ver
   }
 
   // Only a request that proceeds is charged, and nobody else's debt is forgotten or added to.
-  tested claim result is :proceed or identical(self, before)
+  tested claim result is :proceed
+    or (@clock == before.clock and identical(@ledger.settled(), before.ledger.settled()))
   tested claim identical(@pace, before.pace)
   tested claim if result is :proceed {
     @clock == max(before.clock, now)
@@ -105,28 +107,51 @@ pub fn RateTable.request(edit self, client: u64, cost: Cost, now: Micros) -> Ver
 
   clock = max(@clock, now)
   tick = clock * @pace.ticks_per_micro
-  if @debtors.standing(client, tick) is :heavy(full_at) {
-    affordable_at = @pace.affordable_at(full_at, cost)
-    if affordable_at > tick { return :wait(@pace.time_until(affordable_at, now)) }
+  price = cost * @pace.ticks_per_unit
+  match @ledger.debtors.standing(client, tick) {
+    :heavy(full_at) => {
+      affordable_at = @pace.affordable_at(full_at, cost)
+      if affordable_at > tick { return :wait(@pace.time_until(affordable_at, now)) }
+
+      hint.cold_path()
+      @ledger.announce(client, full_at + price, tick)
+    }
+    :light if cost <= @pace.max_small_cost() => {}
+    :light | :unknown => return @request_from_buckets(client, cost, now)
   }
 
-  slot =
-    @slots.find(client, tick) else return :full(@pace.time_until(@slots.first_vacancy(client), now))
+  if not @ledger.try_defer(Charge { client, tick, price }) {
+    return @request_from_buckets(client, cost, now)
+  }
+
+  @clock = clock
+  :proceed
+}
+
+// Answers a request whatever its client owes, and however full its buckets are.
+simd fn RateTable.request_from_buckets(edit self, client: u64, cost: Cost, now: Micros) -> Verdict {
+  require cost <= @pace.burst
+
+  if @ledger.backlog.size > 0 { @ledger.settle() }
+
+  clock = max(@clock, now)
+  tick = clock * @pace.ticks_per_micro
+  slot = @ledger.slots.find(client, tick)
+    else return :full(@pace.time_until(@ledger.slots.first_vacancy(client), now))
 
   // A vacant slot's tick is in the past, so a newcomer starts with a full allowance.
-  full_at = max(@slots.full_at(slot), tick)
+  full_at = max(@ledger.slots.full_at(slot), tick)
   affordable_at = @pace.affordable_at(full_at, cost)
   if affordable_at > tick { return :wait(@pace.time_until(affordable_at, now)) }
 
-  @slots.store(slot, client, full_at + cost * @pace.ticks_per_unit)
-  @debtors.record(client, full_at + cost * @pace.ticks_per_unit, tick)
+  @ledger.store(slot, client, full_at + cost * @pace.ticks_per_unit, tick)
   @clock = clock
   :proceed
 }
 
 // Starts loading a client's buckets into the processor's cache, and changes no answer. In a batch,
 // call it about eight requests ahead, since a large table spends most of its time on memory.
-pub inline fn RateTable.prefetch(self, client: u64) { @slots.prefetch(client) }
+pub inline fn RateTable.prefetch(self, client: u64) { @ledger.slots.prefetch(client) }
 
 // The claims above are written in terms of these definitions, which are never compiled.
 
@@ -135,7 +160,7 @@ pub spec fn RateTable.tick_at(self, now: Int) -> Int { max(@clock, now) * @pace.
 
 // How many ticks a client's allowance needs to be full again.
 pub spec fn RateTable.debt(self, client: u64, now: Int) -> Int {
-  @slots.due(client, @tick_at(now)) - @tick_at(now)
+  @ledger.settled().due(client, @tick_at(now)) - @tick_at(now)
 }
 
 pub spec fn RateTable.can_afford(self, client: u64, cost: Int, now: Int) -> Bool {
@@ -144,5 +169,5 @@ pub spec fn RateTable.can_afford(self, client: u64, cost: Int, now: Int) -> Bool
 
 // Whether every slot in the client's two buckets holds a client who still owes time.
 pub spec fn RateTable.has_no_vacancy(self, client: u64, now: Int) -> Bool {
-  @slots.is_all_occupied(client, @tick_at(now))
+  @ledger.settled().is_all_occupied(client, @tick_at(now))
 }

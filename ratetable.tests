@@ -87,3 +87,48 @@ test "prefetching changes no answer" {
   table.prefetch(7)
   expect table.request(7, 1, 0) == :wait(1s)
 }
+
+test "a charge that's still in the backlog counts against its client" {
+  var table = RateTable.new(Limit { units: 1, per: 1s, burst: 4 }, 1000, 0)
+  expect table.request(7, 2, 0) == :proceed
+  expect table.ledger.backlog.size == 1
+  expect table.request(7, 2, 0) == :proceed
+  expect table.request(7, 1, 0) == :wait(1s)
+
+  // Now it's a heavy debtor.
+  expect table.request(7, 1, second) == :proceed
+  expect table.ledger.backlog.size == 1
+  expect table.request(7, 1, second) == :wait(1s)
+}
+
+test "a charge is settled as of its own time, however long it has waited" {
+  var table = RateTable.new(Limit { units: 1, per: 1s, burst: 4 }, 1000, 0)
+  expect table.request(7, 2, 0) == :proceed
+  expect table.request(7, 4, second) == :wait(1s)
+
+  // The refusal settled the backlog, but didn't move the clock.
+  expect table.ledger.backlog.size == 0
+  expect table.request(7, 3, 0) == :wait(1s)
+}
+
+test "a full backlog is settled, and nobody's charge is lost" {
+  var table = RateTable.new(Limit { units: 1, per: 1s, burst: 4 }, 20_000, 0), most = 0
+  for client in 0..50 {
+    expect table.request(u64(client), 2, client) == :proceed
+    most = max(most, table.ledger.backlog.size)
+  }
+
+  expect most == 16
+  for client in 0..50 {
+    expect table.request(u64(client), 3, 50) == :wait(1s + (client - 50) * 1us)
+  }
+}
+
+test "a bucket that was full is counted on again once it has room" {
+  var table = small_table(1, 2)
+  for client in 0..16 { expect table.request(u64(client), 1, 0) == :proceed }
+  expect table.request(16, 1, 0) == :full(1s)
+  expect table.request(16, 1, second) == :proceed
+  expect table.request(17, 1, second) == :proceed
+  expect table.ledger.backlog.size == 1
+}

@@ -14,14 +14,14 @@ const clients_per_pair = 10
 // The most clients that a table can be sized for.
 pub type Capacity = Int where 1 <= it <= 1 << 32
 
-type PairCount = Int where 1 <= it <= 1 << 29
+pub type PairCount = Int where 1 <= it <= 1 << 29
 type Lane = Int where 0 <= it < bucket_size
 
 // Each array is the size of a cache line, and is searched by a vector instruction or two.
 type Bucket { clients: [u64; bucket_size], full_at: [Int; bucket_size] }
 
 // A client's first bucket has an even index and its second an odd one, so they're never the same.
-pub type Slots { buckets: List<Bucket>, pairs: PairCount, seed: u64 }
+pub type Slots { buckets: List<Bucket>, pub readonly pairs: PairCount, seed: u64 }
   where buckets.size == 2 * pairs
 
 pub type Slot { bucket: Size, lane: Lane }
@@ -110,6 +110,17 @@ pub fn Slots.first_vacancy(self, client: u64) -> Int {
   }
 
   earliest
+}
+
+// Returns which pair has the client's first bucket.
+pub inline fn Slots.first_pair(self, client: u64) -> Size {
+  claim result < @pairs
+
+  @buckets_of(client).0 / 2
+}
+
+pub inline fn Slots.is_first_bucket_full(self, client: u64, now: Int) -> Bool {
+  @buckets[@buckets_of(client).0].occupied(now) == 0xff
 }
 
 pub inline fn Slots.prefetch(self, client: u64) {

@@ -1,0 +1,69 @@
+// Charges that have been granted, but aren't in the buckets yet.
+//
+// A large table's buckets are seldom in the processor's cache. If a request is sure to proceed,
+// it's answered at once, and its charge waits here while they load. Being sure takes a vacant slot,
+// so this also has a mark for each first bucket that can't be counted on to have one.
+
+import ./pace { Debt, Now }
+import ./slots { PairCount }
+
+// This many give the buckets time to load. More are no faster, and take longer to settle.
+const batch_size = 16
+
+pub data Charge { client: u64, tick: Now, price: Debt }
+
+type Count = Int where 0 <= it <= batch_size
+
+pub type Backlog {
+  // A bit for each first bucket. It's set if the bucket is full, or one of its clients has a charge
+  // here. So no two charges share a first bucket, and nothing can take the vacancy that one needs.
+  marks: List<u64>,
+  pub readonly pairs: PairCount,
+  pub readonly size: Count,
+  pub readonly charges: [Charge; batch_size],
+} where pairs <= marks.size * 64
+
+pub fn Backlog.new(pairs: PairCount) -> Backlog {
+  claim result.pairs == pairs and result.size == 0
+
+  Backlog {
+    marks: List.filled(pairs.ceil_div(64), u64(0)),
+    pairs,
+    size: 0,
+    charges: [Charge { client: 0, tick: 0, price: 0 }; batch_size],
+  }
+}
+
+pub inline fn Backlog.is_full(self) -> Bool { @size == batch_size }
+
+// Adds a charge for a client whose first bucket is in the given pair, and marks that bucket.
+pub inline fn Backlog.push(edit self, charge: Charge, pair: Size) {
+  require not @is_full(), pair < @pairs
+
+  @mark(pair)
+  @charges[@size] = charge
+  @size += 1
+}
+
+// Forgets the charges, but leaves the marks to whoever put them in the buckets.
+pub inline fn Backlog.clear(edit self) { @size = 0 }
+
+pub inline fn Backlog.is_marked(self, pair: Size) -> Bool {
+  require pair < @pairs
+
+  @marks[pair / 64] & bit_for(pair) != 0
+}
+
+pub inline fn Backlog.mark(edit self, pair: Size) {
+  require pair < @pairs
+
+  @marks[pair / 64] |= bit_for(pair)
+}
+
+pub inline fn Backlog.unmark(edit self, pair: Size) {
+  require pair < @pairs
+
+  @marks[pair / 64] &= ~bit_for(pair)
+}
+
+inline fn bit_for(pair: Size) -> u64 { u64(1) << (pair % 64) }

@@ -1,0 +1,75 @@
+// What every client owes. That's the buckets, and two small things that save waiting for them: the
+// index of heavy debtors, and the backlog of charges. This module keeps the three in step.
+
+import ./backlog { Backlog, Charge }
+import ./debtors { Debtors }
+import ./pace { Debt, Now }
+import ./slots { Capacity, Slot, Slots }
+
+pub type Ledger {
+  // These two leave out the backlog, so they may be behind for a client whose bucket is marked.
+  pub readonly slots: Slots,
+  pub readonly debtors: Debtors,
+  pub readonly backlog: Backlog,
+} where backlog.pairs == slots.pairs
+
+pub fn Ledger.new(capacity: Capacity, max_light_debt: Debt, seed: u64) -> Ledger {
+  empty = Slots.new(capacity, seed)
+  Ledger {
+    backlog: Backlog.new(empty.pairs),
+    slots: empty,
+    debtors: Debtors.new(capacity, max_light_debt, seed),
+  }
+}
+
+// Grants a charge without reading the buckets, if the index says that the client can afford it.
+// Returns false, and does nothing, if the client may have no slot or an earlier charge is waiting.
+pub inline fn Ledger.try_defer(edit self, charge: Charge) -> Bool {
+  pair = @slots.first_pair(charge.client)
+  if @backlog.is_marked(pair) { return false }
+
+  @slots.prefetch(charge.client)
+  if @backlog.is_full() { @settle() }
+  @backlog.push(charge, pair)
+  true
+}
+
+// Tells the index of a heavy debtor's charge ahead of the buckets, since its next request may be
+// refused from there.
+pub inline fn Ledger.announce(edit self, client: u64, full_at: Int, now: Now) {
+  @debtors.record(client, full_at, now)
+}
+
+// Puts the backlog in the buckets. Each charge goes in as of its own time, and in order, so the
+// buckets end up just as if it hadn't waited.
+pub simd fn Ledger.settle(edit self) {
+  claim @backlog.size == 0
+
+  for at in 0..@backlog.size {
+    charge = @backlog.charges[at]
+    slot = @slots.find(charge.client, charge.tick) else panic("a granted charge has a slot")
+    @store(slot, charge.client, max(@slots.full_at(slot), charge.tick) + charge.price, charge.tick)
+  }
+
+  @backlog.clear()
+}
+
+// Writes a client's timestamp in the slot that was found for it.
+pub inline fn Ledger.store(edit self, slot: Slot, client: u64, full_at: Int, now: Now) {
+  @slots.store(slot, client, full_at)
+  @debtors.record(client, full_at, now)
+  pair = @slots.first_pair(client)
+  if @slots.is_first_bucket_full(client, now) { @backlog.mark(pair) } else { @backlog.unmark(pair) }
+}
+
+// The buckets as they will be once the backlog is in them. It's for claims, and is never compiled.
+pub spec fn Ledger.settled(self) -> Slots {
+  var after = @slots
+  for charge in @backlog.charges[..@backlog.size] {
+    if after.find(charge.client, charge.tick) is some(slot) {
+      after.store(slot, charge.client, max(after.full_at(slot), charge.tick) + charge.price)
+    }
+  }
+
+  after
+}
