@@ -13,8 +13,8 @@ pub type Ledger {
   pub readonly backlog: Backlog,
 } where backlog.pairs == slots.pairs
 
-pub fn Ledger.new(capacity: Capacity, max_light_debt: Debt, seed: u64) -> Ledger {
-  empty = Slots.new(capacity, seed)
+pub fn Ledger.new(capacity: Capacity, max_debt: Debt, max_light_debt: Debt, seed: u64) -> Ledger {
+  empty = Slots.new(capacity, max_debt, seed)
   Ledger {
     backlog: Backlog.new(empty.pairs),
     slots: empty,
@@ -56,7 +56,9 @@ pub simd fn Ledger.settle(edit self) {
 
 // Writes a client's timestamp in the slot that was found for it.
 pub inline fn Ledger.store(edit self, slot: Slot, client: u64, full_at: Int, now: Now) {
-  @slots.store(slot, client, full_at)
+  require full_at >= now
+
+  @slots.store(slot, client, full_at, now)
   @debtors.record(client, full_at, now)
   pair = @slots.first_pair(client)
   if @slots.is_first_bucket_full(client, now) { @backlog.mark(pair) } else { @backlog.unmark(pair) }
@@ -67,7 +69,12 @@ pub spec fn Ledger.settled(self) -> Slots {
   var after = @slots
   for charge in @backlog.charges[..@backlog.size] {
     if after.find(charge.client, charge.tick) is some(slot) {
-      after.store(slot, charge.client, max(after.full_at(slot), charge.tick) + charge.price)
+      after.store(
+        slot,
+        charge.client,
+        max(after.full_at(slot), charge.tick) + charge.price,
+        charge.tick,
+      )
     }
   }
 

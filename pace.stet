@@ -17,7 +17,9 @@ const max_recovery_micros = 1461 * 86_400 * 1_000_000  // four years
 const max_recovery_ticks = max_recovery_micros * max_ticks_per_micro
 
 // The tick that a request is made at.
-pub type Now = Int where 0 <= it <= max_micros * max_ticks_per_micro
+pub type Now = Int where 0 <= it <= max_now
+
+pub const max_now = max_micros * max_ticks_per_micro
 
 // How many ticks an allowance needs to be full again.
 pub type Debt = Int where 0 <= it <= max_recovery_ticks
@@ -84,6 +86,8 @@ pub inline fn Pace.affordable_at(self, full_at: Int, cost: Int) -> Int {
 
   full_at - (@burst - cost) * @ticks_per_unit
 }
+
+pub fn Pace.max_debt(self) -> Debt { @burst * @ticks_per_unit }
 
 // Half a burst. Most requests cost less than that, and most clients owe less than the other half.
 pub inline fn Pace.max_small_cost(self) -> Int { @burst / 2 }

@@ -47,8 +47,9 @@ pub unique type RateTable {
   tested claim @ledger.settled()
     .is_all_due_by(@clock * @pace.ticks_per_micro + @pace.burst * @pace.ticks_per_unit)
 
-// Allocates a table in which `capacity` clients can owe time at once, at about 26 bytes for each.
-// The seed decides which clients share buckets, so it should be random and secret.
+// Allocates a table in which `capacity` clients can owe time at once, at about 20 bytes for each,
+// or 26 if a burst is very long. The seed decides which clients share buckets, so it should be
+// random and secret.
 pub fn RateTable.new(limit: Limit, capacity: Capacity, seed: u64) -> RateTable fails BadLimit {
   claim if succeeds { result.pace.is_within(limit) and result.clock == 0 }
   claim if succeeds {
@@ -61,7 +62,11 @@ pub fn RateTable.new(limit: Limit, capacity: Capacity, seed: u64) -> RateTable f
 
   // A light debtor can always afford a small cost.
   max_light_debt = (rate.burst - rate.max_small_cost()) * rate.ticks_per_unit
-  RateTable { pace: rate, ledger: Ledger.new(capacity, max_light_debt, seed), clock: 0 }
+  RateTable {
+    pace: rate,
+    ledger: Ledger.new(capacity, rate.max_debt(), max_light_debt, seed),
+    clock: 0,
+  }
 }
 
 // Charges the cost to the client if its allowance covers it, and otherwise says why not.

@@ -4,7 +4,8 @@
 // tick is in the future, so nothing ever has to be removed. That relies on `now` never decreasing
 // from one store to the next.
 
-const bucket_size = 8
+import ./buckets { Buckets, Lane, bucket_size }
+import ./pace { Debt, Now }
 
 // The table has 16 slots for every 10 clients that it's meant to hold. At that load, a few
 // newcomers in a million find both of their buckets occupied. With buckets of four, which are about
@@ -15,23 +16,18 @@ const clients_per_pair = 10
 pub type Capacity = Int where 1 <= it <= 1 << 32
 
 pub type PairCount = Int where 1 <= it <= 1 << 29
-type Lane = Int where 0 <= it < bucket_size
-
-// Each array is the size of a cache line, and is searched by a vector instruction or two.
-type Bucket { clients: [u64; bucket_size], full_at: [Int; bucket_size] }
 
 // A client's first bucket has an even index and its second an odd one, so they're never the same.
-pub type Slots { buckets: List<Bucket>, pub readonly pairs: PairCount, seed: u64 }
+pub type Slots { buckets: Buckets, pub readonly pairs: PairCount, seed: u64 }
   where buckets.size == 2 * pairs
 
 pub type Slot { bucket: Size, lane: Lane }
 
-pub fn Slots.new(capacity: Capacity, seed: u64) -> Slots {
+pub fn Slots.new(capacity: Capacity, max_debt: Debt, seed: u64) -> Slots {
   claim result.is_sound(0) and result.is_all_due_by(0)
 
   pairs = capacity.ceil_div(clients_per_pair)
-  empty = Bucket { clients: [0; bucket_size], full_at: [0; bucket_size] }
-  Slots { buckets: List.filled(2 * pairs, empty), pairs, seed }
+  Slots { buckets: Buckets.new(2 * pairs, max_debt), pairs, seed }
 }
 
 // Returns the slot that the client occupies, or else a vacant one in the emptier of its buckets.
@@ -43,18 +39,20 @@ pub inline fn Slots.find(self, client: u64, now: Int) -> Slot? {
   }
 
   (first, second) = @buckets_of(client)
-  in_first = @buckets[first].occupied(now)
-  in_second = @buckets[second].occupied(now)
+  first_bucket = @buckets.get(first)
+  second_bucket = @buckets.get(second)
+  in_first = first_bucket.occupied(now)
+  in_second = second_bucket.occupied(now)
 
   // These masks have a bit for each of the 16 slots. They're both always worked out, since a branch
   // on whether the client is known would be hard to predict.
-  own = (in_first & @buckets[first].naming(client))
-    | ((in_second & @buckets[second].naming(client)) << bucket_size)
+  own = (in_first & first_bucket.naming(client))
+    | ((in_second & second_bucket.naming(client)) << bucket_size)
 
   // The first bucket has the low bits.
   prove every lane in 0..bucket_size {
-    has_bit32(own, lane) == @buckets[first].holds(lane, client, now)
-      and has_bit32(own, bucket_size + lane) == @buckets[second].holds(lane, client, now)
+    has_bit32(own, lane) == @buckets.get(first).holds(lane, client, now)
+      and has_bit32(own, bucket_size + lane) == @buckets.get(second).holds(lane, client, now)
   }
 
   // Giving every tie to the first bucket spreads clients more evenly than a fair choice would.
@@ -74,29 +72,26 @@ pub inline fn Slots.find(self, client: u64, now: Int) -> Slot? {
 pub inline fn Slots.full_at(self, slot: Slot) -> Int {
   proved require slot.bucket < @buckets.size
 
-  @buckets[slot.bucket].full_at[slot.lane]
+  @buckets.get(slot.bucket).full_at[slot.lane]
 }
 
-pub inline fn Slots.store(edit self, slot: Slot, client: u64, full_at: Int) {
+pub inline fn Slots.store(edit self, slot: Slot, client: u64, full_at: Int, now: Now) {
   proved require slot.bucket < @buckets.size
+  require full_at >= now
   spec before = old self
 
   // Storing in the slot that `find` gave changes this client's tick, and nobody else's.
-  claim every now: Int {
-    if before.is_sound(now) and before.is_place_for(slot, client, now) and full_at >= now {
-      @is_sound(now) and @due(client, now) == full_at and every other: u64 {
-        other == client or @due(other, now) == before.due(other, now)
-      }
+  tested claim if before.is_sound(now) and before.is_place_for(slot, client, now) {
+    @is_sound(now) and @due(client, now) == full_at and every other: u64 {
+      other == client or @due(other, now) == before.due(other, now)
     }
   }
 
-  claim every bound: Int {
+  tested claim every bound: Int {
     if before.is_all_due_by(bound) and full_at <= bound { @is_all_due_by(bound) }
   }
 
-  edit bucket = @buckets[slot.bucket]
-  bucket.clients[slot.lane] = client
-  bucket.full_at[slot.lane] = full_at
+  @buckets.set(slot.bucket, slot.lane, client, full_at, now)
 }
 
 // Returns the first tick at which one of the client's 16 slots is vacant, as things stand.
@@ -106,7 +101,8 @@ pub fn Slots.first_vacancy(self, client: u64) -> Int {
   (first, second) = @buckets_of(client)
   var earliest = Int.max_value()
   for lane in 0..bucket_size {
-    earliest = min(earliest, min(@buckets[first].full_at[lane], @buckets[second].full_at[lane]))
+    earliest =
+      min(earliest, min(@buckets.get(first).full_at[lane], @buckets.get(second).full_at[lane]))
   }
 
   earliest
@@ -120,7 +116,7 @@ pub inline fn Slots.first_pair(self, client: u64) -> Size {
 }
 
 pub inline fn Slots.is_first_bucket_full(self, client: u64, now: Int) -> Bool {
-  @buckets[@buckets_of(client).0].occupied(now) == 0xff
+  @buckets.get(@buckets_of(client).0).occupied(now) == 0xff
 }
 
 pub inline fn Slots.prefetch(self, client: u64) {
@@ -142,32 +138,6 @@ inline fn mix(value: u64, factor: u64) -> u64 { (value *% factor) ^ value.mul_hi
 // Maps a hash evenly onto 0..count, without a division.
 inline fn scale(hash: u32, count: PairCount) -> Size { (Int(hash) * count) >> 32 }
 
-// Returns a bit for each slot whose client still owes time.
-inline fn Bucket.occupied(self, now: Int) -> u32 {
-  claim result <= 0xff
-  claim every lane in 0..bucket_size { has_bit32(result, lane) == (@full_at[lane] > now) }
-
-  var mask: u32 = 0
-  for lane in 0..bucket_size {
-    mask |= if @full_at[lane] > now { u32(1) << lane } else { 0 }
-  }
-
-  mask
-}
-
-// Returns a bit for each slot that has this client's number, whether or not it has recovered.
-inline fn Bucket.naming(self, client: u64) -> u32 {
-  claim result <= 0xff
-  claim every lane in 0..bucket_size { has_bit32(result, lane) == (@clients[lane] == client) }
-
-  var mask: u32 = 0
-  for lane in 0..bucket_size {
-    mask |= if @clients[lane] == client { u32(1) << lane } else { 0 }
-  }
-
-  mask
-}
-
 // The claims above are written in terms of these definitions, which are never compiled.
 
 // Whether a slot is one of the 16 that a client can use.
@@ -176,17 +146,14 @@ pub spec fn Slots.is_home(self, slot: Slot, client: u64) -> Bool {
 }
 
 pub spec fn Slots.holds(self, slot: Slot, client: u64, now: Int) -> Bool {
-  @is_home(slot, client) and @buckets[slot.bucket].holds(slot.lane, client, now)
-}
-
-spec fn Bucket.holds(self, lane: Lane, client: u64, now: Int) -> Bool {
-  @clients[lane] == client and @full_at[lane] > now
+  @is_home(slot, client) and @buckets.get(slot.bucket).holds(slot.lane, client, now)
 }
 
 pub spec fn Slots.is_absent(self, client: u64, now: Int) -> Bool {
   (first, second) = @buckets_of(client)
   every lane in 0..bucket_size {
-    not @buckets[first].holds(lane, client, now) and not @buckets[second].holds(lane, client, now)
+    not @buckets.get(first).holds(lane, client, now)
+      and not @buckets.get(second).holds(lane, client, now)
   }
 }
 
@@ -194,7 +161,7 @@ pub spec fn Slots.is_absent(self, client: u64, now: Int) -> Bool {
 pub spec fn Slots.is_all_occupied(self, client: u64, now: Int) -> Bool {
   (first, second) = @buckets_of(client)
   every lane in 0..bucket_size {
-    @buckets[first].full_at[lane] > now and @buckets[second].full_at[lane] > now
+    @buckets.get(first).full_at[lane] > now and @buckets.get(second).full_at[lane] > now
   }
 }
 
@@ -210,8 +177,8 @@ pub spec fn Slots.is_sound(self, now: Int) -> Bool {
 }
 
 spec fn Slots.holds_at_most_once(self, client: u64, now: Int) -> Bool {
-  first = @buckets[@buckets_of(client).0]
-  second = @buckets[@buckets_of(client).1]
+  first = @buckets.get(@buckets_of(client).0)
+  second = @buckets.get(@buckets_of(client).1)
   every i in 0..bucket_size, j in 0..bucket_size {
     not (first.holds(i, client, now) and second.holds(j, client, now))
       and (i == j or not (first.holds(i, client, now) and first.holds(j, client, now)))
@@ -220,8 +187,8 @@ spec fn Slots.holds_at_most_once(self, client: u64, now: Int) -> Bool {
 }
 
 pub spec fn Slots.is_all_due_by(self, tick: Int) -> Bool {
-  every bucket in @buckets {
-    every lane in 0..bucket_size { bucket.full_at[lane] <= tick }
+  every index in 0..@buckets.size {
+    every lane in 0..bucket_size { @buckets.get(index).full_at[lane] <= tick }
   }
 }
 
@@ -230,35 +197,8 @@ pub spec fn Slots.due(self, client: u64, now: Int) -> Int {
   claim result >= now and (result == now) == @is_absent(client, now)
 
   (first, second) = @buckets_of(client)
-  max(@buckets[first].due(client, now, bucket_size), @buckets[second].due(client, now, bucket_size))
-}
-
-// The same, going by a bucket's first few lanes.
-spec fn Bucket.due(self, client: u64, now: Int, lanes: Int) -> Int {
-  require 0 <= lanes <= bucket_size
-  claim result >= now
-  claim every lane in 0..lanes {
-    if @clients[lane] == client { @full_at[lane] <= result }
-  }
-
-  claim result == now
-    or any lane in 0..lanes { @clients[lane] == client and @full_at[lane] == result }
-
-  if lanes == 0 { return now }
-  rest = @due(client, now, lanes - 1)
-  if @clients[lanes - 1] == client { max(rest, @full_at[lanes - 1]) } else { rest }
-}
-
-// Time passing changes nothing, apart from letting clients recover.
-pub proof fn time_passes(slots: Slots, before: Int, now: Int) {
-  require before <= now
-  claim if slots.is_sound(before) { slots.is_sound(now) }
-  claim every client: u64 {
-    slots.due(client, now) == max(slots.due(client, before), now)
-  }
-}
-
-pub proof fn place_has_due(slots: Slots, slot: Slot, client: u64, now: Int) {
-  require slots.is_sound(now), slots.is_place_for(slot, client, now)
-  claim slots.due(client, now) == max(slots.full_at(slot), now)
+  max(
+    @buckets.get(first).due(client, now, bucket_size),
+    @buckets.get(second).due(client, now, bucket_size),
+  )
 }

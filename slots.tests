@@ -1,13 +1,13 @@
 // Puts a client in the table until a given tick, and returns false if there's no room.
-fn Slots.add(edit self, client: u64, now: Int, until: Int) -> Bool {
+fn Slots.add(edit self, client: u64, now: Now, until: Int) -> Bool {
   slot = @find(client, now) else return false
-  @store(slot, client, until)
+  @store(slot, client, until, now)
   true
 }
 
 // The smallest table has only two buckets, which every client shares.
 fn full_table() -> Slots {
-  var slots = Slots.new(1, 0)
+  var slots = Slots.new(1, 1000, 0)
   for client in 0..16 { expect slots.add(u64(client), 0, 100 + client) }
   slots
 }
@@ -28,7 +28,7 @@ test "a slot is vacant from the very tick at which its client recovers" {
 }
 
 test "a newcomer goes to the emptier bucket, and to the first on a tie" {
-  var slots = Slots.new(1, 0)
+  var slots = Slots.new(1, 1000, 0)
   for client in 0..16 {
     expect slots.find(u64(client), 0) == Slot { bucket: client % 2, lane: client / 2 }
     expect slots.add(u64(client), 0, 1)
@@ -36,21 +36,21 @@ test "a newcomer goes to the emptier bucket, and to the first on a tie" {
 }
 
 test "a recovered slot that still has a client's number doesn't hide its new one" {
-  var slots = Slots.new(1, 0)
-  slots.store(Slot { bucket: 0, lane: 0 }, 7, 10)
-  slots.store(Slot { bucket: 1, lane: 5 }, 7, 30)
+  var slots = Slots.new(1, 1000, 0)
+  slots.store(Slot { bucket: 0, lane: 0 }, 7, 10, 0)
+  slots.store(Slot { bucket: 1, lane: 5 }, 7, 30, 0)
   expect slots.find(7, 20) == Slot { bucket: 1, lane: 5 }
 }
 
 test "client numbers that follow a pattern still fit" {
   stride: u64 = each(1, 1 << 16, 1 << 32, 1 << 52, 1_000_000_007)
-  var slots = Slots.new(2000, each(0, 0x5eed_5eed_5eed_5eed))
+  var slots = Slots.new(2000, 1000, each(0, 0x5eed_5eed_5eed_5eed))
   for n in 0..2000 { expect slots.add(u64(n) * stride, 0, 1) }
 }
 
 test "clients that share buckets under one seed are spread out by another" {
-  known = Slots.new(100, 1)
-  secret = Slots.new(100, 2)
+  known = Slots.new(100, 1000, 1)
+  secret = Slots.new(100, 1000, 2)
   var sharing = 0, still_sharing = 0
   for n in 1..10_000 {
     if known.buckets_of(u64(n)) != known.buckets_of(0) { continue }

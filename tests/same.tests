@@ -40,8 +40,10 @@ const limits = [
   Limit { units: 1, per: 5us, burst: 2 },
   Limit { units: 7, per: 10ms, burst: 5 },
   Limit { units: 999, per: 1s, burst: 2000 },
+  // These two have the longest burst that's stored in 32 bits, and one that's just too long.
+  Limit { units: 1, per: (1 << 29) * 1us, burst: 7 },
+  Limit { units: 1, per: (1 << 29) * 1us + 1us, burst: 7 },
   Limit { units: 1, per: (1 << 28) * 1us, burst: 8 },
-  Limit { units: 1, per: (1 << 28) * 1us + 1us, burst: 8 },
   Limit { units: 100, per: 24h, burst: 100 },
   Limit { units: 1_000_000_000, per: 1s, burst: 1461 * 86_400 * 1_000_000_000 },
 ]
