@@ -29,6 +29,10 @@ pub data Bucket { clients: [u64; bucket_size], full_at: [Int; bucket_size] }
 // This is 96 bytes, so it's always in two cache lines.
 type NarrowBucket { clients: [u64; bucket_size], offsets: [i32; bucket_size] }
 
+// A bit for each of a bucket's slots whose client still owes time, and for each that has a given
+// client's number, whether or not it has recovered.
+pub data Masks { occupied: u32, naming: u32 }
+
 pub type Buckets {
   pub readonly size: Size,
   // Only one of these two is used.
@@ -36,9 +40,12 @@ pub type Buckets {
   narrow: List<NarrowBucket>,
   group_bases: List<Base>,
   latest_base: Base,
+  // While this is 0, the groups' bases needn't be read. Wide buckets count as one stale group.
+  stale_groups: Int,
 }
   where wide.size + narrow.size == size,
     wide.size == 0 or narrow.size == 0,
+    stale_groups != 0 or wide.size == 0,
     narrow.size <= group_bases.size * group_size
 
 // Every tick starts at 0. None may be set more than `max_debt` ahead of the time.
@@ -53,6 +60,7 @@ pub fn Buckets.new(size: Size, max_debt: Debt) -> Buckets {
     narrow: List.filled(narrow_size, NarrowBucket { clients, offsets: [0; bucket_size] }),
     group_bases: List<Base>.filled(narrow_size.ceil_div(group_size), 0),
     latest_base: 0,
+    stale_groups: Int(narrow_size == 0),
   }
 }
 
@@ -68,9 +76,41 @@ pub inline fn Buckets.get(self, index: Size) -> Bucket {
   Bucket { clients: @narrow[index].clients, full_at }
 }
 
+// Searches two buckets for a client. It gives what `get` would, but seldom has to widen the ticks.
+pub inline fn Buckets.search(
+  self,
+  first: Size,
+  second: Size,
+  client: u64,
+  now: Now,
+) -> (Masks, Masks) {
+  require first < @size, second < @size
+
+  if @stale_groups == 0 and i32.of(now - @latest_base) is some(offset) {
+    return (@narrow[first].search(client, offset), @narrow[second].search(client, offset))
+  }
+
+  (@get(first).search(client, now), @get(second).search(client, now))
+}
+
+// Returns one of the ticks that `get` would.
+pub inline fn Buckets.full_at(self, index: Size, lane: Lane) -> Int {
+  require index < @size
+
+  if @stale_groups == 0 { return @latest_base + @narrow[index].offsets[lane] }
+  if @wide.size > 0 { return @wide[index].full_at[lane] }
+  @group_bases[index / group_size] + @narrow[index].offsets[lane]
+}
+
 // The tick mustn't be before `now`, which mustn't decrease from one call to the next.
 pub inline fn Buckets.set(edit self, index: Size, lane: Lane, client: u64, full_at: Int, now: Now) {
   require index < @size, full_at >= now
+
+  if @stale_groups == 0 and i32.of(full_at - @latest_base) is some(offset) {
+    @narrow[index].clients[lane] = client
+    @narrow[index].offsets[lane] = offset
+    return
+  }
 
   if @wide.size > 0 {
     @wide[index].clients[lane] = client
@@ -78,7 +118,11 @@ pub inline fn Buckets.set(edit self, index: Size, lane: Lane, client: u64, full_
     return
   }
 
-  if full_at - @latest_base > i32.max_value() { @latest_base = now + base_lead }
+  if full_at - @latest_base > i32.max_value() {
+    @latest_base = now + base_lead
+    @stale_groups = @group_bases.size
+  }
+
   if @group_bases[index / group_size] != @latest_base { @rebase(index / group_size) }
   offset = i32.of(full_at - @latest_base) else panic("no debt is longer than the limit allows")
   @narrow[index].clients[lane] = client
@@ -89,18 +133,20 @@ pub inline fn Buckets.prefetch(self, index: Size) {
   require index < @size
 
   if @wide.size > 0 {
+    hint.cold_path()
     @wide.prefetch(index)
-  } else {
-    // Prefetching the whole bucket would take a third instruction, in case it's in three lines.
-    @narrow[index].clients.prefetch(0)
-    @narrow[index].offsets.prefetch(0)
+    return
   }
+
+  // Prefetching the whole bucket would take a third instruction, in case it's in three lines.
+  @narrow[index].clients.prefetch(0)
+  @narrow[index].offsets.prefetch(0)
 }
 
 // Moves a group to the latest base. A tick that's too old for it becomes the oldest that isn't,
 // which has passed too.
 fn Buckets.rebase(edit self, group: Size) {
-  require group < @group_bases.size
+  require group < @group_bases.size, @wide.size == 0
 
   hint.no_inline()
   distance = @latest_base - @group_bases[group]
@@ -112,29 +158,27 @@ fn Buckets.rebase(edit self, group: Size) {
   }
 
   @group_bases[group] = @latest_base
+  @stale_groups -= 1
 }
 
-// Returns a bit for each slot whose client still owes time.
-pub inline fn Bucket.occupied(self, now: Int) -> u32 {
-  claim result <= 0xff
-  claim every lane in 0..bucket_size { has_bit32(result, lane) == (@full_at[lane] > now) }
-
-  var mask: u32 = 0
-  for lane in 0..bucket_size {
-    mask |= if @full_at[lane] > now { u32(1) << lane } else { 0 }
+inline fn Bucket.search(self, client: u64, now: Int) -> Masks {
+  Masks {
+    occupied: mask_of(lane => @full_at[lane] > now),
+    naming: mask_of(lane => @clients[lane] == client),
   }
-
-  mask
 }
 
-// Returns a bit for each slot that has this client's number, whether or not it has recovered.
-pub inline fn Bucket.naming(self, client: u64) -> u32 {
-  claim result <= 0xff
-  claim every lane in 0..bucket_size { has_bit32(result, lane) == (@clients[lane] == client) }
+inline fn NarrowBucket.search(self, client: u64, now: i32) -> Masks {
+  Masks {
+    occupied: mask_of(lane => @offsets[lane] > now),
+    naming: mask_of(lane => @clients[lane] == client),
+  }
+}
 
+inline fn mask_of(is_set: fn(Lane) -> Bool) -> u32 {
   var mask: u32 = 0
   for lane in 0..bucket_size {
-    mask |= if @clients[lane] == client { u32(1) << lane } else { 0 }
+    mask |= if is_set(lane) { u32(1) << lane } else { 0 }
   }
 
   mask

@@ -1,4 +1,15 @@
-fn Buckets.tick(self, index: Size, lane: Lane) -> Int { @get(index).full_at[lane] }
+// Reads a tick, and checks that the quick ways of reading it agree.
+fn Buckets.tick(self, index: Size, lane: Lane) -> Int {
+  bucket = @get(index)
+  tick = bucket.full_at[lane]
+  expect @full_at(index, lane) == tick
+  for now in [0, tick - 1, tick, pace.max_now].filter_map(time => Now.of(time)) {
+    masks = bucket.search(bucket.clients[lane], now)
+    expect @search(index, index, bucket.clients[lane], now) == (masks, masks)
+  }
+
+  tick
+}
 
 test "ticks are narrow for a burst of up to an hour, at a tick a microsecond" {
   expect Buckets.new(2, 3_600_000_000).wide.is_empty()
@@ -30,6 +41,11 @@ test "a new base keeps the ticks to come, in groups that have moved and groups t
   }
 
   expect store.group_bases == [store.latest_base, 0, store.latest_base]
+  expect store.stale_groups == 1
+
+  store.set(group_size, 1, 8, start + 1100, start + 100)
+  expect store.stale_groups == 0
+  for index in 0..=last { expect store.tick(index, 0) == start + 500 + index }
 }
 
 test "a tick that has passed never wraps around into the future" {

@@ -98,7 +98,7 @@ inline fn Debtors.place_of(self, client: u64) -> (Size, u16) {
 }
 
 inline fn Debtors.tagged(self, set: Size, tag: u16) -> u16 {
-  require set < @sets
+  require set < @tags.size
 
   masks.bitmask_x16(lane => @tags[set][lane] == tag)
 }

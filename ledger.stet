@@ -61,7 +61,7 @@ pub inline fn Ledger.store(edit self, slot: Slot, client: u64, full_at: Int, now
   @slots.store(slot, client, full_at, now)
   @debtors.record(client, full_at, now)
   pair = @slots.first_pair(client)
-  if @slots.is_first_bucket_full(client, now) { @backlog.mark(pair) } else { @backlog.unmark(pair) }
+  if slot.fills_first { @backlog.mark(pair) } else { @backlog.unmark(pair) }
 }
 
 // The buckets as they will be once the backlog is in them. It's for claims, and is never compiled.

@@ -90,13 +90,15 @@ pub inline fn Pace.affordable_at(self, full_at: Int, cost: Int) -> Int {
 pub fn Pace.max_debt(self) -> Debt { @burst * @ticks_per_unit }
 
 // Half a burst. Most requests cost less than that, and most clients owe less than the other half.
-pub inline fn Pace.max_small_cost(self) -> Int { @burst / 2 }
+pub inline fn Pace.max_small_cost(self) -> Int { @burst >> 1 }
 
 // Returns the time from now until a tick, rounded up so that waiting that long is enough.
 pub inline fn Pace.time_until(self, tick: Int, now: Micros) -> Duration {
   require tick >= 0
 
-  (tick.ceil_div(@ticks_per_micro) - now) * 1us
+  // Most limits have a tick of a microsecond, and this saves them a division.
+  micros = if @ticks_per_micro == 1 { tick } else { tick.ceil_div(@ticks_per_micro) }
+  (micros - now) * 1us
 }
 
 // Whether this pace has the limit's burst, and a rate that's no faster.

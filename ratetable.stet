@@ -108,7 +108,8 @@ pub inline fn RateTable.request(edit self, client: u64, cost: Cost, now: Micros)
     other == client or @debt(other, now) == before.debt(other, now)
   }
 
-  if cost > @pace.burst { return :over_burst }
+  // This also catches a cost that's over the burst.
+  if cost > @pace.max_small_cost() { return @request_from_buckets(client, cost, now) }
 
   clock = max(@clock, now)
   tick = clock * @pace.ticks_per_micro
@@ -121,8 +122,8 @@ pub inline fn RateTable.request(edit self, client: u64, cost: Cost, now: Micros)
       hint.cold_path()
       @ledger.announce(client, full_at + price, tick)
     }
-    :light if cost <= @pace.max_small_cost() => {}
-    :light | :unknown => return @request_from_buckets(client, cost, now)
+    :light => {}
+    :unknown => return @request_from_buckets(client, cost, now)
   }
 
   if not @ledger.try_defer(Charge { client, tick, price }) {
@@ -135,8 +136,7 @@ pub inline fn RateTable.request(edit self, client: u64, cost: Cost, now: Micros)
 
 // Answers a request whatever its client owes, and however full its buckets are.
 simd fn RateTable.request_from_buckets(edit self, client: u64, cost: Cost, now: Micros) -> Verdict {
-  require cost <= @pace.burst
-
+  if cost > @pace.burst { return :over_burst }
   if @ledger.backlog.size > 0 { @ledger.settle() }
 
   clock = max(@clock, now)

@@ -4,6 +4,7 @@
 // tick is in the future, so nothing ever has to be removed. That relies on `now` never decreasing
 // from one store to the next.
 
+import hint
 import ./buckets { Buckets, Lane, bucket_size }
 import ./pace { Debt, Now }
 
@@ -21,7 +22,12 @@ pub type PairCount = Int where 1 <= it <= 1 << 29
 pub type Slots { buckets: Buckets, pub readonly pairs: PairCount, seed: u64 }
   where buckets.size == 2 * pairs
 
-pub type Slot { bucket: Size, lane: Lane }
+pub type Slot {
+  bucket: Size,
+  lane: Lane,
+  // Whether the client's first bucket will be full once this slot is occupied.
+  pub readonly fills_first: Bool,
+}
 
 pub fn Slots.new(capacity: Capacity, max_debt: Debt, seed: u64) -> Slots {
   claim result.is_sound(0) and result.is_all_due_by(0)
@@ -32,47 +38,42 @@ pub fn Slots.new(capacity: Capacity, max_debt: Debt, seed: u64) -> Slots {
 
 // Returns the slot that the client occupies, or else a vacant one in the emptier of its buckets.
 // Returns none if other clients occupy both buckets.
-pub inline fn Slots.find(self, client: u64, now: Int) -> Slot? {
-  claim (result is none) == (@is_absent(client, now) and @is_all_occupied(client, now))
-  claim if result is some(slot) {
+pub inline fn Slots.find(self, client: u64, now: Now) -> Slot? {
+  tested claim (result is none) == (@is_absent(client, now) and @is_all_occupied(client, now))
+  tested claim if result is some(slot) {
     slot.bucket < @buckets.size and @is_place_for(slot, client, now)
   }
 
   (first, second) = @buckets_of(client)
-  first_bucket = @buckets.get(first)
-  second_bucket = @buckets.get(second)
-  in_first = first_bucket.occupied(now)
-  in_second = second_bucket.occupied(now)
+  (in_first, in_second) = @buckets.search(first, second, client, now)
 
-  // These masks have a bit for each of the 16 slots. They're both always worked out, since a branch
-  // on whether the client is known would be hard to predict.
-  own = (in_first & first_bucket.naming(client))
-    | ((in_second & second_bucket.naming(client)) << bucket_size)
-
-  // The first bucket has the low bits.
-  prove every lane in 0..bucket_size {
-    has_bit32(own, lane) == @buckets.get(first).holds(lane, client, now)
-      and has_bit32(own, bucket_size + lane) == @buckets.get(second).holds(lane, client, now)
-  }
+  // These masks have a bit for each of the 16 slots, and the first bucket has the low ones. They're
+  // both always worked out, since a branch on whether the client is known would be hard to predict.
+  own = (in_first.occupied & in_first.naming)
+    | ((in_second.occupied & in_second.naming) << bucket_size)
 
   // Giving every tie to the first bucket spreads clients more evenly than a fair choice would.
-  vacant = if in_first.count_ones() <= in_second.count_ones() {
-    in_first ^ 0xff
+  vacant = if in_first.occupied.count_ones() <= in_second.occupied.count_ones() {
+    in_first.occupied ^ 0xff
   } else {
-    (in_second ^ 0xff) << bucket_size
+    (in_second.occupied ^ 0xff) << bucket_size
   }
 
   choices = if own != 0 { own } else { vacant }
   if choices == 0 { return none }
   bit = choices.trailing_zeros()
-  Slot { bucket: if bit < bucket_size { first } else { second }, lane: bit % bucket_size }
+  Slot {
+    bucket: if bit < bucket_size { first } else { second },
+    lane: bit % bucket_size,
+    fills_first: (in_first.occupied | (u32(1) << bit)) & 0xff == 0xff,
+  }
 }
 
 // Returns the tick in a slot, which is in the past if the slot is vacant.
 pub inline fn Slots.full_at(self, slot: Slot) -> Int {
   proved require slot.bucket < @buckets.size
 
-  @buckets.get(slot.bucket).full_at[slot.lane]
+  @buckets.full_at(slot.bucket, slot.lane)
 }
 
 pub inline fn Slots.store(edit self, slot: Slot, client: u64, full_at: Int, now: Now) {
@@ -98,11 +99,13 @@ pub inline fn Slots.store(edit self, slot: Slot, client: u64, full_at: Int, now:
 pub fn Slots.first_vacancy(self, client: u64) -> Int {
   claim not @is_all_occupied(client, result) and @is_all_occupied(client, result - 1)
 
+  hint.no_inline()
   (first, second) = @buckets_of(client)
+  in_first = @buckets.get(first).full_at
+  in_second = @buckets.get(second).full_at
   var earliest = Int.max_value()
   for lane in 0..bucket_size {
-    earliest =
-      min(earliest, min(@buckets.get(first).full_at[lane], @buckets.get(second).full_at[lane]))
+    earliest = min(earliest, min(in_first[lane], in_second[lane]))
   }
 
   earliest
@@ -112,11 +115,7 @@ pub fn Slots.first_vacancy(self, client: u64) -> Int {
 pub inline fn Slots.first_pair(self, client: u64) -> Size {
   claim result < @pairs
 
-  @buckets_of(client).0 / 2
-}
-
-pub inline fn Slots.is_first_bucket_full(self, client: u64, now: Int) -> Bool {
-  @buckets.get(@buckets_of(client).0).occupied(now) == 0xff
+  scale(u32(@hash(client) >> 32), @pairs)
 }
 
 pub inline fn Slots.prefetch(self, client: u64) {
@@ -128,8 +127,11 @@ pub inline fn Slots.prefetch(self, client: u64) {
 inline fn Slots.buckets_of(self, client: u64) -> (Size, Size) {
   claim result.0 < @buckets.size and result.1 < @buckets.size and result.0 != result.1
 
-  hash = mix(mix(client ^ @seed, 0x9e37_79b9_7f4a_7c15), 0xd1b5_4a32_d192_ed03)
-  (2 * scale(u32(hash >> 32), @pairs), 2 * scale(u32.wrap(hash), @pairs) + 1)
+  (2 * @first_pair(client), 2 * scale(u32.wrap(@hash(client)), @pairs) + 1)
+}
+
+inline fn Slots.hash(self, client: u64) -> u64 {
+  mix(mix(client ^ @seed, 0x9e37_79b9_7f4a_7c15), 0xd1b5_4a32_d192_ed03)
 }
 
 // Folds the two halves of a 128-bit product together, so that each bit depends on all of the input.

@@ -30,16 +30,17 @@ test "a slot is vacant from the very tick at which its client recovers" {
 test "a newcomer goes to the emptier bucket, and to the first on a tie" {
   var slots = Slots.new(1, 1000, 0)
   for client in 0..16 {
-    expect slots.find(u64(client), 0) == Slot { bucket: client % 2, lane: client / 2 }
+    expect slots.find(u64(client), 0)
+      == Slot { bucket: client % 2, lane: client / 2, fills_first: client >= 14 }
     expect slots.add(u64(client), 0, 1)
   }
 }
 
 test "a recovered slot that still has a client's number doesn't hide its new one" {
   var slots = Slots.new(1, 1000, 0)
-  slots.store(Slot { bucket: 0, lane: 0 }, 7, 10, 0)
-  slots.store(Slot { bucket: 1, lane: 5 }, 7, 30, 0)
-  expect slots.find(7, 20) == Slot { bucket: 1, lane: 5 }
+  slots.store(Slot { bucket: 0, lane: 0, fills_first: false }, 7, 10, 0)
+  slots.store(Slot { bucket: 1, lane: 5, fills_first: false }, 7, 30, 0)
+  expect slots.find(7, 20) == Slot { bucket: 1, lane: 5, fills_first: false }
 }
 
 test "client numbers that follow a pattern still fit" {
