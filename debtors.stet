@@ -2,7 +2,7 @@
 //
 // They're the ones who get told to wait, and there are few enough of them for this index to stay in
 // the processor's cache. It only repeats what the buckets say. It can run out of room, and then it
-// admits that it doesn't know.
+// admits that it doesn't know. If that keeps happening it only costs time, so it pauses.
 
 import hint
 import masks
@@ -28,15 +28,20 @@ pub type Debtors {
   left_out: List<Int>,
   sets: SetCount,
   seed: u64,
-  pub readonly max_light_debt: Debt,
+  max_debt: Debt,
+  max_light_debt: Debt,
+  // This goes up for each heavy debt that's left out, and down for each that's recorded.
+  strain: Int,
+  // No charge before this tick need have been recorded.
+  paused_until: Int,
 } where tags.size == sets, entries.size == sets, left_out.size == sets
 
 pub type Standing =
   | light       // The client owes no more than `max_light_debt` ticks, and perhaps nothing.
   | heavy(Int)  // It owes more, and its allowance will be full at exactly this tick.
-  | unknown     // It may be a heavy debtor that there was no room for.
+  | unknown     // It may be a heavy debtor that wasn't recorded.
 
-pub fn Debtors.new(capacity: Capacity, max_light_debt: Debt, seed: u64) -> Debtors {
+pub fn Debtors.new(capacity: Capacity, max_debt: Debt, max_light_debt: Debt, seed: u64) -> Debtors {
   sets = capacity.ceil_div(clients_per_set)
   Debtors {
     tags: List.filled(sets, [u16(0); set_size]),
@@ -44,12 +49,18 @@ pub fn Debtors.new(capacity: Capacity, max_light_debt: Debt, seed: u64) -> Debto
     left_out: List.filled(sets, 0),
     sets,
     seed,
+    max_debt,
     max_light_debt,
+    strain: 0,
+    paused_until: -max_debt,
   }
 }
 
 // `now` mustn't be before that of anything recorded.
 pub inline fn Debtors.standing(self, client: u64, now: Now) -> Standing {
+  // After a pause, the debts that it missed have to run out.
+  if now - @max_debt < @paused_until { return :unknown }
+
   (set, tag) = @place_of(client)
   light_until = now + @max_light_debt
   matches = @tagged(set, tag)
@@ -64,12 +75,13 @@ pub inline fn Debtors.standing(self, client: u64, now: Now) -> Standing {
 
 // This has to be called for every charge, or at least for each that leaves a heavy debt.
 pub inline fn Debtors.record(edit self, client: u64, full_at: Int, now: Now) {
-  light_until = now + @max_light_debt
-  if full_at > light_until { @record_heavy(client, full_at, light_until) }
+  if now < @paused_until { return }
+  if full_at > now + @max_light_debt { @record_heavy(client, full_at, now) }
 }
 
-fn Debtors.record_heavy(edit self, client: u64, full_at: Int, light_until: Int) {
+fn Debtors.record_heavy(edit self, client: u64, full_at: Int, now: Now) {
   hint.no_inline()
+  light_until = now + @max_light_debt
   (set, tag) = @place_of(client)
   var lanes = @tagged(set, tag)
   if lanes == 0 {
@@ -81,11 +93,18 @@ fn Debtors.record_heavy(edit self, client: u64, full_at: Int, light_until: Int) 
     if @entries[set][lane].client == client or @entries[set][lane].full_at <= light_until {
       @entries[set][lane] = Entry { client, full_at }
       @tags[set][lane] = tag
+      if @strain > 0 { @strain -= 1 }
       return
     }
   }
 
   @left_out[set] = max(@left_out[set], full_at)
+  if @strain < @sets * set_size {
+    @strain += 1
+  } else {
+    @strain = 0
+    @paused_until = now + @max_debt
+  }
 }
 
 // Returns a client's set and its tag. Every request waits for this, so it's a cheaper hash than the

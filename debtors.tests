@@ -1,5 +1,5 @@
 // The smallest index has one set, which every client shares.
-fn small_index() -> Debtors { Debtors.new(1, 100, 0) }
+fn small_index() -> Debtors { Debtors.new(1, 400, 100, 0) }
 
 test "a debtor is heavy until the very tick at which its debt is light" {
   var debtors = small_index()
@@ -47,4 +47,29 @@ test "two clients with the same tag aren't mistaken for each other" {
 
   debtors.record(twin, 310, 50)
   expect debtors.standing(twin, 50) == :heavy(310)
+}
+
+test "an index that's overrun pauses, and knows nothing until the debts that it missed are over" {
+  var debtors = small_index()
+  for client in 0..32 { debtors.record(u64(client), 200, 0) }
+  expect debtors.standing(0, 0) == :heavy(200)
+  debtors.record(32, 200, 0)
+  expect debtors.standing(0, 0) == :unknown
+
+  debtors.record(7, 799, 399)
+  debtors.record(8, 1000, 600)
+  expect debtors.standing(each(7, 8, 99), 799) == :unknown
+  expect debtors.standing(7, 800) == :light
+  expect debtors.standing(8, 800) == :heavy(1000)
+}
+
+test "an index that mostly has room never pauses" {
+  var debtors = small_index()
+  for client in 0..16 { debtors.record(u64(client), 200, 0) }
+  for _ in 0..100 {
+    debtors.record(16, 200, 0)
+    debtors.record(0, 200, 0)
+  }
+
+  expect debtors.standing(0, 0) == :heavy(200)
 }

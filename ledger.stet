@@ -18,7 +18,7 @@ pub fn Ledger.new(capacity: Capacity, max_debt: Debt, max_light_debt: Debt, seed
   Ledger {
     backlog: Backlog.new(empty.pairs),
     slots: empty,
-    debtors: Debtors.new(capacity, max_light_debt, seed),
+    debtors: Debtors.new(capacity, max_debt, max_light_debt, seed),
   }
 }
 

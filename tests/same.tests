@@ -34,6 +34,22 @@ test "a busy service's traffic, at a thousandth of its size" {
   expect 17_000 < waited < 20_000
 }
 
+test "floods of heavy debtors, with lulls of any length between them" {
+  var pair = Pair.new(Limit { units: 1, per: 1ms, burst: 4 }, 500, 0x5eed)
+  var rng = random.new(each(1..=3)), now = 0
+  for _ in 0..12 {
+    for _ in 0..600 {
+      _ = pair.request(u64(rng.below(100)), rng.between(1, 4), now)
+    }
+
+    end = now + rng.below(16_000)
+    while now < end {
+      now += rng.below(100)
+      _ = pair.request(u64(rng.below(12)), rng.between(1, 2), now)
+    }
+  }
+}
+
 const limits = [
   Limit { units: 10, per: 1m, burst: 20 },
   Limit { units: 1, per: 3us, burst: 1 },
