@@ -48,7 +48,9 @@ pub simd fn Ledger.settle(edit self) {
   for at in 0..@backlog.size {
     charge = @backlog.charges[at]
     slot = @slots.find(charge.client, charge.tick) else panic("a granted charge has a slot")
-    @store(slot, charge.client, max(@slots.full_at(slot), charge.tick) + charge.price, charge.tick)
+    full_at = max(@slots.full_at(slot), charge.tick).checked_add(charge.price)
+      else panic("a granted charge is within the burst")
+    @store(slot, charge.client, full_at, charge.tick)
   }
 
   @backlog.clear()
@@ -56,6 +58,7 @@ pub simd fn Ledger.settle(edit self) {
 
 // Writes a client's timestamp in the slot that was found for it.
 pub inline fn Ledger.store(edit self, slot: Slot, client: u64, full_at: Int, now: Now) {
+  proved require @slots.has(slot)
   require full_at >= now
 
   @slots.store(slot, client, full_at, now)
@@ -64,19 +67,23 @@ pub inline fn Ledger.store(edit self, slot: Slot, client: u64, full_at: Int, now
   if slot.fills_first { @backlog.mark(pair) } else { @backlog.unmark(pair) }
 }
 
-// The buckets as they will be once the backlog is in them. It's for claims, and is never compiled.
-pub spec fn Ledger.settled(self) -> Slots {
-  var after = @slots
-  for charge in @backlog.charges[..@backlog.size] {
-    if after.find(charge.client, charge.tick) is some(slot) {
-      after.store(
-        slot,
-        charge.client,
-        max(after.full_at(slot), charge.tick) + charge.price,
-        charge.tick,
-      )
-    }
-  }
+// These are for claims, and are never compiled.
 
+// The buckets as they will be once the backlog is in them.
+pub spec fn Ledger.settled(self) -> Slots { @settled_up_to(@backlog.size) }
+
+spec fn Ledger.settled_up_to(self, count: Int) -> Slots {
+  require 0 <= count <= @backlog.size
+
+  if count == 0 { return @slots }
+  charged(@settled_up_to(count - 1), @backlog.charges[count - 1])
+}
+
+// This isn't a spec function, since those can't call code that may panic.
+fn charged(before: Slots, charge: Charge) -> Slots {
+  slot = before.find(charge.client, charge.tick) else return before
+  full_at = max(before.full_at(slot), charge.tick).checked_add(charge.price) else return before
+  var after = before
+  after.store(slot, charge.client, full_at, charge.tick)
   after
 }

@@ -28,7 +28,7 @@ pub type Capacity = slots.Capacity
 // How many units of allowance a request uses.
 pub type Cost = Int where it >= 0
 
-// The answer to a request. Only `proceed` changes the table.
+// The answer to a request. Only `proceed` changes what anyone owes.
 pub type Verdict =
   | proceed
   | wait(Duration)  // The client's allowance will cover the cost after this long.
@@ -78,7 +78,7 @@ pub inline fn RateTable.request(edit self, client: u64, cost: Cost, now: Micros)
   claim never allocates
 
   // Which answer is given.
-  tested claim (result is :over_burst) == (cost > @pace.burst)
+  claim (result is :over_burst) == (cost > @pace.burst)
   tested claim (result is :full(_)) == (cost <= @pace.burst and is_crowded_out)
   tested claim (result is :proceed) == (before.can_afford(client, cost, now) and not is_crowded_out)
 
@@ -96,12 +96,11 @@ pub inline fn RateTable.request(edit self, client: u64, cost: Cost, now: Micros)
   }
 
   // Only a request that proceeds is charged, and nobody else's debt is forgotten or added to.
-  tested claim result is :proceed
-    or (@clock == before.clock and identical(@ledger.settled(), before.ledger.settled()))
-  tested claim identical(@pace, before.pace)
+  claim identical(@pace, before.pace)
+  claim @clock == if result is :proceed { max(before.clock, now) } else { before.clock }
+  tested claim result is :proceed or identical(@ledger.settled(), before.ledger.settled())
   tested claim if result is :proceed {
-    @clock == max(before.clock, now)
-      and @debt(client, now) == before.debt(client, now) + cost * @pace.ticks_per_unit
+    @debt(client, now) == before.debt(client, now) + cost * @pace.ticks_per_unit
   }
 
   tested claim every other: u64 {
@@ -141,8 +140,11 @@ simd fn RateTable.request_from_buckets(edit self, client: u64, cost: Cost, now: 
 
   clock = max(@clock, now)
   tick = clock * @pace.ticks_per_micro
-  slot = @ledger.slots.find(client, tick)
-    else return :full(@pace.time_until(@ledger.slots.first_vacancy(client), now))
+  slot = @ledger.slots.find(client, tick) else {
+    vacant_at = @ledger.slots.first_vacancy(client)
+    if vacant_at <= tick { panic("a client that has no slot has no vacant one") }
+    return :full(@pace.time_until(vacant_at, now))
+  }
 
   // A vacant slot's tick is in the past, so a newcomer starts with a full allowance.
   full_at = max(@ledger.slots.full_at(slot), tick)

@@ -39,10 +39,9 @@ pub fn Slots.new(capacity: Capacity, max_debt: Debt, seed: u64) -> Slots {
 // Returns the slot that the client occupies, or else a vacant one in the emptier of its buckets.
 // Returns none if other clients occupy both buckets.
 pub inline fn Slots.find(self, client: u64, now: Now) -> Slot? {
+  claim if result is some(slot) { @has(slot) }
   tested claim (result is none) == (@is_absent(client, now) and @is_all_occupied(client, now))
-  tested claim if result is some(slot) {
-    slot.bucket < @buckets.size and @is_place_for(slot, client, now)
-  }
+  tested claim if result is some(slot) { @is_place_for(slot, client, now) }
 
   (first, second) = @buckets_of(client)
   (in_first, in_second) = @buckets.search(first, second, client, now)
@@ -71,13 +70,13 @@ pub inline fn Slots.find(self, client: u64, now: Now) -> Slot? {
 
 // Returns the tick in a slot, which is in the past if the slot is vacant.
 pub inline fn Slots.full_at(self, slot: Slot) -> Int {
-  proved require slot.bucket < @buckets.size
+  proved require @has(slot)
 
   @buckets.full_at(slot.bucket, slot.lane)
 }
 
 pub inline fn Slots.store(edit self, slot: Slot, client: u64, full_at: Int, now: Now) {
-  proved require slot.bucket < @buckets.size
+  proved require @has(slot)
   require full_at >= now
   spec before = old self
 
@@ -141,6 +140,8 @@ inline fn mix(value: u64, factor: u64) -> u64 { (value *% factor) ^ value.mul_hi
 inline fn scale(hash: u32, count: PairCount) -> Size { (Int(hash) * count) >> 32 }
 
 // The claims above are written in terms of these definitions, which are never compiled.
+
+pub spec fn Slots.has(self, slot: Slot) -> Bool { slot.bucket < @buckets.size }
 
 // Whether a slot is one of the 16 that a client can use.
 pub spec fn Slots.is_home(self, slot: Slot, client: u64) -> Bool {

@@ -26,7 +26,7 @@ fn units_granted(
   for request in requests {
     verdict = table.request(request.client, request.cost, request.now)
     if verdict is :proceed and request.client == client and request.now >= start {
-      granted += request.cost
+      granted = granted.checked_add(request.cost) else panic("far too much was granted")
     }
   }
 
