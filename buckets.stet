@@ -47,6 +47,8 @@ pub type Buckets {
     wide.size == 0 or narrow.size == 0,
     stale_groups != 0 or wide.size == 0,
     narrow.size <= group_bases.size * group_size
+  claim @group_bases.all(base => base <= @latest_base)
+  claim @narrow.size == 0 or @stale_groups == @group_bases.count(base => base != @latest_base)
 
 // Every tick starts at 0. None may be set more than `max_debt` ahead of the time.
 pub fn Buckets.new(size: Size, max_debt: Debt) -> Buckets {
@@ -119,12 +121,13 @@ pub inline fn Buckets.set(edit self, index: Size, lane: Lane, client: u64, full_
   }
 
   if full_at - @latest_base > i32.max_value() {
+    if full_at - now > max_narrow_debt { panic("no debt is longer than the limit allows") }
     @latest_base = now + base_lead
     @stale_groups = @group_bases.size
   }
 
   if @group_bases[index / group_size] != @latest_base { @rebase(index / group_size) }
-  offset = i32.of(full_at - @latest_base) else panic("no debt is longer than the limit allows")
+  offset = i32.of(full_at - @latest_base) else panic("time doesn't go backward")
   @narrow[index].clients[lane] = client
   @narrow[index].offsets[lane] = offset
 }
@@ -146,7 +149,7 @@ pub inline fn Buckets.prefetch(self, index: Size) {
 // Moves a group to the latest base. A tick that's too old for it becomes the oldest that isn't,
 // which has passed too.
 fn Buckets.rebase(edit self, group: Size) {
-  require group < @group_bases.size, @wide.size == 0
+  require group < @group_bases.size, @wide.size == 0, @group_bases[group] != @latest_base
 
   hint.no_inline()
   distance = @latest_base - @group_bases[group]
@@ -185,6 +188,9 @@ inline fn mask_of(is_set: fn(Lane) -> Bool) -> u32 {
 }
 
 // These are for claims, and are never compiled.
+
+// Whether a time is recent enough to be used. A new base forgets what came before its own time.
+pub spec fn Buckets.remembers(self, now: Int) -> Bool { @latest_base - base_lead <= now }
 
 pub spec fn Bucket.holds(self, lane: Lane, client: u64, now: Int) -> Bool {
   @clients[lane] == client and @full_at[lane] > now

@@ -81,14 +81,18 @@ pub inline fn Slots.store(edit self, slot: Slot, client: u64, full_at: Int, now:
   spec before = old self
 
   // Storing in the slot that `find` gave changes this client's tick, and nobody else's.
-  tested claim if before.is_sound(now) and before.is_place_for(slot, client, now) {
+  tested claim if before.remembers(now)
+      and before.is_sound(now)
+      and before.is_place_for(slot, client, now) {
     @is_sound(now) and @due(client, now) == full_at and every other: u64 {
       other == client or @due(other, now) == before.due(other, now)
     }
   }
 
   tested claim every bound: Int {
-    if before.is_all_due_by(bound) and full_at <= bound { @is_all_due_by(bound) }
+    if before.remembers(now) and before.is_all_due_by(bound) and full_at <= bound {
+      @is_all_due_by(bound)
+    }
   }
 
   @buckets.set(slot.bucket, slot.lane, client, full_at, now)
@@ -142,6 +146,8 @@ inline fn scale(hash: u32, count: PairCount) -> Size { (Int(hash) * count) >> 32
 // The claims above are written in terms of these definitions, which are never compiled.
 
 pub spec fn Slots.has(self, slot: Slot) -> Bool { slot.bucket < @buckets.size }
+
+pub spec fn Slots.remembers(self, now: Int) -> Bool { @buckets.remembers(now) }
 
 // Whether a slot is one of the 16 that a client can use.
 pub spec fn Slots.is_home(self, slot: Slot, client: u64) -> Bool {

@@ -87,6 +87,7 @@ fn next_time(edit rng: Rng, now: Micros, step: Int) -> Micros {
 }
 
 test "any traffic, under any kind of limit" (seed: u64) {
+  set_time_limit(120s)
   var rng = random.new(seed)
   limit = limits[rng.below(limits.size)]
   capacity = 1 + rng.below(1 << rng.below(11))
