@@ -12,6 +12,7 @@
 4. A request within the allowance proceeds, unless it's from a newcomer whose two buckets hold only clients who still owe time. That newcomer is told that the table is full.
 5. A client who is told to wait can afford its request after exactly that long, and no sooner.
 6. A request never allocates memory, and never panics.
+7. The index of heavy debtors and the backlog of charges change no answer. Each is the one that the plain table in tests/plain gives.
 
 ## Other rules
 - A new client starts with its whole burst, and a request is granted in full or not at all.

@@ -30,7 +30,7 @@ demo/main.stet is a longer example. Build it with `stet build demo/main.stet -o 
 
 | Call | What it does |
 |-|-|
-| `RateTable.new(limit, capacity, seed)` | Allocates about 26 bytes for each client of the capacity. It fails with a `BadLimit` if the limit is out of range. |
+| `RateTable.new(limit, capacity, seed)` | Allocates about 20 bytes for each client of the capacity, or 26 if a burst is very long (see Speed). It fails with a `BadLimit` if the limit is out of range. |
 | `request(client, cost, now)` | Charges the cost, or says why not. `client` is any u64, and `now` is in microseconds. |
 | `prefetch(client)` | Starts loading the client's buckets. In a batch, call it about eight requests ahead. |
 
@@ -42,20 +42,35 @@ demo/main.stet is a longer example. Build it with `stet build demo/main.stet -o 
 - **Ranges.** Every moment has to fit in 64 bits, so a rate can be up to a billion units a second, a whole burst has to recover within four years, and `now` is from 0 to 2^53. A capacity is from 1 to 2^32, and a cost isn't negative. The types of those last three are checked where you call, and a value outside them panics, so convert outside input with `Micros.of`, `Capacity.of` or `Cost.of`.
 
 ## Speed
-These are from bench/main.stet, on one core of a Xeon server, with 20 million requests.
+Most requests are answered without waiting for a bucket to come from memory, and the answers are just what they would have been.
+- Clients who owe over half a burst are copied into a small index, and are told to wait from there.
+- Anyone else can afford up to half a burst. Such a request proceeds at once, and its charge is written a few requests later, with up to 15 others.
+
+bench/busy.stet sends a busy service's traffic to a table for five million clients, and half of it comes from 50,000 clients who are mostly told to wait. On one core of a shared Xeon server, **a request takes 33 to 41 ns, and the program peaks at 97 MB.** Reading the buckets for every request took 87 to 106 ns, and 125 MB.
+
+A request does read its buckets if it costs over half a burst, if its first bucket is full, or if more than about 3% of the capacity owe over half a burst at once. That's where `prefetch` helps. The loads in bench/main.stet are of that kind, with bursts of 1 and 2, and 20 million requests.
 
 | Capacity | Memory | A request | With `prefetch` |
 |-|-|-|-|
-| 10,000 | 256 KB | 13 to 23 ns | the same |
-| 1 million | 26 MB | 41 to 52 ns | 15 to 24 ns |
-| 5 million | 128 MB | 75 to 92 ns | 27 to 37 ns |
+| 10,000 | 200 KB | 18 to 31 ns | the same |
+| 1 million | 20 MB | 48 to 59 ns | 20 to 35 ns |
+| 5 million | 99 MB | 92 to 109 ns | 32 to 43 ns |
+
+Timestamps take 32 bits if a whole burst recovers within 62 minutes, and otherwise 64. For a rate that isn't a whole number of microseconds for each unit, divide that time by the denominator, so it's about 9 minutes at 7 units a second. Short timestamps count from a base that moves as time passes. The first write to a group of 32 buckets after that adds about 250 ns.
 
 ## What's proved
+Of the table that you call, only these are proved:
+- The rate that it works out is never faster than the limit's, and a new table starts with nobody in debt.
+- `over_burst` is answered exactly when the cost is over the burst.
+- A refused request never moves the table's clock.
+- `request` never allocates, and none of its indexes or sums can go out of range. It does have a few explicit panics, for states that should be impossible. That it never reaches them is only tested.
+
+The rules below are proved of the plain version in tests/plain, which reads and writes the buckets for every request. **For the table that you call, they're only tested,** as claims that are checked while the tests run, and by comparing each answer with the plain version's. That includes 40 million requests through a built program.
 - Whatever requests are made, no client is granted more than its burst plus its rate over any stretch of time. If times arrive out of order, the stretch runs to the latest one so far.
-- A refused request changes nothing at all.
+- A refused request changes nothing that anyone owes.
 - A request that proceeds is charged exactly its cost. No request changes what another client owes, so nobody who owes time is evicted.
 - A request is told that the table is full exactly when its cost is within the burst, its client owes nothing, and all 16 of that client's slots hold clients who owe time. Any other request that the allowance covers proceeds.
 - A wait is exact to the microsecond: the allowance covers the cost then, and no sooner. Likewise, the time that comes with `full` is when the first of the 16 slots recovers. Requests that are made meanwhile may use that allowance or take that slot.
-- `request` never allocates and never panics.
+- `request` never panics.
 
-The proofs say that the table's rate is never faster than the limit's. That it's exact or within 0.2% is only tested. So are which limits `new` accepts, how evenly the hash spreads clients, and sharing between cores. The tests also compare the table with a plain token bucket, and run five million clients at once through a built program.
+That the rate is exact or within 0.2% is only tested. So are which limits `new` accepts, how evenly the hash spreads clients, and sharing between cores. The tests also compare the table with a plain token bucket, and run five million clients at once through a built program.

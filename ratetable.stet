@@ -158,7 +158,7 @@ simd fn RateTable.request_from_buckets(edit self, client: u64, cost: Cost, now: 
 }
 
 // Starts loading a client's buckets into the processor's cache, and changes no answer. In a batch,
-// call it about eight requests ahead, since a large table spends most of its time on memory.
+// call it about eight requests ahead, if many of them have to read their buckets.
 pub inline fn RateTable.prefetch(self, client: u64) { @ledger.slots.prefetch(client) }
 
 // The claims above are written in terms of these definitions, which are never compiled.
