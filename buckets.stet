@@ -5,7 +5,6 @@
 // any base, and moving all of the buckets to a new one would hold up a request for too long. So
 // they move in small groups, each when it's next written to.
 
-import hint
 import ./pace { Debt, Now }
 
 pub const bucket_size = 8
@@ -41,7 +40,7 @@ pub type Buckets {
   group_bases: List<Base>,
   latest_base: Base,
   // While this is 0, the groups' bases needn't be read. Wide buckets count as one stale group.
-  stale_groups: Int,
+  stale_groups: Size,
 }
   where wide.size + narrow.size == size,
     wide.size == 0 or narrow.size == 0,
@@ -136,7 +135,6 @@ pub inline fn Buckets.prefetch(self, index: Size) {
   require index < @size
 
   if @wide.size > 0 {
-    hint.cold_path()
     @wide.prefetch(index)
     return
   }
@@ -149,9 +147,8 @@ pub inline fn Buckets.prefetch(self, index: Size) {
 // Moves a group to the latest base. A tick that's too old for it becomes the oldest that isn't,
 // which has passed too.
 fn Buckets.rebase(edit self, group: Size) {
-  require group < @group_bases.size, @wide.size == 0, @group_bases[group] != @latest_base
+  require group < @group_bases.size, @narrow.size > 0, @group_bases[group] != @latest_base
 
-  hint.no_inline()
   distance = @latest_base - @group_bases[group]
   if distance < 0 { panic("time doesn't go backward") }
   for index in group * group_size..min((group + 1) * group_size, @narrow.size) {

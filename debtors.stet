@@ -4,7 +4,6 @@
 // the processor's cache. It only repeats what the buckets say. It can run out of room, and then it
 // admits that it doesn't know. If that keeps happening it only costs time, so it pauses.
 
-import hint
 import masks
 import ./pace { Debt, Now }
 import ./slots { Capacity }
@@ -67,7 +66,6 @@ pub inline fn Debtors.standing(self, client: u64, now: Now) -> Standing {
   if matches != 0 {
     entry = @entries[set][matches.trailing_zeros()]
     if entry.client == client and entry.full_at > light_until { return :heavy(entry.full_at) }
-    hint.cold_path()
   }
 
   if @left_out[set] > light_until { :unknown } else { :light }
@@ -80,7 +78,6 @@ pub inline fn Debtors.record(edit self, client: u64, full_at: Int, now: Now) {
 }
 
 fn Debtors.record_heavy(edit self, client: u64, full_at: Int, now: Now) {
-  hint.no_inline()
   light_until = now + @max_light_debt
   (set, tag) = @place_of(client)
   var lanes = @tagged(set, tag)

@@ -14,7 +14,6 @@ part proofs/promise
 // A service calls this on every request, so each index and sum has to be proved safe.
 must only panic explicitly
 
-import hint
 import ./backlog { Charge }
 import ./ledger { Ledger }
 import ./pace { Pace }
@@ -119,7 +118,6 @@ pub inline fn RateTable.request(edit self, client: u64, cost: Cost, now: Micros)
       affordable_at = @pace.affordable_at(full_at, cost)
       if affordable_at > tick { return :wait(@pace.time_until(affordable_at, now)) }
 
-      hint.cold_path()
       @ledger.announce(client, full_at + price, tick)
     }
     :light => {}

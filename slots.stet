@@ -4,7 +4,6 @@
 // tick is in the future, so nothing ever has to be removed. That relies on `now` never decreasing
 // from one store to the next.
 
-import hint
 import ./buckets { Buckets, Lane, bucket_size }
 import ./pace { Debt, Now }
 
@@ -102,7 +101,6 @@ pub inline fn Slots.store(edit self, slot: Slot, client: u64, full_at: Int, now:
 pub fn Slots.first_vacancy(self, client: u64) -> Int {
   claim not @is_all_occupied(client, result) and @is_all_occupied(client, result - 1)
 
-  hint.no_inline()
   (first, second) = @buckets_of(client)
   in_first = @buckets.get(first).full_at
   in_second = @buckets.get(second).full_at
