@@ -4,6 +4,8 @@
 // that it spends pushes that moment later. Moments are counted in ticks, whose length is chosen for
 // each limit, so that a rate such as 3 a second loses nothing to rounding.
 
+part proofs/pace
+
 // A time in microseconds, on any clock that doesn't go backward. The range is about 285 years, and
 // holds every value of Clock.monotonic_micros().
 pub type Micros = Int where 0 <= it <= max_micros
@@ -50,7 +52,12 @@ pub type Pace {
 
 // Returns the pace that's closest to the limit's rate without being faster.
 pub fn Pace.new(limit: Limit) -> Pace fails BadLimit {
-  claim if succeeds { result.is_within(limit) }
+  claim never panics
+  claim if succeeds { result.is_within(limit) and result.is_close_to(limit) }
+  claim (fails :not_positive) == not limit.is_positive()
+  claim (fails :too_fast) == (limit.is_positive() and limit.is_too_fast())
+  claim if fails :too_slow { limit.may_be_too_slow() }
+  claim if succeeds { not limit.is_too_slow() }
 
   units = i128(limit.units)
   period = i128(limit.per.micros())
@@ -58,7 +65,13 @@ pub fn Pace.new(limit: Limit) -> Pace fails BadLimit {
   if units > period * max_ticks_per_micro { fail :too_fast }
 
   (ticks_per_micro, ticks_per_unit) = closest_ticks(units, period)
-  if ticks_per_unit > max_recovery_micros * ticks_per_micro / limit.burst { fail :too_slow }
+  proof closest_is_close(units, period, ticks_per_micro, ticks_per_unit)
+  proof closest_is_exact(units, period, ticks_per_micro, ticks_per_unit)
+  if ticks_per_unit > max_recovery_micros * ticks_per_micro / limit.burst {
+    proof too_slow_in_micros(units, period, limit.burst, ticks_per_micro, ticks_per_unit)
+    fail :too_slow
+  }
+
   Pace { ticks_per_micro, ticks_per_unit: Int(ticks_per_unit), burst: limit.burst }
 }
 
@@ -67,11 +80,31 @@ pub fn Pace.new(limit: Limit) -> Pace fails BadLimit {
 fn closest_ticks(units: i128, period: i128) -> (TicksPerMicro, i128) {
   require 1 <= units <= Int.max_value(), 1 <= period <= 1 << 60
   claim period * result.0 <= units * result.1
+  claim every other in 1..=max_ticks_per_micro {
+    result.1 * other <= share(units, period, other) * result.0
+  }
 
   var best_per_micro: TicksPerMicro = 1, best_per_unit = (period + units - 1) / units
   for per_micro in 2..=max_ticks_per_micro {
+    invariant every other in 1..per_micro {
+      best_per_unit * other <= share(units, period, other) * best_per_micro
+    }
+
     per_unit = (period * per_micro + units - 1) / units
     if per_unit * best_per_micro < best_per_unit * per_micro {
+      prove every other in 1..per_micro {
+        per_unit * other <= share(units, period, other) * per_micro
+      } by {
+        fractions_in_order(
+          per_unit,
+          per_micro,
+          best_per_unit,
+          best_per_micro,
+          share(units, period, other),
+          other,
+        )
+      }
+
       best_per_micro = per_micro
       best_per_unit = per_unit
     }
@@ -101,10 +134,41 @@ pub inline fn Pace.time_until(self, tick: Int, now: Micros) -> Duration {
   (micros - now) * 1us
 }
 
+// The claims above are written in terms of these definitions, which are never compiled. They spell
+// out README.md's numbers, so that a change to a constant can't change them too.
+
 // Whether this pace has the limit's burst, and a rate that's no faster.
 pub spec fn Pace.is_within(self, limit: Limit) -> Bool {
   @burst == limit.burst
     and limit.units >= 1
     and limit.per.micros() >= 1
     and limit.per.micros() * @ticks_per_micro <= limit.units * @ticks_per_unit
+}
+
+// Whether this pace is at most 0.2% slower than the limit, and no slower if that can be helped.
+pub spec fn Pace.is_close_to(self, limit: Limit) -> Bool {
+  asked = limit.units * @ticks_per_unit
+  given = limit.per.micros() * @ticks_per_micro
+  1000 * given >= 998 * asked and (given == asked or not limit.is_round())
+}
+
+pub spec fn Limit.is_positive(self) -> Bool { @units > 0 and @per > 0s and @burst > 0 }
+
+// Whether the units are at most 1,000, or reduce to that as a fraction of the microseconds.
+spec fn Limit.is_round(self) -> Bool {
+  @units > 0 and (@units <= 1000 or any n in 1..=1000 { @per.micros() * n % @units == 0 })
+}
+
+// Over a billion units a second.
+pub spec fn Limit.is_too_fast(self) -> Bool { @units * 1_000_000 > 1_000_000_000 * @per.micros() }
+
+// A whole burst takes over four years to recover.
+pub spec fn Limit.is_too_slow(self) -> Bool {
+  @burst * @per.micros() > @units * (1461 * 24h).micros()
+}
+
+// It's too slow, or could be once its rate has been rounded.
+pub spec fn Limit.may_be_too_slow(self) -> Bool {
+  @is_too_slow()
+    or (not @is_round() and 1000 * @burst * @per.micros() > 998 * @units * (1461 * 24h).micros())
 }

@@ -51,7 +51,17 @@ pub unique type RateTable {
 // or 26 if a burst is very long. The seed decides which clients share buckets, so it should be
 // random and secret.
 pub fn RateTable.new(limit: Limit, capacity: Capacity, seed: u64) -> RateTable fails BadLimit {
-  claim if succeeds { result.pace.is_within(limit) and result.clock == 0 }
+  // Which limits are refused, and why.
+  claim (fails :not_positive) == not limit.is_positive()
+  claim (fails :too_fast) == (limit.is_positive() and limit.is_too_fast())
+  claim if fails :too_slow { limit.may_be_too_slow() }
+  claim if succeeds { not limit.is_too_slow() }
+
+  claim if succeeds {
+    result.pace.is_within(limit) and result.pace.is_close_to(limit)
+  }
+
+  claim if succeeds { result.clock == 0 }
   claim if succeeds {
     every client: u64 {
       result.debt(client, 0) == 0 and not result.has_no_vacancy(client, 0)

@@ -1,0 +1,82 @@
+// Why the best length of tick is good enough.
+part of pace
+
+// How many ticks a unit takes, rounded up, if there are `per_micro` of them in a microsecond.
+spec fn share(units: Int, period: Int, per_micro: Int) -> Int {
+  require units >= 1, period >= 1, per_micro >= 1
+  claim (result - 1) * units < period * per_micro <= result * units
+
+  (period * per_micro + units - 1) / units
+}
+
+spec fn is_closest(units: Int, period: Int, per_micro: Int, per_unit: Int) -> Bool {
+  units >= 1 and period >= 1 and per_micro >= 1 and every other in 1..=max_ticks_per_micro {
+    per_unit * other <= share(units, period, other) * per_micro
+  }
+}
+
+// If a/b <= c/d <= e/f, then a/b <= e/f.
+proof fn fractions_in_order(a: Int, b: Int, c: Int, d: Int, e: Int, f: Int) {
+  require b > 0, d > 0, f > 0, a * d <= c * b, c * f <= e * d
+  claim a * f <= e * b
+
+  prove a * d * f <= c * b * f
+  prove c * f * b <= e * d * b
+  prove (a * f) * d <= (e * b) * d
+}
+
+// Take the most whole ticks that a unit could last, and the most ticks in a microsecond that go
+// with that. There are at least 500 of those, so rounding them down loses at most one part in 501.
+proof fn closest_is_close(units: Int, period: Int, per_micro: Int, per_unit: Int) {
+  require is_closest(units, period, per_micro, per_unit), units <= period * max_ticks_per_micro
+  claim 1000 * (period * per_micro) >= 998 * (units * per_unit)
+
+  whole = period * max_ticks_per_micro / units
+  prove whole >= 1
+  prove whole * units <= 1000 * period < (whole + 1) * units
+  prove whole * units >= 500 * period
+  other = whole * units / period
+  prove other * period <= whole * units < (other + 1) * period
+  prove 500 <= other <= 1000
+  prove share(units, period, other) <= whole
+  prove per_unit * other <= share(units, period, other) * per_micro
+  prove per_unit * other <= whole * per_micro
+  prove whole * (998 * units) <= (1000 * period) * other
+  fractions_in_order(per_unit, per_micro, whole, other, 1000 * period, 998 * units)
+}
+
+proof fn closest_is_exact(units: Int, period: Int, per_micro: Int, per_unit: Int) {
+  require is_closest(units, period, per_micro, per_unit)
+  claim if units <= 1000 or any n in 1..=1000 { period * n % units == 0 } {
+    units * per_unit <= period * per_micro
+  }
+
+  prove every n in 1..=1000 {
+    if period * n % units == 0 { units * per_unit <= period * per_micro }
+  } by {
+    prove share(units, period, n) * units == period * n
+    fractions_in_order(per_unit, per_micro, share(units, period, n), n, period, units)
+  }
+
+  if units <= 1000 { prove period * units % units == 0 }
+}
+
+// A burst that takes too many ticks takes too many microseconds, give or take the rounding.
+proof fn too_slow_in_micros(units: Int, period: Int, burst: Int, per_micro: Int, per_unit: Int) {
+  require units >= 1, period >= 1, burst >= 1, per_micro >= 1
+  require per_unit * burst > max_recovery_micros * per_micro
+  claim if units * per_unit <= period * per_micro { burst * period > units * max_recovery_micros }
+  claim if 998 * (units * per_unit) <= 1000 * (period * per_micro) {
+    1000 * burst * period > 998 * units * max_recovery_micros
+  }
+
+  prove units * per_unit * burst > units * max_recovery_micros * per_micro
+
+  if units * per_unit <= period * per_micro {
+    prove units * per_unit * burst <= period * per_micro * burst
+  }
+
+  if 998 * (units * per_unit) <= 1000 * (period * per_micro) {
+    prove 998 * units * per_unit * burst <= 1000 * period * per_micro * burst
+  }
+}
