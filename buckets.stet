@@ -41,6 +41,8 @@ pub type Buckets {
   latest_base: Base,
   // While this is 0, the groups' bases needn't be read. Wide buckets count as one stale group.
   stale_groups: Size,
+  // What was last set in each slot. The program doesn't keep this, and it's only here for claims.
+  pub readonly written: ProofOnly<List<Bucket>>,
 }
   where wide.size + narrow.size == size,
     wide.size == 0 or narrow.size == 0,
@@ -48,10 +50,24 @@ pub type Buckets {
     narrow.size <= group_bases.size * group_size
   claim @group_bases.all(base => base <= @latest_base)
   claim @narrow.size == 0 or @stale_groups == @group_bases.count(base => base != @latest_base)
+  claim @written.size == @size
+  // Every slot has what was written there, whatever has happened to the bases since.
+  claim every index in 0..@wide.size { @wide[index] == @written[index] }
+  claim every index in 0..@narrow.size, lane in 0..bucket_size {
+    @narrow[index].clients[lane] == @written[index].clients[lane]
+      and reads_back(
+        @group_bases[index / group_size] + @narrow[index].offsets[lane],
+        @written[index].full_at[lane],
+        @latest_base - base_lead,
+      )
+  }
 
 // Every tick starts at 0. None may be set more than `max_debt` ahead of the time.
 pub fn Buckets.new(size: Size, max_debt: Debt) -> Buckets {
-  claim result.size == size
+  claim result.size == size and result.remembers(0) and max_debt <= result.max_debt()
+  claim every bucket in result.written {
+    bucket.clients == [0; bucket_size] and bucket.full_at == [0; bucket_size]
+  }
 
   narrow_size = if max_debt <= max_narrow_debt { size } else { 0 }
   clients = [u64(0); bucket_size]
@@ -62,12 +78,17 @@ pub fn Buckets.new(size: Size, max_debt: Debt) -> Buckets {
     group_bases: List<Base>.filled(narrow_size.ceil_div(group_size), 0),
     latest_base: 0,
     stale_groups: Int(narrow_size == 0),
+    written: proof_only(List.filled(size, Bucket { clients, full_at: [0; bucket_size] })),
   }
 }
 
 // A tick that had passed by the time of a later `set` may read as a later one, up to that time.
 pub inline fn Buckets.get(self, index: Size) -> Bucket {
   require index < @size
+  claim every lane in 0..bucket_size {
+    result.clients[lane] == @written[index].clients[lane]
+      and reads_back(result.full_at[lane], @written[index].full_at[lane], @forgotten_until())
+  }
 
   if @wide.size > 0 { return @wide[index] }
 
@@ -86,6 +107,10 @@ pub inline fn Buckets.search(
   now: Now,
 ) -> (Masks, Masks) {
   require first < @size, second < @size
+  claim if @remembers(now) {
+    result.0.describes(@written[first], client, now)
+      and result.1.describes(@written[second], client, now)
+  }
 
   if @stale_groups == 0 and i32.of(now - @latest_base) is some(offset) {
     return (@narrow[first].search(client, offset), @narrow[second].search(client, offset))
@@ -97,6 +122,7 @@ pub inline fn Buckets.search(
 // Returns one of the ticks that `get` would.
 pub inline fn Buckets.full_at(self, index: Size, lane: Lane) -> Int {
   require index < @size
+  claim reads_back(result, @written[index].full_at[lane], @forgotten_until())
 
   if @stale_groups == 0 { return @latest_base + @narrow[index].offsets[lane] }
   if @wide.size > 0 { return @wide[index].full_at[lane] }
@@ -106,16 +132,26 @@ pub inline fn Buckets.full_at(self, index: Size, lane: Lane) -> Int {
 // The tick mustn't be before `now`, which mustn't decrease from one call to the next.
 pub inline fn Buckets.set(edit self, index: Size, lane: Lane, client: u64, full_at: Int, now: Now) {
   require index < @size, full_at >= now
+  proved require @remembers(now), full_at - now <= @max_debt()
+  spec before = old self
+  spec written =
+    before.written.with_item_at(index, before.written[index].with_slot(lane, client, full_at))
+
+  claim never panics
+  claim @written == written
+  claim @remembers(now) and @max_debt() == before.max_debt()
 
   if @stale_groups == 0 and i32.of(full_at - @latest_base) is some(offset) {
     @narrow[index].clients[lane] = client
     @narrow[index].offsets[lane] = offset
+    @written = proof_only(written)
     return
   }
 
   if @wide.size > 0 {
     @wide[index].clients[lane] = client
     @wide[index].full_at[lane] = full_at
+    @written = proof_only(written)
     return
   }
 
@@ -129,6 +165,7 @@ pub inline fn Buckets.set(edit self, index: Size, lane: Lane, client: u64, full_
   offset = i32.of(full_at - @latest_base) else panic("time doesn't go backward")
   @narrow[index].clients[lane] = client
   @narrow[index].offsets[lane] = offset
+  @written = proof_only(written)
 }
 
 pub inline fn Buckets.prefetch(self, index: Size) {
@@ -148,10 +185,28 @@ pub inline fn Buckets.prefetch(self, index: Size) {
 // which has passed too.
 fn Buckets.rebase(edit self, group: Size) {
   require group < @group_bases.size, @narrow.size > 0, @group_bases[group] != @latest_base
+  spec before = old self
+
+  claim never panics
+  claim @written == before.written and @latest_base == before.latest_base
+  claim @group_bases == before.group_bases.with_item_at(group, @latest_base)
+  claim @narrow.size == before.narrow.size
 
   distance = @latest_base - @group_bases[group]
   if distance < 0 { panic("time doesn't go backward") }
   for index in group * group_size..min((group + 1) * group_size, @narrow.size) {
+    invariant @narrow.size == before.narrow.size
+    invariant every at in 0..@narrow.size, lane in 0..bucket_size {
+      was = before.narrow[at].offsets[lane]
+      @narrow[at].clients[lane] == before.narrow[at].clients[lane]
+        and @narrow[at].offsets[lane]
+          == if group * group_size <= at < index {
+            max(was - distance, i32.min_value())
+          } else {
+            was
+          }
+    }
+
     for edit offset in @narrow[index].offsets {
       offset = i32(max(offset - distance, i32.min_value()))
     }
@@ -162,6 +217,8 @@ fn Buckets.rebase(edit self, group: Size) {
 }
 
 inline fn Bucket.search(self, client: u64, now: Int) -> Masks {
+  claim result.describes(self, client, now)
+
   Masks {
     occupied: mask_of(lane => @full_at[lane] > now),
     naming: mask_of(lane => @clients[lane] == client),
@@ -169,6 +226,12 @@ inline fn Bucket.search(self, client: u64, now: Int) -> Masks {
 }
 
 inline fn NarrowBucket.search(self, client: u64, now: i32) -> Masks {
+  claim result.occupied <= 0xff and result.naming <= 0xff
+  claim every lane in 0..bucket_size {
+    has_bit32(result.occupied, lane) == (@offsets[lane] > now)
+      and has_bit32(result.naming, lane) == (@clients[lane] == client)
+  }
+
   Masks {
     occupied: mask_of(lane => @offsets[lane] > now),
     naming: mask_of(lane => @clients[lane] == client),
@@ -176,6 +239,9 @@ inline fn NarrowBucket.search(self, client: u64, now: i32) -> Masks {
 }
 
 inline fn mask_of(is_set: fn(Lane) -> Bool) -> u32 {
+  claim result <= 0xff
+  claim every lane in 0..bucket_size { has_bit32(result, lane) == is_set(lane) }
+
   var mask: u32 = 0
   for lane in 0..bucket_size {
     mask |= if is_set(lane) { u32(1) << lane } else { 0 }
@@ -186,8 +252,35 @@ inline fn mask_of(is_set: fn(Lane) -> Bool) -> u32 {
 
 // These are for claims, and are never compiled.
 
-// Whether a time is recent enough to be used. A new base forgets what came before its own time.
-pub spec fn Buckets.remembers(self, now: Int) -> Bool { @latest_base - base_lead <= now }
+// A new base forgets what came before its own time.
+pub spec fn Buckets.forgotten_until(self) -> Int { @latest_base - base_lead }
+
+// Whether a time is recent enough to be used.
+pub spec fn Buckets.remembers(self, now: Int) -> Bool { @forgotten_until() <= now }
+
+// How far ahead of the time a tick can be set.
+pub spec fn Buckets.max_debt(self) -> Int {
+  if @narrow.size > 0 { max_narrow_debt } else { Int.max_value() }
+}
+
+// A tick reads back exactly, unless it's been forgotten. Then it reads as another that has.
+pub spec fn reads_back(read: Int, written: Int, forgotten_until: Int) -> Bool {
+  read == written or written <= read <= forgotten_until
+}
+
+pub spec fn Masks.describes(self, bucket: Bucket, client: u64, now: Int) -> Bool {
+  @occupied <= 0xff and @naming <= 0xff and every lane in 0..bucket_size {
+    has_bit32(@occupied, lane) == (bucket.full_at[lane] > now)
+      and has_bit32(@naming, lane) == (bucket.clients[lane] == client)
+  }
+}
+
+pub spec fn Bucket.with_slot(self, lane: Lane, client: u64, full_at: Int) -> Bucket {
+  var after = self
+  after.clients[lane] = client
+  after.full_at[lane] = full_at
+  after
+}
 
 pub spec fn Bucket.holds(self, lane: Lane, client: u64, now: Int) -> Bool {
   @clients[lane] == client and @full_at[lane] > now
