@@ -286,6 +286,42 @@ pub spec fn Bucket.holds(self, lane: Lane, client: u64, now: Int) -> Bool {
   @clients[lane] == client and @full_at[lane] > now
 }
 
+pub spec fn Bucket.has(self, client: u64, now: Int) -> Bool {
+  any lane in 0..bucket_size { @holds(lane, client, now) }
+}
+
+pub spec fn Bucket.is_full(self, now: Int) -> Bool {
+  every lane in 0..bucket_size { @full_at[lane] > now }
+}
+
+// How many of a bucket's slots are occupied.
+pub spec fn Bucket.load(self, now: Int) -> Int {
+  var count = 0
+  for lane in 0..bucket_size { count += Int(@full_at[lane] > now) }
+  count
+}
+
+// The first lane that has the client, or else the first that's vacant.
+pub spec fn Bucket.lane_for(self, client: u64, now: Int) -> Lane {
+  opaque
+
+  claim if @has(client, now) {
+    @holds(result, client, now) and every lane in 0..result { not @holds(lane, client, now) }
+  } else if not @is_full(now) {
+    @full_at[result] <= now and every lane in 0..result { @full_at[lane] > now }
+  }
+
+  for lane in 0..bucket_size {
+    if @holds(lane, client, now) { return lane }
+  }
+
+  for lane in 0..bucket_size {
+    if @full_at[lane] <= now { return lane }
+  }
+
+  0
+}
+
 // When a client's allowance will be full, going by a bucket's first few lanes.
 pub spec fn Bucket.due(self, client: u64, now: Int, lanes: Int) -> Int {
   require 0 <= lanes <= bucket_size

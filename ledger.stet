@@ -4,7 +4,7 @@
 import ./backlog { Backlog, Charge }
 import ./debtors { Debtors }
 import ./pace { Debt, Now }
-import ./slots { Capacity, Slot, Slots }
+import ./slots { Capacity, Contents, Slot, Slots }
 
 pub type Ledger {
   // These two leave out the backlog, so they may be behind for a client whose bucket is marked.
@@ -70,20 +70,16 @@ pub inline fn Ledger.store(edit self, slot: Slot, client: u64, full_at: Int, now
 // These are for claims, and are never compiled.
 
 // The buckets as they will be once the backlog is in them.
-pub spec fn Ledger.settled(self) -> Slots { @settled_up_to(@backlog.size) }
+pub spec fn Ledger.settled(self) -> Contents { @settled_up_to(@backlog.size) }
 
-spec fn Ledger.settled_up_to(self, count: Int) -> Slots {
+spec fn Ledger.settled_up_to(self, count: Int) -> Contents {
   require 0 <= count <= @backlog.size
 
-  if count == 0 { return @slots }
+  if count == 0 { return @slots.contents() }
   charged(@settled_up_to(count - 1), @backlog.charges[count - 1])
 }
 
-// This isn't a spec function, since those can't call code that may panic.
-fn charged(before: Slots, charge: Charge) -> Slots {
-  slot = before.find(charge.client, charge.tick) else return before
-  full_at = max(before.full_at(slot), charge.tick).checked_add(charge.price) else return before
-  var after = before
-  after.store(slot, charge.client, full_at, charge.tick)
-  after
+pub spec fn charged(before: Contents, charge: Charge) -> Contents {
+  full_at = before.due(charge.client, charge.tick) + charge.price
+  before.with_due(charge.client, min(full_at, Int.max_value()), charge.tick)
 }

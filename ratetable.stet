@@ -42,7 +42,7 @@ pub unique type RateTable {
   // slot that had recovered by then may have been reused.
   clock: Micros,
 }
-  tested claim @ledger.settled().remembers(@clock * @pace.ticks_per_micro)
+  tested claim @ledger.slots.remembers(@clock * @pace.ticks_per_micro)
   tested claim @ledger.settled().is_sound(@clock * @pace.ticks_per_micro)
   tested claim @ledger.settled()
     .is_all_due_by(@clock * @pace.ticks_per_micro + @pace.burst * @pace.ticks_per_unit)

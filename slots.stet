@@ -4,7 +4,9 @@
 // tick is in the future, so nothing ever has to be removed. That relies on `now` never decreasing
 // from one store to the next.
 
-import ./buckets { Buckets, Lane, bucket_size }
+part contents, proofs/slots
+
+import ./buckets { Bucket, Buckets, Lane, Masks, bucket_size }
 import ./pace { Debt, Now }
 
 // The table has 16 slots for every 10 clients that it's meant to hold. At that load, a few
@@ -29,7 +31,9 @@ pub type Slot {
 }
 
 pub fn Slots.new(capacity: Capacity, max_debt: Debt, seed: u64) -> Slots {
-  claim result.is_sound(0) and result.is_all_due_by(0)
+  claim result.remembers(0) and max_debt <= result.max_debt()
+  claim result.contents().is_blank()
+  claim result.seed == seed and result.pairs == capacity.ceil_div(clients_per_pair)
 
   pairs = capacity.ceil_div(clients_per_pair)
   Slots { buckets: Buckets.new(2 * pairs, max_debt), pairs, seed }
@@ -38,9 +42,11 @@ pub fn Slots.new(capacity: Capacity, max_debt: Debt, seed: u64) -> Slots {
 // Returns the slot that the client occupies, or else a vacant one in the emptier of its buckets.
 // Returns none if other clients occupy both buckets.
 pub inline fn Slots.find(self, client: u64, now: Now) -> Slot? {
-  claim if result is some(slot) { @has(slot) }
-  tested claim (result is none) == (@is_absent(client, now) and @is_all_occupied(client, now))
-  tested claim if result is some(slot) { @is_place_for(slot, client, now) }
+  proved require @remembers(now)
+  spec contents = @contents()
+
+  claim (result is none) == contents.is_crowded_out(client, now)
+  claim if result is some(slot) { @has(slot) and contents.is_place_for(slot, client, now) }
 
   (first, second) = @buckets_of(client)
   (in_first, in_second) = @buckets.search(first, second, client, now)
@@ -58,8 +64,11 @@ pub inline fn Slots.find(self, client: u64, now: Now) -> Slot? {
   }
 
   choices = if own != 0 { own } else { vacant }
+  proof choices_are_right(contents, client, now, in_first, in_second, own, vacant)
   if choices == 0 { return none }
   bit = choices.trailing_zeros()
+  proof first_choice_is_place(contents, client, now, choices)
+  proof fills_all_bits(in_first.occupied, bit)
   Slot {
     bucket: if bit < bucket_size { first } else { second },
     lane: bit % bucket_size,
@@ -70,28 +79,22 @@ pub inline fn Slots.find(self, client: u64, now: Now) -> Slot? {
 // Returns the tick in a slot, which is in the past if the slot is vacant.
 pub inline fn Slots.full_at(self, slot: Slot) -> Int {
   proved require @has(slot)
+  claim buckets.reads_back(result, @contents().full_at(slot), @buckets.forgotten_until())
 
   @buckets.full_at(slot.bucket, slot.lane)
 }
 
 pub inline fn Slots.store(edit self, slot: Slot, client: u64, full_at: Int, now: Now) {
-  proved require @has(slot)
+  proved require @has(slot), @remembers(now), full_at - now <= @max_debt()
   require full_at >= now
   spec before = old self
 
-  // Storing in the slot that `find` gave changes this client's tick, and nobody else's.
-  tested claim if before.remembers(now)
-      and before.is_sound(now)
-      and before.is_place_for(slot, client, now) {
-    @is_sound(now) and @due(client, now) == full_at and every other: u64 {
-      other == client or @due(other, now) == before.due(other, now)
-    }
-  }
+  claim never panics
+  claim @remembers(now) and @max_debt() == before.max_debt()
 
-  tested claim every bound: Int {
-    if before.remembers(now) and before.is_all_due_by(bound) and full_at <= bound {
-      @is_all_due_by(bound)
-    }
+  // Storing in the slot that `find` gave changes this client's tick, and nobody else's.
+  claim if before.contents().is_place_for(slot, client, now) {
+    @contents() == before.contents().with_due(client, full_at, now)
   }
 
   @buckets.set(slot.bucket, slot.lane, client, full_at, now)
@@ -99,7 +102,12 @@ pub inline fn Slots.store(edit self, slot: Slot, client: u64, full_at: Int, now:
 
 // Returns the first tick at which one of the client's 16 slots is vacant, as things stand.
 pub fn Slots.first_vacancy(self, client: u64) -> Int {
-  claim not @is_all_occupied(client, result) and @is_all_occupied(client, result - 1)
+  spec contents = @contents()
+
+  claim not contents.is_all_occupied(client, result)
+  claim every now: Int {
+    if @remembers(now) { contents.is_all_occupied(client, now) == (now < result) }
+  }
 
   (first, second) = @buckets_of(client)
   in_first = @buckets.get(first).full_at
@@ -114,9 +122,9 @@ pub fn Slots.first_vacancy(self, client: u64) -> Int {
 
 // Returns which pair has the client's first bucket.
 pub inline fn Slots.first_pair(self, client: u64) -> Size {
-  claim result < @pairs
+  claim result < @pairs and result == @contents().first_pair(client)
 
-  scale(u32(@hash(client) >> 32), @pairs)
+  scale(u32(hash(client, @seed) >> 32), @pairs)
 }
 
 pub inline fn Slots.prefetch(self, client: u64) {
@@ -127,12 +135,13 @@ pub inline fn Slots.prefetch(self, client: u64) {
 
 inline fn Slots.buckets_of(self, client: u64) -> (Size, Size) {
   claim result.0 < @buckets.size and result.1 < @buckets.size and result.0 != result.1
+  claim result.0 == @contents().first(client) and result.1 == @contents().second(client)
 
-  (2 * @first_pair(client), 2 * scale(u32.wrap(@hash(client)), @pairs) + 1)
+  (2 * @first_pair(client), 2 * scale(u32.wrap(hash(client, @seed)), @pairs) + 1)
 }
 
-inline fn Slots.hash(self, client: u64) -> u64 {
-  mix(mix(client ^ @seed, 0x9e37_79b9_7f4a_7c15), 0xd1b5_4a32_d192_ed03)
+inline fn hash(client: u64, seed: u64) -> u64 {
+  mix(mix(client ^ seed, 0x9e37_79b9_7f4a_7c15), 0xd1b5_4a32_d192_ed03)
 }
 
 // Folds the two halves of a 128-bit product together, so that each bit depends on all of the input.
@@ -147,65 +156,8 @@ pub spec fn Slots.has(self, slot: Slot) -> Bool { slot.bucket < @buckets.size }
 
 pub spec fn Slots.remembers(self, now: Int) -> Bool { @buckets.remembers(now) }
 
-// Whether a slot is one of the 16 that a client can use.
-pub spec fn Slots.is_home(self, slot: Slot, client: u64) -> Bool {
-  slot.bucket == @buckets_of(client).0 or slot.bucket == @buckets_of(client).1
-}
+pub spec fn Slots.max_debt(self) -> Int { @buckets.max_debt() }
 
-pub spec fn Slots.holds(self, slot: Slot, client: u64, now: Int) -> Bool {
-  @is_home(slot, client) and @buckets.get(slot.bucket).holds(slot.lane, client, now)
-}
-
-pub spec fn Slots.is_absent(self, client: u64, now: Int) -> Bool {
-  (first, second) = @buckets_of(client)
-  every lane in 0..bucket_size {
-    not @buckets.get(first).holds(lane, client, now)
-      and not @buckets.get(second).holds(lane, client, now)
-  }
-}
-
-// Whether all 16 of a client's slots hold clients who still owe time.
-pub spec fn Slots.is_all_occupied(self, client: u64, now: Int) -> Bool {
-  (first, second) = @buckets_of(client)
-  every lane in 0..bucket_size {
-    @buckets.get(first).full_at[lane] > now and @buckets.get(second).full_at[lane] > now
-  }
-}
-
-// Whether a slot is the client's own, or is vacant while the client has none.
-pub spec fn Slots.is_place_for(self, slot: Slot, client: u64, now: Int) -> Bool {
-  @holds(slot, client, now)
-    or (@is_home(slot, client) and @full_at(slot) <= now and @is_absent(client, now))
-}
-
-// No client occupies two of its slots.
-pub spec fn Slots.is_sound(self, now: Int) -> Bool {
-  every client: u64 { @holds_at_most_once(client, now) }
-}
-
-spec fn Slots.holds_at_most_once(self, client: u64, now: Int) -> Bool {
-  first = @buckets.get(@buckets_of(client).0)
-  second = @buckets.get(@buckets_of(client).1)
-  every i in 0..bucket_size, j in 0..bucket_size {
-    not (first.holds(i, client, now) and second.holds(j, client, now))
-      and (i == j or not (first.holds(i, client, now) and first.holds(j, client, now)))
-      and (i == j or not (second.holds(i, client, now) and second.holds(j, client, now)))
-  }
-}
-
-pub spec fn Slots.is_all_due_by(self, tick: Int) -> Bool {
-  every index in 0..@buckets.size {
-    every lane in 0..bucket_size { @buckets.get(index).full_at[lane] <= tick }
-  }
-}
-
-// When a client's allowance will be full, which is now if it owes nothing.
-pub spec fn Slots.due(self, client: u64, now: Int) -> Int {
-  claim result >= now and (result == now) == @is_absent(client, now)
-
-  (first, second) = @buckets_of(client)
-  max(
-    @buckets.get(first).due(client, now, bucket_size),
-    @buckets.get(second).due(client, now, bucket_size),
-  )
+pub spec fn Slots.contents(self) -> Contents {
+  Contents { buckets: @buckets.written, pairs: @pairs, seed: @seed }
 }

@@ -1,0 +1,163 @@
+// What time and stores do to the slots' contents.
+part of slots
+
+// Time passing changes nothing, apart from letting clients recover.
+pub proof fn time_passes(contents: Contents, before: Int, now: Int) {
+  require before <= now
+  claim if contents.is_sound(before) { contents.is_sound(now) }
+  claim every client: u64 {
+    contents.due(client, now) == max(contents.due(client, before), now)
+  }
+}
+
+// A client's place is its own slot, or is vacant while the client has none.
+pub proof fn place_is_free(contents: Contents, client: u64, now: Int) {
+  require not contents.is_crowded_out(client, now)
+
+  spec bucket = contents.buckets[contents.bucket_for(client, now)]
+  spec lane = contents.lane_for(client, now)
+  claim bucket.holds(lane, client, now)
+    or (bucket.full_at[lane] <= now and contents.is_absent(client, now))
+}
+
+pub proof fn place_has_due(contents: Contents, slot: Slot, client: u64, now: Int) {
+  require contents.is_sound(now), not contents.is_crowded_out(client, now)
+  require contents.is_place_for(slot, client, now)
+  claim contents.due(client, now) == max(contents.full_at(slot), now)
+
+  place_is_free(contents, client, now)
+}
+
+// Putting a client's tick in its place changes that client's debt, and nobody else's.
+pub proof fn only_its_due_changes(before: Contents, client: u64, full_at: Int, now: Int) {
+  require before.is_sound(now),
+    not before.is_crowded_out(client, now),
+    now <= full_at <= Int.max_value()
+
+  spec after = before.with_due(client, full_at, now)
+  claim after.is_sound(now)
+  claim after.due(client, now) == full_at
+  claim every other: u64 {
+    other == client or after.due(other, now) == before.due(other, now)
+  }
+
+  place_is_free(before, client, now)
+  unfold before.with_due(client, full_at, now)
+}
+
+// Nor does it touch another pair's first bucket, or put any other tick later.
+pub proof fn only_its_slot_changes(before: Contents, client: u64, full_at: Int, now: Int) {
+  require 0 <= full_at <= Int.max_value()
+
+  spec after = before.with_due(client, full_at, now)
+  claim every pair in 0..before.pairs {
+    pair == before.first_pair(client) or after.buckets[2 * pair] == before.buckets[2 * pair]
+  }
+
+  claim every bound: Int {
+    if before.is_all_due_by(bound) and full_at <= bound { after.is_all_due_by(bound) }
+  }
+
+  unfold before.with_due(client, full_at, now)
+}
+
+// The rest is why `find` can search with masks.
+
+// Whether a mask has a bit for each of the slots that a client may be given, of its 16.
+spec fn Contents.has_choices(self, client: u64, now: Int, mask: u32) -> Bool {
+  first = @buckets[@first(client)]
+  second = @buckets[@second(client)]
+  is_first_emptier = first.load(now) <= second.load(now)
+  mask <= 0xffff
+    and if @is_absent(client, now) {
+      every lane in 0..bucket_size {
+        has_bit32(mask, lane) == (is_first_emptier and first.full_at[lane] <= now)
+          and has_bit32(mask, bucket_size + lane)
+            == (not is_first_emptier and second.full_at[lane] <= now)
+      }
+    } else {
+      every lane in 0..bucket_size {
+        has_bit32(mask, lane) == first.holds(lane, client, now)
+          and has_bit32(mask, bucket_size + lane) == second.holds(lane, client, now)
+      }
+    }
+}
+
+proof fn ones_are_load(masks: Masks, bucket: Bucket, client: u64, now: Int) {
+  require masks.describes(bucket, client, now)
+  claim masks.occupied.count_ones() == bucket.load(now)
+}
+
+proof fn choices_are_right(
+  contents: Contents,
+  client: u64,
+  now: Int,
+  in_first: Masks,
+  in_second: Masks,
+  own: u32,
+  vacant: u32,
+) {
+  spec first = contents.buckets[contents.first(client)]
+  spec second = contents.buckets[contents.second(client)]
+
+  require in_first.describes(first, client, now), in_second.describes(second, client, now)
+  require own
+    == (in_first.occupied & in_first.naming)
+      | ((in_second.occupied & in_second.naming) << bucket_size)
+  require vacant
+    == if in_first.occupied.count_ones() <= in_second.occupied.count_ones() {
+      in_first.occupied ^ 0xff
+    } else {
+      (in_second.occupied ^ 0xff) << bucket_size
+    }
+
+  claim contents.has_choices(client, now, if own != 0 { own } else { vacant })
+  claim (own == 0 and vacant == 0) == contents.is_crowded_out(client, now)
+
+  ones_are_load(in_first, first, client, now)
+  ones_are_load(in_second, second, client, now)
+  prove every lane in 0..bucket_size {
+    has_bit32(own, lane) == first.holds(lane, client, now)
+      and has_bit32(own, bucket_size + lane) == second.holds(lane, client, now)
+  }
+
+  prove (own == 0) == contents.is_absent(client, now)
+  prove (in_first.occupied == 0xff) == first.is_full(now)
+  prove (in_second.occupied == 0xff) == second.is_full(now)
+  prove (vacant == 0) == (in_first.occupied == 0xff and in_second.occupied == 0xff)
+}
+
+proof fn lowest_bit(mask: u32) {
+  require 0 < mask <= 0xffff
+
+  spec bit = mask.trailing_zeros()
+  claim bit < 16 and has_bit32(mask, bit)
+  claim every k in 0..16 { k >= bit or not has_bit32(mask, k) }
+}
+
+proof fn first_choice_is_place(contents: Contents, client: u64, now: Int, choices: u32) {
+  require contents.has_choices(client, now, choices), choices != 0
+
+  spec bit = choices.trailing_zeros()
+  claim bit < 16
+  claim contents.bucket_for(client, now)
+    == if bit < bucket_size { contents.first(client) } else { contents.second(client) }
+  claim contents.lane_for(client, now) == bit % bucket_size
+
+  lowest_bit(choices)
+  unfold contents.bucket_for(client, now)
+  if bit < bucket_size {
+    prove contents.bucket_for(client, now) == contents.first(client)
+    prove contents.lane_for(client, now) == bit
+  } else {
+    prove has_bit32(choices, bucket_size + (bit - bucket_size))
+    prove contents.bucket_for(client, now) == contents.second(client)
+    prove contents.lane_for(client, now) == bit - bucket_size
+  }
+}
+
+proof fn fills_all_bits(occupied: u32, bit: Int) {
+  require 0 <= bit < 16
+  claim ((occupied | (u32(1) << bit)) & 0xff == 0xff)
+    == every lane in 0..bucket_size { has_bit32(occupied, lane) or lane == bit }
+}
