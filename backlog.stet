@@ -39,6 +39,10 @@ pub inline fn Backlog.is_full(self) -> Bool { @size == batch_size }
 // Adds a charge for a client whose first bucket is in the given pair, and marks that bucket.
 pub inline fn Backlog.push(edit self, charge: Charge, pair: Size) {
   require not @is_full(), pair < @pairs
+  spec before = old self
+
+  claim @size == before.size + 1 and @charges == before.charges.with_item_at(before.size, charge)
+  claim @has_mark(pair) and @has_other_marks_of(before, pair)
 
   @mark(pair)
   @charges[@size] = charge
@@ -46,24 +50,46 @@ pub inline fn Backlog.push(edit self, charge: Charge, pair: Size) {
 }
 
 // Forgets the charges, but leaves the marks to whoever put them in the buckets.
-pub inline fn Backlog.clear(edit self) { @size = 0 }
+pub inline fn Backlog.clear(edit self) {
+  claim @size == 0 and @pairs == old @pairs
+  claim every pair in 0..@pairs { @has_mark(pair) == (old self).has_mark(pair) }
+
+  @size = 0
+}
 
 pub inline fn Backlog.is_marked(self, pair: Size) -> Bool {
   require pair < @pairs
+  claim result == @has_mark(pair)
 
   @marks[pair / 64] & bit_for(pair) != 0
 }
 
 pub inline fn Backlog.mark(edit self, pair: Size) {
   require pair < @pairs
+  claim @has_mark(pair) and @has_other_marks_of(old self, pair)
 
   @marks[pair / 64] |= bit_for(pair)
 }
 
 pub inline fn Backlog.unmark(edit self, pair: Size) {
   require pair < @pairs
+  claim not @has_mark(pair) and @has_other_marks_of(old self, pair)
 
   @marks[pair / 64] &= ~bit_for(pair)
 }
 
 inline fn bit_for(pair: Size) -> u64 { u64(1) << (pair % 64) }
+
+// These are for claims, and are never compiled.
+
+pub spec fn Backlog.has_mark(self, pair: Int) -> Bool {
+  opaque
+
+  0 <= pair < @pairs and has_bit(@marks[pair / 64], pair % 64)
+}
+
+// Whether every pair but one is marked just as it was before.
+pub spec fn Backlog.has_other_marks_of(self, before: Backlog, pair: Int) -> Bool {
+  @pairs == before.pairs
+    and every other in 0..@pairs { other == pair or @has_mark(other) == before.has_mark(other) }
+}
