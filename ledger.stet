@@ -2,7 +2,7 @@
 // index of heavy debtors, and the backlog of charges. This module keeps the three in step.
 
 import ./backlog { Backlog, Charge }
-import ./debtors { Debtors }
+import ./debtors { Debtors, Standing }
 import ./pace { Debt, Now }
 import ./slots { Capacity, Contents, Slot, Slots }
 
@@ -24,20 +24,21 @@ pub fn Ledger.new(capacity: Capacity, max_debt: Debt, max_light_debt: Debt, seed
 
 // Grants a charge without reading the buckets, if the index says that the client can afford it.
 // Returns false, and does nothing, if the client may have no slot or an earlier charge is waiting.
-pub inline fn Ledger.try_defer(edit self, charge: Charge) -> Bool {
+pub inline fn Ledger.try_defer(edit self, charge: Charge, standing: Standing) -> Bool {
   pair = @slots.first_pair(charge.client)
   if @backlog.is_marked(pair) { return false }
 
   @slots.prefetch(charge.client)
   if @backlog.is_full() { @settle() }
   @backlog.push(charge, pair)
-  true
-}
 
-// Tells the index of a heavy debtor's charge ahead of the buckets, since its next request may be
-// refused from there.
-pub inline fn Ledger.announce(edit self, client: u64, full_at: Int, now: Now) {
-  @debtors.record(client, full_at, now)
+  // The index hears of a heavy debtor's charge ahead of the buckets, since its next request may be
+  // refused from there.
+  if standing is :heavy(full_at) {
+    @debtors.record(charge.client, full_at + charge.price, charge.tick)
+  }
+
+  true
 }
 
 // Puts the backlog in the buckets. Each charge goes in as of its own time, and in order, so the

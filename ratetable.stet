@@ -123,18 +123,17 @@ pub inline fn RateTable.request(edit self, client: u64, cost: Cost, now: Micros)
   clock = max(@clock, now)
   tick = clock * @pace.ticks_per_micro
   price = cost * @pace.ticks_per_unit
-  match @ledger.debtors.standing(client, tick) {
+  standing = @ledger.debtors.standing(client, tick)
+  match standing {
     :heavy(full_at) => {
       affordable_at = @pace.affordable_at(full_at, cost)
       if affordable_at > tick { return :wait(@pace.time_until(affordable_at, now)) }
-
-      @ledger.announce(client, full_at + price, tick)
     }
     :light => {}
     :unknown => return @request_from_buckets(client, cost, now)
   }
 
-  if not @ledger.try_defer(Charge { client, tick, price }) {
+  if not @ledger.try_defer(Charge { client, tick, price }, standing) {
     return @request_from_buckets(client, cost, now)
   }
 
