@@ -95,11 +95,7 @@ pub inline fn Debtors.record(edit self, client: u64, full_at: Int, now: Now) {
   spec before = old self
 
   claim @max_debt == before.max_debt and @max_light_debt == before.max_light_debt
-  claim if before.recorded(client) <= full_at {
-    @is_exact(client, full_at, now) and @is_complete(client, full_at, now)
-  }
-
-  claim every other: u64 { other == client or @still_knows(before, other, now) }
+  claim @has_recorded(before, client, full_at, now)
 
   if now < @paused_until { return }
   if full_at > now + @max_light_debt { @record_heavy(client, full_at, now) }
@@ -173,6 +169,20 @@ pub spec fn Debtors.is_complete(self, client: u64, due: Int, now: Int) -> Bool {
     or due == @recorded(client)
     or due <= @left_out_until(client)
     or due <= @missed_until()
+}
+
+// Whether the index has learned of a client's later tick, and still knows what it did of the rest.
+pub spec fn Debtors.has_recorded(
+  self,
+  before: Debtors,
+  client: u64,
+  full_at: Int,
+  now: Int,
+) -> Bool {
+  @recorded(client) <= max(before.recorded(client), full_at)
+    and (before.recorded(client) > full_at
+      or (@is_exact(client, full_at, now) and @is_complete(client, full_at, now)))
+    and every other: u64 { other == client or @still_knows(before, other, now) }
 }
 
 // Whether a change has lost nothing about a client, except an entry that was no longer heavy.

@@ -42,6 +42,11 @@ pub unique type RateTable {
   // slot that had recovered by then may have been reused.
   clock: Micros,
 }
+  // The index and the marks agree with the buckets, and every charge in the backlog will fit.
+  claim @ledger.is_in_step(@clock * @pace.ticks_per_micro)
+  claim @ledger.debtors.max_debt == @pace.burst * @pace.ticks_per_unit
+  claim @ledger.debtors.max_light_debt + @pace.max_small_cost() * @pace.ticks_per_unit
+    == @ledger.debtors.max_debt
   tested claim @ledger.slots.remembers(@clock * @pace.ticks_per_micro)
   tested claim @ledger.settled().is_sound(@clock * @pace.ticks_per_micro)
   tested claim @ledger.settled()
@@ -123,7 +128,8 @@ pub inline fn RateTable.request(edit self, client: u64, cost: Cost, now: Micros)
   clock = max(@clock, now)
   tick = clock * @pace.ticks_per_micro
   price = cost * @pace.ticks_per_unit
-  standing = @ledger.debtors.standing(client, tick)
+  proof ledger.time_passes(@ledger, @tick_at(0), tick)
+  standing = @ledger.standing(client, tick)
   match standing {
     :heavy(full_at) => {
       affordable_at = @pace.affordable_at(full_at, cost)
@@ -144,15 +150,20 @@ pub inline fn RateTable.request(edit self, client: u64, cost: Cost, now: Micros)
 // Answers a request whatever its client owes, and however full its buckets are.
 simd fn RateTable.request_from_buckets(edit self, client: u64, cost: Cost, now: Micros) -> Verdict {
   if cost > @pace.burst { return :over_burst }
-  if @ledger.backlog.size > 0 { @ledger.settle() }
+  if @ledger.backlog.size > 0 { @ledger.settle(proof_only(@tick_at(0))) }
 
   clock = max(@clock, now)
   tick = clock * @pace.ticks_per_micro
+  proof ledger.time_passes(@ledger, @tick_at(0), tick)
+  spec settled = @ledger
+  proof unfold settled.is_in_step(tick)
   slot = @ledger.slots.find(client, tick) else {
     vacant_at = @ledger.slots.first_vacancy(client)
     if vacant_at <= tick { panic("a client that has no slot has no vacant one") }
     return :full(@pace.time_until(vacant_at, now))
   }
+
+  proof slots.place_has_due(settled.settled(), slot, client, tick)
 
   // A vacant slot's tick is in the past, so a newcomer starts with a full allowance.
   full_at = max(@ledger.slots.full_at(slot), tick)
@@ -160,6 +171,12 @@ simd fn RateTable.request_from_buckets(edit self, client: u64, cost: Cost, now: 
   if affordable_at > tick { return :wait(@pace.time_until(affordable_at, now)) }
 
   @ledger.store(slot, client, full_at + cost * @pace.ticks_per_unit, tick)
+  proof ledger.storing_keeps_step(settled, @ledger, Charge {
+    client,
+    tick,
+    price: cost * @pace.ticks_per_unit,
+  })
+
   @clock = clock
   :proceed
 }

@@ -61,6 +61,40 @@ pub proof fn only_its_slot_changes(before: Contents, client: u64, full_at: Int, 
   unfold before.with_due(client, full_at, now)
 }
 
+pub proof fn first_is_left_vacant(
+  before: Contents,
+  slot: Slot,
+  client: u64,
+  full_at: Int,
+  now: Int,
+) {
+  require before.is_place_for(slot, client, now), 0 <= full_at <= Int.max_value()
+  claim slot.fills_first
+    or before.with_due(client, full_at, now).has_vacancy(before.first_pair(client), now)
+
+  unfold before.with_due(client, full_at, now)
+}
+
+pub proof fn blank_has_no_debts(contents: Contents) {
+  require contents.is_blank()
+  claim contents.is_sound(0) and contents.is_all_due_by(0)
+  claim every client: u64 {
+    contents.due(client, 0) == 0 and not contents.is_all_occupied(client, 0)
+  }
+
+  claim every pair in 0..contents.pairs { contents.has_vacancy(pair, 0) }
+}
+
+pub proof fn later_bound(contents: Contents, bound: Int, later: Int) {
+  require contents.is_all_due_by(bound), bound <= later
+  claim contents.is_all_due_by(later)
+}
+
+pub proof fn due_is_bounded(contents: Contents, client: u64, now: Int, bound: Int) {
+  require contents.is_all_due_by(bound), now <= bound
+  claim contents.due(client, now) <= bound
+}
+
 // The rest is why `find` can search with masks.
 
 // Whether a mask has a bit for each of the slots that a client may be given, of its 16.

@@ -1,0 +1,328 @@
+// Why the ledger stays in step.
+part of ledger
+
+proof fn starts_in_step(ledger: Ledger) {
+  require ledger.backlog.size == 0, ledger.slots.contents().is_blank(), ledger.slots.remembers(0)
+  require ledger.debtors.max_debt <= ledger.slots.max_debt()
+  require every client: u64 { ledger.debtors.recorded(client) == 0 }
+  claim ledger.is_in_step(0)
+
+  slots.blank_has_no_debts(ledger.settled())
+  slots.later_bound(ledger.settled(), 0, ledger.debtors.max_debt)
+  unfold ledger.is_in_step(0)
+}
+
+pub proof fn time_passes(ledger: Ledger, before: Int, now: Int) {
+  require ledger.is_in_step(before), before <= now
+  claim ledger.is_in_step(now)
+
+  unfold ledger.is_in_step(before)
+  slots.time_passes(ledger.settled(), before, now)
+  slots.later_bound(
+    ledger.settled(),
+    before + ledger.debtors.max_debt,
+    now + ledger.debtors.max_debt,
+  )
+  prove every at in 0..ledger.backlog.size { ledger.is_waiting(at, now) } by {
+    unfold ledger.is_waiting(at, before)
+    unfold ledger.is_waiting(at, now)
+  }
+
+  prove ledger.index_agrees(ledger.settled(), 0, now)
+  prove ledger.marks_agree(ledger.settled(), now)
+  unfold ledger.is_in_step(now)
+}
+
+// What a charge does to the buckets, whether it's stored now or later.
+pub proof fn only_its_client_is_charged(before: Contents, charge: Charge, max_debt: Debt) {
+  require can_take(before, charge, max_debt)
+
+  spec after = charged(before, charge)
+  spec now = charge.tick
+  claim after.is_sound(now)
+  claim if before.is_all_due_by(now + max_debt) { after.is_all_due_by(now + max_debt) }
+  claim after.due(charge.client, now) == before.due(charge.client, now) + charge.price
+  claim every other: u64 {
+    other == charge.client or after.due(other, now) == before.due(other, now)
+  }
+
+  claim every pair in 0..before.pairs {
+    pair == before.first_pair(charge.client) or after.buckets[2 * pair] == before.buckets[2 * pair]
+  }
+
+  full_at = before.due(charge.client, now) + charge.price
+  slots.only_its_due_changes(before, charge.client, full_at, now)
+  slots.only_its_slot_changes(before, charge.client, full_at, now)
+}
+
+// Storing a charge at once.
+
+pub proof fn storing_keeps_step(before: Ledger, after: Ledger, charge: Charge) {
+  spec now = charge.tick
+  spec full_at = before.settled().due(charge.client, now) + charge.price
+
+  require before.is_in_step(now), before.backlog.size == 0
+  require can_take(before.settled(), charge, before.debtors.max_debt)
+  require after.has_stored(before, charge.client, full_at, now)
+
+  claim after.is_in_step(now) and after.settled() == charged(before.settled(), charge)
+
+  unfold before.is_in_step(now)
+  only_its_client_is_charged(before.settled(), charge, before.debtors.max_debt)
+  prove after.settled() == charged(before.settled(), charge)
+  prove after.index_agrees(after.settled(), 0, now)
+  prove after.marks_agree(after.settled(), now)
+  unfold after.is_in_step(now)
+}
+
+// Deferring a charge.
+
+spec fn Ledger.has_room_for(self, client: u64, now: Int) -> Bool {
+  settled = @settled()
+  settled.has_vacancy(settled.first_pair(client), now) and every at in 0..@backlog.size {
+    settled.first_pair(@backlog.charges[at].client) != settled.first_pair(client)
+  }
+}
+
+proof fn unmarked_has_room(ledger: Ledger, client: u64, now: Int) {
+  require ledger.is_in_step(now), not ledger.backlog.has_mark(ledger.settled().first_pair(client))
+  claim ledger.has_room_for(client, now)
+
+  unfold ledger.is_in_step(now)
+  prove every at in 0..ledger.backlog.size {
+    ledger.backlog.has_mark(ledger.settled().first_pair(ledger.backlog.charges[at].client))
+  } by {
+    unfold ledger.is_waiting(at, now)
+  }
+}
+
+proof fn later_charges_are_ignored(start: Contents, a: [Charge], b: [Charge], count: Int) {
+  require 0 <= count <= a.size, count <= b.size, every at in 0..count { a[at] == b[at] }
+  claim charged_in_turn(start, a, count) == charged_in_turn(start, b, count)
+
+  if count > 0 {
+    later_charges_are_ignored(start, a, b, count - 1)
+    unfold charged_in_turn(start, a, count)
+    unfold charged_in_turn(start, b, count)
+  }
+}
+
+spec fn Ledger.has_pushed(self, before: Ledger, charge: Charge) -> Bool {
+  pair = before.settled().first_pair(charge.client)
+  identical(@slots, before.slots)
+    and @has_limits_of(before)
+    and @backlog.size == before.backlog.size + 1
+    and @backlog.charges == before.backlog.charges.with_item_at(before.backlog.size, charge)
+    and @backlog.has_mark(pair)
+    and @backlog.has_other_marks_of(before.backlog, pair)
+}
+
+proof fn pushing_charges_last(before: Ledger, after: Ledger, charge: Charge) {
+  require after.has_pushed(before, charge)
+  claim every count in 0..=before.backlog.size {
+    after.settled_up_to(count) == before.settled_up_to(count)
+  }
+
+  claim after.settled() == charged(before.settled(), charge)
+
+  prove every count in 0..=before.backlog.size {
+    after.settled_up_to(count) == before.settled_up_to(count)
+  } by {
+    later_charges_are_ignored(
+      before.slots.contents(),
+      after.backlog.charges,
+      before.backlog.charges,
+      count,
+    )
+  }
+
+  unfold charged_in_turn(after.slots.contents(), after.backlog.charges, after.backlog.size)
+}
+
+proof fn pushing_keeps_waiting(before: Ledger, after: Ledger, charge: Charge, at: Int) {
+  spec now = charge.tick
+
+  require before.is_in_step(now),
+    before.has_room_for(charge.client, now),
+    after.has_pushed(before, charge)
+  require can_take(before.settled(), charge, before.debtors.max_debt), 0 <= at < after.backlog.size
+
+  claim after.is_waiting(at, now)
+
+  unfold before.is_in_step(now)
+  pushing_charges_last(before, after, charge)
+  only_its_client_is_charged(before.settled(), charge, before.debtors.max_debt)
+  prove after.settled_up_to(at) == before.settled_up_to(at)
+  unfold after.is_waiting(at, now)
+  if at < before.backlog.size {
+    unfold before.is_waiting(at, now)
+    prove after.backlog.charges[at] == before.backlog.charges[at]
+    pair = before.settled().first_pair(before.backlog.charges[at].client)
+    prove pair != before.settled().first_pair(charge.client)
+    prove after.settled().buckets[2 * pair] == before.settled().buckets[2 * pair]
+    prove after.settled().first(before.backlog.charges[at].client) == 2 * pair
+    prove after.is_waiting(at, now)
+  } else {
+    prove every earlier in 0..at { before.backlog.charges[earlier].tick <= now } by {
+      unfold before.is_waiting(earlier, now)
+    }
+
+    prove after.is_waiting(at, now)
+  }
+}
+
+proof fn deferring_keeps_step(before: Ledger, after: Ledger, charge: Charge) {
+  spec now = charge.tick
+  spec full_at = before.settled().due(charge.client, now) + charge.price
+
+  require before.is_in_step(now),
+    before.has_room_for(charge.client, now),
+    after.has_pushed(before, charge)
+  require full_at <= now + before.debtors.max_debt
+  require after.debtors.is_exact(charge.client, full_at, now)
+  require every other: u64 {
+    other == charge.client or after.debtors.still_knows(before.debtors, other, now)
+  }
+
+  claim after.is_in_step(now)
+  claim can_take(before.settled(), charge, before.debtors.max_debt)
+  claim after.settled() == charged(before.settled(), charge)
+
+  unfold before.is_in_step(now)
+  pushing_charges_last(before, after, charge)
+  only_its_client_is_charged(before.settled(), charge, before.debtors.max_debt)
+  prove every at in 0..after.backlog.size { after.is_waiting(at, now) } by {
+    pushing_keeps_waiting(before, after, charge, at)
+  }
+
+  prove after.backlog.charges[before.backlog.size].client == charge.client
+  prove every at in 0..before.backlog.size {
+    after.backlog.charges[at] == before.backlog.charges[at]
+  }
+
+  prove after.index_agrees(after.settled(), 0, now)
+  prove after.marks_agree(after.settled(), now)
+  unfold after.is_in_step(now)
+}
+
+// Settling the backlog.
+
+// Whether the charges before `next` are in the buckets. The index and the marks go on agreeing with
+// what the buckets will be at the end.
+spec fn Ledger.is_settling(self, start: Ledger, next: Int, now: Int) -> Bool {
+  opaque
+
+  0 <= next <= start.backlog.size
+    and @backlog.size == start.backlog.size
+    and @backlog.charges == start.backlog.charges
+    and @has_limits_of(start)
+    and @slots.contents() == start.settled_up_to(next)
+    and @slots.remembers(now)
+    and (next == start.backlog.size or @slots.remembers(start.backlog.charges[next].tick))
+    and @index_agrees(start.settled(), next, now)
+    and @marks_agree(start.settled(), now)
+}
+
+proof fn settling_starts(start: Ledger, now: Int) {
+  require start.is_in_step(now)
+  claim start.is_settling(start, 0, now)
+
+  unfold start.is_in_step(now)
+  if start.backlog.size > 0 { unfold start.is_waiting(0, now) }
+  unfold start.is_settling(start, 0, now)
+}
+
+proof fn next_charge_fits(start: Ledger, ledger: Ledger, at: Int, now: Int) {
+  require start.is_in_step(now), ledger.is_settling(start, at, now), 0 <= at < start.backlog.size
+
+  spec charge = start.backlog.charges[at]
+  claim ledger.slots.remembers(charge.tick) and ledger.debtors.max_debt <= ledger.slots.max_debt()
+  claim can_take(ledger.slots.contents(), charge, ledger.debtors.max_debt)
+
+  unfold start.is_in_step(now)
+  unfold start.is_waiting(at, now)
+  unfold ledger.is_settling(start, at, now)
+}
+
+proof fn index_follows_store(
+  settled: Contents,
+  before: Ledger,
+  after: Ledger,
+  at: Int,
+  full_at: Int,
+  now: Int,
+) {
+  require 0 <= at < before.backlog.size, before.index_agrees(settled, at, now)
+
+  spec charge = before.backlog.charges[at]
+
+  require after.backlog.size == before.backlog.size, after.backlog.charges == before.backlog.charges
+  require after.has_limits_of(before),
+    after.debtors.has_recorded(before.debtors, charge.client, full_at, charge.tick)
+  require charge.tick <= now, settled.due(charge.client, now) == max(full_at, now)
+
+  claim after.index_agrees(settled, at + 1, now)
+}
+
+proof fn marks_follow_store(
+  settled: Contents,
+  before: Ledger,
+  after: Ledger,
+  charge: Charge,
+  now: Int,
+) {
+  spec contents = after.slots.contents()
+  spec pair = contents.first_pair(charge.client)
+
+  require before.marks_agree(settled, now), charge.tick <= now, settled.pairs == contents.pairs
+  require after.backlog.has_other_marks_of(before.backlog, pair)
+  require after.backlog.has_mark(pair) or contents.has_vacancy(pair, charge.tick)
+  require settled.buckets[2 * pair] == contents.buckets[2 * pair]
+
+  claim after.marks_agree(settled, now)
+}
+
+proof fn settling_goes_on(
+  start: Ledger,
+  before: Ledger,
+  after: Ledger,
+  at: Int,
+  full_at: Int,
+  now: Int,
+) {
+  require start.is_in_step(now), before.is_settling(start, at, now), 0 <= at < start.backlog.size
+
+  spec charge = start.backlog.charges[at]
+
+  require full_at == before.slots.contents().due(charge.client, charge.tick) + charge.price
+  require full_at <= Int.max_value(), after.has_stored(before, charge.client, full_at, charge.tick)
+
+  claim after.is_settling(start, at + 1, now)
+
+  unfold start.is_in_step(now)
+  unfold start.is_waiting(at, now)
+  unfold before.is_settling(start, at, now)
+  unfold charged_in_turn(start.slots.contents(), start.backlog.charges, at + 1)
+  if at + 1 < start.backlog.size { unfold start.is_waiting(at + 1, now) }
+  prove after.slots.contents() == start.settled_up_to(at + 1)
+  prove start.settled().due(charge.client, now) == max(full_at, now)
+  index_follows_store(start.settled(), before, after, at, full_at, now)
+  marks_follow_store(start.settled(), before, after, charge, now)
+  unfold after.is_settling(start, at + 1, now)
+}
+
+proof fn settling_ends(start: Ledger, done: Ledger, after: Ledger, now: Int) {
+  require start.is_in_step(now), done.is_settling(start, start.backlog.size, now)
+  require identical(after.slots, done.slots),
+    identical(after.debtors, done.debtors),
+    after.backlog.size == 0
+  require every pair in 0..after.backlog.pairs {
+    after.backlog.has_mark(pair) == done.backlog.has_mark(pair)
+  }
+
+  claim after.settled() == start.settled() and after.is_in_step(now)
+
+  unfold start.is_in_step(now)
+  unfold done.is_settling(start, start.backlog.size, now)
+  unfold after.is_in_step(now)
+}
