@@ -128,6 +128,11 @@ pub inline fn Pace.max_small_cost(self) -> Int { @burst >> 1 }
 // Returns the time from now until a tick, rounded up so that waiting that long is enough.
 pub inline fn Pace.time_until(self, tick: Int, now: Micros) -> Duration {
   require tick >= 0
+  claim if tick <= max_micros * @ticks_per_micro + @max_debt() {
+    (now + result.micros() - 1) * @ticks_per_micro
+      < tick
+      <= (now + result.micros()) * @ticks_per_micro
+  }
 
   // Most limits have a tick of a microsecond, and this saves them a division.
   micros = if @ticks_per_micro == 1 { tick } else { tick.ceil_div(@ticks_per_micro) }

@@ -9,15 +9,33 @@
 
 pub module
 
-part proofs/promise
+part proofs/answers, proofs/promise
 
 // A service calls this on every request, so each index and sum has to be proved safe.
 must only panic explicitly
 
 import ./backlog { Charge }
 import ./ledger { Ledger }
-import ./pace { Pace }
+import ./pace
 import ./slots
+import ./state
+import ./buckets
+
+pub type Slot = slots.Slot
+
+pub type PairCount = slots.PairCount
+
+pub type Lane = buckets.Lane
+
+pub type Bucket = buckets.Bucket
+
+pub type Contents = slots.Contents
+
+pub type Debt = pace.Debt
+
+pub type Pace = pace.Pace
+
+pub type State = state.State
 
 pub type Limit = pace.Limit
 pub type BadLimit = pace.BadLimit
@@ -47,9 +65,9 @@ pub unique type RateTable {
   claim @ledger.debtors.max_debt == @pace.burst * @pace.ticks_per_unit
   claim @ledger.debtors.max_light_debt + @pace.max_small_cost() * @pace.ticks_per_unit
     == @ledger.debtors.max_debt
-  tested claim @ledger.slots.remembers(@clock * @pace.ticks_per_micro)
-  tested claim @ledger.settled().is_sound(@clock * @pace.ticks_per_micro)
-  tested claim @ledger.settled()
+  claim @ledger.slots.remembers(@clock * @pace.ticks_per_micro)
+  claim @ledger.settled().is_sound(@clock * @pace.ticks_per_micro)
+  claim @ledger.settled()
     .is_all_due_by(@clock * @pace.ticks_per_micro + @pace.burst * @pace.ticks_per_unit)
 
 // Allocates a table in which `capacity` clients can owe time at once, at about 20 bytes for each,
@@ -89,22 +107,25 @@ pub inline fn RateTable.request(edit self, client: u64, cost: Cost, now: Micros)
   spec before = old self
   spec is_crowded_out = before.debt(client, now) == 0 and before.has_no_vacancy(client, now)
 
-  tested claim never panics
+  claim never panics
   claim never allocates
+
+  // The answer and the next state depend on nothing but the state. The rest follows from this.
+  claim before.state().leads_to(@state(), client, cost, now, result)
 
   // Which answer is given.
   claim (result is :over_burst) == (cost > @pace.burst)
-  tested claim (result is :full(_)) == (cost <= @pace.burst and is_crowded_out)
-  tested claim (result is :proceed) == (before.can_afford(client, cost, now) and not is_crowded_out)
+  claim (result is :full(_)) == (cost <= @pace.burst and is_crowded_out)
+  claim (result is :proceed) == (before.can_afford(client, cost, now) and not is_crowded_out)
 
   // A wait is just long enough.
-  tested claim if result is :wait(wait) {
+  claim if result is :wait(wait) {
     wait > 0s
       and @can_afford(client, cost, now + wait.micros())
       and not @can_afford(client, cost, now + wait.micros() - 1)
   }
 
-  tested claim if result is :full(wait) {
+  claim if result is :full(wait) {
     wait > 0s
       and not @has_no_vacancy(client, now + wait.micros())
       and @has_no_vacancy(client, now + wait.micros() - 1)
@@ -113,12 +134,12 @@ pub inline fn RateTable.request(edit self, client: u64, cost: Cost, now: Micros)
   // Only a request that proceeds is charged, and nobody else's debt is forgotten or added to.
   claim identical(@pace, before.pace)
   claim @clock == if result is :proceed { max(before.clock, now) } else { before.clock }
-  tested claim result is :proceed or identical(@ledger.settled(), before.ledger.settled())
-  tested claim if result is :proceed {
+  claim result is :proceed or identical(@state(), before.state())
+  claim if result is :proceed {
     @debt(client, now) == before.debt(client, now) + cost * @pace.ticks_per_unit
   }
 
-  tested claim every other: u64 {
+  claim every other: u64 {
     other == client or @debt(other, now) == before.debt(other, now)
   }
 
@@ -129,10 +150,13 @@ pub inline fn RateTable.request(edit self, client: u64, cost: Cost, now: Micros)
   tick = clock * @pace.ticks_per_micro
   price = cost * @pace.ticks_per_unit
   proof ledger.time_passes(@ledger, @tick_at(0), tick)
+  proof debt_is_within_burst(self, client, now)
   standing = @ledger.standing(client, tick)
   match standing {
     :heavy(full_at) => {
       affordable_at = @pace.affordable_at(full_at, cost)
+      prove affordable_at == before.due_at(client, now) + price - @pace.burst * @pace.ticks_per_unit
+      prove affordable_at <= tick + @pace.max_debt() and tick <= (1 << 53) * @pace.ticks_per_micro
       if affordable_at > tick { return :wait(@pace.time_until(affordable_at, now)) }
     }
     :light => {}
@@ -149,6 +173,9 @@ pub inline fn RateTable.request(edit self, client: u64, cost: Cost, now: Micros)
 
 // Answers a request whatever its client owes, and however full its buckets are.
 simd fn RateTable.request_from_buckets(edit self, client: u64, cost: Cost, now: Micros) -> Verdict {
+  claim never panics
+  claim (old self).state().leads_to(@state(), client, cost, now, result)
+
   if cost > @pace.burst { return :over_burst }
   if @ledger.backlog.size > 0 { @ledger.settle(proof_only(@tick_at(0))) }
 
@@ -160,14 +187,31 @@ simd fn RateTable.request_from_buckets(edit self, client: u64, cost: Cost, now: 
   slot = @ledger.slots.find(client, tick) else {
     vacant_at = @ledger.slots.first_vacancy(client)
     if vacant_at <= tick { panic("a client that has no slot has no vacant one") }
-    return :full(@pace.time_until(vacant_at, now))
+    wait = @pace.time_until(vacant_at, now)
+    proof slots.occupied_is_bounded(
+      settled.settled(),
+      client,
+      vacant_at - 1,
+      tick + @pace.max_debt(),
+    )
+    prove now + wait.micros() > clock
+    prove tick <= (now + wait.micros() - 1) * @pace.ticks_per_micro < vacant_at
+    prove settled.settled()
+      .is_all_occupied(client, (now + wait.micros() - 1) * @pace.ticks_per_micro)
+    return :full(wait)
   }
 
+  proof debt_is_within_burst(self, client, now)
   proof slots.place_has_due(settled.settled(), slot, client, tick)
 
   // A vacant slot's tick is in the past, so a newcomer starts with a full allowance.
   full_at = max(@ledger.slots.full_at(slot), tick)
   affordable_at = @pace.affordable_at(full_at, cost)
+  prove affordable_at
+    == (old self).due_at(client, now)
+      + cost * @pace.ticks_per_unit
+      - @pace.burst * @pace.ticks_per_unit
+  prove affordable_at <= tick + @pace.max_debt() and tick <= (1 << 53) * @pace.ticks_per_micro
   if affordable_at > tick { return :wait(@pace.time_until(affordable_at, now)) }
 
   @ledger.store(slot, client, full_at + cost * @pace.ticks_per_unit, tick)
@@ -190,6 +234,11 @@ pub inline fn RateTable.prefetch(self, client: u64) { @ledger.slots.prefetch(cli
 // The tick that a time counts as.
 pub spec fn RateTable.tick_at(self, now: Int) -> Int { max(@clock, now) * @pace.ticks_per_micro }
 
+// The tick at which a client's allowance will be full.
+spec fn RateTable.due_at(self, client: u64, now: Int) -> Int {
+  @ledger.settled().due(client, @tick_at(now))
+}
+
 // How many ticks a client's allowance needs to be full again.
 pub spec fn RateTable.debt(self, client: u64, now: Int) -> Int {
   @ledger.settled().due(client, @tick_at(now)) - @tick_at(now)
@@ -202,4 +251,9 @@ pub spec fn RateTable.can_afford(self, client: u64, cost: Int, now: Int) -> Bool
 // Whether every slot in the client's two buckets holds a client who still owes time.
 pub spec fn RateTable.has_no_vacancy(self, client: u64, now: Int) -> Bool {
   @ledger.settled().is_all_occupied(client, @tick_at(now))
+}
+
+// All that decides the table's answers. The index, the marks and the bases aren't part of it.
+pub spec fn RateTable.state(self) -> State {
+  State { pace: @pace, clock: @clock, contents: @ledger.settled() }
 }

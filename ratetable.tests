@@ -132,3 +132,11 @@ test "a bucket that was full is counted on again once it has room" {
   expect table.request(17, 1, second) == :proceed
   expect table.ledger.backlog.size == 1
 }
+
+// If the index didn't know of this debt, the charge would be granted, and go over the burst.
+test "a client who has almost spent a large burst isn't granted a small cost unseen" {
+  var table = RateTable.new(Limit { units: 1, per: 2us, burst: 1 << 30 }, 1, 0)
+  expect table.request(0, 1 << 30, 0) == :proceed
+  expect table.request(0, 1, 1) == :wait(1us)
+  expect table.request(0, 1, 2) == :proceed
+}

@@ -1,5 +1,5 @@
 // The package's main promise, in a user's terms and with no mention of ticks. A law about many
-// calls is a function that makes them, so this code is only here for its claim.
+// calls is a function that makes them, so this code is only here to be proved.
 part of ratetable
 
 data Request { client: u64, cost: Cost, now: Micros }
@@ -18,17 +18,28 @@ fn units_granted(
   require start <= end, requests.all(request => request.now <= end)
 
   // This says that result <= burst + rate * (end - start), without dividing.
-  tested claim if succeeds {
+  claim if succeeds {
     (result - limit.burst) * limit.per.micros() <= limit.units * (end - start)
   }
 
   var table = RateTable.new(limit, capacity, seed), granted = 0
+  spec pace = table.pace
   for request in requests {
+    invariant identical(table.pace, pace) and table.clock <= end and granted >= 0
+
+    // Every unit that was granted has pushed the client's timestamp further past the start.
+    invariant granted * pace.ticks_per_unit + start * pace.ticks_per_micro
+      <= max(table.due_at(client, 0), start * pace.ticks_per_micro)
+
+    proof slots.time_passes(table.ledger.settled(), table.tick_at(0), table.tick_at(request.now))
     verdict = table.request(request.client, request.cost, request.now)
     if verdict is :proceed and request.client == client and request.now >= start {
       granted = granted.checked_add(request.cost) else panic("far too much was granted")
     }
   }
 
+  // The timestamp is never more than a burst ahead of the clock.
+  proof debt_is_within_burst(table, client, 0)
+  prove (granted - pace.burst) * pace.ticks_per_unit <= (end - start) * pace.ticks_per_micro
   granted
 }

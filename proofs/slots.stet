@@ -95,6 +95,14 @@ pub proof fn due_is_bounded(contents: Contents, client: u64, now: Int, bound: In
   claim contents.due(client, now) <= bound
 }
 
+pub proof fn occupied_is_bounded(contents: Contents, client: u64, now: Int, bound: Int) {
+  require contents.is_all_due_by(bound), contents.is_all_occupied(client, now)
+  claim now < bound
+
+  unfold contents.is_all_due_by(bound)
+  prove contents.buckets[contents.first(client)].full_at[0] > now
+}
+
 // The rest is why `find` can search with masks.
 
 // Whether a mask has a bit for each of the slots that a client may be given, of its 16.

@@ -1,0 +1,102 @@
+// Why each of `request`'s claims follows from its first.
+part of ratetable
+
+proof fn answer_is_fair(
+  before: RateTable,
+  after: RateTable,
+  client: u64,
+  cost: Cost,
+  now: Micros,
+  verdict: Verdict,
+) {
+  require before.state().leads_to(after.state(), client, cost, now, verdict)
+
+  about before.state().leads_to(after.state(), client, cost, now, verdict)
+  spec is_crowded_out = before.debt(client, now) == 0 and before.has_no_vacancy(client, now)
+
+  claim (verdict is :over_burst) == (cost > before.pace.burst)
+  claim (verdict is :full(_)) == (cost <= before.pace.burst and is_crowded_out)
+  claim (verdict is :proceed) == (before.can_afford(client, cost, now) and not is_crowded_out)
+  claim identical(after.pace, before.pace)
+  claim after.clock == if verdict is :proceed { max(before.clock, now) } else { before.clock }
+  claim verdict is :proceed or identical(after.state(), before.state())
+
+  unfold before.state().leads_to(after.state(), client, cost, now, verdict)
+}
+
+proof fn wait_is_exact(
+  before: RateTable,
+  after: RateTable,
+  client: u64,
+  cost: Cost,
+  now: Micros,
+  verdict: Verdict,
+) {
+  require before.state().leads_to(after.state(), client, cost, now, verdict)
+
+  about before.state().leads_to(after.state(), client, cost, now, verdict)
+
+  claim if verdict is :wait(wait) {
+    wait > 0s
+      and after.can_afford(client, cost, now + wait.micros())
+      and not after.can_afford(client, cost, now + wait.micros() - 1)
+  }
+
+  claim if verdict is :full(wait) {
+    wait > 0s
+      and not after.has_no_vacancy(client, now + wait.micros())
+      and after.has_no_vacancy(client, now + wait.micros() - 1)
+  }
+
+  unfold before.state().leads_to(after.state(), client, cost, now, verdict)
+  if verdict is :wait(wait) {
+    end = now + wait.micros()
+    prove end > max(before.clock, now)
+    slots.time_passes(before.ledger.settled(), before.tick_at(now), before.tick_at(end))
+    slots.time_passes(before.ledger.settled(), before.tick_at(now), before.tick_at(end - 1))
+  }
+
+  if verdict is :full(wait) { prove now + wait.micros() > max(before.clock, now) }
+}
+
+proof fn charge_is_exact(
+  before: RateTable,
+  after: RateTable,
+  client: u64,
+  cost: Cost,
+  now: Micros,
+  verdict: Verdict,
+) {
+  require before.state().leads_to(after.state(), client, cost, now, verdict)
+
+  about before.state().leads_to(after.state(), client, cost, now, verdict)
+
+  claim if verdict is :proceed {
+    after.debt(client, now) == before.debt(client, now) + cost * before.pace.ticks_per_unit
+  }
+
+  claim every other: u64 {
+    other == client or after.debt(other, now) == before.debt(other, now)
+  }
+
+  unfold before.state().leads_to(after.state(), client, cost, now, verdict)
+  if verdict is :proceed {
+    tick = before.tick_at(now)
+    contents = before.ledger.settled()
+    slots.time_passes(contents, before.tick_at(0), tick)
+    slots.only_its_due_changes(
+      contents,
+      client,
+      contents.due(client, tick) + cost * before.pace.ticks_per_unit,
+      tick,
+    )
+  }
+}
+
+proof fn debt_is_within_burst(table: RateTable, client: u64, now: Micros) {
+  claim table.debt(client, now) <= table.pace.max_debt()
+
+  contents = table.ledger.settled()
+  slots.due_is_bounded(contents, client, table.tick_at(0), table.tick_at(0) + table.pace.max_debt())
+  slots.time_passes(contents, table.tick_at(0), table.tick_at(now))
+}
