@@ -79,6 +79,10 @@ pub spec fn Contents.is_all_due_by(self, tick: Int) -> Bool {
   every index in 0..@buckets.size, lane in 0..bucket_size { @buckets[index].full_at[lane] <= tick }
 }
 
+pub spec fn Contents.is_new(self, capacity: Capacity, seed: u64) -> Bool {
+  @pairs == capacity.ceil_div(clients_per_pair) and @seed == seed and @is_blank()
+}
+
 pub spec fn Contents.is_blank(self) -> Bool {
   every index in 0..@buckets.size, lane in 0..bucket_size {
     @buckets[index].clients[lane] == 0 and @buckets[index].full_at[lane] == 0

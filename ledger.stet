@@ -16,7 +16,7 @@ pub type Ledger {
 } where backlog.pairs == slots.pairs
 
 pub fn Ledger.new(capacity: Capacity, max_debt: Debt, max_light_debt: Debt, seed: u64) -> Ledger {
-  claim result.is_in_step(0) and result.settled().is_blank()
+  claim result.is_in_step(0) and result.settled().is_new(capacity, seed)
   claim result.debtors.max_debt == max_debt and result.debtors.max_light_debt == max_light_debt
 
   empty = Slots.new(capacity, max_debt, seed)

@@ -84,7 +84,10 @@ pub fn RateTable.new(limit: Limit, capacity: Capacity, seed: u64) -> RateTable f
     result.pace.is_within(limit) and result.pace.is_close_to(limit)
   }
 
-  claim if succeeds { result.clock == 0 }
+  claim if succeeds {
+    result.clock == 0 and result.state().is_new(limit, capacity, seed)
+  }
+
   claim if succeeds {
     every client: u64 {
       result.debt(client, 0) == 0 and not result.has_no_vacancy(client, 0)
@@ -95,11 +98,14 @@ pub fn RateTable.new(limit: Limit, capacity: Capacity, seed: u64) -> RateTable f
 
   // A light debtor can always afford a small cost.
   max_light_debt = (rate.burst - rate.max_small_cost()) * rate.ticks_per_unit
-  RateTable {
+  table = RateTable {
     pace: rate,
     ledger: Ledger.new(capacity, rate.max_debt(), max_light_debt, seed),
     clock: 0,
   }
+
+  proof slots.blank_has_no_debts(table.ledger.settled())
+  table
 }
 
 // Charges the cost to the client if its allowance covers it, and otherwise says why not.

@@ -32,8 +32,7 @@ pub type Slot {
 
 pub fn Slots.new(capacity: Capacity, max_debt: Debt, seed: u64) -> Slots {
   claim result.remembers(0) and max_debt <= result.max_debt()
-  claim result.contents().is_blank()
-  claim result.seed == seed and result.pairs == capacity.ceil_div(clients_per_pair)
+  claim result.contents().is_new(capacity, seed)
 
   pairs = capacity.ceil_div(clients_per_pair)
   Slots { buckets: Buckets.new(2 * pairs, max_debt), pairs, seed }

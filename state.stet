@@ -1,9 +1,9 @@
 // What a request does, with none of the shortcuts. The table and its plain version are both proved
 // to do just this. None of it is compiled.
 
-import ./pace { Micros, Pace }
+import ./pace { Limit, Micros, Pace }
 import ./ratetable { Cost, Verdict }
-import ./slots { Contents }
+import ./slots { Capacity, Contents }
 
 pub spec data State { pace: Pace, clock: Micros, contents: Contents }
 
@@ -44,5 +44,46 @@ pub spec fn State.leads_to(
         clock,
         contents: @contents.with_due(client, full_at, tick),
       })
+  }
+}
+
+// So two tables that are in the same state give the same answer, and stay in the same state.
+pub proof fn has_one_outcome(
+  before: State,
+  client: u64,
+  cost: Cost,
+  now: Micros,
+  verdict: Verdict,
+  after: State,
+  other_verdict: Verdict,
+  other_after: State,
+) {
+  require before.leads_to(after, client, cost, now, verdict)
+  require before.leads_to(other_after, client, cost, now, other_verdict)
+  claim verdict == other_verdict and identical(after, other_after)
+
+  unfold before.leads_to(after, client, cost, now, verdict)
+  unfold before.leads_to(other_after, client, cost, now, other_verdict)
+  per_micro = before.pace.ticks_per_micro
+  if verdict is :full(wait) and other_verdict is :full(other) {
+    prove (now + wait.micros() - 1) * per_micro < (now + other.micros()) * per_micro
+    prove (now + other.micros() - 1) * per_micro < (now + wait.micros()) * per_micro
+  }
+}
+
+// Whether this is a new table's state.
+pub spec fn State.is_new(self, limit: Limit, capacity: Capacity, seed: u64) -> Bool {
+  Pace.new(limit) returns pace
+    and identical(@pace, pace)
+    and @clock == 0
+    and @contents.is_new(capacity, seed)
+}
+
+pub proof fn has_one_start(one: State, other: State, limit: Limit, capacity: Capacity, seed: u64) {
+  require one.is_new(limit, capacity, seed), other.is_new(limit, capacity, seed)
+  claim identical(one, other)
+
+  prove every index in 0..one.contents.buckets.size {
+    one.contents.buckets[index] == other.contents.buckets[index]
   }
 }

@@ -1,4 +1,4 @@
-// The package's main promise, in a user's terms and with no mention of ticks. A law about many
+// The package's promises, in a user's terms and with no mention of ticks. A law about many
 // calls is a function that makes them, so this code is only here to be proved.
 part of ratetable
 
@@ -42,4 +42,49 @@ fn units_granted(
   proof debt_is_within_burst(table, client, 0)
   prove (granted - pace.burst) * pace.ticks_per_unit <= (end - start) * pace.ticks_per_micro
   granted
+}
+
+// Takes two new tables through the same history, and then makes one more request of only the first.
+// Returns whether that proceeded, or else the two give the same answers to all later requests.
+fn is_refusal_harmless(
+  limit: Limit,
+  capacity: Capacity,
+  seed: u64,
+  history: [Request],
+  extra: Request,
+  later: [Request],
+) -> Bool {
+  claim if succeeds { result }
+
+  var asked = RateTable.new(limit, capacity, seed), unasked = RateTable.new(limit, capacity, seed)
+  proof state.has_one_start(asked.state(), unasked.state(), limit, capacity, seed)
+  _ = answer_alike(edit asked, edit unasked, history)
+  asked.request(extra.client, extra.cost, extra.now) is :proceed
+    or answer_alike(edit asked, edit unasked, later)
+}
+
+fn answer_alike(edit one: RateTable, edit other: RateTable, requests: [Request]) -> Bool {
+  proved require identical(one.state(), other.state())
+  claim result and identical(one.state(), other.state())
+
+  for request in requests {
+    invariant identical(one.state(), other.state())
+
+    spec before = one.state()
+    first = one.request(request.client, request.cost, request.now)
+    second = other.request(request.client, request.cost, request.now)
+    proof state.has_one_outcome(
+      before,
+      request.client,
+      request.cost,
+      request.now,
+      first,
+      one.state(),
+      second,
+      other.state(),
+    )
+    if first != second { return false }
+  }
+
+  true
 }
