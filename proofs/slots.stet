@@ -106,7 +106,7 @@ pub proof fn occupied_is_bounded(contents: Contents, client: u64, now: Int, boun
 // The rest is why `find` can search with masks.
 
 // Whether a mask has a bit for each of the slots that a client may be given, of its 16.
-spec fn Contents.has_choices(self, client: u64, now: Int, mask: u32) -> Bool {
+pub spec fn Contents.has_choices(self, client: u64, now: Int, mask: u32) -> Bool {
   first = @buckets[@first(client)]
   second = @buckets[@second(client)]
   is_first_emptier = first.load(now) <= second.load(now)
@@ -130,7 +130,7 @@ proof fn ones_are_load(masks: Masks, bucket: Bucket, client: u64, now: Int) {
   claim masks.occupied.count_ones() == bucket.load(now)
 }
 
-proof fn choices_are_right(
+pub proof fn choices_are_right(
   contents: Contents,
   client: u64,
   now: Int,
@@ -177,7 +177,7 @@ proof fn lowest_bit(mask: u32) {
   claim every k in 0..16 { k >= bit or not has_bit32(mask, k) }
 }
 
-proof fn first_choice_is_place(contents: Contents, client: u64, now: Int, choices: u32) {
+pub proof fn first_choice_is_place(contents: Contents, client: u64, now: Int, choices: u32) {
   require contents.has_choices(client, now, choices), choices != 0
 
   spec bit = choices.trailing_zeros()

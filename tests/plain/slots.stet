@@ -4,6 +4,11 @@
 // tick is in the future, so nothing ever has to be removed. That relies on `now` never decreasing
 // from one store to the next.
 
+part contents
+
+import /buckets as real_buckets { Masks }
+import /slots as real_slots { Contents }
+
 const bucket_size = 8
 
 // The table has 16 slots for every 10 clients that it's meant to hold. At that load, a few
@@ -28,6 +33,7 @@ pub type Slot { bucket: Size, lane: Lane }
 
 pub fn Slots.new(capacity: Capacity, seed: u64) -> Slots {
   claim result.is_sound(0) and result.is_all_due_by(0)
+  claim result.contents().is_new(capacity, seed)
 
   pairs = capacity.ceil_div(clients_per_pair)
   empty = Bucket { clients: [0; bucket_size], full_at: [0; bucket_size] }
@@ -41,6 +47,8 @@ pub inline fn Slots.find(self, client: u64, now: Int) -> Slot? {
   claim if result is some(slot) {
     slot.bucket < @buckets.size and @is_place_for(slot, client, now)
   }
+
+  claim if result is some(slot) { @is_same_place(slot, client, now) }
 
   (first, second) = @buckets_of(client)
   in_first = @buckets[first].occupied(now)
@@ -66,6 +74,7 @@ pub inline fn Slots.find(self, client: u64, now: Int) -> Slot? {
 
   choices = if own != 0 { own } else { vacant }
   if choices == 0 { return none }
+  proof choices_match(self, client, now, own, vacant)
   bit = choices.trailing_zeros()
   Slot { bucket: if bit < bucket_size { first } else { second }, lane: bit % bucket_size }
 }
@@ -92,6 +101,14 @@ pub inline fn Slots.store(edit self, slot: Slot, client: u64, full_at: Int) {
 
   claim every bound: Int {
     if before.is_all_due_by(bound) and full_at <= bound { @is_all_due_by(bound) }
+  }
+
+  claim every now: Int {
+    if before.is_same_place(slot, client, now) {
+      @contents() == before.contents().with_due(client, full_at, now)
+    }
+  } by {
+    storing_matches(before, self, slot, client, full_at)
   }
 
   edit bucket = @buckets[slot.bucket]

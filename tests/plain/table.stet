@@ -1,12 +1,13 @@
 // The plain version of the rate table, which looks in the buckets and writes to them on every
 // request. The package has to give exactly its answers, and tests/same.tests compares the two.
 
-part promise
+part promise, same
 
 must only panic explicitly
 
 import /pace { BadLimit, Limit, Micros, Pace }
-import /ratetable { Capacity, Cost, Verdict }
+import /ratetable { Capacity, Cost, RateTable, Verdict }
+import /state { State }
 import ./slots { Slots }
 
 // It's unique because a copy would give every client a second allowance.
@@ -24,6 +25,7 @@ pub unique type PlainTable {
 // The seed decides which clients share buckets, so it should be random and secret.
 pub fn PlainTable.new(limit: Limit, capacity: Capacity, seed: u64) -> PlainTable fails BadLimit {
   claim if succeeds { result.pace.is_within(limit) and result.clock == 0 }
+  claim if succeeds { result.state().is_new(limit, capacity, seed) }
   claim if succeeds {
     every client: u64 {
       result.debt(client, 0) == 0 and not result.has_no_vacancy(client, 0)
@@ -40,6 +42,9 @@ pub fn PlainTable.request(edit self, client: u64, cost: Cost, now: Micros) -> Ve
 
   claim never panics
   claim never allocates
+
+  // It does just what the real table is proved to.
+  claim before.state().leads_to(@state(), client, cost, now, result)
 
   // Which answer is given.
   claim (result is :over_burst) == (cost > @pace.burst)
@@ -76,6 +81,7 @@ pub fn PlainTable.request(edit self, client: u64, cost: Cost, now: Micros) -> Ve
   clock = max(@clock, now)
   tick = clock * @pace.ticks_per_micro
   proof slots.time_passes(@slots, @clock * @pace.ticks_per_micro, tick)
+  proof slots.debts_match(@slots, client, tick)
   slot =
     @slots.find(client, tick) else return :full(@pace.time_until(@slots.first_vacancy(client), now))
 
@@ -108,4 +114,8 @@ pub spec fn PlainTable.can_afford(self, client: u64, cost: Int, now: Int) -> Boo
 // Whether every slot in the client's two buckets holds a client who still owes time.
 pub spec fn PlainTable.has_no_vacancy(self, client: u64, now: Int) -> Bool {
   @slots.is_all_occupied(client, @tick_at(now))
+}
+
+pub spec fn PlainTable.state(self) -> State {
+  State { pace: @pace, clock: @clock, contents: @slots.contents() }
 }

@@ -1,0 +1,30 @@
+// That the real table's shortcuts change no answer. This code is only here to be proved.
+part of table
+
+// Makes any requests of a new table of each kind, and returns whether all their answers agree.
+fn answers_agree(limit: Limit, capacity: Capacity, seed: u64, requests: [Request]) -> Bool {
+  claim if succeeds { result }
+
+  var real = RateTable.new(limit, capacity, seed), plain = PlainTable.new(limit, capacity, seed)
+  proof state.has_one_start(real.state(), plain.state(), limit, capacity, seed)
+  for request in requests {
+    invariant identical(real.state(), plain.state())
+
+    spec before = real.state()
+    first = real.request(request.client, request.cost, request.now)
+    second = plain.request(request.client, request.cost, request.now)
+    proof state.has_one_outcome(
+      before,
+      request.client,
+      request.cost,
+      request.now,
+      first,
+      real.state(),
+      second,
+      plain.state(),
+    )
+    if first != second { return false }
+  }
+
+  true
+}
