@@ -74,6 +74,8 @@ pub unique type RateTable {
 // or 26 if a burst is very long. The seed decides which clients share buckets, so it should be
 // random and secret.
 pub fn RateTable.new(limit: Limit, capacity: Capacity, seed: u64) -> RateTable fails BadLimit {
+  claim never panics
+
   // Which limits are refused, and why.
   claim (fails :not_positive) == not limit.is_positive()
   claim (fails :too_fast) == (limit.is_positive() and limit.is_too_fast())
@@ -115,6 +117,7 @@ pub inline fn RateTable.request(edit self, client: u64, cost: Cost, now: Micros)
 
   claim never panics
   claim never allocates
+  claim terminates
 
   // The answer and the next state depend on nothing but the state. The rest follows from this.
   claim before.state().leads_to(@state(), client, cost, now, result)

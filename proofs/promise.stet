@@ -17,6 +17,8 @@ fn units_granted(
 ) -> Int {
   require start <= end, requests.all(request => request.now <= end)
 
+  claim never panics
+
   // This says that result <= burst + rate * (end - start), without dividing.
   claim if succeeds {
     (result - limit.burst) * limit.per.micros() <= limit.units * (end - start)
@@ -34,7 +36,8 @@ fn units_granted(
     proof slots.time_passes(table.ledger.settled(), table.tick_at(0), table.tick_at(request.now))
     verdict = table.request(request.client, request.cost, request.now)
     if verdict is :proceed and request.client == client and request.now >= start {
-      granted = granted.checked_add(request.cost) else panic("far too much was granted")
+      proof debt_is_within_burst(table, client, 0)
+      granted += request.cost
     }
   }
 
@@ -42,6 +45,43 @@ fn units_granted(
   proof debt_is_within_burst(table, client, 0)
   prove (granted - pace.burst) * pace.ticks_per_unit <= (end - start) * pace.ticks_per_micro
   granted
+}
+
+// Makes any requests of a new table, and keeps one client's account apart from it, where nobody
+// else can evict it or add to it. Returns whether that client got just what the account allowed. It
+// may be told that the table is full instead, but only while it owes nothing.
+fn is_account_honored(
+  limit: Limit,
+  capacity: Capacity,
+  seed: u64,
+  requests: [Request],
+  client: u64,
+) -> Bool {
+  claim never panics
+  claim if succeeds { result }
+
+  var table = RateTable.new(limit, capacity, seed), clock: Micros = 0, full_at = 0
+  pace = table.pace
+  for request in requests {
+    invariant identical(table.pace, pace) and table.clock == clock
+    invariant table.due_at(client, 0) == max(full_at, clock * pace.ticks_per_micro)
+
+    proof debt_is_within_burst(table, client, request.now)
+    proof slots.time_passes(table.ledger.settled(), table.tick_at(0), table.tick_at(request.now))
+    tick = max(clock, request.now) * pace.ticks_per_micro
+    debt = max(full_at, tick) - tick
+    prove table.debt(client, request.now) == debt
+    verdict = table.request(request.client, request.cost, request.now)
+    if verdict is :proceed { clock = max(clock, request.now) }
+    if request.client != client or (verdict is :full(_) and debt == 0) { continue }
+
+    is_covered =
+      request.cost <= pace.burst and debt + request.cost * pace.ticks_per_unit <= pace.max_debt()
+    if (verdict is :proceed) != is_covered { return false }
+    if is_covered { full_at = tick + debt + request.cost * pace.ticks_per_unit }
+  }
+
+  true
 }
 
 // Takes two new tables through the same history, and then makes one more request of only the first.
@@ -54,6 +94,7 @@ fn is_refusal_harmless(
   extra: Request,
   later: [Request],
 ) -> Bool {
+  claim never panics
   claim if succeeds { result }
 
   var asked = RateTable.new(limit, capacity, seed), unasked = RateTable.new(limit, capacity, seed)

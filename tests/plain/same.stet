@@ -3,6 +3,7 @@ part of table
 
 // Makes any requests of a new table of each kind, and returns whether all their answers agree.
 fn answers_agree(limit: Limit, capacity: Capacity, seed: u64, requests: [Request]) -> Bool {
+  claim never panics
   claim if succeeds { result }
 
   var real = RateTable.new(limit, capacity, seed), plain = PlainTable.new(limit, capacity, seed)
