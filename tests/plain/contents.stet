@@ -64,17 +64,31 @@ proof fn choices_match(slots: Slots, client: u64, now: Int, own: u32, vacant: u3
       (second.occupied(now) ^ 0xff) << bucket_size
     }
 
-  require choices != 0
+  claim (choices == 0) == (slots.is_absent(client, now) and slots.is_all_occupied(client, now))
+  claim if choices != 0 {
+    slots.contents().lane_for(client, now) == bit % bucket_size
+      and slots.contents().bucket_for(client, now)
+        == if bit < bucket_size { slots.buckets_of(client).0 } else { slots.buckets_of(client).1 }
+  }
 
-  claim slots.contents().bucket_for(client, now)
-    == if bit < bucket_size { slots.buckets_of(client).0 } else { slots.buckets_of(client).1 }
-  claim slots.contents().lane_for(client, now) == bit % bucket_size
-
+  debts_match(slots, client, now)
   hashes_match(slots, client)
   in_first = Masks { occupied: first.occupied(now), naming: first.naming(client) }
   in_second = Masks { occupied: second.occupied(now), naming: second.naming(client) }
   real_slots.choices_are_right(slots.contents(), client, now, in_first, in_second, own, vacant)
-  real_slots.first_choice_is_place(slots.contents(), client, now, choices)
+  if choices != 0 {
+    real_slots.first_choice_is_place(slots.contents(), client, now, choices)
+  }
+}
+
+proof fn same_place_is_free(slots: Slots, slot: Slot, client: u64, now: Int) {
+  require slots.is_same_place(slot, client, now)
+  require not (slots.is_absent(client, now) and slots.is_all_occupied(client, now))
+  claim slot.bucket < slots.buckets.size and slots.is_place_for(slot, client, now)
+
+  hashes_match(slots, client)
+  debts_match(slots, client, now)
+  real_slots.place_is_free(slots.contents(), client, now)
 }
 
 proof fn storing_matches(before: Slots, after: Slots, slot: Slot, client: u64, full_at: Int) {

@@ -59,12 +59,6 @@ pub inline fn Slots.find(self, client: u64, now: Int) -> Slot? {
   own = (in_first & @buckets[first].naming(client))
     | ((in_second & @buckets[second].naming(client)) << bucket_size)
 
-  // The first bucket has the low bits.
-  prove every lane in 0..bucket_size {
-    has_bit32(own, lane) == @buckets[first].holds(lane, client, now)
-      and has_bit32(own, bucket_size + lane) == @buckets[second].holds(lane, client, now)
-  }
-
   // Giving every tie to the first bucket spreads clients more evenly than a fair choice would.
   vacant = if in_first.count_ones() <= in_second.count_ones() {
     in_first ^ 0xff
@@ -73,10 +67,12 @@ pub inline fn Slots.find(self, client: u64, now: Int) -> Slot? {
   }
 
   choices = if own != 0 { own } else { vacant }
-  if choices == 0 { return none }
   proof choices_match(self, client, now, own, vacant)
+  if choices == 0 { return none }
   bit = choices.trailing_zeros()
-  Slot { bucket: if bit < bucket_size { first } else { second }, lane: bit % bucket_size }
+  slot = Slot { bucket: if bit < bucket_size { first } else { second }, lane: bit % bucket_size }
+  proof same_place_is_free(self, slot, client, now)
+  slot
 }
 
 // Returns the tick in a slot, which is in the past if the slot is vacant.
