@@ -195,7 +195,6 @@ fn Buckets.rebase(edit self, group: Size) {
   distance = @latest_base - @group_bases[group]
   if distance < 0 { panic("time doesn't go backward") }
   for index in group * group_size..min((group + 1) * group_size, @narrow.size) {
-    invariant @narrow.size == before.narrow.size
     invariant every at in 0..@narrow.size, lane in 0..bucket_size {
       was = before.narrow[at].offsets[lane]
       @narrow[at].clients[lane] == before.narrow[at].clients[lane]

@@ -20,14 +20,11 @@ pub fn Ledger.new(capacity: Capacity, max_debt: Debt, max_light_debt: Debt, seed
   claim result.debtors.max_debt == max_debt and result.debtors.max_light_debt == max_light_debt
 
   empty = Slots.new(capacity, max_debt, seed)
-  ledger = Ledger {
+  Ledger {
     backlog: Backlog.new(empty.pairs),
     slots: empty,
     debtors: Debtors.new(capacity, max_debt, max_light_debt, seed),
   }
-
-  proof starts_in_step(ledger)
-  ledger
 }
 
 // Returns what the index knows of a client.
@@ -35,7 +32,6 @@ pub inline fn Ledger.standing(self, client: u64, now: Now) -> Standing {
   proved require @is_in_step(now)
   claim @is_standing(result, client, now)
 
-  proof unfold @is_in_step(now)
   @debtors.standing(client, now)
 }
 
@@ -66,7 +62,6 @@ pub inline fn Ledger.try_defer(edit self, charge: Charge, standing: Standing) ->
   @slots.prefetch(charge.client)
   if @backlog.is_full() { @settle(proof_only(charge.tick)) }
   spec ready = self
-  proof unfold ready.is_in_step(charge.tick)
   @backlog.push(charge, pair)
 
   // The index hears of a heavy debtor's charge ahead of the buckets, since its next request may be
@@ -91,8 +86,8 @@ pub simd fn Ledger.settle(edit self, now: ProofOnly<Int>) {
 
   proof settling_starts(before, now)
   for at in 0..@backlog.size {
-    invariant @backlog.size == before.backlog.size and @backlog.charges == before.backlog.charges
-    invariant @has_limits_of(before) and @is_settling(before, at, now)
+    // The charges before this one are in, and the index and the marks agree with the end result.
+    invariant @is_settling(before, at, now)
 
     charge = @backlog.charges[at]
     spec earlier = self
@@ -105,9 +100,7 @@ pub simd fn Ledger.settle(edit self, now: ProofOnly<Int>) {
     proof settling_goes_on(before, earlier, self, at, full_at, now)
   }
 
-  spec done = self
   @backlog.clear()
-  proof settling_ends(before, done, self, now)
 }
 
 // Writes a client's timestamp in the slot that was found for it.
@@ -124,7 +117,6 @@ pub inline fn Ledger.store(edit self, slot: Slot, client: u64, full_at: Int, now
   @slots.store(slot, client, full_at, now)
   @debtors.record(client, full_at, now)
   pair = @slots.first_pair(client)
-  proof slots.first_is_left_vacant(before.slots.contents(), slot, client, full_at, now)
   if slot.fills_first { @backlog.mark(pair) } else { @backlog.unmark(pair) }
 }
 

@@ -10,7 +10,7 @@ part proofs/pace
 // holds every value of Clock.monotonic_micros().
 pub type Micros = Int where 0 <= it <= max_micros
 
-const max_micros = 1 << 53
+pub const max_micros = 1 << 53
 
 // These two are about as large as they can be while every moment fits in 64 bits.
 const max_ticks_per_micro = 1000
@@ -94,15 +94,6 @@ fn closest_ticks(units: i128, period: i128) -> (TicksPerMicro, i128) {
     if per_unit * best_per_micro < best_per_unit * per_micro {
       prove every other in 1..per_micro {
         per_unit * other <= share(units, period, other) * per_micro
-      } by {
-        fractions_in_order(
-          per_unit,
-          per_micro,
-          best_per_unit,
-          best_per_micro,
-          share(units, period, other),
-          other,
-        )
       }
 
       best_per_micro = per_micro

@@ -164,8 +164,8 @@ pub inline fn RateTable.request(edit self, client: u64, cost: Cost, now: Micros)
   match standing {
     :heavy(full_at) => {
       affordable_at = @pace.affordable_at(full_at, cost)
-      prove affordable_at == before.due_at(client, now) + price - @pace.burst * @pace.ticks_per_unit
-      prove affordable_at <= tick + @pace.max_debt() and tick <= (1 << 53) * @pace.ticks_per_micro
+      prove affordable_at <= tick + @pace.max_debt()
+        and tick <= pace.max_micros * @pace.ticks_per_micro
       if affordable_at > tick { return :wait(@pace.time_until(affordable_at, now)) }
     }
     :light => {}
@@ -192,7 +192,6 @@ simd fn RateTable.request_from_buckets(edit self, client: u64, cost: Cost, now: 
   tick = clock * @pace.ticks_per_micro
   proof ledger.time_passes(@ledger, @tick_at(0), tick)
   spec settled = @ledger
-  proof unfold settled.is_in_step(tick)
   slot = @ledger.slots.find(client, tick) else {
     vacant_at = @ledger.slots.first_vacancy(client)
     if vacant_at <= tick { panic("a client that has no slot has no vacant one") }
@@ -210,7 +209,6 @@ simd fn RateTable.request_from_buckets(edit self, client: u64, cost: Cost, now: 
     return :full(wait)
   }
 
-  proof debt_is_within_burst(self, client, now)
   proof slots.place_has_due(settled.settled(), slot, client, tick)
 
   // A vacant slot's tick is in the past, so a newcomer starts with a full allowance.
@@ -220,7 +218,7 @@ simd fn RateTable.request_from_buckets(edit self, client: u64, cost: Cost, now: 
     == (old self).due_at(client, now)
       + cost * @pace.ticks_per_unit
       - @pace.burst * @pace.ticks_per_unit
-  prove affordable_at <= tick + @pace.max_debt() and tick <= (1 << 53) * @pace.ticks_per_micro
+  prove affordable_at <= tick + @pace.max_debt() and tick <= pace.max_micros * @pace.ticks_per_micro
   if affordable_at > tick { return :wait(@pace.time_until(affordable_at, now)) }
 
   @ledger.store(slot, client, full_at + cost * @pace.ticks_per_unit, tick)

@@ -61,14 +61,6 @@ pub proof fn has_one_outcome(
   require before.leads_to(after, client, cost, now, verdict)
   require before.leads_to(other_after, client, cost, now, other_verdict)
   claim verdict == other_verdict and identical(after, other_after)
-
-  unfold before.leads_to(after, client, cost, now, verdict)
-  unfold before.leads_to(other_after, client, cost, now, other_verdict)
-  per_micro = before.pace.ticks_per_micro
-  if verdict is :full(wait) and other_verdict is :full(other) {
-    prove (now + wait.micros() - 1) * per_micro < (now + other.micros()) * per_micro
-    prove (now + other.micros() - 1) * per_micro < (now + wait.micros()) * per_micro
-  }
 }
 
 // Whether this is a new table's state.
@@ -82,8 +74,4 @@ pub spec fn State.is_new(self, limit: Limit, capacity: Capacity, seed: u64) -> B
 pub proof fn has_one_start(one: State, other: State, limit: Limit, capacity: Capacity, seed: u64) {
   require one.is_new(limit, capacity, seed), other.is_new(limit, capacity, seed)
   claim identical(one, other)
-
-  prove every index in 0..one.contents.buckets.size {
-    one.contents.buckets[index] == other.contents.buckets[index]
-  }
 }

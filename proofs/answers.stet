@@ -55,8 +55,6 @@ proof fn wait_is_exact(
     slots.time_passes(before.ledger.settled(), before.tick_at(now), before.tick_at(end))
     slots.time_passes(before.ledger.settled(), before.tick_at(now), before.tick_at(end - 1))
   }
-
-  if verdict is :full(wait) { prove now + wait.micros() > max(before.clock, now) }
 }
 
 proof fn charge_is_exact(
@@ -95,8 +93,4 @@ proof fn charge_is_exact(
 
 proof fn debt_is_within_burst(table: RateTable, client: u64, now: Micros) {
   claim table.debt(client, now) <= table.pace.max_debt()
-
-  contents = table.ledger.settled()
-  slots.due_is_bounded(contents, client, table.tick_at(0), table.tick_at(0) + table.pace.max_debt())
-  slots.time_passes(contents, table.tick_at(0), table.tick_at(now))
 }

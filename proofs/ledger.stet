@@ -1,36 +1,11 @@
 // Why the ledger stays in step.
 part of ledger
 
-proof fn starts_in_step(ledger: Ledger) {
-  require ledger.backlog.size == 0, ledger.slots.contents().is_blank(), ledger.slots.remembers(0)
-  require ledger.debtors.max_debt <= ledger.slots.max_debt()
-  require every client: u64 { ledger.debtors.recorded(client) == 0 }
-  claim ledger.is_in_step(0)
-
-  slots.blank_has_no_debts(ledger.settled())
-  slots.later_bound(ledger.settled(), 0, ledger.debtors.max_debt)
-  unfold ledger.is_in_step(0)
-}
-
 pub proof fn time_passes(ledger: Ledger, before: Int, now: Int) {
   require ledger.is_in_step(before), before <= now
   claim ledger.is_in_step(now)
 
-  unfold ledger.is_in_step(before)
   slots.time_passes(ledger.settled(), before, now)
-  slots.later_bound(
-    ledger.settled(),
-    before + ledger.debtors.max_debt,
-    now + ledger.debtors.max_debt,
-  )
-  prove every at in 0..ledger.backlog.size { ledger.is_waiting(at, now) } by {
-    unfold ledger.is_waiting(at, before)
-    unfold ledger.is_waiting(at, now)
-  }
-
-  prove ledger.index_agrees(ledger.settled(), 0, now)
-  prove ledger.marks_agree(ledger.settled(), now)
-  unfold ledger.is_in_step(now)
 }
 
 // What a charge does to the buckets, whether it's stored now or later.
@@ -72,7 +47,6 @@ pub proof fn storing_keeps_step(before: Ledger, after: Ledger, charge: Charge) {
   prove after.settled() == charged(before.settled(), charge)
   prove after.index_agrees(after.settled(), 0, now)
   prove after.marks_agree(after.settled(), now)
-  unfold after.is_in_step(now)
 }
 
 // Deferring a charge.
@@ -89,22 +63,6 @@ proof fn unmarked_has_room(ledger: Ledger, client: u64, now: Int) {
   claim ledger.has_room_for(client, now)
 
   unfold ledger.is_in_step(now)
-  prove every at in 0..ledger.backlog.size {
-    ledger.backlog.has_mark(ledger.settled().first_pair(ledger.backlog.charges[at].client))
-  } by {
-    unfold ledger.is_waiting(at, now)
-  }
-}
-
-proof fn later_charges_are_ignored(start: Contents, a: [Charge], b: [Charge], count: Int) {
-  require 0 <= count <= a.size, count <= b.size, every at in 0..count { a[at] == b[at] }
-  claim charged_in_turn(start, a, count) == charged_in_turn(start, b, count)
-
-  if count > 0 {
-    later_charges_are_ignored(start, a, b, count - 1)
-    unfold charged_in_turn(start, a, count)
-    unfold charged_in_turn(start, b, count)
-  }
 }
 
 spec fn Ledger.has_pushed(self, before: Ledger, charge: Charge) -> Bool {
@@ -124,19 +82,6 @@ proof fn pushing_charges_last(before: Ledger, after: Ledger, charge: Charge) {
   }
 
   claim after.settled() == charged(before.settled(), charge)
-
-  prove every count in 0..=before.backlog.size {
-    after.settled_up_to(count) == before.settled_up_to(count)
-  } by {
-    later_charges_are_ignored(
-      before.slots.contents(),
-      after.backlog.charges,
-      before.backlog.charges,
-      count,
-    )
-  }
-
-  unfold charged_in_turn(after.slots.contents(), after.backlog.charges, after.backlog.size)
 }
 
 proof fn pushing_keeps_waiting(before: Ledger, after: Ledger, charge: Charge, at: Int) {
@@ -188,21 +133,14 @@ proof fn deferring_keeps_step(before: Ledger, after: Ledger, charge: Charge) {
   claim can_take(before.settled(), charge, before.debtors.max_debt)
   claim after.settled() == charged(before.settled(), charge)
 
-  unfold before.is_in_step(now)
   pushing_charges_last(before, after, charge)
   only_its_client_is_charged(before.settled(), charge, before.debtors.max_debt)
   prove every at in 0..after.backlog.size { after.is_waiting(at, now) } by {
     pushing_keeps_waiting(before, after, charge, at)
   }
 
-  prove after.backlog.charges[before.backlog.size].client == charge.client
-  prove every at in 0..before.backlog.size {
-    after.backlog.charges[at] == before.backlog.charges[at]
-  }
-
   prove after.index_agrees(after.settled(), 0, now)
   prove after.marks_agree(after.settled(), now)
-  unfold after.is_in_step(now)
 }
 
 // Settling the backlog.
@@ -228,8 +166,6 @@ proof fn settling_starts(start: Ledger, now: Int) {
   claim start.is_settling(start, 0, now)
 
   unfold start.is_in_step(now)
-  if start.backlog.size > 0 { unfold start.is_waiting(0, now) }
-  unfold start.is_settling(start, 0, now)
 }
 
 proof fn next_charge_fits(start: Ledger, ledger: Ledger, at: Int, now: Int) {
@@ -238,10 +174,6 @@ proof fn next_charge_fits(start: Ledger, ledger: Ledger, at: Int, now: Int) {
   spec charge = start.backlog.charges[at]
   claim ledger.slots.remembers(charge.tick) and ledger.debtors.max_debt <= ledger.slots.max_debt()
   claim can_take(ledger.slots.contents(), charge, ledger.debtors.max_debt)
-
-  unfold start.is_in_step(now)
-  unfold start.is_waiting(at, now)
-  unfold ledger.is_settling(start, at, now)
 }
 
 proof fn index_follows_store(
@@ -309,20 +241,4 @@ proof fn settling_goes_on(
   index_follows_store(start.settled(), before, after, at, full_at, now)
   marks_follow_store(start.settled(), before, after, charge, now)
   unfold after.is_settling(start, at + 1, now)
-}
-
-proof fn settling_ends(start: Ledger, done: Ledger, after: Ledger, now: Int) {
-  require start.is_in_step(now), done.is_settling(start, start.backlog.size, now)
-  require identical(after.slots, done.slots),
-    identical(after.debtors, done.debtors),
-    after.backlog.size == 0
-  require every pair in 0..after.backlog.pairs {
-    after.backlog.has_mark(pair) == done.backlog.has_mark(pair)
-  }
-
-  claim after.settled() == start.settled() and after.is_in_step(now)
-
-  unfold start.is_in_step(now)
-  unfold done.is_settling(start, start.backlog.size, now)
-  unfold after.is_in_step(now)
 }

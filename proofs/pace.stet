@@ -15,16 +15,6 @@ spec fn is_closest(units: Int, period: Int, per_micro: Int, per_unit: Int) -> Bo
   }
 }
 
-// If a/b <= c/d <= e/f, then a/b <= e/f.
-proof fn fractions_in_order(a: Int, b: Int, c: Int, d: Int, e: Int, f: Int) {
-  require b > 0, d > 0, f > 0, a * d <= c * b, c * f <= e * d
-  claim a * f <= e * b
-
-  prove a * d * f <= c * b * f
-  prove c * f * b <= e * d * b
-  prove (a * f) * d <= (e * b) * d
-}
-
 // Take the most whole ticks that a unit could last, and the most ticks in a microsecond that go
 // with that. There are at least 500 of those, so rounding them down loses at most one part in 501.
 proof fn closest_is_close(units: Int, period: Int, per_micro: Int, per_unit: Int) {
@@ -32,17 +22,9 @@ proof fn closest_is_close(units: Int, period: Int, per_micro: Int, per_unit: Int
   claim 1000 * (period * per_micro) >= 998 * (units * per_unit)
 
   whole = period * max_ticks_per_micro / units
-  prove whole >= 1
-  prove whole * units <= 1000 * period < (whole + 1) * units
-  prove whole * units >= 500 * period
   other = whole * units / period
-  prove other * period <= whole * units < (other + 1) * period
-  prove 500 <= other <= 1000
+  prove 500 <= other <= 1000  // So it's one of the lengths that were tried.
   prove share(units, period, other) <= whole
-  prove per_unit * other <= share(units, period, other) * per_micro
-  prove per_unit * other <= whole * per_micro
-  prove whole * (998 * units) <= (1000 * period) * other
-  fractions_in_order(per_unit, per_micro, whole, other, 1000 * period, 998 * units)
 }
 
 proof fn closest_is_exact(units: Int, period: Int, per_micro: Int, per_unit: Int) {
@@ -53,9 +35,6 @@ proof fn closest_is_exact(units: Int, period: Int, per_micro: Int, per_unit: Int
 
   prove every n in 1..=1000 {
     if period * n % units == 0 { units * per_unit <= period * per_micro }
-  } by {
-    prove share(units, period, n) * units == period * n
-    fractions_in_order(per_unit, per_micro, share(units, period, n), n, period, units)
   }
 
   if units <= 1000 { prove period * units % units == 0 }
@@ -71,12 +50,4 @@ proof fn too_slow_in_micros(units: Int, period: Int, burst: Int, per_micro: Int,
   }
 
   prove units * per_unit * burst > units * max_recovery_micros * per_micro
-
-  if units * per_unit <= period * per_micro {
-    prove units * per_unit * burst <= period * per_micro * burst
-  }
-
-  if 998 * (units * per_unit) <= 1000 * (period * per_micro) {
-    prove 998 * units * per_unit * burst <= 1000 * period * per_micro * burst
-  }
 }

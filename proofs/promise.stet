@@ -36,7 +36,6 @@ fn units_granted(
     proof slots.time_passes(table.ledger.settled(), table.tick_at(0), table.tick_at(request.now))
     verdict = table.request(request.client, request.cost, request.now)
     if verdict is :proceed and request.client == client and request.now >= start {
-      proof debt_is_within_burst(table, client, 0)
       granted += request.cost
     }
   }
@@ -98,7 +97,6 @@ fn is_refusal_harmless(
   claim if succeeds { result }
 
   var asked = RateTable.new(limit, capacity, seed), unasked = RateTable.new(limit, capacity, seed)
-  proof state.has_one_start(asked.state(), unasked.state(), limit, capacity, seed)
   _ = answer_alike(edit asked, edit unasked, history)
   asked.request(extra.client, extra.cost, extra.now) is :proceed
     or answer_alike(edit asked, edit unasked, later)
@@ -109,6 +107,7 @@ fn answer_alike(edit one: RateTable, edit other: RateTable, requests: [Request])
   claim result and identical(one.state(), other.state())
 
   for request in requests {
+    // The same state gives the same answer, and the same state again.
     invariant identical(one.state(), other.state())
 
     spec before = one.state()

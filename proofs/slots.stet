@@ -57,22 +57,6 @@ pub proof fn only_its_slot_changes(before: Contents, client: u64, full_at: Int, 
   claim every bound: Int {
     if before.is_all_due_by(bound) and full_at <= bound { after.is_all_due_by(bound) }
   }
-
-  unfold before.with_due(client, full_at, now)
-}
-
-pub proof fn first_is_left_vacant(
-  before: Contents,
-  slot: Slot,
-  client: u64,
-  full_at: Int,
-  now: Int,
-) {
-  require before.is_place_for(slot, client, now), 0 <= full_at <= Int.max_value()
-  claim slot.fills_first
-    or before.with_due(client, full_at, now).has_vacancy(before.first_pair(client), now)
-
-  unfold before.with_due(client, full_at, now)
 }
 
 pub proof fn blank_has_no_debts(contents: Contents) {
@@ -85,22 +69,9 @@ pub proof fn blank_has_no_debts(contents: Contents) {
   claim every pair in 0..contents.pairs { contents.has_vacancy(pair, 0) }
 }
 
-pub proof fn later_bound(contents: Contents, bound: Int, later: Int) {
-  require contents.is_all_due_by(bound), bound <= later
-  claim contents.is_all_due_by(later)
-}
-
-pub proof fn due_is_bounded(contents: Contents, client: u64, now: Int, bound: Int) {
-  require contents.is_all_due_by(bound), now <= bound
-  claim contents.due(client, now) <= bound
-}
-
 pub proof fn occupied_is_bounded(contents: Contents, client: u64, now: Int, bound: Int) {
   require contents.is_all_due_by(bound), contents.is_all_occupied(client, now)
   claim now < bound
-
-  unfold contents.is_all_due_by(bound)
-  prove contents.buckets[contents.first(client)].full_at[0] > now
 }
 
 // The rest is why `find` can search with masks.
@@ -187,7 +158,6 @@ pub proof fn first_choice_is_place(contents: Contents, client: u64, now: Int, ch
   claim contents.lane_for(client, now) == bit % bucket_size
 
   lowest_bit(choices)
-  unfold contents.bucket_for(client, now)
   if bit < bucket_size {
     prove contents.bucket_for(client, now) == contents.first(client)
     prove contents.lane_for(client, now) == bit

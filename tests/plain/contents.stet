@@ -37,15 +37,6 @@ pub proof fn debts_match(slots: Slots, client: u64, now: Int) {
   }
 
   hashes_match(slots, client)
-  (first, second) = slots.buckets_of(client)
-  lanes_match(slots.buckets[first], slots.contents().buckets[first], client, now, bucket_size)
-  lanes_match(slots.buckets[second], slots.contents().buckets[second], client, now, bucket_size)
-  unfold slots.contents().due(client, now)
-}
-
-proof fn lanes_match(plain: Bucket, real: real_buckets.Bucket, client: u64, now: Int, lanes: Int) {
-  require plain.clients == real.clients, plain.full_at == real.full_at, 0 <= lanes <= bucket_size
-  claim plain.due(client, now, lanes) == real.due(client, now, lanes)
 }
 
 proof fn choices_match(slots: Slots, client: u64, now: Int, own: u32, vacant: u32) {
@@ -87,30 +78,5 @@ proof fn same_place_is_free(slots: Slots, slot: Slot, client: u64, now: Int) {
   claim slot.bucket < slots.buckets.size and slots.is_place_for(slot, client, now)
 
   hashes_match(slots, client)
-  debts_match(slots, client, now)
   real_slots.place_is_free(slots.contents(), client, now)
-}
-
-proof fn storing_matches(before: Slots, after: Slots, slot: Slot, client: u64, full_at: Int) {
-  require slot.bucket < before.buckets.size, after.pairs == before.pairs, after.seed == before.seed
-
-  spec was = before.buckets[slot.bucket]
-
-  require after.buckets[slot.bucket].clients == was.clients.with_item_at(slot.lane, client)
-  require after.buckets[slot.bucket].full_at == was.full_at.with_item_at(slot.lane, full_at)
-  require every index in 0..before.buckets.size {
-    index == slot.bucket or after.buckets[index] == before.buckets[index]
-  }
-
-  claim every now: Int {
-    if before.is_same_place(slot, client, now) {
-      after.contents() == before.contents().with_due(client, full_at, now)
-    }
-  } by {
-    unfold before.contents().with_due(client, full_at, now)
-    prove every index in 0..before.buckets.size {
-      after.contents().buckets[index]
-        == before.contents().with_due(client, full_at, now).buckets[index]
-    }
-  }
 }

@@ -103,8 +103,6 @@ pub inline fn Slots.store(edit self, slot: Slot, client: u64, full_at: Int) {
     if before.is_same_place(slot, client, now) {
       @contents() == before.contents().with_due(client, full_at, now)
     }
-  } by {
-    storing_matches(before, self, slot, client, full_at)
   }
 
   edit bucket = @buckets[slot.bucket]
