@@ -75,7 +75,8 @@ pub inline fn Ledger.try_defer(edit self, charge: Charge, standing: Standing) ->
 }
 
 // Puts the backlog in the buckets. Each charge goes in as of its own time, and in order, so the
-// buckets end up just as if it hadn't waited.
+// buckets end up just as if it hadn't waited. `now` is the table's tick, which only the proof
+// needs.
 pub simd fn Ledger.settle(edit self, now: ProofOnly<Int>) {
   spec before = old self
   proved require before.is_in_step(now)

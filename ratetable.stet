@@ -16,26 +16,9 @@ must only panic explicitly
 
 import ./backlog { Charge }
 import ./ledger { Ledger }
-import ./pace
+import ./pace { Pace }
 import ./slots
-import ./state
-import ./buckets
-
-pub type Slot = slots.Slot
-
-pub type PairCount = slots.PairCount
-
-pub type Lane = buckets.Lane
-
-pub type Bucket = buckets.Bucket
-
-pub type Contents = slots.Contents
-
-pub type Debt = pace.Debt
-
-pub type Pace = pace.Pace
-
-pub type State = state.State
+import ./state { State }
 
 pub type Limit = pace.Limit
 pub type BadLimit = pace.BadLimit
@@ -191,43 +174,31 @@ simd fn RateTable.request_from_buckets(edit self, client: u64, cost: Cost, now: 
   clock = max(@clock, now)
   tick = clock * @pace.ticks_per_micro
   proof ledger.time_passes(@ledger, @tick_at(0), tick)
-  spec settled = @ledger
+  spec ready = @ledger
+  spec contents = ready.settled()
   slot = @ledger.slots.find(client, tick) else {
     vacant_at = @ledger.slots.first_vacancy(client)
     if vacant_at <= tick { panic("a client that has no slot has no vacant one") }
     wait = @pace.time_until(vacant_at, now)
-    proof slots.occupied_is_bounded(
-      settled.settled(),
-      client,
-      vacant_at - 1,
-      tick + @pace.max_debt(),
-    )
+    proof slots.occupied_is_bounded(contents, client, vacant_at - 1, tick + @pace.max_debt())
     prove now + wait.micros() > clock
     prove tick <= (now + wait.micros() - 1) * @pace.ticks_per_micro < vacant_at
-    prove settled.settled()
-      .is_all_occupied(client, (now + wait.micros() - 1) * @pace.ticks_per_micro)
+    prove contents.is_all_occupied(client, (now + wait.micros() - 1) * @pace.ticks_per_micro)
     return :full(wait)
   }
 
-  proof slots.place_has_due(settled.settled(), slot, client, tick)
+  proof slots.place_has_due(contents, slot, client, tick)
 
   // A vacant slot's tick is in the past, so a newcomer starts with a full allowance.
   full_at = max(@ledger.slots.full_at(slot), tick)
   affordable_at = @pace.affordable_at(full_at, cost)
-  prove affordable_at
-    == (old self).due_at(client, now)
-      + cost * @pace.ticks_per_unit
-      - @pace.burst * @pace.ticks_per_unit
+  spec price = cost * @pace.ticks_per_unit
+  prove affordable_at == (old self).due_at(client, now) + price - @pace.burst * @pace.ticks_per_unit
   prove affordable_at <= tick + @pace.max_debt() and tick <= pace.max_micros * @pace.ticks_per_micro
   if affordable_at > tick { return :wait(@pace.time_until(affordable_at, now)) }
 
   @ledger.store(slot, client, full_at + cost * @pace.ticks_per_unit, tick)
-  proof ledger.storing_keeps_step(settled, @ledger, Charge {
-    client,
-    tick,
-    price: cost * @pace.ticks_per_unit,
-  })
-
+  proof ledger.storing_keeps_step(ready, @ledger, Charge { client, tick, price })
   @clock = clock
   :proceed
 }
@@ -261,6 +232,6 @@ pub spec fn RateTable.has_no_vacancy(self, client: u64, now: Int) -> Bool {
 }
 
 // All that decides the table's answers. The index, the marks and the bases aren't part of it.
-pub spec fn RateTable.state(self) -> State {
+internal spec fn RateTable.state(self) -> State {
   State { pace: @pace, clock: @clock, contents: @ledger.settled() }
 }
