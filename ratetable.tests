@@ -140,3 +140,17 @@ test "a client who has almost spent a large burst isn't granted a small cost uns
   expect table.request(0, 1, 1) == :wait(1us)
   expect table.request(0, 1, 2) == :proceed
 }
+
+// The proofs would pass if no shortcut were ever taken. Reading the buckets settles the backlog, so
+// its size shows which way a request went.
+test "a heavy debtor is answered from the index, even when its charge makes the backlog settle" {
+  var table = RateTable.new(Limit { units: 1, per: 1s, burst: 4 }, 20_000, 0)
+  expect table.request(99, 3, 0) == :proceed
+  for client in 0..16 { expect table.request(u64(client), 1, 0) == :proceed }
+  expect table.ledger.backlog.size == 16
+
+  expect table.request(99, 1, 0) == :proceed
+  expect table.ledger.backlog.size == 1
+  expect table.request(99, 1, 0) == :wait(1s)
+  expect table.ledger.backlog.size == 1
+}
