@@ -206,13 +206,26 @@ fn Buckets.rebase(edit self, group: Size) {
           }
     }
 
-    for edit offset in @narrow[index].offsets {
-      offset = i32(max(offset - distance, i32.min_value()))
-    }
+    move_back(edit @narrow[index].offsets, distance)
+  }
+
+  prove every at in 0..@narrow.size, lane in 0..bucket_size {
+    was = before.narrow[at].offsets[lane]
+    @narrow[at].offsets[lane]
+      == if at / group_size == group { max(was - distance, i32.min_value()) } else { was }
   }
 
   @group_bases[group] = @latest_base
   @stale_groups -= 1
+}
+
+inline fn move_back(edit offsets: [i32; bucket_size], distance: Int) {
+  require distance >= 0
+  claim every lane in 0..bucket_size {
+    offsets[lane] == max((old offsets)[lane] - distance, i32.min_value())
+  }
+
+  for edit offset in offsets { offset = i32(max(offset - distance, i32.min_value())) }
 }
 
 inline fn Bucket.search(self, client: u64, now: Int) -> Masks {
@@ -275,6 +288,8 @@ pub spec fn Masks.describes(self, bucket: Bucket, client: u64, now: Int) -> Bool
 }
 
 pub spec fn Bucket.with_slot(self, lane: Lane, client: u64, full_at: Int) -> Bucket {
+  require Int.min_value() <= full_at <= Int.max_value()
+
   var after = self
   after.clients[lane] = client
   after.full_at[lane] = full_at

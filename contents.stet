@@ -126,6 +126,7 @@ pub spec fn Contents.full_at(self, slot: Slot) -> Int {
 pub spec fn Contents.with_due(self, client: u64, full_at: Int, now: Int) -> Contents {
   opaque
 
+  require Int.min_value() <= full_at <= Int.max_value()
   claim result.pairs == @pairs and result.seed == @seed
 
   index = @bucket_for(client, now)

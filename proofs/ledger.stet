@@ -95,25 +95,45 @@ proof fn pushing_keeps_waiting(before: Ledger, after: Ledger, charge: Charge, at
   claim after.is_waiting(at, now)
 
   unfold before.is_in_step(now)
-  pushing_charges_last(before, after, charge)
-  only_its_client_is_charged(before.settled(), charge, before.debtors.max_debt)
-  prove after.settled_up_to(at) == before.settled_up_to(at)
-  unfold after.is_waiting(at, now)
   if at < before.backlog.size {
-    unfold before.is_waiting(at, now)
-    prove after.backlog.charges[at] == before.backlog.charges[at]
-    pair = before.settled().first_pair(before.backlog.charges[at].client)
-    prove pair != before.settled().first_pair(charge.client)
-    prove after.settled().buckets[2 * pair] == before.settled().buckets[2 * pair]
-    prove after.settled().first(before.backlog.charges[at].client) == 2 * pair
-    prove after.is_waiting(at, now)
+    earlier_charge_still_waits(before, after, charge, at)
   } else {
     prove every earlier in 0..at { before.backlog.charges[earlier].tick <= now } by {
       unfold before.is_waiting(earlier, now)
     }
 
+    pushing_charges_last(before, after, charge)
+    only_its_client_is_charged(before.settled(), charge, before.debtors.max_debt)
+    prove after.backlog.charges[at] == charge and after.settled_up_to(at) == before.settled()
+    unfold after.is_waiting(at, now)
     prove after.is_waiting(at, now)
   }
+}
+
+proof fn earlier_charge_still_waits(before: Ledger, after: Ledger, charge: Charge, at: Int) {
+  spec now = charge.tick
+
+  require 0 <= at < before.backlog.size,
+    before.is_waiting(at, now),
+    after.has_pushed(before, charge)
+  require can_take(before.settled(), charge, before.debtors.max_debt)
+
+  spec client = before.backlog.charges[at].client
+  spec pair = before.settled().first_pair(client)
+
+  require pair != before.settled().first_pair(charge.client)
+
+  claim after.is_waiting(at, now)
+
+  pushing_charges_last(before, after, charge)
+  only_its_client_is_charged(before.settled(), charge, before.debtors.max_debt)
+  prove after.settled_up_to(at) == before.settled_up_to(at)
+  prove after.backlog.charges[at] == before.backlog.charges[at]
+  prove after.settled().buckets[2 * pair] == before.settled().buckets[2 * pair]
+  prove after.settled().first_pair(client) == pair
+  prove after.settled().due(client, now) == before.settled().due(client, now)
+  unfold before.is_waiting(at, now)
+  unfold after.is_waiting(at, now)
 }
 
 proof fn deferring_keeps_step(before: Ledger, after: Ledger, charge: Charge) {

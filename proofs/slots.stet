@@ -18,6 +18,16 @@ pub proof fn place_is_free(contents: Contents, client: u64, now: Int) {
   spec lane = contents.lane_for(client, now)
   claim bucket.holds(lane, client, now)
     or (bucket.full_at[lane] <= now and contents.is_absent(client, now))
+
+  first = contents.buckets[contents.first(client)]
+  second = contents.buckets[contents.second(client)]
+  unfold contents.bucket_for(client, now)
+  full_has_most(first, now)
+  full_has_most(second, now)
+}
+
+proof fn full_has_most(bucket: Bucket, now: Int) {
+  claim (bucket.load(now) == bucket_size) == bucket.is_full(now) and bucket.load(now) <= bucket_size
 }
 
 pub proof fn place_has_due(contents: Contents, slot: Slot, client: u64, now: Int) {
@@ -32,7 +42,7 @@ pub proof fn place_has_due(contents: Contents, slot: Slot, client: u64, now: Int
 pub proof fn only_its_due_changes(before: Contents, client: u64, full_at: Int, now: Int) {
   require before.is_sound(now),
     not before.is_crowded_out(client, now),
-    now <= full_at <= Int.max_value()
+    0 <= now <= full_at <= Int.max_value()
 
   spec after = before.with_due(client, full_at, now)
   claim after.is_sound(now)
@@ -41,8 +51,108 @@ pub proof fn only_its_due_changes(before: Contents, client: u64, full_at: Int, n
     other == client or after.due(other, now) == before.due(other, now)
   }
 
+  index = before.bucket_for(client, now)
+  lane = before.lane_for(client, now)
   place_is_free(before, client, now)
-  unfold before.with_due(client, full_at, now)
+  prove after.differs_only_at(before, index, lane, client, full_at) by {
+    unfold before.with_due(client, full_at, now)
+  }
+
+  unfold before.is_sound(now)
+  writer_has_due(before, after, index, lane, client, full_at, now)
+  prove every other: u64 {
+    other == client
+      or (after.holds_at_most_once(other, now) and after.due(other, now) == before.due(other, now))
+  } by {
+    other_keeps_due(before, after, index, lane, client, full_at, now, other)
+  }
+
+  unfold after.is_sound(now)
+}
+
+spec fn Contents.differs_only_at(
+  self,
+  before: Contents,
+  index: Int,
+  lane: Lane,
+  client: u64,
+  full_at: Int,
+) -> Bool {
+  @pairs == before.pairs
+    and @seed == before.seed
+    and every at in 0..@buckets.size, k in 0..bucket_size {
+      if at == index and k == lane {
+        @buckets[at].clients[k] == client and @buckets[at].full_at[k] == full_at
+      } else {
+        @buckets[at].clients[k] == before.buckets[at].clients[k]
+          and @buckets[at].full_at[k] == before.buckets[at].full_at[k]
+      }
+    }
+}
+
+proof fn writer_has_due(
+  before: Contents,
+  after: Contents,
+  index: Int,
+  lane: Lane,
+  client: u64,
+  full_at: Int,
+  now: Int,
+) {
+  require after.differs_only_at(before, index, lane, client, full_at), now <= full_at
+  require index == before.first(client) or index == before.second(client)
+  require before.holds_at_most_once(client, now)
+  require before.buckets[index].holds(lane, client, now) or before.is_absent(client, now)
+  claim after.holds_at_most_once(client, now) and after.due(client, now) == full_at
+
+  first = before.first(client)
+  second = before.second(client)
+  prove after.first(client) == first and after.second(client) == second
+  prove every k in 0..bucket_size {
+    (first == index and k == lane) or not after.buckets[first].holds(k, client, now)
+  }
+
+  prove every k in 0..bucket_size {
+    (second == index and k == lane) or not after.buckets[second].holds(k, client, now)
+  }
+
+  prove after.buckets[index].clients[lane] == client
+    and after.buckets[index].full_at[lane] == full_at
+  unfold after.due(client, now)
+}
+
+proof fn other_keeps_due(
+  before: Contents,
+  after: Contents,
+  index: Int,
+  lane: Lane,
+  client: u64,
+  full_at: Int,
+  now: Int,
+  other: u64,
+) {
+  require after.differs_only_at(before, index, lane, client, full_at),
+    0 <= index < before.buckets.size
+  require other != client, not before.buckets[index].holds(lane, other, now)
+  require before.holds_at_most_once(other, now)
+  claim after.holds_at_most_once(other, now) and after.due(other, now) == before.due(other, now)
+
+  first = before.first(other)
+  second = before.second(other)
+  prove after.first(other) == first and after.second(other) == second
+  same_holdings(before.buckets[first], after.buckets[first], other, now)
+  same_holdings(before.buckets[second], after.buckets[second], other, now)
+  unfold before.due(other, now)
+  unfold after.due(other, now)
+}
+
+proof fn same_holdings(before: Bucket, after: Bucket, client: u64, now: Int) {
+  require every lane in 0..bucket_size {
+    before.holds(lane, client, now) == after.holds(lane, client, now)
+      and (not before.holds(lane, client, now) or before.full_at[lane] == after.full_at[lane])
+  }
+
+  claim after.due(client, now, bucket_size) == before.due(client, now, bucket_size)
 }
 
 // Nor does it touch another pair's first bucket, or put any other tick later.
@@ -101,6 +211,17 @@ proof fn ones_are_load(masks: Masks, bucket: Bucket, client: u64, now: Int) {
   claim masks.occupied.count_ones() == bucket.load(now)
 }
 
+proof fn masks_are_summed_up(masks: Masks, bucket: Bucket, client: u64, now: Int) {
+  require masks.describes(bucket, client, now)
+  claim (masks.occupied & masks.naming != 0) == bucket.has(client, now)
+  claim (masks.occupied == 0xff) == bucket.is_full(now)
+}
+
+proof fn joined_bits(low: u32, high: u32) {
+  require low <= 0xff, high <= 0xff
+  claim (low | (high << bucket_size) == 0) == (low == 0 and high == 0)
+}
+
 pub proof fn choices_are_right(
   contents: Contents,
   client: u64,
@@ -129,14 +250,15 @@ pub proof fn choices_are_right(
 
   ones_are_load(in_first, first, client, now)
   ones_are_load(in_second, second, client, now)
+  joined_bits(in_first.occupied & in_first.naming, in_second.occupied & in_second.naming)
   prove every lane in 0..bucket_size {
     has_bit32(own, lane) == first.holds(lane, client, now)
       and has_bit32(own, bucket_size + lane) == second.holds(lane, client, now)
   }
 
+  masks_are_summed_up(in_first, first, client, now)
+  masks_are_summed_up(in_second, second, client, now)
   prove (own == 0) == contents.is_absent(client, now)
-  prove (in_first.occupied == 0xff) == first.is_full(now)
-  prove (in_second.occupied == 0xff) == second.is_full(now)
   prove (vacant == 0) == (in_first.occupied == 0xff and in_second.occupied == 0xff)
 }
 
