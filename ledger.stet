@@ -85,7 +85,6 @@ pub simd fn Ledger.settle(edit self, now: ProofOnly<Int>) {
   claim @backlog.size == 0 and @settled() == before.settled()
   claim @is_in_step(now) and @has_limits_of(before)
 
-  proof settling_starts(before, now)
   for at in 0..@backlog.size {
     // The charges before this one are in, and the index and the marks agree with the end result.
     invariant @is_settling(before, at, now)

@@ -70,8 +70,3 @@ pub spec fn State.is_new(self, limit: Limit, capacity: Capacity, seed: u64) -> B
     and @clock == 0
     and @contents.is_new(capacity, seed)
 }
-
-pub proof fn has_one_start(one: State, other: State, limit: Limit, capacity: Capacity, seed: u64) {
-  require one.is_new(limit, capacity, seed), other.is_new(limit, capacity, seed)
-  claim identical(one, other)
-}

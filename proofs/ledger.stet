@@ -94,19 +94,14 @@ proof fn pushing_keeps_waiting(before: Ledger, after: Ledger, charge: Charge, at
 
   claim after.is_waiting(at, now)
 
-  unfold before.is_in_step(now)
   if at < before.backlog.size {
     earlier_charge_still_waits(before, after, charge, at)
   } else {
-    prove every earlier in 0..at { before.backlog.charges[earlier].tick <= now } by {
-      unfold before.is_waiting(earlier, now)
-    }
+    prove every earlier in 0..at { before.backlog.charges[earlier].tick <= now }
 
     pushing_charges_last(before, after, charge)
     only_its_client_is_charged(before.settled(), charge, before.debtors.max_debt)
     prove after.backlog.charges[at] == charge and after.settled_up_to(at) == before.settled()
-    unfold after.is_waiting(at, now)
-    prove after.is_waiting(at, now)
   }
 }
 
@@ -160,7 +155,6 @@ proof fn deferring_keeps_step(before: Ledger, after: Ledger, charge: Charge) {
   }
 
   prove after.index_agrees(after.settled(), 0, now)
-  prove after.marks_agree(after.settled(), now)
 }
 
 // Settling the backlog.
@@ -179,13 +173,6 @@ spec fn Ledger.is_settling(self, start: Ledger, next: Int, now: Int) -> Bool {
     and (next == start.backlog.size or @slots.remembers(start.backlog.charges[next].tick))
     and @index_agrees(start.settled(), next, now)
     and @marks_agree(start.settled(), now)
-}
-
-proof fn settling_starts(start: Ledger, now: Int) {
-  require start.is_in_step(now)
-  claim start.is_settling(start, 0, now)
-
-  unfold start.is_in_step(now)
 }
 
 proof fn next_charge_fits(start: Ledger, ledger: Ledger, at: Int, now: Int) {

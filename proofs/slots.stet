@@ -20,10 +20,7 @@ pub proof fn place_is_free(contents: Contents, client: u64, now: Int) {
     or (bucket.full_at[lane] <= now and contents.is_absent(client, now))
 
   first = contents.buckets[contents.first(client)]
-  second = contents.buckets[contents.second(client)]
-  unfold contents.bucket_for(client, now)
   full_has_most(first, now)
-  full_has_most(second, now)
 }
 
 proof fn full_has_most(bucket: Bucket, now: Int) {
@@ -54,11 +51,7 @@ pub proof fn only_its_due_changes(before: Contents, client: u64, full_at: Int, n
   index = before.bucket_for(client, now)
   lane = before.lane_for(client, now)
   place_is_free(before, client, now)
-  prove after.differs_only_at(before, index, lane, client, full_at) by {
-    unfold before.with_due(client, full_at, now)
-  }
 
-  unfold before.is_sound(now)
   writer_has_due(before, after, index, lane, client, full_at, now)
   prove every other: u64 {
     other == client
@@ -66,8 +59,6 @@ pub proof fn only_its_due_changes(before: Contents, client: u64, full_at: Int, n
   } by {
     other_keeps_due(before, after, index, lane, client, full_at, now, other)
   }
-
-  unfold after.is_sound(now)
 }
 
 spec fn Contents.differs_only_at(
@@ -118,7 +109,6 @@ proof fn writer_has_due(
 
   prove after.buckets[index].clients[lane] == client
     and after.buckets[index].full_at[lane] == full_at
-  unfold after.due(client, now)
 }
 
 proof fn other_keeps_due(
@@ -139,11 +129,8 @@ proof fn other_keeps_due(
 
   first = before.first(other)
   second = before.second(other)
-  prove after.first(other) == first and after.second(other) == second
   same_holdings(before.buckets[first], after.buckets[first], other, now)
   same_holdings(before.buckets[second], after.buckets[second], other, now)
-  unfold before.due(other, now)
-  unfold after.due(other, now)
 }
 
 proof fn same_holdings(before: Bucket, after: Bucket, client: u64, now: Int) {

@@ -7,7 +7,6 @@ fn answers_agree(limit: Limit, capacity: Capacity, seed: u64, requests: [Request
   claim if succeeds { result }
 
   var real = RateTable.new(limit, capacity, seed), plain = PlainTable.new(limit, capacity, seed)
-  proof state.has_one_start(real.state(), plain.state(), limit, capacity, seed)
   for request in requests {
     // The real table's buckets, once they're settled, are the plain one's.
     invariant identical(real.state(), plain.state())
