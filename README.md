@@ -39,7 +39,7 @@ demo/main.stet is a longer example. Build it with `stet build demo/main.stet -o 
 - **Time** should come from a monotonic clock. A time before that of an admitted request counts as that request's time, so one far in the future stops all recovery until the clock gets there.
 - **Rates** are exact if `units` is at most 1,000, or reduces to that as a fraction of the period's microseconds. Others may be slowed by up to 0.2%.
 - **Sharing.** To share a table between cores, declare `locked port Limiter = RateTable { request }`, as tests/sharing.tests does.
-- **Ranges.** Every moment has to fit in 64 bits, so a rate can be up to a billion units a second, a whole burst has to recover within four years, and `now` is from 0 to 2^53. A capacity is from 1 to 2^32, and a cost isn't negative. The types of those last three are checked where you call, and a value outside them panics, so convert outside input with `Micros.of`, `Capacity.of` or `Cost.of`.
+- **Ranges.** Every moment has to fit in 64 bits, so a rate can be up to a billion units a second, a whole burst has to recover within four years (at the slowed rate, if it's slowed), and `now` is from 0 to 2^53. A capacity is from 1 to 2^32, and a cost isn't negative. The types of those last three are checked where you call, and a value outside them panics, so convert outside input with `Micros.of`, `Capacity.of` or `Cost.of`.
 
 ## Speed
 Most requests are answered without waiting for a bucket to come from memory, and the answers are just what they would have been.
@@ -59,18 +59,33 @@ A request does read its buckets if it costs over half a burst, if its first buck
 Timestamps take 32 bits if a whole burst recovers within 62 minutes, and otherwise 64. For a rate that isn't a whole number of microseconds for each unit, divide that time by the denominator, so it's about 9 minutes at 7 units a second. Short timestamps count from a base that moves as time passes. The first write to a group of 32 buckets after that adds about 250 ns.
 
 ## What's proved
-Of the table that you call, only these are proved:
-- The rate that it works out is never faster than the limit's, and a new table starts with nobody in debt.
-- `over_burst` is answered exactly when the cost is over the burst.
-- A refused request never moves the table's clock.
-- `request` never allocates, and none of its indexes or sums can go out of range. It does have a few explicit panics, for states that should be impossible. That it never reaches them is only tested.
+These are proved of the table that you call, for every limit, capacity, seed and order of requests. No claim is left to tests.
 
-The rules below are proved of the plain version in tests/plain, which reads and writes the buckets for every request. **For the table that you call, they're only tested,** as claims that are checked while the tests run, and by comparing each answer with the plain version's. That includes 40 million requests through a built program.
-- Whatever requests are made, no client is granted more than its burst plus its rate over any stretch of time. If times arrive out of order, the stretch runs to the latest one so far.
-- A refused request changes nothing that anyone owes.
+**The spec's promises**
+- No client is granted more than its burst plus its rate over any stretch of time. If times arrive out of order, the stretch runs to the latest one so far.
+- A refused request uses no allowance, and changes no later answer. The table goes on as one that was never asked would.
 - A request that proceeds is charged exactly its cost. No request changes what another client owes, so nobody who owes time is evicted.
 - A request is told that the table is full exactly when its cost is within the burst, its client owes nothing, and all 16 of that client's slots hold clients who owe time. Any other request that the allowance covers proceeds.
-- A wait is exact to the microsecond: the allowance covers the cost then, and no sooner. Likewise, the time that comes with `full` is when the first of the 16 slots recovers. Requests that are made meanwhile may use that allowance or take that slot.
-- `request` never panics.
 
-That the rate is exact or within 0.2% is only tested. So are which limits `new` accepts, how evenly the hash spreads clients, and sharing between cores. The tests also compare the table with a plain token bucket, and run five million clients at once through a built program.
+**The other answers**
+- `over_burst` is answered exactly when the cost is over the burst.
+- A wait is exact to the microsecond: the allowance covers the cost then, and no sooner. Likewise, the time that comes with `full` is when the first of the 16 slots recovers. Requests that are made meanwhile may use that allowance or take that slot.
+- `request` always returns, never panics and never allocates. The explicit panics in its code are proved to be unreachable.
+
+**The shortcuts**
+- Every answer is the one that the plain table in tests/plain gives, which reads and writes whole timestamps for every request.
+- The index is never wrong about a heavy debt, a bucket that isn't marked has a vacant slot, and every charge in the backlog fits when its turn comes.
+- A 32-bit timestamp reads back as it was stored, through any change of base. One that has already passed may read as another that has.
+
+**A new table**
+- Nobody starts in debt. The rate is never faster than the limit's, is exact where Rates says so, and is otherwise at most 0.2% slower.
+- `new` refuses every limit that's outside the ranges above, with the right reason, and accepts the rest. The one exception is a rate that has to be slowed, which may be refused if its burst takes within 0.2% of four years.
+
+The laws about many requests are in proofs/promise.stet and tests/plain/same.stet, and state.stet says what one request does. `stet prove` in a program that imports the package repeats part of the proof, which takes some seconds the first time.
+
+### Where the proofs stop
+- **Checked at run time:** that `now`, a cost and a capacity are in their ranges. No proof covers running out of memory in `new`.
+- **The hash is only tested.** The proofs hold however it spreads clients, so they don't say how seldom a newcomer is told that the table is full.
+- **Speed is only tested and measured.** The proofs would pass if no shortcut were ever taken, so tests check that they are. The memory that a table takes is measured by hand.
+- **Sharing between cores is only tested.** The proofs are about one request at a time, which is what the lock gives.
+- **The proofs are about the source.** Scripts compare a built table with the plain one on 40 million requests, and run five million clients at once. Tests also compare it with a token bucket that shares no code with it.
