@@ -1,5 +1,5 @@
 // The plain version of the rate table, which looks in the buckets and writes to them on every
-// request. The package has to give exactly its answers, and tests/same.tests compares the two.
+// request. The package has to give exactly its answers, which same.stet proves.
 
 part promise, same
 
