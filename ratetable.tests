@@ -154,3 +154,13 @@ test "a heavy debtor is answered from the index, even when its charge makes the 
   expect table.request(99, 1, 0) == :wait(1s)
   expect table.ledger.backlog.size == 1
 }
+
+// A serial number that's read in the wrong byte order has all of its changing bytes at the top.
+test "heavy debtors whose numbers differ only in their top bytes are answered from the index" {
+  var table = RateTable.new(Limit { units: 1, per: 1s, burst: 4 }, 20_000, 0)
+  debtors = List.filled_by(200, n => u64(n).swap_bytes())
+  for client in debtors { expect table.request(client, 4, 0) == :proceed }
+  expect table.request(7, 1, 0) == :proceed
+  for client in debtors { expect table.request(client, 1, 0) == :wait(1s) }
+  expect table.ledger.backlog.size == 1
+}
