@@ -73,3 +73,16 @@ test "an index that mostly has room never pauses" {
 
   expect debtors.standing(0, 0) == :heavy(200)
 }
+
+// These are 1% of the capacity, so chance alone seldom leaves out even one of them.
+test "the index has room for evenly spaced numbers, whichever of their bits vary" (
+  seed: u64,
+  gap: u16,
+) {
+  for rotation in 0..64 {
+    clients = List.filled_by(200, n => u64(n * (Int(gap) + 1)).rotate_left(rotation))
+    var debtors = Debtors.new(20_000, 400, 100, seed)
+    for client in clients { debtors.record(client, 200, 0) }
+    expect clients.count(client => debtors.standing(client, 0) == :heavy(200)) >= 190
+  }
+}
