@@ -136,12 +136,11 @@ fn Debtors.record_heavy(edit self, client: u64, full_at: Int, now: Now) {
   }
 }
 
-// Returns a client's set and its tag. Every request waits for this, so it's a cheaper hash than the
-// buckets have. A poor spread would only cost time.
+// Returns a client's set and its tag.
 inline fn Debtors.place_of(self, client: u64) -> (Size, u16) {
   claim result.0 < @sets
 
-  hash = (client ^ @seed) *% 0x9e37_79b9_7f4a_7c15
+  hash = slots.hash(client, @seed)
   ((Int(hash >> 32) * @sets) >> 32, u16.wrap(hash >> 24))
 }
 

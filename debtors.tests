@@ -36,7 +36,7 @@ test "a set that has no room doesn't know, until the debt that it left out is li
 
 test "two clients with the same tag aren't mistaken for each other" {
   var debtors = small_index()
-  twin: u64 = 7 + (1 << 40)
+  twin: u64 = 1882
   expect debtors.place_of(twin) == debtors.place_of(7)
 
   debtors.record(7, 150, 0)

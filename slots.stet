@@ -139,7 +139,8 @@ inline fn Slots.buckets_of(self, client: u64) -> (Size, Size) {
   (2 * @first_pair(client), 2 * scale(u32.wrap(hash(client, @seed)), @pairs) + 1)
 }
 
-inline fn hash(client: u64, seed: u64) -> u64 {
+// The index of heavy debtors uses this too. One round would leave some runs of numbers in clumps.
+pub inline fn hash(client: u64, seed: u64) -> u64 {
   mix(mix(client ^ seed, 0x9e37_79b9_7f4a_7c15), 0xd1b5_4a32_d192_ed03)
 }
 
