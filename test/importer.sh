@@ -1,0 +1,21 @@
+#!/bin/sh
+# Adds the package to a new program, and proves and runs README.md's example there. An importer
+# doesn't get proofs/found/, so a proof that passes in this folder can still fail for it.
+set -eu
+
+package=$PWD
+scratch=$(mktemp -d)
+trap 'rm -rf "$scratch"' EXIT
+
+stet new "$scratch/caller" tool empty
+cd "$scratch/caller"
+stet add "$package" local/ratetable
+sed -n '/^```stet$/,/^```$/p' "$package/README.md" | grep -v '^```' > src/main.stet
+
+stet prove
+stet prove deps
+stet build
+
+# The third answer depends on the real clock.
+tmp/main | sed 3d > answers
+printf '%s\n' 'go ahead' 'go ahead' 'that can never be afforded' | diff - answers
