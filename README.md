@@ -34,9 +34,10 @@ demo/main.stet is a longer example. Build it with `stet build demo/main.stet -o 
 | `request(client, cost, now)` | Charges the cost, or says why not. `client` is any u64, and `now` is in microseconds. |
 | `prefetch(client)` | Starts loading the client's buckets. In a batch, call it about eight requests ahead. |
 
-- **Capacity** counts the clients who owe time at once, and not all that you've ever seen. It's a guide and not a hard limit. At capacity, a large table tells a few newcomers in a million that it's full, and a table for under a thousand clients tells a few dozen. Leave room if that matters.
+- **Capacity** counts the clients who owe time at once, and not all that you've ever seen. It's a guide and not a hard limit. At capacity, a large table tells a few newcomers in a million that it's full, and a table for under a thousand clients tells a few dozen. Size it for the peak, and leave room if that matters. Someone who can make up client numbers can fill it with about twice the capacity of them.
 - **The seed** should be random and secret, since someone who knows it can fill another client's buckets. The hash is fast, and isn't cryptographic.
-- **Time** should come from a monotonic clock. A time before that of an admitted request counts as that request's time, so one far in the future stops all recovery until the clock gets there.
+- **Time** should come from a monotonic clock. A time before that of an admitted request counts as that request's time, so one far in the future clears every debt once, and then stops all recovery until the clock gets there. Meanwhile the table fills up.
+- **Memory** is reserved by `new`, but the system may only supply each page when a request first uses it. So a new table grows quickly to its full size, some of its first requests take a few tenths of a millisecond, and a shortage of memory may only show under traffic.
 - **Rates** are exact if `units` is at most 1,000, or reduces to that as a fraction of the period's microseconds. Others may be slowed by up to 0.2%.
 - **Sharing.** To share a table between cores, declare `locked port Limiter = RateTable { request }`, as tests/sharing.tests does.
 - **Ranges.** Every moment has to fit in 64 bits, so a rate can be up to a billion units a second, a whole burst has to recover within four years (at the slowed rate, if it's slowed), and `now` is from 0 to 2^53. A capacity is from 1 to 2^32, and a cost isn't negative. The types of those last three are checked where you call, and a value outside them panics, so convert outside input with `Micros.of`, `Capacity.of` or `Cost.of`.
@@ -48,7 +49,7 @@ Most requests are answered without waiting for a bucket to come from memory, and
 
 bench/busy.stet sends a busy service's traffic to a table for five million clients, and half of it comes from 50,000 clients who are mostly told to wait. On one core of a shared Xeon server, **a request takes 33 to 41 ns, and the program peaks at 97 MB.** Reading the buckets for every request took 87 to 106 ns, and 125 MB.
 
-A request does read its buckets if it costs over half a burst, if its first bucket is full, or if more than about 3% of the capacity owe over half a burst at once. That's where `prefetch` helps. The loads in bench/main.stet are of that kind, with bursts of 1 and 2, and 20 million requests.
+A request does read its buckets if it costs over half a burst, if its first bucket is full or has a charge waiting to be written, or if the index has no room. That starts when about 2% of the capacity owe over half a burst at once, and past 3% the index is little help. That's where `prefetch` helps. The loads in bench/main.stet are of that kind, with bursts of 1 and 2, and 20 million requests.
 
 | Capacity | Memory | A request | With `prefetch` |
 |-|-|-|-|
@@ -62,9 +63,9 @@ Timestamps take 32 bits if a whole burst recovers within 62 minutes, and otherwi
 These are proved of the table that you call, for every limit, capacity, seed and order of requests. No claim is left to tests.
 
 **The spec's promises**
-- No client is granted more than its burst plus its rate over any stretch of time. If times arrive out of order, the stretch runs to the latest one so far.
+- No client is granted more than its burst plus its rate over any stretch of time. That's by the times that you pass, and if they arrive out of order, the stretch runs to the latest one so far.
 - A refused request uses no allowance, and changes no later answer. The table goes on as one that was never asked would.
-- A request that proceeds is charged exactly its cost. No request changes what another client owes, so nobody who owes time is evicted.
+- A request that proceeds is charged exactly its cost. No request changes what another client owes as of its time, so nobody who owes time is evicted.
 - A request is told that the table is full exactly when its cost is within the burst, its client owes nothing, and all 16 of that client's slots hold clients who owe time. Any other request that the allowance covers proceeds.
 
 **The other answers**
@@ -81,11 +82,11 @@ These are proved of the table that you call, for every limit, capacity, seed and
 - Nobody starts in debt. The rate is never faster than the limit's, is exact where Rates says so, and is otherwise at most 0.2% slower.
 - `new` refuses every limit that's outside the ranges above, with the right reason, and accepts the rest. The one exception is a rate that has to be slowed, which may be refused if its burst takes within 0.2% of four years.
 
-The laws about many requests are in proofs/promise.stet and tests/plain/same.stet, and state.stet says what one request does. `stet prove` in a program that imports the package repeats part of the proof, which takes some seconds the first time.
+The laws about many requests are in proofs/promise.stet and tests/plain/same.stet, and state.stet says what one request does. `stet prove` in a program that imports the package repeats part of the proof, which takes some seconds the first time, and test/importer.sh checks that it passes. Such a program can put `claim never panics` on a function that calls `request`, but `must not panic` rejects the call, because of those explicit panics.
 
 ### Where the proofs stop
-- **Checked at run time:** that `now`, a cost and a capacity are in their ranges. No proof covers running out of memory in `new`.
-- **The hash is only tested.** The proofs hold however it spreads clients, so they don't say how seldom a newcomer is told that the table is full.
+- **Checked at run time:** that `now`, a cost and a capacity are in their ranges. No proof covers running out of memory. "Never allocates" is about the program's heap, and not the system's pages (see Memory above).
+- **The hash is only tested.** The proofs hold however it spreads clients, and however many slots a capacity gets, so they don't say how seldom a newcomer is told that the table is full.
 - **Speed is only tested and measured.** The proofs would pass if no shortcut were ever taken, so tests check that they are. The memory that a table takes is measured by hand.
 - **Sharing between cores is only tested.** The proofs are about one request at a time, which is what the lock gives.
 - **The proofs are about the source.** Scripts compare a built table with the plain one on 40 million requests, and run five million clients at once. Tests also compare it with a token bucket that shares no code with it.
