@@ -1,23 +1,35 @@
 # Notes
 
 ## Open questions about the spec
-- **What if the time goes backward?** The spec doesn't say. Believing an earlier time would be unsafe, since a client's slot may already have been reused. So a time before that of the last admitted request counts as that request's time. The price is that one admitted request with a time far in the future, even one that costs nothing, clears every debt once and then stops all recovery until the clock gets there. No slot is freed meanwhile, so newcomers are soon told that the table is full. Refusing a leap in time would need a limit that the spec doesn't give.
-- **Is a newcomer let through when the table is full?** The spec only says that it's told. The table charges nothing and records nothing, so a caller that lets it through does so outside the limit. But a caller that turns it away can be shut down by a flood of made-up client numbers, since every client who owes nothing is a newcomer.
-- **Should `new` touch all of the table's memory?** It only reserves it, so the system supplies pages during the first requests, and a shortage may only show then. Touching it would move that cost and that failure to the start, but even an idle table would take its full size.
-- **Is there one rate, or one for each client?** One for the whole table, since a slot has room for only a timestamp. Use a table for each tier.
+None.
 
 ## Rules that must always hold
-1. No client ever gets more than its rate plus its burst, over any stretch of time.
+1. No client ever gets more than its rate plus its burst, over any stretch of time in which the limit stays the same. That holds across changes of the capacity or the seed.
 2. A refused request uses no allowance.
 3. A client who still owes time is never evicted, and nobody is charged for another's request.
 4. A request within the allowance proceeds, unless it's from a newcomer whose two buckets hold only clients who still owe time. That newcomer is told that the table is full.
-5. A client who is told to wait can afford its request after exactly that long, and no sooner.
-6. A request never allocates from the heap, and never panics.
+5. A client who is told to wait can afford its request after exactly that long, and no sooner, unless the limit is changed meanwhile.
+6. A request, a look or a count never allocates from the heap, and never panics.
 7. The index of heavy debtors and the backlog of charges change no answer. Each is the one that the plain table in tests/plain gives.
+8. A change never forgets a client who owes time, and raises an allowance only by as much as it raises the burst.
+9. A look agrees with a request at the same time: that many units proceed, unless the table is full for that client, and one more doesn't.
+10. A look, a count or a refused change changes no later answer, whatever time it's given.
 
 ## Other rules
 - A new client starts with its whole burst, and a request is granted in full or not at all.
 - A cost over the burst is answered with `over_burst`, even if the table is full.
 - A request that costs nothing holds no slot, but a newcomer whose buckets are occupied is still told that the table is full.
+- A time before that of the last admitted request or completed change counts as that time, in every call. A wait is still measured from the time that was given.
+- No leap in time is refused. So one admitted request or completed change with a time far in the future clears every debt once, and then stops all recovery until the clock gets there.
+- The caller decides what to do when it's told that the table is full. The table charges nothing and records nothing.
+- A new table only reserves its memory.
 - A wait reserves nothing. A client that has fully recovered by the end of its wait is a newcomer again, and may find the table full.
-- Clients are never moved between buckets to make room.
+- A table has one limit at a time.
+- A look gives whole units, rounded down. A client who owes nothing has its whole burst and no time to go, even if the table is full or the time is early.
+- A count is exactly how many clients owe time.
+- In a change, clients recover at the old rate up to its time, and go on owing the same units, fractions included, up to the new burst. Rounding goes against the client, adds under a microsecond, and doesn't happen if the rate is the same.
+- A change is refused for a limit that a new table would refuse, with the same reason, or else if a client who owes time would have no slot.
+- With the same capacity and seed, a change moves nobody and is never refused for room. If the limit is the same too, no answer from its time on is different.
+- Any other change may move a client to either of its new buckets. A capacity of at least the count is enough, about as surely as if those clients came to a new table.
+- After a change, the table is as small and as fast as a new one with those settings.
+- Clients are never moved between buckets to make room for another.
