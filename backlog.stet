@@ -49,6 +49,15 @@ pub inline fn Backlog.push(edit self, charge: Charge, pair: Size) {
   @size += 1
 }
 
+// Returns the place of a client's charge, if it has one here. Its first bucket is in the given
+// pair.
+pub inline fn Backlog.find(self, client: u64, pair: Size) -> Size? {
+  require pair < @pairs
+
+  if not @is_marked(pair) { return none }
+  @charges[..@size].find_where(charge => charge.client == client)
+}
+
 // Forgets the charges, but leaves the marks to whoever put them in the buckets.
 pub inline fn Backlog.clear(edit self) {
   claim @size == 0 and @pairs == old @pairs

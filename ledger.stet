@@ -35,6 +35,19 @@ pub inline fn Ledger.standing(self, client: u64, now: Now) -> Standing {
   @debtors.standing(client, now)
 }
 
+// Returns the tick when a client's allowance will be full, which is now if it owes nothing. It
+// counts a charge that's in the backlog, and leaves it there.
+pub inline fn Ledger.due(self, client: u64, now: Now) -> Int {
+  at = @backlog.find(client, @slots.first_pair(client)) else return @slots.due(client, now)
+  max(@due_after(@backlog.charges[at]), now)
+}
+
+// Returns the tick that a charge in the backlog will leave in its client's slot.
+inline fn Ledger.due_after(self, charge: Charge) -> Int {
+  @slots.due(charge.client, charge.tick).checked_add(charge.price)
+    else panic("a granted charge is within the burst")
+}
+
 // Grants a charge without reading the buckets, if the index says that the client can afford it.
 // Returns false, and does nothing, if the client may have no slot or an earlier charge is waiting.
 pub inline fn Ledger.try_defer(edit self, charge: Charge, standing: Standing) -> Bool {

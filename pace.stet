@@ -111,6 +111,9 @@ pub inline fn Pace.affordable_at(self, full_at: Int, cost: Int) -> Int {
   full_at - (@burst - cost) * @ticks_per_unit
 }
 
+// Returns the whole units that are left to a client with this debt.
+pub inline fn Pace.units_left(self, debt: Debt) -> Int { (@max_debt() - debt) / @ticks_per_unit }
+
 pub fn Pace.max_debt(self) -> Debt { @burst * @ticks_per_unit }
 
 // Half a burst. Most requests cost less than that, and most clients owe less than the other half.

@@ -16,7 +16,7 @@ must only panic explicitly
 
 import ./backlog { Charge }
 import ./ledger { Ledger }
-import ./pace { Pace }
+import ./pace { Debt, Pace }
 import ./slots
 import ./state { State }
 
@@ -34,6 +34,12 @@ pub type Verdict =
   | wait(Duration)  // The client's allowance will cover the cost after this long.
   | full(Duration)  // There's no slot for this newcomer, and won't be for at least this long.
   | over_burst      // The cost is more than the burst, so no wait would be long enough.
+
+// What a client has left.
+pub data Allowance {
+  units: Int,         // The whole units that it could spend at once.
+  full_in: Duration,  // Its whole burst is back after this long.
+}
 
 // It's unique because a copy would give every client a second allowance.
 pub unique type RateTable {
@@ -201,6 +207,17 @@ simd fn RateTable.request_from_buckets(edit self, client: u64, cost: Cost, now: 
   proof ledger.storing_keeps_step(ready, @ledger, Charge { client, tick, price })
   @clock = clock
   :proceed
+}
+
+// Returns what a client has left. One who owes nothing has its whole burst, even if the table is
+// full.
+pub simd fn RateTable.look(self, client: u64, now: Micros) -> Allowance {
+  tick = max(@clock, now) * @pace.ticks_per_micro
+  full_at = @ledger.due(client, tick)
+  if full_at <= tick { return Allowance { units: @pace.burst, full_in: 0s } }
+
+  debt = Debt.of(full_at - tick) else panic("no debt is longer than the limit allows")
+  Allowance { units: @pace.units_left(debt), full_in: @pace.time_until(full_at, now) }
 }
 
 // Starts loading a client's buckets into the processor's cache, and changes no answer. In a batch,

@@ -78,6 +78,7 @@ test "the finest ticks and the largest burst work at the end of time" {
   expect table.request(client, burst, 1 << 53) == :proceed
   expect table.request(client, 1, 1 << 53) == :wait(1us)
   expect table.request(client, burst, 0) == :wait((1 << 53) * 1us + 1461 * 24h)
+  expect table.look(client, 0) == Allowance { units: 0, full_in: (1 << 53) * 1us + 1461 * 24h }
 }
 
 test "prefetching changes no answer" {
@@ -163,4 +164,35 @@ test "heavy debtors whose numbers differ only in their top bytes are answered fr
   expect table.request(7, 1, 0) == :proceed
   for client in debtors { expect table.request(client, 1, 0) == :wait(1s) }
   expect table.ledger.backlog.size == 1
+}
+
+test "a look gives the whole units that are left, and the time until the burst is back" {
+  var table = RateTable.new(Limit { units: 5, per: 1s, burst: 3 }, 1000, 0)
+  expect table.request(42, 3, 0) == :proceed
+  expect table.look(42, 0) == Allowance { units: 0, full_in: 600ms }
+  expect table.look(42, 250_000) == Allowance { units: 1, full_in: 350ms }
+  expect table.look(42, 600_000) == Allowance { units: 3, full_in: 0s }
+  expect table.look(7, 0) == Allowance { units: 3, full_in: 0s }
+
+  // None of those let time pass.
+  expect table.request(42, 1, 0) == :wait(200ms)
+}
+
+test "a look at an early time is measured from that time, unless the client owes nothing" {
+  var table = small_table(1, 5)
+  expect table.request(7, 1, 0) == :proceed
+  expect table.request(8, 3, 2 * second) == :proceed
+  expect table.look(8, second) == Allowance { units: 2, full_in: 4s }
+  expect table.look(7, 0) == Allowance { units: 5, full_in: 0s }
+}
+
+test "a look counts a charge that's in the backlog as of its own time, and leaves it there" {
+  var table = RateTable.new(Limit { units: 1, per: 1s, burst: 4 }, 1000, 0)
+  expect table.request(7, 3, 0) == :proceed
+  expect table.request(7, 1, second) == :proceed
+  expect table.request(8, 2, second) == :proceed
+  expect table.look(7, 2 * second) == Allowance { units: 2, full_in: 2s }
+  expect table.look(8, 2 * second) == Allowance { units: 3, full_in: 1s }
+  expect table.look(8, 4 * second) == Allowance { units: 4, full_in: 0s }
+  expect table.ledger.backlog.size == 2
 }

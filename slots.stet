@@ -83,6 +83,12 @@ pub inline fn Slots.full_at(self, slot: Slot) -> Int {
   @buckets.full_at(slot.bucket, slot.lane)
 }
 
+// Returns the tick when a client's allowance will be full, which is now if it owes nothing.
+pub inline fn Slots.due(self, client: u64, now: Now) -> Int {
+  slot = @find(client, now) else return now
+  max(@full_at(slot), now)
+}
+
 pub inline fn Slots.store(edit self, slot: Slot, client: u64, full_at: Int, now: Now) {
   proved require @has(slot), @remembers(now), full_at - now <= @max_debt()
   require full_at >= now

@@ -1,6 +1,6 @@
 // Compares the table with a plain limiter that shares no code with it.
 import random
-import ratetable { Limit, RateTable, Verdict }
+import ratetable { Allowance, Limit, RateTable, Verdict }
 
 // A token bucket for every client that was ever seen. To keep it exact, a unit is worth as many
 // tokens as there are microseconds in the period.
@@ -42,6 +42,15 @@ fn Model.request(edit self, client: u64, cost: Int, now: Int, room: Int?) -> Ver
   :proceed
 }
 
+fn Model.look(self, client: u64, now: Int) -> Allowance {
+  time = max(now, @clock)
+  delay = @delay(client, @limit.burst, time)
+  Allowance {
+    units: @tokens(client, time) / @price(1),
+    full_in: if delay == 0 { 0s } else { (time + delay - now) * 1us },
+  }
+}
+
 type Small = Int where 1 <= it <= 12
 type Step = request(Small, Small) | crowd(Small) | forward(u8) | back(Small)
 
@@ -65,6 +74,10 @@ test "the smallest table answers as the model does" (
       :forward(micros) => now += micros
       :back(micros) => now = max(now - micros, 0)
     }
+
+    for client in 0..26 {
+      expect table.look(u64(client), now) == model.look(u64(client), now)
+    }
   }
 }
 
@@ -78,6 +91,7 @@ test "an overloaded table forgets nobody, and is only ever full for a newcomer" 
     now = time - rng.below(50)  // Requests arrive slightly out of order.
     client = u64(rng.below(400))
     cost = rng.below(7)
+    expect table.look(client, now) == model.look(client, now)
 
     verdict = table.request(client, cost, now)
     if verdict is :full(_) {

@@ -11,8 +11,11 @@ fn Pair.new(limit: Limit, capacity: Capacity, seed: u64) -> Pair {
 }
 
 fn Pair.request(edit self, client: u64, cost: Cost, now: Micros) -> Verdict {
+  allowance = @fast.look(client, now)
   verdict = @plain.request(client, cost, now)
   expect @fast.request(client, cost, now) == verdict
+  expect verdict is :full(_) or (verdict is :proceed) == (cost <= allowance.units)
+  expect @fast.look(client, now) == @plain.look(client, now)
   verdict
 }
 

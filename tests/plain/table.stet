@@ -6,7 +6,7 @@ part promise, same
 must only panic explicitly
 
 import /pace { BadLimit, Limit, Micros, Pace }
-import /ratetable { Capacity, Cost, RateTable, Verdict }
+import /ratetable { Allowance, Capacity, Cost, RateTable, Verdict }
 import /state { State }
 import ./slots { Slots }
 
@@ -95,6 +95,18 @@ pub fn PlainTable.request(edit self, client: u64, cost: Cost, now: Micros) -> Ve
   @slots.store(slot, client, full_at + cost * @pace.ticks_per_unit)
   @clock = clock
   :proceed
+}
+
+// Returns what a client has left.
+pub fn PlainTable.look(self, client: u64, now: Micros) -> Allowance {
+  tick = max(@clock, now) * @pace.ticks_per_micro
+  full_at = if @slots.find(client, tick) is some(slot) { @slots.full_at(slot) } else { tick }
+  if full_at <= tick { return Allowance { units: @pace.burst, full_in: 0s } }
+
+  Allowance {
+    units: @pace.burst - (full_at - tick).ceil_div(@pace.ticks_per_unit),
+    full_in: @pace.time_until(full_at, now),
+  }
 }
 
 // The claims above are written in terms of these definitions, which are never compiled.
