@@ -228,6 +228,11 @@ inline fn move_back(edit offsets: [i32; bucket_size], distance: Int) {
   for edit offset in offsets { offset = i32(max(offset - distance, i32.min_value())) }
 }
 
+// Returns how many of a bucket's slots hold clients who still owe time.
+pub inline fn Bucket.count(self, now: Int) -> Int {
+  mask_of(lane => @full_at[lane] > now).count_ones()
+}
+
 inline fn Bucket.search(self, client: u64, now: Int) -> Masks {
   claim result.describes(self, client, now)
 

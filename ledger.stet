@@ -42,6 +42,17 @@ pub inline fn Ledger.due(self, client: u64, now: Now) -> Int {
   max(@due_after(@backlog.charges[at]), now)
 }
 
+// Returns how many clients owe time, including those whose only debt is still in the backlog.
+pub inline fn Ledger.count(self, now: Now) -> Int {
+  var count = @slots.count(now)
+  for at in 0..@backlog.size {
+    charge = @backlog.charges[at]
+    count += Int(@slots.due(charge.client, now) == now and @due_after(charge) > now)
+  }
+
+  count
+}
+
 // Returns the tick that a charge in the backlog will leave in its client's slot.
 inline fn Ledger.due_after(self, charge: Charge) -> Int {
   @slots.due(charge.client, charge.tick).checked_add(charge.price)

@@ -220,6 +220,11 @@ pub simd fn RateTable.look(self, client: u64, now: Micros) -> Allowance {
   Allowance { units: @pace.units_left(debt), full_in: @pace.time_until(full_at, now) }
 }
 
+// Returns how many clients owe time. It reads the whole table.
+pub simd fn RateTable.count(self, now: Micros) -> Int {
+  @ledger.count(max(@clock, now) * @pace.ticks_per_micro)
+}
+
 // Starts loading a client's buckets into the processor's cache, and changes no answer. In a batch,
 // call it about eight requests ahead, if many of them have to read their buckets.
 pub inline fn RateTable.prefetch(self, client: u64) { @ledger.slots.prefetch(client) }

@@ -166,13 +166,14 @@ test "heavy debtors whose numbers differ only in their top bytes are answered fr
   expect table.ledger.backlog.size == 1
 }
 
-test "a look gives the whole units that are left, and the time until the burst is back" {
+test "a look gives what a client has left, and a count gives how many owe time" {
   var table = RateTable.new(Limit { units: 5, per: 1s, burst: 3 }, 1000, 0)
   expect table.request(42, 3, 0) == :proceed
   expect table.look(42, 0) == Allowance { units: 0, full_in: 600ms }
   expect table.look(42, 250_000) == Allowance { units: 1, full_in: 350ms }
   expect table.look(42, 600_000) == Allowance { units: 3, full_in: 0s }
   expect table.look(7, 0) == Allowance { units: 3, full_in: 0s }
+  expect table.count(599_999) == 1 and table.count(600_000) == 0
 
   // None of those let time pass.
   expect table.request(42, 1, 0) == :wait(200ms)
@@ -195,4 +196,20 @@ test "a look counts a charge that's in the backlog as of its own time, and leave
   expect table.look(8, 2 * second) == Allowance { units: 3, full_in: 1s }
   expect table.look(8, 4 * second) == Allowance { units: 4, full_in: 0s }
   expect table.ledger.backlog.size == 2
+}
+
+test "a count has each debtor once, whether it's in the buckets, the backlog or both" {
+  var table = RateTable.new(Limit { units: 1, per: 1s, burst: 8 }, 1000, 0)
+  for client in [1, 2] { expect table.request(u64(client), 5, 0) == :proceed }
+  for client in [2, 3] { expect table.request(u64(client), 2, 0) == :proceed }
+  expect table.request(4, 0, 0) == :proceed
+  expect [0, 2, 5, 7].map(seconds => table.count(seconds * second)) == [3, 2, 1, 0]
+  expect table.ledger.backlog.size == 3
+}
+
+test "a count at an early time leaves out a client who has recovered since" {
+  var table = small_table(1, 1)
+  expect table.request(7, 1, 0) == :proceed
+  expect table.request(8, 0, second) == :proceed
+  expect table.count(0) == 0
 }

@@ -125,6 +125,13 @@ pub fn Slots.first_vacancy(self, client: u64) -> Int {
   earliest
 }
 
+// Returns how many slots are occupied.
+pub inline fn Slots.count(self, now: Now) -> Int {
+  var count = 0
+  for index in 0..@buckets.size { count += @buckets.get(index).count(now) }
+  count
+}
+
 // Returns which pair has the client's first bucket.
 pub inline fn Slots.first_pair(self, client: u64) -> Size {
   claim result < @pairs and result == @contents().first_pair(client)

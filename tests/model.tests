@@ -51,6 +51,8 @@ fn Model.look(self, client: u64, now: Int) -> Allowance {
   }
 }
 
+fn Model.count(self, now: Int) -> Int { @debts(max(now, @clock)).size }
+
 type Small = Int where 1 <= it <= 12
 type Step = request(Small, Small) | crowd(Small) | forward(u8) | back(Small)
 
@@ -75,6 +77,7 @@ test "the smallest table answers as the model does" (
       :back(micros) => now = max(now - micros, 0)
     }
 
+    expect table.count(now) == model.count(now)
     for client in 0..26 {
       expect table.look(u64(client), now) == model.look(u64(client), now)
     }
@@ -92,6 +95,7 @@ test "an overloaded table forgets nobody, and is only ever full for a newcomer" 
     client = u64(rng.below(400))
     cost = rng.below(7)
     expect table.look(client, now) == model.look(client, now)
+    if client == 0 { expect table.count(now) == model.count(now) }
 
     verdict = table.request(client, cost, now)
     if verdict is :full(_) {

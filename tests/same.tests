@@ -105,5 +105,6 @@ test "any traffic, under any kind of limit" (seed: u64) {
 
     // A refusal mustn't let time pass, however late it's made.
     if rng.below(100) == 0 { _ = pair.request(client, limit.burst + 1, 1 << 53) }
+    if rng.below(20) == 0 { expect pair.fast.count(now) == pair.plain.count(now) }
   }
 }

@@ -123,6 +123,13 @@ pub fn Slots.first_vacancy(self, client: u64) -> Int {
   earliest
 }
 
+// Returns how many slots are occupied.
+pub fn Slots.count(self, now: Int) -> Int {
+  var count = 0
+  for bucket in @buckets { count += bucket.occupied(now).count_ones() }
+  count
+}
+
 inline fn Slots.buckets_of(self, client: u64) -> (Size, Size) {
   claim result.0 < @buckets.size and result.1 < @buckets.size and result.0 != result.1
 

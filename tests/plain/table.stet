@@ -109,6 +109,11 @@ pub fn PlainTable.look(self, client: u64, now: Micros) -> Allowance {
   }
 }
 
+// Returns how many clients owe time.
+pub fn PlainTable.count(self, now: Micros) -> Int {
+  @slots.count(max(@clock, now) * @pace.ticks_per_micro)
+}
+
 // The claims above are written in terms of these definitions, which are never compiled.
 
 // The tick that a time counts as.
