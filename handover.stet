@@ -1,0 +1,28 @@
+// What becomes of a debt when the limit changes. Its client goes on owing the same units, which are
+// now counted in another pace's ticks.
+
+import ./pace { Debt, Micros, Now, Pace }
+
+// A change from one pace to another, at the time `clock`.
+pub data Handover { from: Pace, to: Pace, clock: Micros }
+
+// The time of the change, in the old ticks and in the new.
+pub inline fn Handover.old_now(self) -> Now { @clock * @from.ticks_per_micro }
+pub inline fn Handover.new_now(self) -> Now { @clock * @to.ticks_per_micro }
+
+// Takes the old tick at which an allowance would have been full, and returns the new one.
+pub inline fn Handover.carry(self, full_at: Int) -> Int {
+  require full_at > @old_now()
+
+  @new_now() + @carry_debt(full_at - @old_now())
+}
+
+// It's rounded up to a whole tick, and cut down to the new burst.
+inline fn Handover.carry_debt(self, debt: Int) -> Debt {
+  require debt >= 0
+
+  // A number of ticks that's too large for an Int is over any burst.
+  ticks =
+    debt.mul_div(@to.ticks_per_unit, @from.ticks_per_unit, :ceiling) else return @to.max_debt()
+  min(ticks, @to.max_debt())
+}
