@@ -129,6 +129,12 @@ pub inline fn Buckets.full_at(self, index: Size, lane: Lane) -> Int {
   @group_bases[index / group_size] + @narrow[index].offsets[lane]
 }
 
+pub inline fn Buckets.client(self, index: Size, lane: Lane) -> u64 {
+  require index < @size
+
+  if @wide.size > 0 { @wide[index].clients[lane] } else { @narrow[index].clients[lane] }
+}
+
 // The tick mustn't be before `now`, which mustn't decrease from one call to the next.
 pub inline fn Buckets.set(edit self, index: Size, lane: Lane, client: u64, full_at: Int, now: Now) {
   require index < @size, full_at >= now

@@ -4,6 +4,7 @@
 part proofs/ledger
 
 import ./backlog { Backlog, Charge }
+import ./buckets { bucket_size }
 import ./debtors { Debtors, Standing }
 import ./pace { Debt, Now }
 import ./slots { Capacity, Contents, Slot, Slots }
@@ -25,6 +26,22 @@ pub fn Ledger.new(capacity: Capacity, max_debt: Debt, max_light_debt: Debt, seed
     slots: empty,
     debtors: Debtors.new(capacity, max_debt, max_light_debt, seed),
   }
+}
+
+// Returns a ledger for slots that already hold debts, with an index and marks to match.
+pub simd fn Ledger.of(take filled: Slots, take debtors: Debtors, now: Now) -> Ledger {
+  var backlog = Backlog.new(filled.pairs)
+  for index in 0..2 * filled.pairs {
+    bucket = filled.bucket(index)
+    if index % 2 == 0 and bucket.count(now) == bucket_size { backlog.mark(index / 2) }
+    for lane in 0..bucket_size {
+      if bucket.full_at[lane] > now {
+        debtors.record(bucket.clients[lane], bucket.full_at[lane], now)
+      }
+    }
+  }
+
+  Ledger { slots: filled, debtors, backlog }
 }
 
 // Returns what the index knows of a client.

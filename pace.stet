@@ -119,6 +119,9 @@ pub fn Pace.max_debt(self) -> Debt { @burst * @ticks_per_unit }
 // Half a burst. Most requests cost less than that, and most clients owe less than the other half.
 pub inline fn Pace.max_small_cost(self) -> Int { @burst >> 1 }
 
+// The most that a client can owe and still afford any small cost.
+pub fn Pace.max_light_debt(self) -> Debt { (@burst - @max_small_cost()) * @ticks_per_unit }
+
 // Returns the time from now until a tick, rounded up so that waiting that long is enough.
 pub inline fn Pace.time_until(self, tick: Int, now: Micros) -> Duration {
   require tick >= 0

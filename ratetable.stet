@@ -15,6 +15,8 @@ part proofs/answers, proofs/promise
 must only panic explicitly
 
 import ./backlog { Charge }
+import ./debtors { Debtors }
+import ./handover { Handover }
 import ./ledger { Ledger }
 import ./pace { Debt, Pace }
 import ./slots
@@ -41,12 +43,21 @@ pub data Allowance {
   full_in: Duration,  // Its whole burst is back after this long.
 }
 
+// A change was refused, because a client who owes time would have had no slot.
+pub data NoRoom {}
+
+pub NoRoom is Shown {
+  fn text(self) -> Text {
+    "that capacity has no room for all of the clients who owe time"
+  }
+}
+
 // It's unique because a copy would give every client a second allowance.
 pub unique type RateTable {
   pace: Pace,
   ledger: Ledger,
-  // The time of the last request that proceeded. The table never goes back before it, since any
-  // slot that had recovered by then may have been reused.
+  // The time of the last request that proceeded, or of a later change. The table never goes back
+  // before it, since any slot that had recovered by then may have been reused.
   clock: Micros,
 }
   // The index and the marks agree with the buckets, and every charge in the backlog will fit.
@@ -86,12 +97,9 @@ pub fn RateTable.new(limit: Limit, capacity: Capacity, seed: u64) -> RateTable f
   }
 
   rate = Pace.new(limit)
-
-  // A light debtor can always afford a small cost.
-  max_light_debt = (rate.burst - rate.max_small_cost()) * rate.ticks_per_unit
   table = RateTable {
     pace: rate,
-    ledger: Ledger.new(capacity, rate.max_debt(), max_light_debt, seed),
+    ledger: Ledger.new(capacity, rate.max_debt(), rate.max_light_debt(), seed),
     clock: 0,
   }
 
@@ -223,6 +231,22 @@ pub simd fn RateTable.look(self, client: u64, now: Micros) -> Allowance {
 // Returns how many clients owe time. It reads the whole table.
 pub simd fn RateTable.count(self, now: Micros) -> Int {
   @ledger.count(max(@clock, now) * @pace.ticks_per_micro)
+}
+
+// Gives the table a limit, a capacity and a seed. Each client goes on owing the same units, up to
+// the new burst. It fills a second table and then frees the first, so a refusal changes nothing.
+pub fn RateTable.change(edit self, limit: Limit, capacity: Capacity, seed: u64, now: Micros)
+    fails BadLimit | NoRoom {
+  rate = Pace.new(limit)
+  handover = Handover { from: @pace, to: rate, clock: max(@clock, now) }
+  @ledger.settle(proof_only(@tick_at(0)))
+  filled = @ledger.slots.carried_over(capacity, seed, handover) else fail NoRoom {}
+  index = Debtors.new(capacity, rate.max_debt(), rate.max_light_debt(), seed)
+  self = RateTable {
+    pace: rate,
+    ledger: Ledger.of(filled, index, handover.new_now()),
+    clock: handover.clock,
+  }
 }
 
 // Starts loading a client's buckets into the processor's cache, and changes no answer. In a batch,

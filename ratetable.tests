@@ -213,3 +213,12 @@ test "a count at an early time leaves out a client who has recovered since" {
   expect table.request(8, 0, second) == :proceed
   expect table.count(0) == 0
 }
+
+test "after a change, heavy debtors are answered from the index and small costs are deferred" {
+  var table = RateTable.new(Limit { units: 1, per: 1s, burst: 100 }, 1000, 0)
+  for client in 0..200 { expect table.request(u64(client), 4, 0) == :proceed }
+  table.change(Limit { units: 1, per: 1s, burst: 4 }, 20_000, 1, 0)
+  expect table.request(1000, 1, 0) == :proceed
+  for client in 0..200 { expect table.request(u64(client), 1, 0) == :wait(1s) }
+  expect table.ledger.backlog.size == 1
+}

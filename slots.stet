@@ -4,9 +4,10 @@
 // tick is in the future, so nothing ever has to be removed. That relies on `now` never decreasing
 // from one store to the next.
 
-part contents, proofs/slots
+part carry, contents, proofs/slots
 
 import ./buckets { Bucket, Buckets, Lane, Masks, bucket_size }
+import ./handover { Handover }
 import ./pace { Debt, Now }
 
 // The table has 16 slots for every 10 clients that it's meant to hold. At that load, a few
@@ -123,6 +124,13 @@ pub fn Slots.first_vacancy(self, client: u64) -> Int {
   }
 
   earliest
+}
+
+// A tick that has passed may read as another that has.
+pub inline fn Slots.bucket(self, index: Size) -> Bucket {
+  require index < 2 * @pairs
+
+  @buckets.get(index)
 }
 
 // Returns how many slots are occupied.

@@ -1,0 +1,41 @@
+// Carries the clients who owe time over to new slots, when a table is changed.
+part of slots
+
+// Under the same seed, clients who are neighbors in the old buckets are neighbors in the new ones.
+// Taken in order, they'd arrive in clumps, and overflow buckets that a new table's clients
+// wouldn't. So each sweep takes one lane from one bucket in this many. It's odd, to reach both
+// kinds of bucket.
+const sweep_stride = 15
+
+// Returns new slots that hold all of these debts, or none if one of them would have no slot.
+pub fn Slots.carried_over(self, capacity: Capacity, seed: u64, handover: Handover) -> Slots? {
+  var next = Slots.new(capacity, handover.to.max_debt(), seed)
+  for lane in 0..bucket_size {
+    for start in 0..sweep_stride {
+      if not next.try_sweep(self, start, lane, handover) { return none }
+    }
+  }
+
+  next
+}
+
+// Places the clients of one sweep as newcomers. Returns false if one of them finds no room.
+simd fn Slots.try_sweep(
+  edit self,
+  from: Slots,
+  start: Size,
+  lane: Lane,
+  handover: Handover,
+) -> Bool {
+  now = handover.new_now()
+  for index in start..from.buckets.size by sweep_stride {
+    full_at = from.buckets.full_at(index, lane)
+    if full_at <= handover.old_now() { continue }
+
+    client = from.buckets.client(index, lane)
+    slot = @find(client, now) else return false
+    @store(slot, client, handover.carry(full_at), now)
+  }
+
+  true
+}

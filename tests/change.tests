@@ -1,0 +1,82 @@
+// Changes running tables, through the calls that a user has.
+import ratetable { Allowance, BadLimit, Limit, NoRoom, RateTable }
+
+const second = 1_000_000
+
+fn per_second(units: Int, burst: Int) -> Limit { Limit { units, per: 1s, burst } }
+
+test "a client recovers at the old rate up to a change, and at the new rate from then" {
+  var table = RateTable.new(per_second(1, 10), 1000, 0)
+  expect table.request(1, 8, 0) == :proceed
+  table.change(per_second(2, 20), 1000, 0, 2 * second)
+  expect table.look(1, 2 * second) == Allowance { units: 14, full_in: 3s }
+  expect table.look(1, second) == Allowance { units: 14, full_in: 4s }
+  expect table.request(1, 15, 2 * second) == :wait(500ms)
+  expect table.look(2, 2 * second) == Allowance { units: 20, full_in: 0s }
+}
+
+test "a client who owes more than the new burst owes just that burst" {
+  var table = RateTable.new(per_second(1, 10), 1000, 0)
+  expect table.request(1, 8, 0) == :proceed
+  expect table.request(2, 3, 0) == :proceed
+  table.change(Limit { units: 1, per: 2s, burst: 4 }, 1000, 0, 2 * second)
+  expect table.look(1, 2 * second) == Allowance { units: 0, full_in: 8s }
+  expect table.look(2, 2 * second) == Allowance { units: 3, full_in: 2s }
+  expect table.request(1, 1, 2 * second) == :wait(2s)
+  expect table.request(1, 5, 2 * second) == :over_burst
+}
+
+test "a fraction of a unit is still owed after a change" {
+  var table = RateTable.new(per_second(3, 3), 1000, 0)
+  expect table.request(1, 1, 0) == :proceed
+  table.change(per_second(7, 3), 1000, 0, 200_000)
+  expect table.look(1, 200_000) == Allowance { units: 2, full_in: 57_143us }
+  expect table.request(1, 3, 200_000) == :wait(57_143us)
+}
+
+test "a full table stays full under a new rate, and has room at a new capacity" {
+  var table = RateTable.new(per_second(1, 2), 1, 0)
+  for client in 1..=16 { expect table.request(u64(client), 2, 0) == :proceed }
+  expect table.count(0) == 16
+  expect table.request(17, 1, 0) == :full(2s)
+  expect table.look(17, 0) == Allowance { units: 2, full_in: 0s }
+
+  slower = Limit { units: 1, per: 2s, burst: 2 }
+  table.change(slower, 1, 0, 0)
+  expect table.request(17, 1, 0) == :full(4s)
+
+  table.change(slower, 1000, 0x5eed, 0)
+  expect table.request(17, 1, 0) == :proceed
+  for client in 1..=16 { expect table.request(u64(client), 1, 0) == :wait(2s) }
+}
+
+test "a change is refused for its limit, or else for room, and then lets no time pass" {
+  limit = per_second(1, 4)
+  var table = RateTable.new(limit, 1000, 0)
+  for client in 1..=16 { expect table.request(u64(client), 4, 0) == :proceed }
+  expect table.request(17, 2, 0) == :proceed
+
+  expect table.change(limit, 1, 0, 1_500_000) fails NoRoom {}
+  expect table.change(per_second(0, 4), 1, 0, 1_500_000) fails BadLimit.not_positive
+  expect table.change(per_second(1_000_000_001, 4), 1, 0, 1_500_000) fails BadLimit.too_fast
+  expect table.change(per_second(1, 1 << 40), 1, 0, 1_500_000) fails BadLimit.too_slow
+  expect table.request(1, 1, 0) == :wait(1s)
+
+  table.change(limit, 1, 0, 2 * second)
+  expect table.count(2 * second) == 16
+}
+
+test "a change at an early time counts as being at the last admitted one" {
+  var table = RateTable.new(per_second(1, 10), 1000, 0)
+  expect table.request(1, 8, 0) == :proceed
+  expect table.request(2, 1, 2 * second) == :proceed
+  table.change(per_second(2, 10), 1000, 0, 0)
+  expect table.look(1, 2 * second) == Allowance { units: 4, full_in: 3s }
+}
+
+test "more room doesn't give a client a second burst" {
+  var table = RateTable.new(per_second(1, 1000), 1000, 0)
+  expect table.request(1, 1000, 0) == :proceed
+  table.change(per_second(1, 1000), 2000, each(0, 1), 0)
+  expect table.request(1, 1, 0) == :wait(1s)
+}
