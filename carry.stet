@@ -10,6 +10,11 @@ const sweep_stride = 15
 // Returns new slots that hold all of these debts, or none if one of them would have no slot.
 pub fn Slots.carried_over(self, capacity: Capacity, seed: u64, handover: Handover) -> Slots? {
   var next = Slots.new(capacity, handover.to.max_debt(), seed)
+  if next.pairs == @pairs and seed == @seed {
+    next.fill_in_place(self, handover)
+    return next
+  }
+
   for lane in 0..bucket_size {
     for start in 0..sweep_stride {
       if not next.try_sweep(self, start, lane, handover) { return none }
@@ -17,6 +22,21 @@ pub fn Slots.carried_over(self, capacity: Capacity, seed: u64, handover: Handove
   }
 
   next
+}
+
+// Gives each client the slot that it had, so all of them fit however full the table is.
+simd fn Slots.fill_in_place(edit self, from: Slots, handover: Handover) {
+  require from.pairs == @pairs
+
+  for index in 0..@buckets.size {
+    bucket = from.buckets.get(index)
+    for lane in 0..bucket_size {
+      if bucket.full_at[lane] <= handover.old_now() { continue }
+
+      full_at = handover.carry(bucket.full_at[lane])
+      @buckets.set(index, lane, bucket.clients[lane], full_at, handover.new_now())
+    }
+  }
 }
 
 // Places the clients of one sweep as newcomers. Returns false if one of them finds no room.

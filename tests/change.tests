@@ -1,4 +1,5 @@
 // Changes running tables, through the calls that a user has.
+import random
 import ratetable { Allowance, BadLimit, Limit, NoRoom, RateTable }
 
 const second = 1_000_000
@@ -79,4 +80,38 @@ test "more room doesn't give a client a second burst" {
   expect table.request(1, 1000, 0) == :proceed
   table.change(per_second(1, 1000), 2000, each(0, 1), 0)
   expect table.request(1, 1, 0) == :wait(1s)
+}
+
+// Every slot is taken, so these clients wouldn't all fit again if they were placed afresh.
+fn flooded_table(limit: Limit, seed: u64) -> RateTable {
+  var table = RateTable.new(limit, 200, seed)
+  for client in 0..2000 { _ = table.request(u64(client), 1 + client % 3, client) }
+  expect table.count(0) == 320
+  table
+}
+
+test "with the same capacity and seed, a change is never refused, however full the table is" {
+  seed = u64(each(0..4))
+  var table = flooded_table(per_second(1, 3), seed)
+  units = List.filled_by(2000, client => table.look(u64(client), 2000).units)
+
+  // The first of these needs wide timestamps, and the second doesn't.
+  for per in [24h, 1ms] {
+    table.change(Limit { units: 1, per, burst: 3 }, 200, seed, 2000)
+    expect table.count(2000) == 320
+    expect List.filled_by(2000, client => table.look(u64(client), 2000).units) == units
+    expect table.request(2000, 1, 2000) is :full(_)
+  }
+}
+
+test "a change to the same settings makes no difference to any answer from its time on" {
+  limit = Limit { units: 7, per: 10s, burst: 3 }
+  start = each(2000, 1_500_000, 3 * second)
+  var changed = flooded_table(limit, 1), left = flooded_table(limit, 1), rng = random.new(start)
+  changed.change(limit, 200, 1, start)
+  for n in 0..3000 {
+    (client, cost, now) = (u64(rng.below(2000)), rng.below(4), start + rng.between(0, n * 1000))
+    expect changed.look(client, now) == left.look(client, now)
+    expect changed.request(client, cost, now) == left.request(client, cost, now)
+  }
 }
