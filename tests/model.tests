@@ -1,6 +1,6 @@
 // Compares the table with a plain limiter that shares no code with it.
 import random
-import ratetable { Allowance, Limit, RateTable, Verdict }
+import ratetable { Allowance, Limit, NoRoom, RateTable, Verdict }
 
 // A token bucket for every client that was ever seen. To keep it exact, a unit is worth as many
 // tokens as there are microseconds in the period.
@@ -53,8 +53,29 @@ fn Model.look(self, client: u64, now: Int) -> Allowance {
 
 fn Model.count(self, now: Int) -> Int { @debts(max(now, @clock)).size }
 
+// Each client owes the same units afterward. The table rounds those up to the least that it can
+// tell apart, which is regained in a microsecond or less.
+fn Model.change(edit self, limit: Limit, now: Int) {
+  var after = Model { limit, clock: max(now, @clock) }
+  grain = limit.units.gcd(after.price(1))
+  full = after.price(limit.burst)
+  for client in @accounts.keys() {
+    owed = @price(@limit.burst) - @tokens(client, after.clock)
+    still_owed = (owed * after.price(1)).ceil_div(@price(1)).round_up(grain)
+    after.accounts[client] = Account { tokens: max(full - still_owed, 0), as_of: after.clock }
+  }
+
+  self = after
+}
+
 type Small = Int where 1 <= it <= 12
-type Step = request(Small, Small) | crowd(Small) | forward(u8) | back(Small)
+
+type Step =
+  | request(Small, Small)
+  | crowd(Small)
+  | forward(u8)
+  | back(Small)
+  | change(Small, Small, Small, Bool)
 
 // The smallest table has 16 slots that all clients share, so the model knows just when it's full.
 test "the smallest table answers as the model does" (
@@ -75,6 +96,11 @@ test "the smallest table answers as the model does" (
       }
       :forward(micros) => now += micros
       :back(micros) => now = max(now - micros, 0)
+      :change(new_units, new_period, new_burst, keeps_seed) => {
+        next = Limit { units: new_units, per: new_period * 7us, burst: new_burst }
+        table.change(next, 1, if keeps_seed { seed } else { ~seed }, now)
+        model.change(next, now)
+      }
     }
 
     expect table.count(now) == model.count(now)
@@ -110,6 +136,42 @@ test "an overloaded table forgets nobody, and is only ever full for a newcomer" 
   }
 
   expect proceeded > 1000 and waited > 1000 and turned_away > 1000
+}
+
+test "a table that's changed under traffic forgets nobody, and a refused change does nothing" {
+  limit = Limit { units: 7, per: 10ms, burst: 5 }
+  var table = RateTable.new(limit, 100, 0), model = Model { limit }
+  var rng = random.new(each(1..=3)), time = 100, changed = 0, refused = 0
+  for _ in 0..60 {
+    for _ in 0..150 {
+      time += rng.below(20)
+      (client, cost, now) = (u64(rng.below(300)), rng.below(7), time - rng.below(50))
+      verdict = table.request(client, cost, now)
+      if verdict is not :full(_) { expect verdict == model.request(client, cost, now, none) }
+    }
+
+    next = Limit {
+      units: rng.between(1, 12),
+      per: rng.between(1, 20) * 1ms,
+      burst: rng.between(1, 9),
+    }
+
+    (capacity, now) = (rng.between(1, 200), time + rng.between(-100, 300))
+    table.change(next, capacity, u64(rng.below(2)), now) catch NoRoom(_) {
+      expect capacity < model.count(now)
+      refused += 1
+      continue
+    }
+
+    model.change(next, now)
+    changed += 1
+    expect table.count(time) == model.count(time)
+    for client in 0..300 {
+      expect table.look(u64(client), time) == model.look(u64(client), time)
+    }
+  }
+
+  expect changed > 10 and refused > 10
 }
 
 // The model can't follow a rate that the table has to round, so this checks the promise itself.

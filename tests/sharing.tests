@@ -1,8 +1,8 @@
 // Shares a table between cores, in the way that README.md shows.
 import cores
-import ratetable { Limit, RateTable }
+import ratetable { Allowance, Limit, NoRoom, RateTable }
 
-locked port Limiter = RateTable { request }
+locked port Limiter = RateTable { request, look, count, change }
 
 test "callers on several cores get one burst between them" {
   simulate(only: [], () => {
@@ -11,6 +11,34 @@ test "callers on several cores get one burst between them" {
       verdicts = cores.map([0, 1, 2, 3, 4, 5], now => Limiter.request(7, 1, now))
       expect verdicts.count(verdict => verdict is :proceed) == 3
       expect verdicts.count(verdict => verdict is :wait(_)) == 3
+    }
+  })
+}
+
+// Each caller takes a unit, reads the table and gives it another capacity and seed.
+fn spend_and_change(limit: Limit, caller: Int) -> Bool {
+  verdict = Limiter.request(7, 1, 0)
+  expect Limiter.look(7, 0).units < 3 and Limiter.count(0) == 18
+
+  // The smallest table is too small, and the others aren't.
+  capacity = 1 + 100 * (caller % 3)
+  Limiter.change(limit, capacity, u64(caller), 0) catch NoRoom(_) {
+    expect capacity == 1
+    return verdict is :proceed
+  }
+
+  expect capacity > 1
+  verdict is :proceed
+}
+
+test "callers who look, count and change the table meanwhile still get one burst between them" {
+  simulate(only: [], () => {
+    limit = Limit { units: 1, per: 1s, burst: 3 }
+    with Limiter = RateTable.new(limit, 100, 0) {
+      for client in 100..117 { expect Limiter.request(u64(client), 1, 0) == :proceed }
+      granted = cores.map([0, 1, 2, 3, 4, 5], caller => spend_and_change(limit, caller))
+      expect granted.count(is_granted => is_granted) == 3
+      expect Limiter.look(7, 0) == Allowance { units: 0, full_in: 3s }
     }
   })
 }
