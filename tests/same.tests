@@ -1,7 +1,7 @@
 // Compares the table with its plain version. Unlike the model, that knows which buckets each client
 // has, so every answer has to be the same, down to which newcomers are told that the table is full.
 import random { Rng }
-import ratetable { Capacity, Cost, Limit, Micros, RateTable, Verdict }
+import ratetable { Capacity, Cost, Limit, Micros, NoRoom, RateTable, Verdict }
 import ./plain/table { PlainTable }
 
 type Pair { fast: RateTable, plain: PlainTable }
@@ -17,6 +17,17 @@ fn Pair.request(edit self, client: u64, cost: Cost, now: Micros) -> Verdict {
   expect verdict is :full(_) or (verdict is :proceed) == (cost <= allowance.units)
   expect @fast.look(client, now) == @plain.look(client, now)
   verdict
+}
+
+// Returns false if both refuse it for room.
+fn Pair.change(edit self, limit: Limit, capacity: Capacity, seed: u64, now: Micros) -> Bool {
+  @plain.change(limit, capacity, seed, now) catch NoRoom(_) {
+    expect @fast.change(limit, capacity, seed, now) fails NoRoom {}
+    return false
+  }
+
+  @fast.change(limit, capacity, seed, now)
+  true
 }
 
 test "a busy service's traffic, at a thousandth of its size" {
@@ -106,5 +117,28 @@ test "any traffic, under any kind of limit" (seed: u64) {
     // A refusal mustn't let time pass, however late it's made.
     if rng.below(100) == 0 { _ = pair.request(client, limit.burst + 1, 1 << 53) }
     if rng.below(20) == 0 { expect pair.fast.count(now) == pair.plain.count(now) }
+  }
+}
+
+test "any traffic, with changes between any kinds of limit" (seed: u64) {
+  set_time_limit(120s)
+  var rng = random.new(seed), now = rng.below(1 << rng.below(54))
+  var limit = limits[0], layout = (100, seed), pair = Pair.new(limit, 100, seed)
+  for _ in 0..6 {
+    step = limit.per.micros() * (limit.burst / limit.units + 1) / (1 << rng.between(6, 14))
+    for _ in 0..rng.below(200) {
+      now = next_time(edit rng, now, step)
+      _ = pair.request(u64(rng.below(200)), any_cost(edit rng, limit.burst), now)
+    }
+
+    next_limit = limits[rng.below(limits.size)]
+    next = if rng.below(2) == 0 { layout } else { (rng.between(1, 60), seed ^ u64(rng.below(2))) }
+    if pair.change(next_limit, next.0, next.1, next_time(edit rng, now, step)) {
+      (limit, layout) = (next_limit, next)
+    } else {
+      expect next != layout
+    }
+
+    expect pair.fast.count(now) == pair.plain.count(now)
   }
 }

@@ -6,6 +6,7 @@
 
 part contents
 
+import arrays
 import /buckets as real_buckets { Masks }
 import /slots as real_slots { Contents }
 
@@ -128,6 +129,36 @@ pub fn Slots.count(self, now: Int) -> Int {
   var count = 0
   for bucket in @buckets { count += bucket.occupied(now).count_ones() }
   count
+}
+
+// Whether every client has the same two buckets in both.
+pub fn Slots.has_layout_of(self, other: Slots) -> Bool {
+  @pairs == other.pairs and @seed == other.seed
+}
+
+// Returns a copy in which each occupied slot has a new tick, and the rest have 0.
+pub inline fn Slots.with_ticks(self, now: Int, new_tick: fn(Int) -> Int) -> Slots {
+  buckets = @buckets.map(bucket => Bucket {
+    clients: bucket.clients,
+    full_at: arrays.map(bucket.full_at, tick => if tick > now { new_tick(tick) } else { 0 }),
+  })
+
+  Slots { buckets, pairs: @pairs, seed: @seed }
+}
+
+// Returns every slot's client and tick, in the order in which the real table moves them. That
+// decides which of its new buckets each one gets.
+pub fn Slots.in_order_of_moving(self) -> List<(u64, Int)> {
+  var entries = List<(u64, Int)>()
+  for lane in 0..bucket_size {
+    for start in 0..15 {
+      for index in start..@buckets.size by 15 {
+        entries.push((@buckets[index].clients[lane], @buckets[index].full_at[lane]))
+      }
+    }
+  }
+
+  entries
 }
 
 inline fn Slots.buckets_of(self, client: u64) -> (Size, Size) {

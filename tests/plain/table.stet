@@ -1,12 +1,12 @@
 // The plain version of the rate table, which looks in the buckets and writes to them on every
 // request. The package has to give exactly its answers, which same.stet proves.
 
-part promise, same
+part change, promise, same
 
 must only panic explicitly
 
-import /pace { BadLimit, Limit, Micros, Pace }
-import /ratetable { Allowance, Capacity, Cost, RateTable, Verdict }
+import /pace { BadLimit, Debt, Limit, Micros, Pace }
+import /ratetable { Allowance, Capacity, Cost, NoRoom, RateTable, Verdict }
 import /state { State }
 import ./slots { Slots }
 
@@ -14,8 +14,8 @@ import ./slots { Slots }
 pub unique type PlainTable {
   pace: Pace,
   slots: Slots,
-  // The time of the last request that proceeded. The table never goes back before it, since any
-  // slot that had recovered by then may have been reused.
+  // The time of the last request that proceeded, or of a later change. The table never goes back
+  // before it, since any slot that had recovered by then may have been reused.
   clock: Micros,
 }
   claim @slots.is_sound(@clock * @pace.ticks_per_micro)
