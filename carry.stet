@@ -7,6 +7,9 @@ part of slots
 // kinds of bucket.
 const sweep_stride = 15
 
+// This far ahead in a sweep gives buckets time to load.
+const lookahead = 12 * sweep_stride
+
 // Returns new slots that hold all of these debts, or none if one of them would have no slot.
 pub fn Slots.carried_over(self, capacity: Capacity, seed: u64, handover: Handover) -> Slots? {
   var next = Slots.new(capacity, handover.to.max_debt(), seed)
@@ -49,6 +52,7 @@ simd fn Slots.try_sweep(
 ) -> Bool {
   now = handover.new_now()
   for index in start..from.buckets.size by sweep_stride {
+    from.prefetch_move(self, index, lane, handover)
     full_at = from.buckets.full_at(index, lane)
     if full_at <= handover.old_now() { continue }
 
@@ -58,4 +62,16 @@ simd fn Slots.try_sweep(
   }
 
   true
+}
+
+// Starts loading the new buckets of a client that's later in the sweep, and the old bucket of one
+// that's later still.
+inline fn Slots.prefetch_move(self, next: Slots, index: Size, lane: Lane, handover: Handover) {
+  later = index + lookahead
+  if later + lookahead >= @buckets.size { return }
+
+  @buckets.prefetch(later + lookahead)
+  if @buckets.full_at(later, lane) > handover.old_now() {
+    next.prefetch(@buckets.client(later, lane))
+  }
 }
