@@ -1,3 +1,5 @@
+import ./pace { Limit, Pace }
+
 // Puts a client in the table until a given tick, and returns false if there's no room.
 fn Slots.add(edit self, client: u64, now: Now, until: Int) -> Bool {
   slot = @find(client, now) else return false
@@ -61,4 +63,23 @@ test "clients that share buckets under one seed are spread out by another" {
 
   // By chance alone, one client in 100 shares both buckets.
   expect 50 < sharing < 150 and still_sharing < 8
+}
+
+// How many buckets have at most one vacant slot.
+fn Slots.crowded(self) -> Int {
+  List.filled_by(2 * @pairs, index => @bucket(index).count(0)).count(load => load >= 7)
+}
+
+// A failure to fit is too rare to test for, but it starts with crowded buckets. Taking the old
+// buckets in order leaves five to seven times as many as there are in a new table.
+test "clients who are moved under the same seed are spread about as evenly as newcomers" {
+  clients = 10_000
+  var before = Slots.new(each(clients + 10, 50 * clients), 1000, 7)
+  var fresh = Slots.new(clients, 1000, 7)
+  for n in 0..clients { expect before.add(u64(n), 0, 1) and fresh.add(u64(n), 0, 1) }
+
+  rate = Pace.new(Limit { units: 1, per: 1ms, burst: 1 })
+  expect before.carried_over(clients, 7, Handover { from: rate, to: rate, clock: 0 }) is some(moved)
+    and moved.count(0) == clients
+    and moved.crowded() < 3 * fresh.crowded()
 }

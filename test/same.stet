@@ -4,11 +4,24 @@ import random
 import ratetable { Capacity, Limit, Micros, RateTable }
 import /tests/plain/table { PlainTable }
 
-// Sends both tables a busy service's traffic, a microsecond apart.
+// Compares the two as they're made, then with a slower rate, and then with more room.
 fn compare(limit: Limit, capacity: Capacity, start: Micros) {
   var fast = RateTable.new(limit, capacity, 0x5eed), plain = PlainTable.new(limit, capacity, 0x5eed)
+  send(edit fast, edit plain, start, 10_000_000)
+
+  slower = Limit { ..limit, per: limit.per * 2 }
+  for at, next_capacity in [capacity, 2 * capacity] {
+    now = start + 10_000_000 + at * 1_000_000
+    fast.change(slower, next_capacity, 0x5eed, now)
+    plain.change(slower, next_capacity, 0x5eed, now)
+    send(edit fast, edit plain, now, 1_000_000)
+  }
+}
+
+// Sends both tables a busy service's traffic, a microsecond apart.
+fn send(edit fast: RateTable, edit plain: PlainTable, start: Micros, requests: Int) {
   var rng = random.new(start)
-  for n in 0..10_000_000 {
+  for n in 0..requests {
     number = match rng.below(10) {
       0..=4 => rng.below(50_000)
       5..=8 => 50_000 + rng.below(20_000_000)
@@ -18,9 +31,16 @@ fn compare(limit: Limit, capacity: Capacity, start: Micros) {
     client = u64(number) *% 0xbf58_476d_1ce4_e5b9
     cost = if rng.below(10) < 9 { 1 } else { rng.between(2, 10) }
     if fast.request(client, cost, start + n) != plain.request(client, cost, start + n) {
-      panic("request {n} got a different answer, at a capacity of {capacity} from {start}")
+      panic("request {n} from {start} got a different answer")
+    }
+
+    if fast.look(client, start + n) != plain.look(client, start + n) {
+      panic("the look after request {n} from {start} got a different answer")
     }
   }
+
+  end = start + requests
+  if fast.count(end) != plain.count(end) { panic("the counts at {end} are different") }
 }
 
 fn main() {
