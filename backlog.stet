@@ -53,6 +53,10 @@ pub inline fn Backlog.push(edit self, charge: Charge, pair: Size) {
 // pair.
 pub inline fn Backlog.find(self, client: u64, pair: Size) -> Size? {
   require pair < @pairs
+  claim if result is some(at) { at < @size and @charges[at].client == client }
+  claim if result is none and @has_mark(pair) {
+    every at in 0..@size { @charges[at].client != client }
+  }
 
   if not @is_marked(pair) { return none }
   @charges[..@size].find_where(charge => charge.client == client)

@@ -55,23 +55,38 @@ pub inline fn Ledger.standing(self, client: u64, now: Now) -> Standing {
 // Returns the tick when a client's allowance will be full, which is now if it owes nothing. It
 // counts a charge that's in the backlog, and leaves it there.
 pub inline fn Ledger.due(self, client: u64, now: Now) -> Int {
-  at = @backlog.find(client, @slots.first_pair(client)) else return @slots.due(client, now)
-  max(@due_after(@backlog.charges[at]), now)
+  proved require @is_in_step(now)
+  claim never panics
+  claim result == @settled().due(client, now)
+
+  at = @backlog.find(client, @slots.first_pair(client)) else {
+    proof uncharged_is_settled(self, client, now)
+    return @slots.due(client, now)
+  }
+
+  max(@due_after(at, proof_only(now)), now)
 }
 
 // Returns how many clients owe time, including those whose only debt is still in the backlog.
 pub inline fn Ledger.count(self, now: Now) -> Int {
   var count = @slots.count(now)
   for at in 0..@backlog.size {
-    charge = @backlog.charges[at]
-    count += Int(@slots.due(charge.client, now) == now and @due_after(charge) > now)
+    client = @backlog.charges[at].client
+    count += Int(@slots.due(client, now) == now and @due_after(at, proof_only(now)) > now)
   }
 
   count
 }
 
 // Returns the tick that a charge in the backlog will leave in its client's slot.
-inline fn Ledger.due_after(self, charge: Charge) -> Int {
+inline fn Ledger.due_after(self, at: Size, now: ProofOnly<Int>) -> Int {
+  require at < @backlog.size
+  proved require @is_in_step(now)
+  claim never panics
+  claim max(result, now) == @settled().due(@backlog.charges[at].client, now)
+
+  charge = @backlog.charges[at]
+  proof charge_adds_to_slot(self, at, now)
   @slots.due(charge.client, charge.tick).checked_add(charge.price)
     else panic("a granted charge is within the burst")
 }
@@ -229,7 +244,7 @@ spec fn Ledger.marks_agree(self, settled: Contents, now: Int) -> Bool {
 }
 
 // A charge in the backlog has its bucket marked, is in order of time, and will fit when its turn
-// comes. No later one changes its client's debt, or its first bucket.
+// comes. It's its client's only one, and no later one changes that client's debt or first bucket.
 spec fn Ledger.is_waiting(self, at: Int, now: Int) -> Bool {
   opaque
 
@@ -243,7 +258,10 @@ spec fn Ledger.is_waiting(self, at: Int, now: Int) -> Bool {
   @backlog.has_mark(settled.first_pair(charge.client))
     and @slots.remembers(charge.tick)
     and charge.tick <= now
-    and (every earlier in 0..at { @backlog.charges[earlier].tick <= charge.tick })
+    and (every earlier in 0..at {
+      @backlog.charges[earlier].tick <= charge.tick
+        and @backlog.charges[earlier].client != charge.client
+    })
     and can_take(before, charge, @debtors.max_debt)
     and settled.due(charge.client, now)
       == max(before.due(charge.client, charge.tick) + charge.price, now)

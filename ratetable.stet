@@ -220,12 +220,29 @@ simd fn RateTable.request_from_buckets(edit self, client: u64, cost: Cost, now: 
 // Returns what a client has left. One who owes nothing has its whole burst, even if the table is
 // full.
 pub simd fn RateTable.look(self, client: u64, now: Micros) -> Allowance {
+  claim never panics
+  claim never allocates
+  claim terminates
+  claim 0 <= result.units <= @pace.burst
+  claim @can_afford(client, result.units, now) and not @can_afford(client, result.units + 1, now)
+  claim if @debt(client, now) == 0 {
+    result.full_in == 0s
+  } else {
+    result.full_in > 0s
+      and @debt(client, now + result.full_in.micros()) == 0
+      and @debt(client, now + result.full_in.micros() - 1) > 0
+  }
+
   tick = max(@clock, now) * @pace.ticks_per_micro
+  proof ledger.time_passes(@ledger, @tick_at(0), tick)
+  proof debt_is_within_burst(self, client, now)
   full_at = @ledger.due(client, tick)
   if full_at <= tick { return Allowance { units: @pace.burst, full_in: 0s } }
 
   debt = Debt.of(full_at - tick) else panic("no debt is longer than the limit allows")
-  Allowance { units: @pace.units_left(debt), full_in: @pace.time_until(full_at, now) }
+  full_in = @pace.time_until(full_at, now)
+  proof debt_runs_out(self, client, now, now + full_in.micros())
+  Allowance { units: @pace.units_left(debt), full_in }
 }
 
 // Returns how many clients owe time. It reads the whole table.

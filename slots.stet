@@ -86,7 +86,11 @@ pub inline fn Slots.full_at(self, slot: Slot) -> Int {
 
 // Returns the tick when a client's allowance will be full, which is now if it owes nothing.
 pub inline fn Slots.due(self, client: u64, now: Now) -> Int {
+  proved require @remembers(now), @contents().is_sound(now)
+  claim result == @contents().due(client, now)
+
   slot = @find(client, now) else return now
+  proof place_has_due(@contents(), slot, client, now)
   max(@full_at(slot), now)
 }
 

@@ -94,3 +94,17 @@ proof fn charge_is_exact(
 proof fn debt_is_within_burst(table: RateTable, client: u64, now: Micros) {
   claim table.debt(client, now) <= table.pace.max_debt()
 }
+
+// A debt is over from the first microsecond that isn't before its tick.
+proof fn debt_runs_out(table: RateTable, client: u64, now: Micros, end: Int) {
+  spec per_micro = table.pace.ticks_per_micro
+
+  require table.debt(client, now) > 0
+  require (end - 1) * per_micro < table.due_at(client, now) <= end * per_micro
+
+  claim end > now and table.debt(client, end) == 0 and table.debt(client, end - 1) > 0
+
+  prove end > max(table.clock, now)
+  slots.time_passes(table.ledger.settled(), table.tick_at(now), table.tick_at(end))
+  slots.time_passes(table.ledger.settled(), table.tick_at(now), table.tick_at(end - 1))
+}

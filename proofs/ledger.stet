@@ -249,3 +249,86 @@ proof fn settling_goes_on(
   marks_follow_store(start.settled(), before, after, charge, now)
   unfold after.is_settling(start, at + 1, now)
 }
+
+// Reading past the backlog.
+
+// Other clients' charges make no difference to a client, once their time has come.
+proof fn others_leave_due(ledger: Ledger, client: u64, count: Int, time: Int, now: Int) {
+  require ledger.is_in_step(now), 0 <= count <= ledger.backlog.size
+  require every at in 0..count {
+    ledger.backlog.charges[at].client != client and ledger.backlog.charges[at].tick <= time
+  }
+
+  decreases count
+  claim ledger.settled_up_to(count).due(client, time) == ledger.slots.contents().due(client, time)
+
+  if count > 0 {
+    charge = ledger.backlog.charges[count - 1]
+    before = ledger.settled_up_to(count - 1)
+    others_leave_due(ledger, client, count - 1, time, now)
+    charge_is_next(ledger, count - 1, now)
+    only_its_client_is_charged(before, charge, ledger.debtors.max_debt)
+    slots.time_passes(before, charge.tick, time)
+    slots.time_passes(charged(before, charge), charge.tick, time)
+  }
+}
+
+proof fn charge_is_next(ledger: Ledger, at: Int, now: Int) {
+  require ledger.is_in_step(now), 0 <= at < ledger.backlog.size
+
+  spec charge = ledger.backlog.charges[at]
+  claim can_take(ledger.settled_up_to(at), charge, ledger.debtors.max_debt) and charge.tick <= now
+  claim ledger.settled_up_to(at + 1) == charged(ledger.settled_up_to(at), charge)
+
+  unfold ledger.is_in_step(now)
+  unfold ledger.is_waiting(at, now)
+  unfold charged_in_turn(ledger.slots.contents(), ledger.backlog.charges, at + 1)
+}
+
+proof fn slots_are_readable(ledger: Ledger, now: Int) {
+  require ledger.is_in_step(now)
+  claim ledger.slots.remembers(now) and ledger.slots.contents().is_sound(now)
+
+  unfold ledger.is_in_step(now)
+  if ledger.backlog.size > 0 {
+    charge_is_next(ledger, 0, now)
+    slots.time_passes(ledger.slots.contents(), ledger.backlog.charges[0].tick, now)
+  }
+}
+
+proof fn uncharged_is_settled(ledger: Ledger, client: u64, now: Int) {
+  require ledger.is_in_step(now)
+  require not ledger.backlog.has_mark(ledger.slots.contents().first_pair(client))
+    or every at in 0..ledger.backlog.size { ledger.backlog.charges[at].client != client }
+
+  claim ledger.slots.remembers(now) and ledger.slots.contents().is_sound(now)
+  claim ledger.settled().due(client, now) == ledger.slots.contents().due(client, now)
+
+  slots_are_readable(ledger, now)
+  unfold ledger.is_in_step(now)
+  prove every at in 0..ledger.backlog.size {
+    ledger.backlog.charges[at].client != client and ledger.backlog.charges[at].tick <= now
+  } by {
+    unfold ledger.is_waiting(at, now)
+  }
+
+  others_leave_due(ledger, client, ledger.backlog.size, now, now)
+}
+
+proof fn charge_adds_to_slot(ledger: Ledger, at: Int, now: Int) {
+  require ledger.is_in_step(now), 0 <= at < ledger.backlog.size
+
+  spec charge = ledger.backlog.charges[at]
+  spec contents = ledger.slots.contents()
+  spec full_at = contents.due(charge.client, charge.tick) + charge.price
+  claim ledger.slots.remembers(charge.tick) and contents.is_sound(charge.tick)
+  claim ledger.settled_up_to(at).due(charge.client, charge.tick) + charge.price == full_at
+  claim full_at <= charge.tick + ledger.debtors.max_debt
+  claim ledger.settled().due(charge.client, now) == max(full_at, now)
+
+  unfold ledger.is_in_step(now)
+  unfold ledger.is_waiting(at, now)
+  charge_is_next(ledger, 0, now)
+  slots.time_passes(contents, ledger.backlog.charges[0].tick, charge.tick)
+  others_leave_due(ledger, charge.client, at, charge.tick, now)
+}

@@ -128,3 +128,15 @@ fn answer_alike(edit one: RateTable, edit other: RateTable, requests: [Request])
 
   true
 }
+
+// Looks at a client, and then makes a request for it at the same time. Returns whether it proceeded
+// just if the look said that it could, or else was turned away by a full table while owing nothing.
+fn does_look_agree(edit table: RateTable, request: Request) -> Bool {
+  claim never panics
+  claim result
+
+  allowance = table.look(request.client, request.now)
+  verdict = table.request(request.client, request.cost, request.now)
+  if verdict is :full(_) { return allowance.full_in == 0s }
+  (verdict is :proceed) == (request.cost <= allowance.units)
+}
