@@ -236,6 +236,8 @@ inline fn move_back(edit offsets: [i32; bucket_size], distance: Int) {
 
 // Returns how many of a bucket's slots hold clients who still owe time.
 pub inline fn Bucket.count(self, now: Int) -> Int {
+  claim result == @load(now)
+
   mask_of(lane => @full_at[lane] > now).count_ones()
 }
 
@@ -324,6 +326,15 @@ pub spec fn Bucket.load(self, now: Int) -> Int {
   var count = 0
   for lane in 0..bucket_size { count += Int(@full_at[lane] > now) }
   count
+}
+
+// The client in each occupied slot of the first few lanes.
+pub spec fn Bucket.occupants(self, now: Int, lanes: Int) -> [u64] {
+  require 0 <= lanes <= bucket_size
+
+  if lanes == 0 { return [] }
+  rest = @occupants(now, lanes - 1)
+  if @full_at[lanes - 1] > now { rest + [@clients[lanes - 1]] } else { rest }
 }
 
 // The first lane that has the client, or else the first that's vacant.

@@ -56,11 +56,20 @@ pub spec fn Contents.has_vacancy(self, pair: Int, now: Int) -> Bool {
   0 <= pair < @pairs and not @buckets[2 * pair].is_full(now)
 }
 
-// No client occupies two of its slots.
+// No client occupies two of its slots, or any slot that isn't one of its own.
 pub spec fn Contents.is_sound(self, now: Int) -> Bool {
   opaque
 
-  every client: u64 { @holds_at_most_once(client, now) }
+  @has_no_strays(now) and every client: u64 { @holds_at_most_once(client, now) }
+}
+
+spec fn Contents.has_no_strays(self, now: Int) -> Bool {
+  opaque
+
+  every index in 0..@buckets.size, lane in 0..bucket_size {
+    client = @buckets[index].clients[lane]
+    @buckets[index].full_at[lane] <= now or index == @first(client) or index == @second(client)
+  }
 }
 
 spec fn Contents.holds_at_most_once(self, client: u64, now: Int) -> Bool {
@@ -71,6 +80,17 @@ spec fn Contents.holds_at_most_once(self, client: u64, now: Int) -> Bool {
       and (i == j or not (first.holds(i, client, now) and first.holds(j, client, now)))
       and (i == j or not (second.holds(i, client, now) and second.holds(j, client, now)))
   }
+}
+
+// How many slots are occupied.
+pub spec fn Contents.load(self, now: Int) -> Int { @buckets.sum(bucket => bucket.load(now)) }
+
+// The client in each occupied slot of the first few buckets.
+pub spec fn Contents.occupants(self, now: Int, count: Int) -> [u64] {
+  require 0 <= count <= @buckets.size
+
+  if count == 0 { return [] }
+  @occupants(now, count - 1) + @buckets[count - 1].occupants(now, bucket_size)
 }
 
 pub spec fn Contents.is_all_due_by(self, tick: Int) -> Bool {

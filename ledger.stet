@@ -69,8 +69,16 @@ pub inline fn Ledger.due(self, client: u64, now: Now) -> Int {
 
 // Returns how many clients owe time, including those whose only debt is still in the backlog.
 pub inline fn Ledger.count(self, now: Now) -> Int {
+  proved require @is_in_step(now)
+  claim never panics
+  claim result == @settled().load(now)
+
+  proof slots_are_readable(self, now)
   var count = @slots.count(now)
   for at in 0..@backlog.size {
+    invariant count == @settled_up_to(at).load(now) and count <= (1 << 33) + at
+
+    proof charge_is_counted(self, at, now)
     client = @backlog.charges[at].client
     count += Int(@slots.due(client, now) == now and @due_after(at, proof_only(now)) > now)
   }

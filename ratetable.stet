@@ -247,7 +247,21 @@ pub simd fn RateTable.look(self, client: u64, now: Micros) -> Allowance {
 
 // Returns how many clients owe time. It reads the whole table.
 pub simd fn RateTable.count(self, now: Micros) -> Int {
-  @ledger.count(max(@clock, now) * @pace.ticks_per_micro)
+  claim never panics
+  claim never allocates
+  claim terminates
+
+  // It's the size of a list that has each client who owes time once, and nobody else.
+  claim result == @debtors(now).size
+  claim every client: u64 {
+    @debtors(now).count_of(client) == Int(@debt(client, now) > 0)
+  }
+
+  tick = max(@clock, now) * @pace.ticks_per_micro
+  proof ledger.time_passes(@ledger, @tick_at(0), tick)
+  proof slots.time_passes(@ledger.settled(), @tick_at(0), tick)
+  proof slots.occupants_are_debtors(@ledger.settled(), tick)
+  @ledger.count(tick)
 }
 
 // Gives the table a limit, a capacity and a seed. Each client goes on owing the same units, up to
@@ -292,6 +306,11 @@ pub spec fn RateTable.can_afford(self, client: u64, cost: Int, now: Int) -> Bool
 // Whether every slot in the client's two buckets holds a client who still owes time.
 pub spec fn RateTable.has_no_vacancy(self, client: u64, now: Int) -> Bool {
   @ledger.settled().is_all_occupied(client, @tick_at(now))
+}
+
+// The client in each occupied slot.
+pub spec fn RateTable.debtors(self, now: Int) -> [u64] {
+  @ledger.settled().occupants(@tick_at(now), @ledger.settled().buckets.size)
 }
 
 // All that decides the table's answers. The index, the marks and the bases aren't part of it.

@@ -139,9 +139,26 @@ pub inline fn Slots.bucket(self, index: Size) -> Bucket {
 
 // Returns how many slots are occupied.
 pub inline fn Slots.count(self, now: Now) -> Int {
+  proved require @remembers(now)
+  claim result == @contents().load(now) and 0 <= result <= bucket_size * 2 * @pairs
+
   var count = 0
-  for index in 0..@buckets.size { count += @buckets.get(index).count(now) }
+  for index in 0..@buckets.size {
+    invariant count == @buckets.written[..index].sum(bucket => bucket.load(now))
+    invariant 0 <= count <= bucket_size * index
+
+    count += @count_in(index, now)
+  }
+
   count
+}
+
+inline fn Slots.count_in(self, index: Size, now: Now) -> Int {
+  require index < 2 * @pairs
+  proved require @remembers(now)
+  claim result == @buckets.written[index].load(now) and 0 <= result <= bucket_size
+
+  @buckets.get(index).count(now)
 }
 
 // Returns which pair has the client's first bucket.

@@ -332,3 +332,21 @@ proof fn charge_adds_to_slot(ledger: Ledger, at: Int, now: Int) {
   slots.time_passes(contents, ledger.backlog.charges[0].tick, charge.tick)
   others_leave_due(ledger, charge.client, at, charge.tick, now)
 }
+
+proof fn charge_is_counted(ledger: Ledger, at: Int, now: Int) {
+  require ledger.is_in_step(now), 0 <= at < ledger.backlog.size
+
+  spec charge = ledger.backlog.charges[at]
+  claim ledger.settled_up_to(at + 1).load(now)
+    == ledger.settled_up_to(at).load(now) + Int(
+      ledger.slots.contents().due(charge.client, now) == now
+        and ledger.settled().due(charge.client, now) > now
+    )
+
+  before = ledger.settled_up_to(at)
+  charge_is_next(ledger, at, now)
+  charge_adds_to_slot(ledger, at, now)
+  slots.time_passes(ledger.slots.contents(), charge.tick, now)
+  full_at = before.due(charge.client, charge.tick) + charge.price
+  slots.only_it_is_counted(before, charge.client, full_at, charge.tick, now)
+}

@@ -53,6 +53,7 @@ pub proof fn only_its_due_changes(before: Contents, client: u64, full_at: Int, n
   place_is_free(before, client, now)
 
   writer_has_due(before, after, index, lane, client, full_at, now)
+  writer_is_no_stray(before, after, index, lane, client, full_at, now)
   prove every other: u64 {
     other == client
       or (after.holds_at_most_once(other, now) and after.due(other, now) == before.due(other, now))
@@ -109,6 +110,20 @@ proof fn writer_has_due(
 
   prove after.buckets[index].clients[lane] == client
     and after.buckets[index].full_at[lane] == full_at
+}
+
+proof fn writer_is_no_stray(
+  before: Contents,
+  after: Contents,
+  index: Int,
+  lane: Lane,
+  client: u64,
+  full_at: Int,
+  now: Int,
+) {
+  require after.differs_only_at(before, index, lane, client, full_at), before.has_no_strays(now)
+  require index == before.first(client) or index == before.second(client)
+  claim after.has_no_strays(now)
 }
 
 proof fn other_keeps_due(
@@ -169,6 +184,91 @@ pub proof fn blank_has_no_debts(contents: Contents) {
 pub proof fn occupied_is_bounded(contents: Contents, client: u64, now: Int, bound: Int) {
   require contents.is_all_due_by(bound), contents.is_all_occupied(client, now)
   claim now < bound
+}
+
+// Counting.
+
+// The occupied slots list each client who owes time once, and nobody else.
+pub proof fn occupants_are_debtors(contents: Contents, now: Int) {
+  require contents.is_sound(now)
+
+  spec all = contents.occupants(now, contents.buckets.size)
+  claim all.size == contents.load(now)
+  claim every client: u64 { all.count_of(client) == Int(contents.due(client, now) > now) } by {
+    listed_once(contents, client, now, contents.buckets.size)
+  }
+
+  occupants_add_up(contents, now, contents.buckets.size)
+}
+
+proof fn occupants_add_up(contents: Contents, now: Int, count: Int) {
+  require 0 <= count <= contents.buckets.size
+  claim contents.occupants(now, count).size
+    == contents.buckets[..count].sum(bucket => bucket.load(now))
+
+  if count > 0 {
+    occupants_add_up(contents, now, count - 1)
+    occupants_are_load(contents.buckets[count - 1], now)
+  }
+}
+
+proof fn occupants_are_load(bucket: Bucket, now: Int) {
+  claim bucket.occupants(now, bucket_size).size == bucket.load(now)
+
+  unfold bucket.occupants(now, bucket_size) 9
+}
+
+proof fn listed_once(contents: Contents, client: u64, now: Int, count: Int) {
+  require contents.is_sound(now), 0 <= count <= contents.buckets.size
+
+  spec first = contents.first(client)
+  spec second = contents.second(client)
+  claim contents.occupants(now, count).count_of(client)
+    == Int(first < count and contents.buckets[first].has(client, now))
+      + Int(second < count and contents.buckets[second].has(client, now))
+
+  if count > 0 {
+    bucket = contents.buckets[count - 1]
+    listed_once(contents, client, now, count - 1)
+    unfold contents.is_sound(now)
+    unfold contents.has_no_strays(now)
+    prove contents.holds_at_most_once(client, now)
+    prove count - 1 == first or count - 1 == second or not bucket.has(client, now)
+    listed_once_in(bucket, client, now, bucket_size)
+  }
+}
+
+proof fn listed_once_in(bucket: Bucket, client: u64, now: Int, lanes: Int) {
+  require 0 <= lanes <= bucket_size
+  require every i in 0..bucket_size, j in 0..bucket_size {
+    i == j or not (bucket.holds(i, client, now) and bucket.holds(j, client, now))
+  }
+
+  claim bucket.occupants(now, lanes).count_of(client)
+    == Int(any lane in 0..lanes { bucket.holds(lane, client, now) })
+
+  if lanes > 0 { listed_once_in(bucket, client, now, lanes - 1) }
+}
+
+// A client's tick takes the place of its earlier one, or of one that had passed.
+pub proof fn only_it_is_counted(before: Contents, client: u64, full_at: Int, now: Int, later: Int) {
+  require before.is_sound(now), not before.is_crowded_out(client, now)
+  require 0 <= now <= full_at <= Int.max_value(), now <= later
+  claim before.with_due(client, full_at, now).load(later)
+    == before.load(later) + Int(full_at > later) - Int(before.due(client, now) > later)
+
+  bucket = before.buckets[before.bucket_for(client, now)]
+  lane = before.lane_for(client, now)
+  place_is_free(before, client, now)
+  prove before.due(client, now) == max(bucket.full_at[lane], now)
+  one_slot_is_counted(bucket, lane, client, full_at, later)
+  unfold before.with_due(client, full_at, now)
+}
+
+proof fn one_slot_is_counted(bucket: Bucket, lane: Lane, client: u64, full_at: Int, now: Int) {
+  require 0 <= full_at <= Int.max_value()
+  claim bucket.with_slot(lane, client, full_at).load(now)
+    == bucket.load(now) + Int(full_at > now) - Int(bucket.full_at[lane] > now)
 }
 
 // The rest is why `find` can search with masks.
