@@ -131,6 +131,7 @@ pub inline fn Buckets.full_at(self, index: Size, lane: Lane) -> Int {
 
 pub inline fn Buckets.client(self, index: Size, lane: Lane) -> u64 {
   require index < @size
+  claim result == @written[index].clients[lane]
 
   if @wide.size > 0 { @wide[index].clients[lane] } else { @narrow[index].clients[lane] }
 }

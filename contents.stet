@@ -100,7 +100,12 @@ pub spec fn Contents.is_all_due_by(self, tick: Int) -> Bool {
 }
 
 pub spec fn Contents.is_new(self, capacity: Capacity, seed: u64) -> Bool {
-  @pairs == capacity.ceil_div(clients_per_pair) and @seed == seed and @is_blank()
+  @has_layout(capacity, seed) and @is_blank()
+}
+
+// Whether clients have the buckets that they would in a new table with this capacity and seed.
+pub spec fn Contents.has_layout(self, capacity: Capacity, seed: u64) -> Bool {
+  @pairs == capacity.ceil_div(clients_per_pair) and @seed == seed
 }
 
 pub spec fn Contents.is_blank(self) -> Bool {

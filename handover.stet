@@ -13,6 +13,7 @@ pub inline fn Handover.new_now(self) -> Now { @clock * @to.ticks_per_micro }
 // Takes the old tick at which an allowance would have been full, and returns the new one.
 pub inline fn Handover.carry(self, full_at: Int) -> Int {
   require full_at > @old_now()
+  claim result == @carried(full_at)
 
   @new_now() + @carry_debt(full_at - @old_now())
 }
@@ -20,9 +21,33 @@ pub inline fn Handover.carry(self, full_at: Int) -> Int {
 // It's rounded up to a whole tick, and cut down to the new burst.
 inline fn Handover.carry_debt(self, debt: Int) -> Debt {
   require debt >= 0
+  claim result == @carried_debt(debt)
 
   // A number of ticks that's too large for an Int is over any burst.
   ticks =
     debt.mul_div(@to.ticks_per_unit, @from.ticks_per_unit, :ceiling) else return @to.max_debt()
   min(ticks, @to.max_debt())
+}
+
+// These are for claims, and are never compiled.
+
+// What any old tick becomes. One that has passed becomes the time of the change.
+pub spec fn Handover.carried(self, full_at: Int) -> Int {
+  opaque
+
+  claim @new_now() <= result <= @new_now() + @to.max_debt()
+  claim (result > @new_now()) == (full_at > @old_now())
+
+  @new_now() + @carried_debt(max(full_at - @old_now(), 0))
+}
+
+pub spec fn Handover.carried_debt(self, debt: Int) -> Int {
+  opaque
+
+  require debt >= 0
+  claim 0 <= result <= @to.max_debt() and (result > 0) == (debt > 0)
+  claim @to.is_same_units(result, @from, debt)
+
+  worth = debt * @to.ticks_per_unit
+  min((worth + @from.ticks_per_unit - 1) / @from.ticks_per_unit, @to.max_debt())
 }

@@ -4,7 +4,7 @@
 part proofs/ledger
 
 import ./backlog { Backlog, Charge }
-import ./buckets { bucket_size }
+import ./buckets { Lane, bucket_size }
 import ./debtors { Debtors, Standing }
 import ./pace { Debt, Now }
 import ./slots { Capacity, Contents, Slot, Slots }
@@ -30,18 +30,73 @@ pub fn Ledger.new(capacity: Capacity, max_debt: Debt, max_light_debt: Debt, seed
 
 // Returns a ledger for slots that already hold debts, with an index and marks to match.
 pub simd fn Ledger.of(take filled: Slots, take debtors: Debtors, now: Now) -> Ledger {
-  var backlog = Backlog.new(filled.pairs)
+  spec contents = (old filled).contents()
+  proved require filled.remembers(now), debtors.max_debt <= filled.max_debt()
+  proved require contents.is_sound(now), contents.is_all_due_by(now + debtors.max_debt)
+  proved require every client: u64 { debtors.recorded(client) == 0 }
+
+  claim never panics
+  claim result.is_in_step(now) and result.settled() == contents
+  claim result.debtors.max_debt == old debtors.max_debt
+  claim result.debtors.max_light_debt == old debtors.max_light_debt
+
+  record_all(edit debtors, filled, now)
+  ledger = Ledger { backlog: marks_for(filled, now), slots: filled, debtors }
+  proof filling_makes_step(ledger, now)
+  ledger
+}
+
+// Tells an empty index of every debt.
+inline fn record_all(edit debtors: Debtors, filled: Slots, now: Now) {
+  spec contents = filled.contents()
+  spec before = old debtors
+  proved require filled.remembers(now), every client: u64 { before.recorded(client) == 0 }
+  proved require contents.is_sound(now), contents.is_all_due_by(now + before.max_debt)
+
+  claim debtors.max_debt == before.max_debt and debtors.max_light_debt == before.max_light_debt
+  claim is_indexed_up_to(debtors, contents, contents.buckets.size, 0, now)
+
   for index in 0..2 * filled.pairs {
+    invariant debtors.max_debt == before.max_debt
+      and debtors.max_light_debt == before.max_light_debt
+    invariant is_indexed_up_to(debtors, contents, index, 0, now)
+
     bucket = filled.bucket(index)
-    if index % 2 == 0 and bucket.count(now) == bucket_size { backlog.mark(index / 2) }
     for lane in 0..bucket_size {
-      if bucket.full_at[lane] > now {
-        debtors.record(bucket.clients[lane], bucket.full_at[lane], now)
-      }
+      invariant debtors.max_debt == before.max_debt
+        and debtors.max_light_debt == before.max_light_debt
+      invariant is_indexed_up_to(debtors, contents, index, lane, now)
+
+      if bucket.full_at[lane] <= now { continue }
+
+      spec earlier = debtors
+      proof slots.tick_is_bounded(contents, index, lane, now + before.max_debt)
+      debtors.record(bucket.clients[lane], bucket.full_at[lane], now)
+      proof indexing_goes_on(earlier, debtors, contents, index, lane, now)
     }
   }
+}
 
-  Ledger { slots: filled, debtors, backlog }
+// Returns an empty backlog that has a mark for each first bucket that's full.
+inline fn marks_for(filled: Slots, now: Now) -> Backlog {
+  proved require filled.remembers(now)
+  claim result.size == 0 and result.pairs == filled.pairs
+  claim every pair in 0..filled.pairs {
+    result.has_mark(pair) or filled.contents().has_vacancy(pair, now)
+  }
+
+  var backlog = Backlog.new(filled.pairs)
+  for pair in 0..filled.pairs {
+    invariant backlog.size == 0 and backlog.pairs == filled.pairs
+    invariant every done in 0..pair {
+      backlog.has_mark(done) or filled.contents().has_vacancy(done, now)
+    }
+
+    proof slots.full_has_most(filled.contents().buckets[2 * pair], now)
+    if filled.count_in(2 * pair, now) == bucket_size { backlog.mark(pair) }
+  }
+
+  backlog
 }
 
 // Returns what the index knows of a client.

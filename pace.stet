@@ -154,6 +154,13 @@ pub spec fn Pace.is_close_to(self, limit: Limit) -> Bool {
   1000 * given >= 998 * asked and (given == asked or not limit.is_round())
 }
 
+// Whether a debt is worth the units that one at another pace was, with under a tick added. If those
+// are over this pace's burst, it has to be just the burst.
+pub spec fn Pace.is_same_units(self, debt: Int, other: Pace, other_debt: Int) -> Bool {
+  if other_debt > @burst * other.ticks_per_unit { return debt == @burst * @ticks_per_unit }
+  (debt - 1) * other.ticks_per_unit < other_debt * @ticks_per_unit <= debt * other.ticks_per_unit
+}
+
 pub spec fn Limit.is_positive(self) -> Bool { @units > 0 and @per > 0s and @burst > 0 }
 
 // Whether the units are at most 1,000, or reduce to that as a fraction of the microseconds.

@@ -268,9 +268,34 @@ pub simd fn RateTable.count(self, now: Micros) -> Int {
 // the new burst. It fills a second table and then frees the first, so a refusal changes nothing.
 pub fn RateTable.change(edit self, limit: Limit, capacity: Capacity, seed: u64, now: Micros)
     fails BadLimit | NoRoom {
+  spec before = old self
+
+  claim never panics
+
+  // Which changes are refused, and why.
+  claim (fails BadLimit.not_positive) == (Pace.new(limit) fails :not_positive)
+  claim (fails BadLimit.too_fast) == (Pace.new(limit) fails :too_fast)
+  claim (fails BadLimit.too_slow) == (Pace.new(limit) fails :too_slow)
+  claim if before.has_layout(capacity, seed) { never fails NoRoom }
+  claim if fails { identical(@state(), before.state()) }
+
+  // The settings are a new table's, and each client owes the units that it did.
+  claim if succeeds {
+    Pace.new(limit) returns rate and identical(@pace, rate) and @has_layout(capacity, seed)
+  }
+
+  claim if succeeds { @clock == max(before.clock, now) }
+  claim if succeeds {
+    every client: u64 {
+      @pace.is_same_units(@debt(client, now), before.pace, before.debt(client, now))
+    }
+  }
+
   rate = Pace.new(limit)
   handover = Handover { from: @pace, to: rate, clock: max(@clock, now) }
   @ledger.settle(proof_only(@tick_at(0)))
+  proof ledger.time_passes(@ledger, @tick_at(0), handover.old_now())
+  proof ledger.slots_are_readable(@ledger, handover.old_now())
   filled = @ledger.slots.carried_over(capacity, seed, handover) else fail NoRoom {}
   index = Debtors.new(capacity, rate.max_debt(), rate.max_light_debt(), seed)
   self = RateTable {
@@ -278,6 +303,8 @@ pub fn RateTable.change(edit self, limit: Limit, capacity: Capacity, seed: u64, 
     ledger: Ledger.of(filled, index, handover.new_now()),
     clock: handover.clock,
   }
+
+  proof units_are_kept(before, self, now)
 }
 
 // Starts loading a client's buckets into the processor's cache, and changes no answer. In a batch,
@@ -306,6 +333,11 @@ pub spec fn RateTable.can_afford(self, client: u64, cost: Int, now: Int) -> Bool
 // Whether every slot in the client's two buckets holds a client who still owes time.
 pub spec fn RateTable.has_no_vacancy(self, client: u64, now: Int) -> Bool {
   @ledger.settled().is_all_occupied(client, @tick_at(now))
+}
+
+// Whether clients have the buckets that they would in a new table with this capacity and seed.
+pub spec fn RateTable.has_layout(self, capacity: Capacity, seed: u64) -> Bool {
+  @ledger.settled().has_layout(capacity, seed)
 }
 
 // The client in each occupied slot.

@@ -4,7 +4,7 @@
 // tick is in the future, so nothing ever has to be removed. That relies on `now` never decreasing
 // from one store to the next.
 
-part carry, contents, proofs/slots
+part carry, contents, proofs/carry, proofs/slots
 
 import ./buckets { Bucket, Buckets, Lane, Masks, bucket_size }
 import ./handover { Handover }
@@ -133,6 +133,15 @@ pub fn Slots.first_vacancy(self, client: u64) -> Int {
 // A tick that has passed may read as another that has.
 pub inline fn Slots.bucket(self, index: Size) -> Bucket {
   require index < 2 * @pairs
+  claim every lane in 0..bucket_size {
+    written = @contents().buckets[index]
+    result.clients[lane] == written.clients[lane]
+      and buckets.reads_back(
+        result.full_at[lane],
+        written.full_at[lane],
+        @buckets.forgotten_until(),
+      )
+  }
 
   @buckets.get(index)
 }
@@ -153,10 +162,11 @@ pub inline fn Slots.count(self, now: Now) -> Int {
   count
 }
 
-inline fn Slots.count_in(self, index: Size, now: Now) -> Int {
+// Returns how many of a bucket's slots are occupied.
+pub inline fn Slots.count_in(self, index: Size, now: Now) -> Int {
   require index < 2 * @pairs
   proved require @remembers(now)
-  claim result == @buckets.written[index].load(now) and 0 <= result <= bucket_size
+  claim result == @contents().buckets[index].load(now) and 0 <= result <= bucket_size
 
   @buckets.get(index).count(now)
 }

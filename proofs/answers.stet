@@ -108,3 +108,17 @@ proof fn debt_runs_out(table: RateTable, client: u64, now: Micros, end: Int) {
   slots.time_passes(table.ledger.settled(), table.tick_at(now), table.tick_at(end))
   slots.time_passes(table.ledger.settled(), table.tick_at(now), table.tick_at(end - 1))
 }
+
+proof fn units_are_kept(before: RateTable, after: RateTable, now: Micros) {
+  spec handover = Handover { from: before.pace, to: after.pace, clock: max(before.clock, now) }
+
+  require after.clock == handover.clock
+  require after.ledger.settled().has_debts_of(before.ledger.settled(), handover)
+
+  claim every client: u64 {
+    after.pace.is_same_units(after.debt(client, now), before.pace, before.debt(client, now))
+  } by {
+    unfold handover.carried(before.due_at(client, now))
+    prove after.debt(client, now) == handover.carried_debt(before.debt(client, now))
+  }
+}

@@ -285,7 +285,7 @@ proof fn charge_is_next(ledger: Ledger, at: Int, now: Int) {
   unfold charged_in_turn(ledger.slots.contents(), ledger.backlog.charges, at + 1)
 }
 
-proof fn slots_are_readable(ledger: Ledger, now: Int) {
+pub proof fn slots_are_readable(ledger: Ledger, now: Int) {
   require ledger.is_in_step(now)
   claim ledger.slots.remembers(now) and ledger.slots.contents().is_sound(now)
 
@@ -349,4 +349,58 @@ proof fn charge_is_counted(ledger: Ledger, at: Int, now: Int) {
   slots.time_passes(ledger.slots.contents(), charge.tick, now)
   full_at = before.due(charge.client, charge.tick) + charge.price
   slots.only_it_is_counted(before, charge.client, full_at, charge.tick, now)
+}
+
+// Making a ledger for slots that hold debts.
+
+// Whether the index is wrong about nobody, and knows of the debts before this lane of this bucket.
+spec fn is_indexed_up_to(
+  debtors: Debtors,
+  contents: Contents,
+  index: Int,
+  lane: Int,
+  now: Int,
+) -> Bool {
+  (every client: u64 { debtors.is_exact(client, contents.due(client, now), now) })
+    and every at in 0..contents.buckets.size, k in 0..bucket_size {
+      client = contents.buckets[at].clients[k]
+      if (at < index or (at == index and k < lane)) and contents.buckets[at].full_at[k] > now {
+        debtors.is_complete(client, contents.due(client, now), now)
+      }
+    }
+}
+
+proof fn indexing_goes_on(
+  before: Debtors,
+  after: Debtors,
+  contents: Contents,
+  index: Int,
+  lane: Lane,
+  now: Now,
+) {
+  require contents.is_sound(now), 0 <= index < contents.buckets.size
+
+  spec client = contents.buckets[index].clients[lane]
+  spec full_at = contents.buckets[index].full_at[lane]
+
+  require is_indexed_up_to(before, contents, index, lane, now), full_at > now
+  require after.has_recorded(before, client, full_at, now),
+    after.max_light_debt == before.max_light_debt
+
+  claim is_indexed_up_to(after, contents, index, lane + 1, now)
+
+  slots.occupant_is_due(contents, index, lane, now)
+}
+
+proof fn filling_makes_step(ledger: Ledger, now: Now) {
+  spec contents = ledger.slots.contents()
+
+  require ledger.backlog.size == 0, ledger.marks_agree(contents, now)
+  require ledger.slots.remembers(now), ledger.debtors.max_debt <= ledger.slots.max_debt()
+  require contents.is_sound(now), contents.is_all_due_by(now + ledger.debtors.max_debt)
+  require is_indexed_up_to(ledger.debtors, contents, contents.buckets.size, 0, now)
+
+  claim ledger.is_in_step(now) and ledger.settled() == contents
+
+  prove ledger.index_agrees(contents, 0, now)
 }

@@ -23,7 +23,7 @@ pub proof fn place_is_free(contents: Contents, client: u64, now: Int) {
   full_has_most(first, now)
 }
 
-proof fn full_has_most(bucket: Bucket, now: Int) {
+pub proof fn full_has_most(bucket: Bucket, now: Int) {
   claim (bucket.load(now) == bucket_size) == bucket.is_full(now) and bucket.load(now) <= bucket_size
 }
 
@@ -124,6 +124,17 @@ proof fn writer_is_no_stray(
   require after.differs_only_at(before, index, lane, client, full_at), before.has_no_strays(now)
   require index == before.first(client) or index == before.second(client)
   claim after.has_no_strays(now)
+
+  unfold before.has_no_strays(now)
+  unfold after.has_no_strays(now)
+  same_layout_has_same_buckets(after, before)
+}
+
+proof fn same_layout_has_same_buckets(one: Contents, other: Contents) {
+  require one.pairs == other.pairs, one.seed == other.seed
+  claim every client: u64 {
+    one.first(client) == other.first(client) and one.second(client) == other.second(client)
+  }
 }
 
 proof fn other_keeps_due(
@@ -184,6 +195,11 @@ pub proof fn blank_has_no_debts(contents: Contents) {
 pub proof fn occupied_is_bounded(contents: Contents, client: u64, now: Int, bound: Int) {
   require contents.is_all_due_by(bound), contents.is_all_occupied(client, now)
   claim now < bound
+}
+
+pub proof fn tick_is_bounded(contents: Contents, index: Int, lane: Lane, bound: Int) {
+  require contents.is_all_due_by(bound), 0 <= index < contents.buckets.size
+  claim contents.buckets[index].full_at[lane] <= bound
 }
 
 // Counting.

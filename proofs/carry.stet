@@ -1,0 +1,170 @@
+// Why new slots end up with everyone's debt.
+part of slots
+
+// A slot that's occupied has its client's tick.
+pub proof fn occupant_is_due(contents: Contents, index: Int, lane: Lane, now: Int) {
+  require contents.is_sound(now), 0 <= index < contents.buckets.size
+
+  spec client = contents.buckets[index].clients[lane]
+  spec full_at = contents.buckets[index].full_at[lane]
+  claim if full_at > now { contents.due(client, now) == full_at }
+
+  unfold contents.is_sound(now)
+  unfold contents.has_no_strays(now)
+  prove contents.holds_at_most_once(client, now)
+  unfold contents.due(client, now)
+}
+
+// Leaving clients in place.
+
+spec fn Contents.is_in_place_up_to(
+  self,
+  from: Contents,
+  handover: Handover,
+  index: Int,
+  lane: Int,
+) -> Bool {
+  @pairs == from.pairs
+    and @seed == from.seed
+    and every at in 0..@buckets.size, k in 0..bucket_size {
+      was = from.buckets[at].full_at[k]
+      if (at < index or (at == index and k < lane)) and was > handover.old_now() {
+        @buckets[at].clients[k] == from.buckets[at].clients[k]
+          and @buckets[at].full_at[k] == handover.carried(was)
+      } else {
+        @buckets[at].full_at[k] == 0
+      }
+    }
+}
+
+proof fn in_place_keeps_debts(next: Contents, from: Contents, handover: Handover) {
+  require from.is_sound(handover.old_now()), next.is_in_place(from, handover)
+  claim next.has_debts_of(from, handover)
+
+  now = handover.new_now()
+  unfold from.is_sound(handover.old_now())
+  prove every client: u64 {
+    next.holds_at_most_once(client, now) and next.has_debt_of(from, handover, client)
+  } by {
+    in_place_keeps_debt(next, from, handover, client)
+  }
+
+  in_place_has_no_strays(next, from, handover)
+  prove next.is_sound(now)
+  prove next.is_all_due_by(now + handover.to.max_debt())
+}
+
+proof fn in_place_has_no_strays(next: Contents, from: Contents, handover: Handover) {
+  require from.has_no_strays(handover.old_now()), next.is_in_place(from, handover)
+  claim next.has_no_strays(handover.new_now())
+
+  unfold from.has_no_strays(handover.old_now())
+  unfold next.has_no_strays(handover.new_now())
+  same_layout_has_same_buckets(next, from)
+}
+
+proof fn in_place_keeps_debt(next: Contents, from: Contents, handover: Handover, client: u64) {
+  require from.holds_at_most_once(client, handover.old_now()), next.is_in_place(from, handover)
+  claim next.holds_at_most_once(client, handover.new_now())
+  claim next.has_debt_of(from, handover, client)
+
+  first = from.first(client)
+  second = from.second(client)
+  prove next.first(client) == first and next.second(client) == second
+  bucket_keeps_debt(next.buckets[first], from.buckets[first], handover, client)
+  bucket_keeps_debt(next.buckets[second], from.buckets[second], handover, client)
+  prove not (from.buckets[first].has(client, handover.old_now())
+    and from.buckets[second].has(client, handover.old_now()))
+  unfold from.due(client, handover.old_now())
+  unfold next.due(client, handover.new_now())
+}
+
+proof fn bucket_keeps_debt(next: Bucket, from: Bucket, handover: Handover, client: u64) {
+  spec then = handover.old_now()
+  spec now = handover.new_now()
+
+  require every i in 0..bucket_size, j in 0..bucket_size {
+    i == j or not (from.holds(i, client, then) and from.holds(j, client, then))
+  }
+
+  require every lane in 0..bucket_size {
+    if from.full_at[lane] > then {
+      next.clients[lane] == from.clients[lane]
+        and next.full_at[lane] == handover.carried(from.full_at[lane])
+    } else {
+      next.full_at[lane] == 0
+    }
+  }
+
+  claim every lane in 0..bucket_size {
+    next.holds(lane, client, now) == from.holds(lane, client, then)
+  }
+
+  claim next.due(client, now, bucket_size) == handover.carried(from.due(client, then, bucket_size))
+}
+
+// Moving clients.
+
+// Whether everyone has been moved who comes before this index of this sweep. Nobody has a wrong
+// debt.
+spec fn Contents.has_swept(
+  self,
+  from: Contents,
+  handover: Handover,
+  lane: Int,
+  start: Int,
+  index: Int,
+) -> Bool {
+  @has_no_wrong_debt(from, handover) and every at in 0..from.buckets.size, k in 0..bucket_size {
+    sweep = at % sweep_stride
+    is_done = k < lane or (k == lane and (sweep < start or (sweep == start and at < index)))
+    if is_done and from.buckets[at].full_at[k] > handover.old_now() {
+      @has_debt_of(from, handover, from.buckets[at].clients[k])
+    }
+  }
+}
+
+spec fn Contents.has_no_wrong_debt(self, from: Contents, handover: Handover) -> Bool {
+  opaque
+
+  now = handover.new_now()
+  @is_sound(now) and @is_all_due_by(now + handover.to.max_debt()) and every client: u64 {
+    @due(client, now) == now or @has_debt_of(from, handover, client)
+  }
+}
+
+proof fn sweep_goes_on(
+  before: Contents,
+  after: Contents,
+  from: Contents,
+  handover: Handover,
+  lane: Lane,
+  start: Int,
+  index: Int,
+) {
+  require 0 <= index < from.buckets.size, index % sweep_stride == start
+
+  spec client = from.buckets[index].clients[lane]
+  spec was = from.buckets[index].full_at[lane]
+  spec now = handover.new_now()
+
+  require from.is_sound(handover.old_now()), was > handover.old_now()
+  require before.has_swept(from, handover, lane, start, index),
+    not before.is_crowded_out(client, now)
+  require after == before.with_due(client, handover.carried(was), now)
+
+  claim after.has_swept(from, handover, lane, start, index + sweep_stride)
+
+  unfold before.has_no_wrong_debt(from, handover)
+  occupant_is_due(from, index, lane, handover.old_now())
+  only_its_due_changes(before, client, handover.carried(was), now)
+  only_its_slot_changes(before, client, handover.carried(was), now)
+  prove after.has_no_wrong_debt(from, handover)
+}
+
+proof fn sweeps_keep_debts(next: Contents, from: Contents, handover: Handover) {
+  require next.has_swept(from, handover, bucket_size, 0, 0)
+  claim next.has_debts_of(from, handover)
+
+  unfold next.has_no_wrong_debt(from, handover)
+}
