@@ -51,3 +51,27 @@ proof fn too_slow_in_micros(units: Int, period: Int, burst: Int, per_micro: Int,
 
   prove units * per_unit * burst > units * max_recovery_micros * per_micro
 }
+
+// The units that a client can afford at a new pace are ones that it could before, or that a larger
+// burst has added.
+pub proof fn units_rise_with_burst(
+  from: Pace,
+  old_debt: Int,
+  to: Pace,
+  debt: Int,
+  units: Int,
+  old_units: Int,
+) {
+  require 0 <= old_debt <= from.burst * from.ticks_per_unit, to.is_same_units(debt, from, old_debt)
+  require units >= 0, debt + units * to.ticks_per_unit <= to.burst * to.ticks_per_unit
+  require old_units >= 0,
+    old_debt + (old_units + 1) * from.ticks_per_unit > from.burst * from.ticks_per_unit
+
+  claim units - old_units <= max(to.burst - from.burst, 0)
+  claim debt >= 0 and (debt > 0) == (old_debt > 0)
+
+  if old_debt <= to.burst * from.ticks_per_unit {
+    prove debt * from.ticks_per_unit <= (to.burst - units) * to.ticks_per_unit * from.ticks_per_unit
+    prove old_debt <= (to.burst - units) * from.ticks_per_unit
+  }
+}

@@ -1,0 +1,117 @@
+// The promises about changes. Like promise.stet, this code is only here to be proved.
+part of ratetable
+
+data Change { capacity: Capacity, seed: u64, now: Micros }
+
+type Call = request(Request) | change(Change)
+
+// Looks at a client just before and just after a change to any table. Returns whether it owes time
+// afterward just if it did before, and has gained no more units than the burst has.
+fn is_change_fair(edit table: RateTable, limit: Limit, change: Change, client: u64) -> Bool {
+  claim never panics
+  claim if succeeds { result }
+
+  spec was = table
+  burst = table.pace.burst
+  before = table.look(client, change.now)
+  table.change(limit, change.capacity, change.seed, change.now)
+  after = table.look(client, change.now)
+  proof debt_is_within_burst(was, client, change.now)
+  proof pace.units_rise_with_burst(
+    was.pace,
+    was.debt(client, change.now),
+    table.pace,
+    table.debt(client, change.now),
+    after.units,
+    before.units,
+  )
+  prove table.pace.burst == limit.burst
+  (after.full_in > 0s) == (before.full_in > 0s)
+    and after.units - before.units <= max(limit.burst - burst, 0)
+}
+
+// This is `units_granted`, with any changes that keep the limit among the requests.
+fn units_granted_across_changes(
+  limit: Limit,
+  capacity: Capacity,
+  seed: u64,
+  calls: [Call],
+  client: u64,
+  start: Micros,
+  end: Micros,
+) -> Int {
+  require start <= end, calls.all(call => call.now() <= end)
+
+  claim never panics
+  claim if succeeds {
+    (result - limit.burst) * limit.per.micros() <= limit.units * (end - start)
+  }
+
+  var table = RateTable.new(limit, capacity, seed), granted = 0
+  spec pace = table.pace
+  for call in calls {
+    invariant identical(table.pace, pace) and table.clock <= end and granted >= 0
+    invariant granted * pace.ticks_per_unit + start * pace.ticks_per_micro
+      <= max(table.due_at(client, 0), start * pace.ticks_per_micro)
+
+    proof slots.time_passes(table.ledger.settled(), table.tick_at(0), table.tick_at(call.now()))
+    match call {
+      :request(request) => {
+        verdict = table.request(request.client, request.cost, request.now)
+        if verdict is :proceed and request.client == client and request.now >= start {
+          granted += request.cost
+        }
+      }
+      :change(change) => try_keeping_limit(edit table, limit, change, client)
+    }
+  }
+
+  proof debt_is_within_burst(table, client, 0)
+  prove (granted - pace.burst) * pace.ticks_per_unit <= (end - start) * pace.ticks_per_micro
+  granted
+}
+
+fn Call.now(self) -> Micros {
+  match self {
+    :request(request) => request.now
+    :change(change) => change.now
+  }
+}
+
+// Whether it's refused or not, a change to the limit that a table has brings no timestamp forward.
+fn try_keeping_limit(edit table: RateTable, limit: Limit, change: Change, client: u64) {
+  spec before = old table
+  proved require Pace.new(limit) returns rate and identical(before.pace, rate)
+
+  claim never panics
+  claim identical(table.pace, before.pace) and table.clock <= max(before.clock, change.now)
+  claim table.due_at(client, 0) >= before.due_at(client, 0)
+
+  proof debt_is_within_burst(table, client, change.now)
+  proof slots.time_passes(table.ledger.settled(), table.tick_at(0), table.tick_at(change.now))
+  table.change(limit, change.capacity, change.seed, change.now) catch _ { return }
+  prove table.debt(client, change.now) == before.debt(client, change.now)
+}
+
+// Takes two new tables through the same history, and then tries to change only the first. Returns
+// whether that was done, or else the two give the same answers to all later requests.
+fn is_refused_change_harmless(
+  limit: Limit,
+  capacity: Capacity,
+  seed: u64,
+  history: [Request],
+  new_limit: Limit,
+  change: Change,
+  later: [Request],
+) -> Bool {
+  claim never panics
+  claim if succeeds { result }
+
+  var asked = RateTable.new(limit, capacity, seed), unasked = RateTable.new(limit, capacity, seed)
+  _ = answer_alike(edit asked, edit unasked, history)
+  asked.change(new_limit, change.capacity, change.seed, change.now) catch _ {
+    return answer_alike(edit asked, edit unasked, later)
+  }
+
+  true
+}
