@@ -322,6 +322,14 @@ pub spec fn Bucket.is_full(self, now: Int) -> Bool {
   every lane in 0..bucket_size { @full_at[lane] > now }
 }
 
+// Whether the two differ only in slots that are vacant in both.
+pub spec fn Bucket.is_like(self, other: Bucket, now: Int) -> Bool {
+  every lane in 0..bucket_size {
+    (@full_at[lane] <= now and other.full_at[lane] <= now)
+      or (@full_at[lane] == other.full_at[lane] and @clients[lane] == other.clients[lane])
+  }
+}
+
 // How many of a bucket's slots are occupied.
 pub spec fn Bucket.load(self, now: Int) -> Int {
   var count = 0

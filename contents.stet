@@ -99,6 +99,15 @@ pub spec fn Contents.is_all_due_by(self, tick: Int) -> Bool {
   every index in 0..@buckets.size, lane in 0..bucket_size { @buckets[index].full_at[lane] <= tick }
 }
 
+// Whether the two differ only in slots that are vacant in both.
+pub spec fn Contents.is_like(self, other: Contents, now: Int) -> Bool {
+  opaque
+
+  @pairs == other.pairs
+    and @seed == other.seed
+    and every index in 0..@buckets.size { @buckets[index].is_like(other.buckets[index], now) }
+}
+
 pub spec fn Contents.is_new(self, capacity: Capacity, seed: u64) -> Bool {
   @has_layout(capacity, seed) and @is_blank()
 }

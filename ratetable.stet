@@ -138,7 +138,7 @@ pub inline fn RateTable.request(edit self, client: u64, cost: Cost, now: Micros)
   }
 
   // Only a request that proceeds is charged, and nobody else's debt is forgotten or added to.
-  claim identical(@pace, before.pace)
+  claim identical(@pace, before.pace) and @has_layout_of(before)
   claim @clock == if result is :proceed { max(before.clock, now) } else { before.clock }
   claim result is :proceed or identical(@state(), before.state())
   claim if result is :proceed {
@@ -291,6 +291,10 @@ pub fn RateTable.change(edit self, limit: Limit, capacity: Capacity, seed: u64, 
     }
   }
 
+  claim if succeeds and before.has_layout(capacity, seed) and identical(@pace, before.pace) {
+    @state().is_like(before.state(), now)
+  }
+
   rate = Pace.new(limit)
   handover = Handover { from: @pace, to: rate, clock: max(@clock, now) }
   @ledger.settle(proof_only(@tick_at(0)))
@@ -305,6 +309,7 @@ pub fn RateTable.change(edit self, limit: Limit, capacity: Capacity, seed: u64, 
   }
 
   proof units_are_kept(before, self, now)
+  proof same_settings_leave_alike(before, self, now)
 }
 
 // Starts loading a client's buckets into the processor's cache, and changes no answer. In a batch,
@@ -338,6 +343,11 @@ pub spec fn RateTable.has_no_vacancy(self, client: u64, now: Int) -> Bool {
 // Whether clients have the buckets that they would in a new table with this capacity and seed.
 pub spec fn RateTable.has_layout(self, capacity: Capacity, seed: u64) -> Bool {
   @ledger.settled().has_layout(capacity, seed)
+}
+
+pub spec fn RateTable.has_layout_of(self, other: RateTable) -> Bool {
+  @ledger.settled().pairs == other.ledger.settled().pairs
+    and @ledger.settled().seed == other.ledger.settled().seed
 }
 
 // The client in each occupied slot.

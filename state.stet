@@ -63,6 +63,51 @@ pub proof fn has_one_outcome(
   claim verdict == other_verdict and identical(after, other_after)
 }
 
+// Whether two states differ in nothing that matters from a time on.
+pub spec fn State.is_like(self, other: State, since: Micros) -> Bool {
+  clock = max(@clock, since)
+  identical(@pace, other.pace)
+    and clock == max(other.clock, since)
+    and @contents.is_like(other.contents, clock * @pace.ticks_per_micro)
+}
+
+// So two tables that are in such states give the same answer, and stay alike.
+pub proof fn has_like_outcome(
+  before: State,
+  other_before: State,
+  since: Micros,
+  client: u64,
+  cost: Cost,
+  now: Micros,
+  verdict: Verdict,
+  after: State,
+  other_verdict: Verdict,
+  other_after: State,
+) {
+  require before.is_like(other_before, since), since <= now
+  require before.leads_to(after, client, cost, now, verdict)
+  require other_before.leads_to(other_after, client, cost, now, other_verdict)
+  claim verdict == other_verdict and after.is_like(other_after, since)
+
+  per_micro = before.pace.ticks_per_micro
+  (one, other) = (before.contents, other_before.contents)
+  tick = max(before.clock, now) * per_micro
+  unfold before.leads_to(after, client, cost, now, verdict)
+  unfold other_before.leads_to(other_after, client, cost, now, other_verdict)
+  slots.like_reads_alike(one, other, client, max(before.clock, since) * per_micro, tick)
+  if verdict is :proceed {
+    full_at = one.due(client, tick) + cost * before.pace.ticks_per_unit
+    slots.like_stores_alike(one, other, client, full_at, tick)
+  }
+
+  if verdict is :full(wait) and other_verdict is :full(other_wait) {
+    end = (now + min(wait.micros(), other_wait.micros())) * per_micro
+    prove end > tick
+    slots.like_reads_alike(one, other, client, tick, end)
+    prove wait.micros() == other_wait.micros()
+  }
+}
+
 // Whether this is a new table's state.
 pub spec fn State.is_new(self, limit: Limit, capacity: Capacity, seed: u64) -> Bool {
   Pace.new(limit) returns pace

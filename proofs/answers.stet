@@ -17,7 +17,7 @@ proof fn answer_is_fair(
   claim (verdict is :over_burst) == (cost > before.pace.burst)
   claim (verdict is :full(_)) == (cost <= before.pace.burst and is_crowded_out)
   claim (verdict is :proceed) == (before.can_afford(client, cost, now) and not is_crowded_out)
-  claim identical(after.pace, before.pace)
+  claim identical(after.pace, before.pace) and after.has_layout_of(before)
   claim after.clock == if verdict is :proceed { max(before.clock, now) } else { before.clock }
   claim verdict is :proceed or identical(after.state(), before.state())
 
@@ -120,5 +120,22 @@ proof fn units_are_kept(before: RateTable, after: RateTable, now: Micros) {
   } by {
     unfold handover.carried(before.due_at(client, now))
     prove after.debt(client, now) == handover.carried_debt(before.debt(client, now))
+  }
+}
+
+proof fn same_settings_leave_alike(before: RateTable, after: RateTable, now: Micros) {
+  spec handover = Handover { from: before.pace, to: after.pace, clock: max(before.clock, now) }
+  spec from = before.ledger.settled()
+  spec next = after.ledger.settled()
+
+  require after.clock == handover.clock
+
+  claim if identical(after.pace, before.pace) and next.is_in_place(from, handover) {
+    after.state().is_like(before.state(), now)
+  }
+
+  if identical(after.pace, before.pace) and next.is_in_place(from, handover) {
+    prove from.is_all_due_by(handover.old_now() + handover.to.max_debt())
+    slots.same_pace_leaves_alike(next, from, handover)
   }
 }

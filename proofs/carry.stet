@@ -168,3 +168,85 @@ proof fn sweeps_keep_debts(next: Contents, from: Contents, handover: Handover) {
 
   unfold next.has_no_wrong_debt(from, handover)
 }
+
+// A change to the same settings only empties the vacant slots, which no answer depends on.
+
+pub proof fn same_pace_leaves_alike(next: Contents, from: Contents, handover: Handover) {
+  spec now = handover.old_now()
+
+  require identical(handover.from, handover.to), next.is_in_place(from, handover)
+  require from.is_all_due_by(now + handover.to.max_debt())
+
+  claim next.is_like(from, now)
+
+  prove every at in 0..from.buckets.size, lane in 0..bucket_size {
+    was = from.buckets[at].full_at[lane]
+    was <= now or handover.carried(was) == was
+  } by {
+    tick_is_bounded(from, at, lane, now + handover.to.max_debt())
+    same_pace_keeps_tick(handover, from.buckets[at].full_at[lane])
+  }
+
+  unfold next.is_like(from, now)
+}
+
+proof fn same_pace_keeps_tick(handover: Handover, full_at: Int) {
+  require identical(handover.from, handover.to)
+  require full_at <= handover.old_now() + handover.to.max_debt()
+  claim handover.carried(full_at) == max(full_at, handover.old_now())
+
+  unfold handover.carried(full_at)
+}
+
+pub proof fn like_reads_alike(one: Contents, other: Contents, client: u64, since: Int, now: Int) {
+  require one.is_like(other, since), since <= now
+  claim one.is_like(other, now) and one.due(client, now) == other.due(client, now)
+  claim one.is_all_occupied(client, now) == other.is_all_occupied(client, now)
+  claim one.is_absent(client, now) == other.is_absent(client, now)
+  claim one.bucket_for(client, now) == other.bucket_for(client, now)
+  claim one.is_crowded_out(client, now) or one.lane_for(client, now) == other.lane_for(client, now)
+
+  unfold one.is_like(other, since)
+  unfold one.is_like(other, now)
+  first = one.first(client)
+  second = one.second(client)
+  prove other.first(client) == first and other.second(client) == second
+  like_buckets_read_alike(one.buckets[first], other.buckets[first], client, now)
+  like_buckets_read_alike(one.buckets[second], other.buckets[second], client, now)
+  full_has_most(one.buckets[first], now)
+  full_has_most(one.buckets[second], now)
+  unfold one.due(client, now)
+  unfold other.due(client, now)
+  unfold one.bucket_for(client, now)
+  unfold other.bucket_for(client, now)
+}
+
+proof fn like_buckets_read_alike(one: Bucket, other: Bucket, client: u64, now: Int) {
+  require one.is_like(other, now)
+  claim one.due(client, now, bucket_size) == other.due(client, now, bucket_size)
+  claim one.has(client, now) == other.has(client, now) and one.is_full(now) == other.is_full(now)
+  claim one.load(now) == other.load(now)
+  claim if one.has(client, now) or not one.is_full(now) {
+    one.lane_for(client, now) == other.lane_for(client, now)
+  }
+
+  same_holdings(one, other, client, now)
+}
+
+pub proof fn like_stores_alike(
+  one: Contents,
+  other: Contents,
+  client: u64,
+  full_at: Int,
+  now: Int,
+) {
+  require one.is_like(other, now), not one.is_crowded_out(client, now)
+  require 0 <= full_at <= Int.max_value()
+  claim one.with_due(client, full_at, now).is_like(other.with_due(client, full_at, now), now)
+
+  like_reads_alike(one, other, client, now, now)
+  unfold one.is_like(other, now)
+  unfold one.with_due(client, full_at, now)
+  unfold other.with_due(client, full_at, now)
+  unfold one.with_due(client, full_at, now).is_like(other.with_due(client, full_at, now), now)
+}

@@ -115,3 +115,46 @@ fn is_refused_change_harmless(
 
   true
 }
+
+// Takes two new tables through the same history, and changes the first to the settings that it has.
+// Returns whether that was done, and the two give the same answers to requests from its time on.
+fn is_needless_change_harmless(
+  limit: Limit,
+  capacity: Capacity,
+  seed: u64,
+  history: [Request],
+  now: Micros,
+  later: [Request],
+) -> Bool {
+  require later.all(request => request.now >= now)
+
+  claim never panics
+  claim if succeeds { result }
+
+  var changed = RateTable.new(limit, capacity, seed), left = RateTable.new(limit, capacity, seed)
+  _ = answer_alike(edit changed, edit left, history)
+  changed.change(limit, capacity, seed, now) catch _ { return false }
+  for request in later {
+    invariant changed.state().is_like(left.state(), now)
+
+    spec before = changed.state()
+    spec other_before = left.state()
+    first = changed.request(request.client, request.cost, request.now)
+    second = left.request(request.client, request.cost, request.now)
+    proof state.has_like_outcome(
+      before,
+      other_before,
+      now,
+      request.client,
+      request.cost,
+      request.now,
+      first,
+      changed.state(),
+      second,
+      left.state(),
+    )
+    if first != second { return false }
+  }
+
+  true
+}
