@@ -32,18 +32,19 @@ pub fn Slots.carried_over(self, capacity: Capacity, seed: u64, handover: Handove
     return next
   }
 
-  proof blank_has_no_debts(next.contents())
-  proof time_passes(next.contents(), 0, handover.new_now())
+  proof sweeps_begin(next.contents(), @contents(), handover)
   for lane in 0..bucket_size {
     invariant next.can_take_over(handover) and next.contents().has_layout(capacity, seed)
     invariant next.contents().has_swept(@contents(), handover, lane, 0, 0)
 
     for start in 0..sweep_stride {
       invariant next.can_take_over(handover) and next.contents().has_layout(capacity, seed)
-      invariant next.contents().has_swept(@contents(), handover, lane, start, 0)
+      invariant next.contents().has_swept(@contents(), handover, lane, start, start)
 
       if not next.try_sweep(self, start, lane, handover) { return none }
     }
+
+    proof lane_is_swept(next.contents(), @contents(), handover, lane)
   }
 
   proof sweeps_keep_debts(next.contents(), @contents(), handover)
@@ -85,30 +86,54 @@ simd fn Slots.try_sweep(
   handover: Handover,
 ) -> Bool {
   proved require from.can_hand_over(handover), @can_take_over(handover), start < sweep_stride
-  proved require @contents().has_swept(from.contents(), handover, lane, start, 0)
+  proved require @contents().has_swept(from.contents(), handover, lane, start, start)
 
   claim never panics
   claim @can_take_over(handover) and @pairs == old @pairs and @seed == old @seed
   claim if result {
-    @contents().has_swept(from.contents(), handover, lane, start + 1, 0)
+    @contents().has_swept(from.contents(), handover, lane, start + 1, start + 1)
   }
 
-  now = handover.new_now()
-  for index in start..from.buckets.size by sweep_stride {
+  var index = start
+  while index < from.buckets.size {
+    invariant index % sweep_stride == start
     invariant @can_take_over(handover) and @pairs == old @pairs and @seed == old @seed
     invariant @contents().has_swept(from.contents(), handover, lane, start, index)
 
     from.prefetch_move(self, index, lane, handover)
-    full_at = from.buckets.full_at(index, lane)
-    if full_at <= handover.old_now() { continue }
-
-    client = from.buckets.client(index, lane)
-    slot = @find(client, now) else return false
     spec before = @contents()
-    @store(slot, client, handover.carry(full_at), now)
+    if not @try_move(from, index, lane, handover) { return false }
     proof sweep_goes_on(before, @contents(), from.contents(), handover, lane, start, index)
+    index += sweep_stride
   }
 
+  proof sweep_ends(@contents(), from.contents(), handover, lane, start, index)
+  true
+}
+
+// Places one slot's client, if it owes time. Returns false if it finds no room.
+inline fn Slots.try_move(
+  edit self,
+  from: Slots,
+  index: Size,
+  lane: Lane,
+  handover: Handover,
+) -> Bool {
+  require index < from.buckets.size
+  proved require from.remembers(handover.old_now()), @can_take_over(handover)
+
+  claim never panics
+  claim @can_take_over(handover) and @pairs == old @pairs and @seed == old @seed
+  claim if result {
+    @contents().has_moved((old self).contents(), from.contents().buckets[index], lane, handover)
+  }
+
+  full_at = from.buckets.full_at(index, lane)
+  if full_at <= handover.old_now() { return true }
+
+  client = from.buckets.client(index, lane)
+  slot = @find(client, handover.new_now()) else return false
+  @store(slot, client, handover.carry(full_at), handover.new_now())
   true
 }
 

@@ -115,6 +115,8 @@ spec fn Contents.has_swept(
   start: Int,
   index: Int,
 ) -> Bool {
+  opaque
+
   @has_no_wrong_debt(from, handover) and every at in 0..from.buckets.size, k in 0..bucket_size {
     sweep = at % sweep_stride
     is_done = k < lane or (k == lane and (sweep < start or (sweep == start and at < index)))
@@ -133,6 +135,31 @@ spec fn Contents.has_no_wrong_debt(self, from: Contents, handover: Handover) -> 
   }
 }
 
+// Whether the client in an old bucket's lane has been placed, if it owed time.
+spec fn Contents.has_moved(
+  self,
+  before: Contents,
+  from: Bucket,
+  lane: Lane,
+  handover: Handover,
+) -> Bool {
+  client = from.clients[lane]
+  now = handover.new_now()
+  if from.full_at[lane] <= handover.old_now() { return self == before }
+  not before.is_crowded_out(client, now)
+    and self == before.with_due(client, handover.carried(from.full_at[lane]), now)
+}
+
+proof fn sweeps_begin(next: Contents, from: Contents, handover: Handover) {
+  require next.is_blank()
+  claim next.has_swept(from, handover, 0, 0, 0)
+
+  blank_has_no_debts(next)
+  time_passes(next, 0, handover.new_now())
+  prove next.has_no_wrong_debt(from, handover)
+  unfold next.has_swept(from, handover, 0, 0, 0)
+}
+
 proof fn sweep_goes_on(
   before: Contents,
   after: Contents,
@@ -143,29 +170,70 @@ proof fn sweep_goes_on(
   index: Int,
 ) {
   require 0 <= index < from.buckets.size, index % sweep_stride == start
-
-  spec client = from.buckets[index].clients[lane]
-  spec was = from.buckets[index].full_at[lane]
-  spec now = handover.new_now()
-
-  require from.is_sound(handover.old_now()), was > handover.old_now()
-  require before.has_swept(from, handover, lane, start, index),
-    not before.is_crowded_out(client, now)
-  require after == before.with_due(client, handover.carried(was), now)
-
+  require from.is_sound(handover.old_now()), before.has_swept(from, handover, lane, start, index)
+  require after.has_moved(before, from.buckets[index], lane, handover)
   claim after.has_swept(from, handover, lane, start, index + sweep_stride)
 
+  unfold before.has_swept(from, handover, lane, start, index)
+  unfold after.has_swept(from, handover, lane, start, index + sweep_stride)
+  if from.buckets[index].full_at[lane] > handover.old_now() {
+    occupant_is_due(from, index, lane, handover.old_now())
+    move_adds_debt(before, after, from, handover, from.buckets[index].clients[lane])
+  }
+}
+
+proof fn move_adds_debt(
+  before: Contents,
+  after: Contents,
+  from: Contents,
+  handover: Handover,
+  client: u64,
+) {
+  spec now = handover.new_now()
+  spec full_at = handover.carried(from.due(client, handover.old_now()))
+
+  require before.has_no_wrong_debt(from, handover), not before.is_crowded_out(client, now)
+  require after == before.with_due(client, full_at, now)
+
+  claim after.has_no_wrong_debt(from, handover) and after.has_debt_of(from, handover, client)
+  claim every other: u64 {
+    other == client or after.due(other, now) == before.due(other, now)
+  }
+
   unfold before.has_no_wrong_debt(from, handover)
-  occupant_is_due(from, index, lane, handover.old_now())
-  only_its_due_changes(before, client, handover.carried(was), now)
-  only_its_slot_changes(before, client, handover.carried(was), now)
-  prove after.has_no_wrong_debt(from, handover)
+  unfold after.has_no_wrong_debt(from, handover)
+  only_its_due_changes(before, client, full_at, now)
+  only_its_slot_changes(before, client, full_at, now)
+}
+
+proof fn sweep_ends(
+  next: Contents,
+  from: Contents,
+  handover: Handover,
+  lane: Lane,
+  start: Int,
+  index: Int,
+) {
+  require next.has_swept(from, handover, lane, start, index)
+  claim if index >= from.buckets.size { next.has_swept(from, handover, lane, start + 1, start + 1) }
+
+  unfold next.has_swept(from, handover, lane, start, index)
+  unfold next.has_swept(from, handover, lane, start + 1, start + 1)
+}
+
+proof fn lane_is_swept(next: Contents, from: Contents, handover: Handover, lane: Lane) {
+  require next.has_swept(from, handover, lane, sweep_stride, sweep_stride)
+  claim next.has_swept(from, handover, lane + 1, 0, 0)
+
+  unfold next.has_swept(from, handover, lane, sweep_stride, sweep_stride)
+  unfold next.has_swept(from, handover, lane + 1, 0, 0)
 }
 
 proof fn sweeps_keep_debts(next: Contents, from: Contents, handover: Handover) {
   require next.has_swept(from, handover, bucket_size, 0, 0)
   claim next.has_debts_of(from, handover)
 
+  unfold next.has_swept(from, handover, bucket_size, 0, 0)
   unfold next.has_no_wrong_debt(from, handover)
 }
 
