@@ -35,12 +35,8 @@ pub fn Slots.carried_over(self, capacity: Capacity, seed: u64, handover: Handove
   proof sweeps_begin(next.contents(), @contents(), handover)
   for lane in 0..bucket_size {
     invariant next.can_take_over(handover) and next.contents().has_layout(capacity, seed)
-    invariant next.contents().has_swept(@contents(), handover, lane, 0, 0)
 
     for start in 0..sweep_stride {
-      invariant next.can_take_over(handover) and next.contents().has_layout(capacity, seed)
-      invariant next.contents().has_swept(@contents(), handover, lane, start, start)
-
       if not next.try_sweep(self, start, lane, handover) { return none }
     }
 
@@ -61,12 +57,10 @@ simd fn Slots.fill_in_place(edit self, from: Slots, handover: Handover) {
   claim @can_take_over(handover) and @contents().is_in_place(from.contents(), handover)
 
   for index in 0..@buckets.size {
-    invariant @can_take_over(handover)
     invariant @contents().is_in_place_up_to(from.contents(), handover, index, 0)
 
     bucket = from.buckets.get(index)
     for lane in 0..bucket_size {
-      invariant @can_take_over(handover)
       invariant @contents().is_in_place_up_to(from.contents(), handover, index, lane)
 
       if bucket.full_at[lane] <= handover.old_now() { continue }
@@ -94,20 +88,16 @@ simd fn Slots.try_sweep(
     @contents().has_swept(from.contents(), handover, lane, start + 1, start + 1)
   }
 
-  var index = start
-  while index < from.buckets.size {
-    invariant index % sweep_stride == start
-    invariant @can_take_over(handover) and @pairs == old @pairs and @seed == old @seed
+  for index in start..from.buckets.size by sweep_stride {
+    // Everyone before this slot has the right debt, and nobody has a wrong one.
     invariant @contents().has_swept(from.contents(), handover, lane, start, index)
 
     from.prefetch_move(self, index, lane, handover)
     spec before = @contents()
     if not @try_move(from, index, lane, handover) { return false }
     proof sweep_goes_on(before, @contents(), from.contents(), handover, lane, start, index)
-    index += sweep_stride
   }
 
-  proof sweep_ends(@contents(), from.contents(), handover, lane, start, index)
   true
 }
 

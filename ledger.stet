@@ -41,9 +41,7 @@ pub simd fn Ledger.of(take filled: Slots, take debtors: Debtors, now: Now) -> Le
   claim result.debtors.max_light_debt == old debtors.max_light_debt
 
   record_all(edit debtors, filled, now)
-  ledger = Ledger { backlog: marks_for(filled, now), slots: filled, debtors }
-  proof filling_makes_step(ledger, now)
-  ledger
+  Ledger { backlog: marks_for(filled, now), slots: filled, debtors }
 }
 
 // Tells an empty index of every debt.
@@ -57,14 +55,10 @@ inline fn record_all(edit debtors: Debtors, filled: Slots, now: Now) {
   claim is_indexed_up_to(debtors, contents, contents.buckets.size, 0, now)
 
   for index in 0..2 * filled.pairs {
-    invariant debtors.max_debt == before.max_debt
-      and debtors.max_light_debt == before.max_light_debt
     invariant is_indexed_up_to(debtors, contents, index, 0, now)
 
     bucket = filled.bucket(index)
     for lane in 0..bucket_size {
-      invariant debtors.max_debt == before.max_debt
-        and debtors.max_light_debt == before.max_light_debt
       invariant is_indexed_up_to(debtors, contents, index, lane, now)
 
       if bucket.full_at[lane] <= now { continue }
@@ -87,12 +81,10 @@ inline fn marks_for(filled: Slots, now: Now) -> Backlog {
 
   var backlog = Backlog.new(filled.pairs)
   for pair in 0..filled.pairs {
-    invariant backlog.size == 0 and backlog.pairs == filled.pairs
     invariant every done in 0..pair {
       backlog.has_mark(done) or filled.contents().has_vacancy(done, now)
     }
 
-    proof slots.full_has_most(filled.contents().buckets[2 * pair], now)
     if filled.count_in(2 * pair, now) == bucket_size { backlog.mark(pair) }
   }
 
@@ -131,7 +123,8 @@ pub inline fn Ledger.count(self, now: Now) -> Int {
   proof slots_are_readable(self, now)
   var count = @slots.count(now)
   for at in 0..@backlog.size {
-    invariant count == @settled_up_to(at).load(now) and count <= (1 << 33) + at
+    // It's what the slots' count would be, with the charges before this one in them.
+    invariant count == @settled_up_to(at).load(now)
 
     proof charge_is_counted(self, at, now)
     client = @backlog.charges[at].client

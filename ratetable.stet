@@ -259,7 +259,6 @@ pub simd fn RateTable.count(self, now: Micros) -> Int {
 
   tick = max(@clock, now) * @pace.ticks_per_micro
   proof ledger.time_passes(@ledger, @tick_at(0), tick)
-  proof slots.time_passes(@ledger.settled(), @tick_at(0), tick)
   proof slots.occupants_are_debtors(@ledger.settled(), tick)
   @ledger.count(tick)
 }
@@ -271,6 +270,7 @@ pub fn RateTable.change(edit self, limit: Limit, capacity: Capacity, seed: u64, 
   spec before = old self
 
   claim never panics
+  claim terminates
 
   // Which changes are refused, and why.
   claim (fails BadLimit.not_positive) == (Pace.new(limit) fails :not_positive)
@@ -299,7 +299,6 @@ pub fn RateTable.change(edit self, limit: Limit, capacity: Capacity, seed: u64, 
   handover = Handover { from: @pace, to: rate, clock: max(@clock, now) }
   @ledger.settle(proof_only(@tick_at(0)))
   proof ledger.time_passes(@ledger, @tick_at(0), handover.old_now())
-  proof ledger.slots_are_readable(@ledger, handover.old_now())
   filled = @ledger.slots.carried_over(capacity, seed, handover) else fail NoRoom {}
   index = Debtors.new(capacity, rate.max_debt(), rate.max_light_debt(), seed)
   self = RateTable {

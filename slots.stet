@@ -152,12 +152,7 @@ pub inline fn Slots.count(self, now: Now) -> Int {
   claim result == @contents().load(now) and 0 <= result <= bucket_size * 2 * @pairs
 
   var count = 0
-  for index in 0..@buckets.size {
-    invariant count == @buckets.written[..index].sum(bucket => bucket.load(now))
-    invariant 0 <= count <= bucket_size * index
-
-    count += @count_in(index, now)
-  }
+  for index in 0..@buckets.size { count += @count_in(index, now) }
 
   count
 }

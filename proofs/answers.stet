@@ -103,10 +103,6 @@ proof fn debt_runs_out(table: RateTable, client: u64, now: Micros, end: Int) {
   require (end - 1) * per_micro < table.due_at(client, now) <= end * per_micro
 
   claim end > now and table.debt(client, end) == 0 and table.debt(client, end - 1) > 0
-
-  prove end > max(table.clock, now)
-  slots.time_passes(table.ledger.settled(), table.tick_at(now), table.tick_at(end))
-  slots.time_passes(table.ledger.settled(), table.tick_at(now), table.tick_at(end - 1))
 }
 
 proof fn units_are_kept(before: RateTable, after: RateTable, now: Micros) {
@@ -119,7 +115,6 @@ proof fn units_are_kept(before: RateTable, after: RateTable, now: Micros) {
     after.pace.is_same_units(after.debt(client, now), before.pace, before.debt(client, now))
   } by {
     unfold handover.carried(before.due_at(client, now))
-    prove after.debt(client, now) == handover.carried_debt(before.debt(client, now))
   }
 }
 
@@ -135,7 +130,6 @@ proof fn same_settings_leave_alike(before: RateTable, after: RateTable, now: Mic
   }
 
   if identical(after.pace, before.pace) and next.is_in_place(from, handover) {
-    prove from.is_all_due_by(handover.old_now() + handover.to.max_debt())
     slots.same_pace_leaves_alike(next, from, handover)
   }
 }

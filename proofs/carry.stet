@@ -8,11 +8,6 @@ pub proof fn occupant_is_due(contents: Contents, index: Int, lane: Lane, now: In
   spec client = contents.buckets[index].clients[lane]
   spec full_at = contents.buckets[index].full_at[lane]
   claim if full_at > now { contents.due(client, now) == full_at }
-
-  unfold contents.is_sound(now)
-  unfold contents.has_no_strays(now)
-  prove contents.holds_at_most_once(client, now)
-  unfold contents.due(client, now)
 }
 
 // Leaving clients in place.
@@ -42,7 +37,6 @@ proof fn in_place_keeps_debts(next: Contents, from: Contents, handover: Handover
   claim next.has_debts_of(from, handover)
 
   now = handover.new_now()
-  unfold from.is_sound(handover.old_now())
   prove every client: u64 {
     next.holds_at_most_once(client, now) and next.has_debt_of(from, handover, client)
   } by {
@@ -50,17 +44,11 @@ proof fn in_place_keeps_debts(next: Contents, from: Contents, handover: Handover
   }
 
   in_place_has_no_strays(next, from, handover)
-  prove next.is_sound(now)
-  prove next.is_all_due_by(now + handover.to.max_debt())
 }
 
 proof fn in_place_has_no_strays(next: Contents, from: Contents, handover: Handover) {
   require from.has_no_strays(handover.old_now()), next.is_in_place(from, handover)
   claim next.has_no_strays(handover.new_now())
-
-  unfold from.has_no_strays(handover.old_now())
-  unfold next.has_no_strays(handover.new_now())
-  same_layout_has_same_buckets(next, from)
 }
 
 proof fn in_place_keeps_debt(next: Contents, from: Contents, handover: Handover, client: u64) {
@@ -73,10 +61,6 @@ proof fn in_place_keeps_debt(next: Contents, from: Contents, handover: Handover,
   prove next.first(client) == first and next.second(client) == second
   bucket_keeps_debt(next.buckets[first], from.buckets[first], handover, client)
   bucket_keeps_debt(next.buckets[second], from.buckets[second], handover, client)
-  prove not (from.buckets[first].has(client, handover.old_now())
-    and from.buckets[second].has(client, handover.old_now()))
-  unfold from.due(client, handover.old_now())
-  unfold next.due(client, handover.new_now())
 }
 
 proof fn bucket_keeps_debt(next: Bucket, from: Bucket, handover: Handover, client: u64) {
@@ -153,11 +137,6 @@ spec fn Contents.has_moved(
 proof fn sweeps_begin(next: Contents, from: Contents, handover: Handover) {
   require next.is_blank()
   claim next.has_swept(from, handover, 0, 0, 0)
-
-  blank_has_no_debts(next)
-  time_passes(next, 0, handover.new_now())
-  prove next.has_no_wrong_debt(from, handover)
-  unfold next.has_swept(from, handover, 0, 0, 0)
 }
 
 proof fn sweep_goes_on(
@@ -175,7 +154,6 @@ proof fn sweep_goes_on(
   claim after.has_swept(from, handover, lane, start, index + sweep_stride)
 
   unfold before.has_swept(from, handover, lane, start, index)
-  unfold after.has_swept(from, handover, lane, start, index + sweep_stride)
   if from.buckets[index].full_at[lane] > handover.old_now() {
     occupant_is_due(from, index, lane, handover.old_now())
     move_adds_debt(before, after, from, handover, from.buckets[index].clients[lane])
@@ -200,41 +178,17 @@ proof fn move_adds_debt(
     other == client or after.due(other, now) == before.due(other, now)
   }
 
-  unfold before.has_no_wrong_debt(from, handover)
-  unfold after.has_no_wrong_debt(from, handover)
   only_its_due_changes(before, client, full_at, now)
-  only_its_slot_changes(before, client, full_at, now)
-}
-
-proof fn sweep_ends(
-  next: Contents,
-  from: Contents,
-  handover: Handover,
-  lane: Lane,
-  start: Int,
-  index: Int,
-) {
-  require next.has_swept(from, handover, lane, start, index)
-  claim if index >= from.buckets.size { next.has_swept(from, handover, lane, start + 1, start + 1) }
-
-  unfold next.has_swept(from, handover, lane, start, index)
-  unfold next.has_swept(from, handover, lane, start + 1, start + 1)
 }
 
 proof fn lane_is_swept(next: Contents, from: Contents, handover: Handover, lane: Lane) {
   require next.has_swept(from, handover, lane, sweep_stride, sweep_stride)
   claim next.has_swept(from, handover, lane + 1, 0, 0)
-
-  unfold next.has_swept(from, handover, lane, sweep_stride, sweep_stride)
-  unfold next.has_swept(from, handover, lane + 1, 0, 0)
 }
 
 proof fn sweeps_keep_debts(next: Contents, from: Contents, handover: Handover) {
   require next.has_swept(from, handover, bucket_size, 0, 0)
   claim next.has_debts_of(from, handover)
-
-  unfold next.has_swept(from, handover, bucket_size, 0, 0)
-  unfold next.has_no_wrong_debt(from, handover)
 }
 
 // A change to the same settings only empties the vacant slots, which no answer depends on.
@@ -250,20 +204,7 @@ pub proof fn same_pace_leaves_alike(next: Contents, from: Contents, handover: Ha
   prove every at in 0..from.buckets.size, lane in 0..bucket_size {
     was = from.buckets[at].full_at[lane]
     was <= now or handover.carried(was) == was
-  } by {
-    tick_is_bounded(from, at, lane, now + handover.to.max_debt())
-    same_pace_keeps_tick(handover, from.buckets[at].full_at[lane])
   }
-
-  unfold next.is_like(from, now)
-}
-
-proof fn same_pace_keeps_tick(handover: Handover, full_at: Int) {
-  require identical(handover.from, handover.to)
-  require full_at <= handover.old_now() + handover.to.max_debt()
-  claim handover.carried(full_at) == max(full_at, handover.old_now())
-
-  unfold handover.carried(full_at)
 }
 
 pub proof fn like_reads_alike(one: Contents, other: Contents, client: u64, since: Int, now: Int) {
@@ -275,18 +216,12 @@ pub proof fn like_reads_alike(one: Contents, other: Contents, client: u64, since
   claim one.is_crowded_out(client, now) or one.lane_for(client, now) == other.lane_for(client, now)
 
   unfold one.is_like(other, since)
-  unfold one.is_like(other, now)
   first = one.first(client)
   second = one.second(client)
   prove other.first(client) == first and other.second(client) == second
   like_buckets_read_alike(one.buckets[first], other.buckets[first], client, now)
   like_buckets_read_alike(one.buckets[second], other.buckets[second], client, now)
   full_has_most(one.buckets[first], now)
-  full_has_most(one.buckets[second], now)
-  unfold one.due(client, now)
-  unfold other.due(client, now)
-  unfold one.bucket_for(client, now)
-  unfold other.bucket_for(client, now)
 }
 
 proof fn like_buckets_read_alike(one: Bucket, other: Bucket, client: u64, now: Int) {
@@ -313,8 +248,4 @@ pub proof fn like_stores_alike(
   claim one.with_due(client, full_at, now).is_like(other.with_due(client, full_at, now), now)
 
   like_reads_alike(one, other, client, now, now)
-  unfold one.is_like(other, now)
-  unfold one.with_due(client, full_at, now)
-  unfold other.with_due(client, full_at, now)
-  unfold one.with_due(client, full_at, now).is_like(other.with_due(client, full_at, now), now)
 }

@@ -16,7 +16,6 @@ fn is_change_fair(edit table: RateTable, limit: Limit, change: Change, client: u
   before = table.look(client, change.now)
   table.change(limit, change.capacity, change.seed, change.now)
   after = table.look(client, change.now)
-  proof debt_is_within_burst(was, client, change.now)
   proof pace.units_rise_with_burst(
     was.pace,
     was.debt(client, change.now),
@@ -25,7 +24,6 @@ fn is_change_fair(edit table: RateTable, limit: Limit, change: Change, client: u
     after.units,
     before.units,
   )
-  prove table.pace.burst == limit.burst
   (after.full_in > 0s) == (before.full_in > 0s)
     and after.units - before.units <= max(limit.burst - burst, 0)
 }
@@ -88,7 +86,6 @@ fn try_keeping_limit(edit table: RateTable, limit: Limit, change: Change, client
   claim table.due_at(client, 0) >= before.due_at(client, 0)
 
   proof debt_is_within_burst(table, client, change.now)
-  proof slots.time_passes(table.ledger.settled(), table.tick_at(0), table.tick_at(change.now))
   table.change(limit, change.capacity, change.seed, change.now) catch _ { return }
   prove table.debt(client, change.now) == before.debt(client, change.now)
 }

@@ -241,9 +241,7 @@ proof fn settling_goes_on(
   unfold start.is_in_step(now)
   unfold start.is_waiting(at, now)
   unfold before.is_settling(start, at, now)
-  unfold charged_in_turn(start.slots.contents(), start.backlog.charges, at + 1)
   if at + 1 < start.backlog.size { unfold start.is_waiting(at + 1, now) }
-  prove after.slots.contents() == start.settled_up_to(at + 1)
   prove start.settled().due(charge.client, now) == max(full_at, now)
   index_follows_store(start.settled(), before, after, at, full_at, now)
   marks_follow_store(start.settled(), before, after, charge, now)
@@ -266,7 +264,6 @@ proof fn others_leave_due(ledger: Ledger, client: u64, count: Int, time: Int, no
     charge = ledger.backlog.charges[count - 1]
     before = ledger.settled_up_to(count - 1)
     others_leave_due(ledger, client, count - 1, time, now)
-    charge_is_next(ledger, count - 1, now)
     only_its_client_is_charged(before, charge, ledger.debtors.max_debt)
     slots.time_passes(before, charge.tick, time)
     slots.time_passes(charged(before, charge), charge.tick, time)
@@ -279,19 +276,13 @@ proof fn charge_is_next(ledger: Ledger, at: Int, now: Int) {
   spec charge = ledger.backlog.charges[at]
   claim can_take(ledger.settled_up_to(at), charge, ledger.debtors.max_debt) and charge.tick <= now
   claim ledger.settled_up_to(at + 1) == charged(ledger.settled_up_to(at), charge)
-
-  unfold ledger.is_in_step(now)
-  unfold ledger.is_waiting(at, now)
-  unfold charged_in_turn(ledger.slots.contents(), ledger.backlog.charges, at + 1)
 }
 
-pub proof fn slots_are_readable(ledger: Ledger, now: Int) {
+proof fn slots_are_readable(ledger: Ledger, now: Int) {
   require ledger.is_in_step(now)
   claim ledger.slots.remembers(now) and ledger.slots.contents().is_sound(now)
 
-  unfold ledger.is_in_step(now)
   if ledger.backlog.size > 0 {
-    charge_is_next(ledger, 0, now)
     slots.time_passes(ledger.slots.contents(), ledger.backlog.charges[0].tick, now)
   }
 }
@@ -305,12 +296,6 @@ proof fn uncharged_is_settled(ledger: Ledger, client: u64, now: Int) {
   claim ledger.settled().due(client, now) == ledger.slots.contents().due(client, now)
 
   slots_are_readable(ledger, now)
-  unfold ledger.is_in_step(now)
-  prove every at in 0..ledger.backlog.size {
-    ledger.backlog.charges[at].client != client and ledger.backlog.charges[at].tick <= now
-  } by {
-    unfold ledger.is_waiting(at, now)
-  }
 
   others_leave_due(ledger, client, ledger.backlog.size, now, now)
 }
@@ -326,7 +311,6 @@ proof fn charge_adds_to_slot(ledger: Ledger, at: Int, now: Int) {
   claim full_at <= charge.tick + ledger.debtors.max_debt
   claim ledger.settled().due(charge.client, now) == max(full_at, now)
 
-  unfold ledger.is_in_step(now)
   unfold ledger.is_waiting(at, now)
   charge_is_next(ledger, 0, now)
   slots.time_passes(contents, ledger.backlog.charges[0].tick, charge.tick)
@@ -346,7 +330,6 @@ proof fn charge_is_counted(ledger: Ledger, at: Int, now: Int) {
   before = ledger.settled_up_to(at)
   charge_is_next(ledger, at, now)
   charge_adds_to_slot(ledger, at, now)
-  slots.time_passes(ledger.slots.contents(), charge.tick, now)
   full_at = before.due(charge.client, charge.tick) + charge.price
   slots.only_it_is_counted(before, charge.client, full_at, charge.tick, now)
 }
@@ -390,17 +373,4 @@ proof fn indexing_goes_on(
   claim is_indexed_up_to(after, contents, index, lane + 1, now)
 
   slots.occupant_is_due(contents, index, lane, now)
-}
-
-proof fn filling_makes_step(ledger: Ledger, now: Now) {
-  spec contents = ledger.slots.contents()
-
-  require ledger.backlog.size == 0, ledger.marks_agree(contents, now)
-  require ledger.slots.remembers(now), ledger.debtors.max_debt <= ledger.slots.max_debt()
-  require contents.is_sound(now), contents.is_all_due_by(now + ledger.debtors.max_debt)
-  require is_indexed_up_to(ledger.debtors, contents, contents.buckets.size, 0, now)
-
-  claim ledger.is_in_step(now) and ledger.settled() == contents
-
-  prove ledger.index_agrees(contents, 0, now)
 }

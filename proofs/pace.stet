@@ -72,6 +72,5 @@ pub proof fn units_rise_with_burst(
 
   if old_debt <= to.burst * from.ticks_per_unit {
     prove debt * from.ticks_per_unit <= (to.burst - units) * to.ticks_per_unit * from.ticks_per_unit
-    prove old_debt <= (to.burst - units) * from.ticks_per_unit
   }
 }

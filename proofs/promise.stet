@@ -110,7 +110,6 @@ fn answer_alike(edit one: RateTable, edit other: RateTable, requests: [Request])
   for request in requests {
     // The same state gives the same answer, and the same state again.
     invariant identical(one.state(), other.state())
-    invariant identical(one.pace, (old one).pace) and one.has_layout_of(old one)
 
     spec before = one.state()
     first = one.request(request.client, request.cost, request.now)

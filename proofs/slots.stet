@@ -23,7 +23,7 @@ pub proof fn place_is_free(contents: Contents, client: u64, now: Int) {
   full_has_most(first, now)
 }
 
-pub proof fn full_has_most(bucket: Bucket, now: Int) {
+proof fn full_has_most(bucket: Bucket, now: Int) {
   claim (bucket.load(now) == bucket_size) == bucket.is_full(now) and bucket.load(now) <= bucket_size
 }
 
@@ -125,8 +125,6 @@ proof fn writer_is_no_stray(
   require index == before.first(client) or index == before.second(client)
   claim after.has_no_strays(now)
 
-  unfold before.has_no_strays(now)
-  unfold after.has_no_strays(now)
   same_layout_has_same_buckets(after, before)
 }
 
@@ -222,16 +220,7 @@ proof fn occupants_add_up(contents: Contents, now: Int, count: Int) {
   claim contents.occupants(now, count).size
     == contents.buckets[..count].sum(bucket => bucket.load(now))
 
-  if count > 0 {
-    occupants_add_up(contents, now, count - 1)
-    occupants_are_load(contents.buckets[count - 1], now)
-  }
-}
-
-proof fn occupants_are_load(bucket: Bucket, now: Int) {
-  claim bucket.occupants(now, bucket_size).size == bucket.load(now)
-
-  unfold bucket.occupants(now, bucket_size) 9
+  if count > 0 { occupants_add_up(contents, now, count - 1) }
 }
 
 proof fn listed_once(contents: Contents, client: u64, now: Int, count: Int) {
@@ -247,9 +236,6 @@ proof fn listed_once(contents: Contents, client: u64, now: Int, count: Int) {
     bucket = contents.buckets[count - 1]
     listed_once(contents, client, now, count - 1)
     unfold contents.is_sound(now)
-    unfold contents.has_no_strays(now)
-    prove contents.holds_at_most_once(client, now)
-    prove count - 1 == first or count - 1 == second or not bucket.has(client, now)
     listed_once_in(bucket, client, now, bucket_size)
   }
 }
@@ -278,7 +264,6 @@ pub proof fn only_it_is_counted(before: Contents, client: u64, full_at: Int, now
   place_is_free(before, client, now)
   prove before.due(client, now) == max(bucket.full_at[lane], now)
   one_slot_is_counted(bucket, lane, client, full_at, later)
-  unfold before.with_due(client, full_at, now)
 }
 
 proof fn one_slot_is_counted(bucket: Bucket, lane: Lane, client: u64, full_at: Int, now: Int) {
