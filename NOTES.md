@@ -25,11 +25,6 @@ None.
 - A new table only reserves its memory.
 - A wait reserves nothing. A client that has fully recovered by the end of its wait is a newcomer again, and may find the table full.
 - A table has one limit at a time.
-- A look gives whole units, rounded down. A client who owes nothing has its whole burst and no time to go, even if the table is full or the time is early.
-- A count is exactly how many clients owe time.
-- In a change, clients recover at the old rate up to its time, and go on owing the same units, fractions included, up to the new burst. Rounding goes against the client, adds under a microsecond, and doesn't happen if the rate is the same.
-- A change is refused for a limit that a new table would refuse, with the same reason, or else if a client who owes time would have no slot.
-- With the same capacity and seed, a change moves nobody and is never refused for room. If the limit is the same too, no answer from its time on is different.
-- Any other change may move a client to either of its new buckets. A capacity of at least the count is enough, about as surely as if those clients came to a new table.
-- After a change, the table is as small and as fast as a new one with those settings.
+- A look at an early time gives no time to go if the client owes nothing as of the time that it counts as.
+- A change to a capacity that needs the same number of buckets, with the same seed, also moves nobody and is never refused for room.
 - Clients are never moved between buckets to make room for another.

@@ -1,5 +1,5 @@
 # ratetable
-A rate limiter for millions of clients, in memory that's allocated once. Give it a client number, a cost and the time, and it says whether to proceed or how long to wait.
+A rate limiter for millions of clients, in memory that's allocated once. Give it a client number, a cost and the time, and it says whether to proceed or how long to wait. While it runs, you can read what a client has left, count the clients who owe time, and change its limit or its size without forgetting a debt.
 
 It keeps one timestamp for each client, which is when its allowance will be full again, in one of two hash buckets of eight slots. Once that moment has passed, the slot is free for anyone, so there's nothing to sweep.
 
@@ -7,7 +7,13 @@ It keeps one timestamp for each client, which is when its allowance will be full
 Add this folder to your program with `stet add DIR local/ratetable`.
 
 ```stet
-import local/ratetable { Limit, RateTable }
+import local/ratetable { Allowance, BadLimit, Limit, NoRoom, RateTable }
+
+// The headers for a reply. The seconds are rounded up, so that a caller isn't back too soon.
+fn headers(left: Allowance) -> Text {
+  seconds = left.full_in.micros().ceil_div(1_000_000)
+  "RateLimit-Remaining: {left.units}\nRateLimit-Reset: {seconds}"
+}
 
 fn main() {
   // Each client regains 5 units a second, and can save up 3.
@@ -23,6 +29,17 @@ fn main() {
       :over_burst => Console.print("that can never be afforded")
     }
   }
+
+  // Slow everyone to a unit a minute, and make more room. Client 42 still owes what it spent.
+  now = Clock.monotonic_micros()
+  table.change(Limit { units: 1, per: 1m, burst: 3 }, 2_000_000, seed, now) catch e {
+    match e {
+      BadLimit(reason) => Console.print("the limit wasn't changed, since {reason}")
+      NoRoom(_) => Console.print("that's too small for {table.count(now)} clients")
+    }
+  }
+
+  Console.print(headers(table.look(42, now)))
 }
 ```
 
@@ -32,15 +49,25 @@ demo/main.stet is a longer example. Build it with `stet build demo/main.stet -o 
 |-|-|
 | `RateTable.new(limit, capacity, seed)` | Allocates about 20 bytes for each client of the capacity, or 26 if a burst is very long (see Speed). It fails with a `BadLimit` if the limit is out of range. |
 | `request(client, cost, now)` | Charges the cost, or says why not. `client` is any u64, and `now` is in microseconds. |
+| `look(client, now)` | Gives the whole `units` that the client has left, and `full_in`, the time until its whole burst is back. A client who owes nothing has its whole burst and no time to go, even if the table is full. |
+| `count(now)` | Gives exactly how many clients owe time. It reads the whole table. |
+| `change(limit, capacity, seed, now)` | Gives the table new settings, and keeps every debt. It fails with a `BadLimit` as `new` would, or else with `NoRoom` if a client who owes time would have no slot. Then nothing has changed. |
 | `prefetch(client)` | Starts loading the client's buckets. In a batch, call it about eight requests ahead. |
 
 - **Capacity** counts the clients who owe time at once, and not all that you've ever seen. It's a guide and not a hard limit. At capacity, a large table tells a few newcomers in a million that it's full, and a table for under a thousand clients tells a few dozen. Size it for the peak, and leave room if that matters. Someone who can make up client numbers can fill it with about twice the capacity of them.
 - **The seed** should be random and secret, since someone who knows it can fill another client's buckets. The hash is fast, and isn't cryptographic.
-- **Time** should come from a monotonic clock. A time before that of an admitted request counts as that request's time, so one far in the future clears every debt once, and then stops all recovery until the clock gets there. Meanwhile the table fills up.
+- **Time** should come from a monotonic clock. In every call, a time before that of an admitted request or a completed change counts as that time. So one of those that's far in the future clears every debt once, and then stops all recovery until the clock gets there. Meanwhile the table fills up.
 - **Memory** is reserved by `new`, but the system may only supply each page when a request first uses it. So a new table grows quickly to its full size, some of its first requests take a few tenths of a millisecond, and a shortage of memory may only show under traffic.
 - **Rates** are exact if `units` is at most 1,000, or reduces to that as a fraction of the period's microseconds. Others may be slowed by up to 0.2%.
-- **Sharing.** To share a table between cores, declare `locked port Limiter = RateTable { request }`, as tests/sharing.tests does.
+- **Sharing.** To share a table between cores, declare `locked port Limiter = RateTable { request, look, count, change }`, as tests/sharing.tests does. Requests wait for as long as a count or a change takes (see Speed), and another core's request may come between your request and your look.
 - **Ranges.** Every moment has to fit in 64 bits, so a rate can be up to a billion units a second, a whole burst has to recover within four years (at the slowed rate, if it's slowed), and `now` is from 0 to 2^53. A capacity is from 1 to 2^32, and a cost isn't negative. The types of those last three are checked where you call, and a value outside them panics, so convert outside input with `Micros.of`, `Capacity.of` or `Cost.of`.
+
+### Changing a table
+- **Debts are kept in units.** Clients recover at the old rate up to the change, and at the new rate from then. Each goes on owing the same units, fractions included. Rounding goes against the client and adds under a microsecond, and there's none if the rate is the same.
+- **One who owes more than the new burst owes just that burst.** So lowering the burst and then raising it again forgives the rest.
+- **With the same capacity and seed,** nobody moves, so it's never refused for room, even in a flood.
+- **Otherwise** clients are placed afresh. A capacity of at least `count` is enough, about as surely as if they came to a new table.
+- **It builds a second table and then frees the first,** so there has to be memory for both. Afterward the table is as small and as fast as a new one with those settings.
 
 ## Speed
 Most requests are answered without waiting for a bucket to come from memory, and the answers are just what they would have been.
@@ -57,13 +84,23 @@ A request does read its buckets if it costs over half a burst, if its first buck
 | 1 million | 20 MB | 48 to 59 ns | 20 to 35 ns |
 | 5 million | 99 MB | 92 to 109 ns | 32 to 43 ns |
 
+bench/running.stet times the other calls, on a table that holds five million clients and takes 97 MB. A change's time grows with the old capacity plus the new, and it needs a third more memory for each of the two tables whose timestamps take 64 bits.
+
+| Call | Time | Peak memory |
+|-|-|-|
+| A look | 85 to 150 ns, as for a request that reads its buckets | nothing more |
+| A count | 7 to 17 ms | nothing more |
+| A change that keeps the capacity and the seed | 0.12 to 0.21 s | 192 MB |
+| A change of the seed | 0.55 to 0.67 s | 194 MB |
+| A change to a capacity of six million | 0.45 to 0.70 s | 212 MB |
+
 Timestamps take 32 bits if a whole burst recovers within 62 minutes, and otherwise 64. For a rate that isn't a whole number of microseconds for each unit, divide that time by the denominator, so it's about 9 minutes at 7 units a second. Short timestamps count from a base that moves as time passes. The first write to a group of 32 buckets after that adds about 250 ns.
 
 ## What's proved
-These are proved of the table that you call, for every limit, capacity, seed and order of requests. No claim is left to tests.
+These are proved of the table that you call, for every limit, capacity, seed and order of calls. No claim is left to tests.
 
 **The spec's promises**
-- No client is granted more than its burst plus its rate over any stretch of time. That's by the times that you pass, and if they arrive out of order, the stretch runs to the latest one so far.
+- No client is granted more than its burst plus its rate over any stretch of time, even across changes that keep the limit. That's by the times that you pass, and if they arrive out of order, the stretch runs to the latest one so far.
 - A refused request uses no allowance, and changes no later answer. The table goes on as one that was never asked would.
 - A request that proceeds is charged exactly its cost. No request changes what another client owes as of its time, so nobody who owes time is evicted.
 - A request is told that the table is full exactly when its cost is within the burst, its client owes nothing, and all 16 of that client's slots hold clients who owe time. Any other request that the allowance covers proceeds.
@@ -73,8 +110,20 @@ These are proved of the table that you call, for every limit, capacity, seed and
 - A wait is exact to the microsecond: the allowance covers the cost then, and no sooner. Likewise, the time that comes with `full` is when the first of the 16 slots recovers. Requests that are made meanwhile may use that allowance or take that slot.
 - `request` always returns, never panics and never allocates. The explicit panics in its code are proved to be unreachable.
 
+**A look and a count**
+- A look gives the most whole units that the allowance covers. A request at the same time proceeds just if it costs no more, unless it's told that the table is full. The time to a whole burst is exact to the microsecond, and is zero just if the client owes nothing.
+- A count is exactly the number of clients who owe time.
+- Both always return, never panic and never allocate. They can only read the table, so they change no later answer.
+
+**A change**
+- It's refused for its limit exactly when `new` would be, and with the same reason. With the same capacity and seed, it's never refused for room. It always returns, and never panics.
+- After a refusal, every debt and the table's time are as they were, and later requests get the answers that they would have.
+- Otherwise the table has the rate and the buckets that a new one would, and the change's time counts as an admitted request's.
+- Each client owes the units that it did at that time, up to the new burst, with under a microsecond added. So a client owes time afterward just if it did before, and a look gains no more units than the burst does.
+- A change to the settings that a table has makes no difference to any request from its time on.
+
 **The shortcuts**
-- Every answer is the one that the plain table in tests/plain gives, which reads and writes whole timestamps for every request.
+- Every answer to a run of requests is the one that the plain table in tests/plain gives, which reads and writes whole timestamps for every request. Comparing the two on looks, on counts and across changes is only tested.
 - The index is never wrong about a heavy debt, a bucket that isn't marked has a vacant slot, and every charge in the backlog fits when its turn comes.
 - A 32-bit timestamp reads back as it was stored, through any change of base. One that has already passed may read as another that has.
 
@@ -82,11 +131,13 @@ These are proved of the table that you call, for every limit, capacity, seed and
 - Nobody starts in debt. The rate is never faster than the limit's, is exact where Rates says so, and is otherwise at most 0.2% slower.
 - `new` refuses every limit that's outside the ranges above, with the right reason, and accepts the rest. The one exception is a rate that has to be slowed, which may be refused if its burst takes within 0.2% of four years.
 
-The laws about many requests are in proofs/promise.stet and tests/plain/same.stet, and state.stet says what one request does. `stet prove` in a program that imports the package repeats part of the proof, which takes some seconds the first time, and test/importer.sh checks that it passes. Such a program can put `claim never panics` on a function that calls `request`, but `must not panic` rejects the call, because of those explicit panics.
+The laws about many calls are in proofs/promise.stet, proofs/changes.stet and tests/plain/same.stet, and state.stet says what one request does. `stet prove` in a program that imports the package repeats part of the proof, which takes about half a minute the first time, and test/importer.sh and test/importer-claims.sh check that it passes. Such a program can put `claim never panics` on a function that calls `request`, but `must not panic` rejects the call, because of those explicit panics.
 
 ### Where the proofs stop
 - **Checked at run time:** that `now`, a cost and a capacity are in their ranges. No proof covers running out of memory. "Never allocates" is about the program's heap, and not the system's pages (see Memory above).
 - **The hash is only tested.** The proofs hold however it spreads clients, and however many slots a capacity gets, so they don't say how seldom a newcomer is told that the table is full.
+- **Finding room in a change is only tested.** The proofs would allow `NoRoom` for any change that gives clients other buckets.
+- **That the same rate isn't rounded is only tested,** if it's written another way, such as 2 in 2 seconds for 1 in 1.
 - **Speed is only tested and measured.** The proofs would pass if no shortcut were ever taken, so tests check that they are. The memory that a table takes is measured by hand.
-- **Sharing between cores is only tested.** The proofs are about one request at a time, which is what the lock gives.
-- **The proofs are about the source.** Scripts compare a built table with the plain one on 40 million requests, and run five million clients at once. Tests also compare it with a token bucket that shares no code with it.
+- **Sharing between cores is only tested.** The proofs are about one call at a time, which is what the lock gives.
+- **The proofs are about the source.** Scripts compare a built table with the plain one on 48 million requests and looks, with changes among them, and run and change five million clients at once. Tests also compare it with a token bucket that shares no code with it.

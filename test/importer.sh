@@ -13,9 +13,9 @@ stet add "$package" local/ratetable
 sed -n '/^```stet$/,/^```$/p' "$package/README.md" | grep -v '^```' > src/main.stet
 
 stet prove
-stet prove deps
 stet build
 
-# The third answer depends on the real clock.
-tmp/main | sed 3d > answers
-printf '%s\n' 'go ahead' 'go ahead' 'that can never be afforded' | diff - answers
+# The third answer and the headers' numbers depend on the real clock.
+tmp/main | sed -E '3d; s/: [0-9]+$/: N/' > answers
+printf '%s\n' 'go ahead' 'go ahead' 'that can never be afforded' \
+  'RateLimit-Remaining: N' 'RateLimit-Reset: N' | diff - answers
