@@ -6,7 +6,6 @@
 
 part contents
 
-import arrays
 import /buckets as real_buckets { Masks }
 import /slots as real_slots { Contents }
 
@@ -138,12 +137,17 @@ pub fn Slots.has_layout_of(self, other: Slots) -> Bool {
 
 // Returns a copy in which each occupied slot has a new tick, and the rest have 0.
 pub inline fn Slots.with_ticks(self, now: Int, new_tick: fn(Int) -> Int) -> Slots {
-  buckets = @buckets.map(bucket => Bucket {
-    clients: bucket.clients,
-    full_at: arrays.map(bucket.full_at, tick => if tick > now { new_tick(tick) } else { 0 }),
-  })
-
+  buckets = @buckets.map(bucket => bucket.with_ticks(now, new_tick))
   Slots { buckets, pairs: @pairs, seed: @seed }
+}
+
+inline fn Bucket.with_ticks(self, now: Int, new_tick: fn(Int) -> Int) -> Bucket {
+  var full_at = [0; bucket_size]
+  for lane in 0..bucket_size {
+    full_at[lane] = if @full_at[lane] > now { new_tick(@full_at[lane]) } else { 0 }
+  }
+
+  Bucket { clients: @clients, full_at }
 }
 
 // Returns every slot's client and tick, in the order in which the real table moves them. That
