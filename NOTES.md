@@ -1,26 +1,29 @@
 # Notes
 
 ## Open questions about the spec
-None.
+- **Should a late give-back return less than it names?** The ticket takes as many units as it can off the debt. Taking them all would break rule 1: with a burst of 10, a client could spend 10, recover, spend 10 more, give back the first 10 and spend a third 10 at once. One timestamp can't say which request a debt is from. So only the part of the request's cost that the rate hasn't regained since its time comes back, even if the client in fact still owes for it because of an earlier debt. Returning more would take a record of each request.
+- **How far back should a table remember its limits?** What's been regained depends on the limits since the request. A table keeps just the one before its own, so that its memory stays fixed, and nothing comes back for a request that's older than that.
 
 ## Rules that must always hold
-1. No client ever gets more than its rate plus its burst, over any stretch of time in which the limit stays the same. That holds across changes of the capacity or the seed.
+1. No client ever gets more than its rate plus its burst, over any stretch of time in which the limit stays the same. That holds across changes of the capacity or the seed. Units that are given back count as never spent, so long as each give-back names a real request, and names it only once.
 2. A refused request uses no allowance.
 3. A client who still owes time is never evicted, and nobody is charged for another's request.
 4. A request within the allowance proceeds, unless it's from a newcomer whose two buckets hold only clients who still owe time. That newcomer is told that the table is full.
-5. A client who is told to wait can afford its request after exactly that long, and no sooner, unless the limit is changed meanwhile.
-6. A request, a look or a count never allocates from the heap, and never panics.
+5. A client who is told to wait can afford its request after exactly that long, and no sooner, unless the limit is changed or it gives units back meanwhile.
+6. A request, a give-back, a look or a count never allocates from the heap, and never panics.
 7. The index of heavy debtors and the backlog of charges change no answer. Each is the one that the plain table in tests/plain gives.
 8. A change never forgets a client who owes time, and raises an allowance only by as much as it raises the burst.
 9. A look agrees with a request at the same time: that many units proceed, unless the table is full for that client, and one more doesn't.
 10. A look, a count or a refused change changes no later answer, whatever time it's given.
+11. A give-back never lowers an allowance, and never raises it by more than the units given back, or above the burst.
+12. A give-back never changes what another client owes as of its time.
 
 ## Other rules
 - A new client starts with its whole burst, and a request is granted in full or not at all.
 - A cost over the burst is answered with `over_burst`, even if the table is full.
 - A request that costs nothing holds no slot, but a newcomer whose buckets are occupied is still told that the table is full.
-- A time before that of the last admitted request or completed change counts as that time, in every call. A wait is still measured from the time that was given.
-- No leap in time is refused. So one admitted request or completed change with a time far in the future clears every debt once, and then stops all recovery until the clock gets there.
+- A time before that of the last admitted request, give-back or completed change counts as that time, in every call. A wait is still measured from the time that was given.
+- No leap in time is refused. So one admitted request, give-back or completed change with a time far in the future clears every debt once, and then stops all recovery until the clock gets there.
 - The caller decides what to do when it's told that the table is full. The table charges nothing and records nothing.
 - A new table only reserves its memory.
 - A wait reserves nothing. A client that has fully recovered by the end of its wait is a newcomer again, and may find the table full.
@@ -28,3 +31,7 @@ None.
 - A look at an early time gives no time to go if the client owes nothing as of the time that it counts as.
 - A change to a capacity that needs the same number of buckets, with the same seed, also moves nobody and is never refused for room.
 - Clients are never moved between buckets to make room for another.
+- A give-back of more units than the request's cost gives back its cost. It's never refused, and answers as a look just afterward would.
+- A client who is left owing nothing by a give-back frees its slot at once, so a newcomer may find room sooner than it was told.
+- A give-back that returns nothing still moves the table's time.
+- A give-back that names a request later than its own time counts that request as just made.
