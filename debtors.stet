@@ -136,6 +136,22 @@ fn Debtors.record_heavy(edit self, client: u64, full_at: Int, now: Now) {
   }
 }
 
+// Frees a client's entry. This has to come before a lower tick is recorded, even in a pause, since
+// `record` would leave the old one to be believed.
+pub inline fn Debtors.forget(edit self, client: u64) {
+  spec before = old self
+
+  claim @max_debt == before.max_debt and @max_light_debt == before.max_light_debt
+  claim @has_forgotten(before, client)
+
+  (set, tag) = @place_of(client)
+  matches = @tagged(set, tag)
+  if matches == 0 { return }
+
+  lane = matches.trailing_zeros()
+  if @entries[set][lane].client == client { @entries[set][lane].full_at = 0 }
+}
+
 // Returns a client's set and its tag.
 inline fn Debtors.place_of(self, client: u64) -> (Size, u16) {
   claim result.0 < @sets
@@ -182,6 +198,14 @@ pub spec fn Debtors.has_recorded(
     and (before.recorded(client) > full_at
       or (@is_exact(client, full_at, now) and @is_complete(client, full_at, now)))
     and every other: u64 { other == client or @still_knows(before, other, now) }
+}
+
+// Whether the index has no tick for a client, and is otherwise as it was.
+pub spec fn Debtors.has_forgotten(self, before: Debtors, client: u64) -> Bool {
+  @missed_until() == before.missed_until() and every other: u64 {
+    @recorded(other) == (if other == client { 0 } else { before.recorded(other) })
+      and @left_out_until(other) == before.left_out_until(other)
+  }
 }
 
 // Whether a change has lost nothing about a client, except an entry that was no longer heavy.

@@ -49,6 +49,19 @@ test "two clients with the same tag aren't mistaken for each other" {
   expect debtors.standing(twin, 50) == :heavy(310)
 }
 
+test "a client who is forgotten frees its entry, and one with the same tag keeps its own" {
+  var debtors = small_index()
+  twin: u64 = 1882
+  debtors.record(7, 300, 0)
+  debtors.forget(each(8, twin))
+  expect debtors.standing(7, 0) == :heavy(300)
+
+  debtors.forget(7)
+  expect debtors.standing(7, 0) == :light
+  debtors.record(twin, 200, 0)
+  expect debtors.standing(twin, 0) == :heavy(200)
+}
+
 test "an index that's overrun pauses, and knows nothing until the debts that it missed are over" {
   var debtors = small_index()
   for client in 0..32 { debtors.record(u64(client), 200, 0) }
