@@ -232,6 +232,14 @@ pub inline fn Ledger.store(edit self, slot: Slot, client: u64, full_at: Int, now
   if slot.fills_first { @backlog.mark(pair) } else { @backlog.unmark(pair) }
 }
 
+// Writes an earlier timestamp for a client who owes time, in the slot that it has.
+pub inline fn Ledger.lower(edit self, slot: Slot, client: u64, full_at: Int, now: Now) {
+  require full_at >= now
+
+  @debtors.forget(client)
+  @store(slot, client, full_at, now)
+}
+
 // These are for claims, and are never compiled.
 
 // The buckets as they will be once the backlog is in them.

@@ -19,6 +19,7 @@ import ./debtors { Debtors }
 import ./handover { Handover }
 import ./ledger { Ledger }
 import ./pace { Debt, Pace }
+import ./refund { Refund }
 import ./slots
 import ./state { State }
 
@@ -34,7 +35,7 @@ pub type Cost = Int where it >= 0
 pub type Verdict =
   | proceed
   | wait(Duration)  // The client's allowance will cover the cost after this long.
-  | full(Duration)  // There's no slot for this newcomer, and won't be for at least this long.
+  | full(Duration)  // There's no slot for this newcomer, and none will recover for this long.
   | over_burst      // The cost is more than the burst, so no wait would be long enough.
 
 // What a client has left.
@@ -56,8 +57,8 @@ pub NoRoom is Shown {
 pub unique type RateTable {
   pace: Pace,
   ledger: Ledger,
-  // The time of the last request that proceeded, or of a later change. The table never goes back
-  // before it, since any slot that had recovered by then may have been reused.
+  // The time of the last request that proceeded, or of a later give-back or change. The table never
+  // goes back before it, since any slot that had recovered by then may have been reused.
   clock: Micros,
 }
   // The index and the marks agree with the buckets, and every charge in the backlog will fit.
@@ -217,6 +218,32 @@ simd fn RateTable.request_from_buckets(edit self, client: u64, cost: Cost, now: 
   :proceed
 }
 
+// Gives back some units of a request that proceeded, and returns what its client then has left. No
+// more comes back than the part of the cost that hasn't been regained since the request's time. The
+// caller has to name a real request, and to name it only once.
+pub simd fn RateTable.give_back(
+  edit self,
+  client: u64,
+  cost: Cost,
+  requested_at: Micros,
+  units: Cost,
+  now: Micros,
+) -> Allowance {
+  if @ledger.backlog.size > 0 { @ledger.settle(proof_only(@tick_at(0))) }
+
+  clock = max(@clock, now)
+  tick = clock * @pace.ticks_per_micro
+  var full_at = tick
+  if @ledger.slots.find(client, tick) is some(slot) and @ledger.slots.full_at(slot) > tick {
+    full_at = @ledger.slots.full_at(slot)
+    full_at -= Refund { cost, requested_at, units }.ticks(@pace, full_at, clock)
+    @ledger.lower(slot, client, full_at, tick)
+  }
+
+  @clock = clock
+  @allowance(full_at, now)
+}
+
 // Returns what a client has left. One who owes nothing has its whole burst, even if the table is
 // full.
 pub simd fn RateTable.look(self, client: u64, now: Micros) -> Allowance {
@@ -236,13 +263,16 @@ pub simd fn RateTable.look(self, client: u64, now: Micros) -> Allowance {
   tick = max(@clock, now) * @pace.ticks_per_micro
   proof ledger.time_passes(@ledger, @tick_at(0), tick)
   proof debt_is_within_burst(self, client, now)
-  full_at = @ledger.due(client, tick)
+  @allowance(@ledger.due(client, tick), now)
+}
+
+// Returns what's left to a client whose allowance will be full at this tick.
+inline fn RateTable.allowance(self, full_at: Int, now: Micros) -> Allowance {
+  tick = max(@clock, now) * @pace.ticks_per_micro
   if full_at <= tick { return Allowance { units: @pace.burst, full_in: 0s } }
 
   debt = Debt.of(full_at - tick) else panic("no debt is longer than the limit allows")
-  full_in = @pace.time_until(full_at, now)
-  proof debt_runs_out(self, client, now, now + full_in.micros())
-  Allowance { units: @pace.units_left(debt), full_in }
+  Allowance { units: @pace.units_left(debt), full_in: @pace.time_until(full_at, now) }
 }
 
 // Returns how many clients owe time. It reads the whole table.
