@@ -19,7 +19,7 @@ import ./debtors { Debtors }
 import ./handover { Handover }
 import ./ledger { Ledger }
 import ./pace { Debt, Pace }
-import ./refund { Refund }
+import ./refund { PastLimit, Refund }
 import ./slots
 import ./state { State }
 
@@ -60,6 +60,8 @@ pub unique type RateTable {
   // The time of the last request that proceeded, or of a later give-back or change. The table never
   // goes back before it, since any slot that had recovered by then may have been reused.
   clock: Micros,
+  // Only a give-back reads this.
+  past: PastLimit,
 }
   // The index and the marks agree with the buckets, and every charge in the backlog will fit.
   claim @ledger.is_in_step(@clock * @pace.ticks_per_micro)
@@ -102,6 +104,7 @@ pub fn RateTable.new(limit: Limit, capacity: Capacity, seed: u64) -> RateTable f
     pace: rate,
     ledger: Ledger.new(capacity, rate.max_debt(), rate.max_light_debt(), seed),
     clock: 0,
+    past: PastLimit.before(rate),
   }
 
   proof slots.blank_has_no_debts(table.ledger.settled())
@@ -236,7 +239,7 @@ pub simd fn RateTable.give_back(
   var full_at = tick
   if @ledger.slots.find(client, tick) is some(slot) and @ledger.slots.full_at(slot) > tick {
     full_at = @ledger.slots.full_at(slot)
-    full_at -= Refund { cost, requested_at, units }.ticks(@pace, full_at, clock)
+    full_at -= Refund { cost, requested_at, units }.ticks(@pace, @past, full_at, clock)
     @ledger.lower(slot, client, full_at, tick)
   }
 
@@ -335,6 +338,7 @@ pub fn RateTable.change(edit self, limit: Limit, capacity: Capacity, seed: u64, 
     pace: rate,
     ledger: Ledger.of(filled, index, handover.new_now()),
     clock: handover.clock,
+    past: if rate == @pace { @past } else { @past.followed_by(@pace, @clock, handover.clock) },
   }
 
   proof units_are_kept(before, self, now)

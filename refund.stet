@@ -2,19 +2,66 @@
 //
 // A timestamp doesn't say which requests a debt is from. Once the rate has regained a request's
 // units, the client may have spent them again, and giving them back too would let it exceed its
-// burst. So all that's been regained since a request is counted against that request.
+// burst. So all that's been regained since a request is counted against that request, and so is all
+// that a lower burst may have forgiven.
 
 import ./pace { Micros, Pace }
 
 // Some `units` of a request that was charged `cost` at the time `requested_at`.
 pub data Refund { cost: Int, requested_at: Micros, units: Int } where cost >= 0, units >= 0
 
+// The limit that a table had before its own, which lasted until `ended_at`.
+pub data PastLimit {
+  pace: Pace,
+  ended_at: Micros,
+  // The requests that may have been made under it have times in first..=last. Earlier ones may be
+  // older still, and later ones came after it.
+  first: Int,
+  last: Int,
+} where last <= ended_at
+
+// No request was made before a table's first limit.
+pub fn PastLimit.before(rate: Pace) -> PastLimit {
+  PastLimit { pace: rate, ended_at: 0, first: 0, last: -1 }
+}
+
+// Returns the next past limit, for a change at `ended_at` to a table whose time was `clock`.
+pub fn PastLimit.followed_by(self, rate: Pace, clock: Micros, ended_at: Micros) -> PastLimit {
+  require clock <= ended_at
+
+  PastLimit { pace: rate, ended_at, first: @last + 1, last: clock }
+}
+
 // Returns how many ticks come off a debt that would end at the tick `full_at`.
-pub inline fn Refund.ticks(self, rate: Pace, full_at: Int, clock: Micros) -> Int {
+pub inline fn Refund.ticks(self, rate: Pace, past: PastLimit, full_at: Int, clock: Micros) -> Int {
   require full_at >= clock * rate.ticks_per_micro
 
-  regained = max(clock - @requested_at, 0) * rate.ticks_per_micro
-  unregained = i128(@cost) * rate.ticks_per_unit - regained
-  most = min(i128(@units) * rate.ticks_per_unit, unregained)
-  Int(max(min(most, full_at - clock * rate.ticks_per_micro), 0))
+  if @requested_at < past.first { return 0 }
+
+  tick = clock * rate.ticks_per_micro
+  (start, forgiven) = if @requested_at > past.last {
+    (i128(min(@requested_at, clock) * rate.ticks_per_micro), i128(0))
+  } else {
+    (past.start_of(@requested_at, rate), past.most_forgiven(rate, full_at))
+  }
+
+  unregained = start + i128(@cost) * rate.ticks_per_unit - tick
+  most = min(i128(@units) * rate.ticks_per_unit, unregained) - forgiven
+  Int(max(min(most, full_at - tick), 0))
+}
+
+// Returns the tick from which the new rate would have regained, by the change, what this limit did
+// from a request's time. It's rounded against the client.
+fn PastLimit.start_of(self, requested_at: Micros, rate: Pace) -> i128 {
+  require requested_at <= @last
+
+  worth = i128((@ended_at - requested_at) * @pace.ticks_per_micro) * rate.ticks_per_unit
+  @ended_at * rate.ticks_per_micro - (worth + @pace.ticks_per_unit - 1) / @pace.ticks_per_unit
+}
+
+// Returns the most that the change can have forgiven a client, in the new ticks. One who was
+// forgiven anything was left owing the whole of the new burst.
+fn PastLimit.most_forgiven(self, rate: Pace, full_at: Int) -> i128 {
+  if full_at < @ended_at * rate.ticks_per_micro + rate.max_debt() { return 0 }
+  i128(max(@pace.burst - rate.burst, 0)) * rate.ticks_per_unit
 }

@@ -113,3 +113,77 @@ test "the finest ticks and the largest burst can be given back at the end of tim
   expect table.request(1, burst, end) == :proceed
   expect table.give_back(1, burst, end, burst - 1, end) == left(burst - 1, 1us)
 }
+
+test "what's been regained is counted at the old rate up to a change, and at the new from then" {
+  var table = new_table()
+  expect table.request(1, 8, 0) == :proceed
+  table.change(per_second(2, 20), 1000, 0, 2 * second)
+  expect table.request(1, 10, 3 * second) == :proceed
+  expect table.give_back(1, 8, 0, 8, 3 * second) == left(10, 5s)
+}
+
+test "units that a faster rate regained don't come back under a slower one" {
+  var table = RateTable.new(per_second(100, 10), 1000, 0)
+  expect table.request(1, 10, 0) == :proceed
+  table.change(Limit { units: 1, per: 1h, burst: 10 }, 1000, 0, second)
+  expect table.request(1, 10, second) == :proceed
+  expect table.give_back(1, 10, 0, 10, second) == left(0, 10h)
+}
+
+test "after a change of the rate, rounding leaves a client owing under a microsecond" {
+  var table = RateTable.new(per_second(1, 3), 1000, 0)
+  expect table.request(1, 1, 0) == :proceed
+  table.change(Limit { units: 1, per: 10us, burst: 3 }, 1000, 0, 1)
+  expect table.give_back(1, 1, 0, 1, 1) == left(2, 1us)
+}
+
+test "units that a lower burst forgave don't come back as well" {
+  var table = new_table()
+  expect table.request(1, 10, 0) == :proceed
+  table.change(per_second(1, 4), 1000, 0, 0)
+  expect table.request(1, 3, 3 * second) == :proceed
+  (units, after) = each((6, left(0, 4s)), (10, left(1, 3s)))
+  expect table.give_back(1, 10, 0, units, 3 * second) == after
+}
+
+test "two requests don't both get back what a lower burst left of them" {
+  var table = new_table()
+  for _ in 0..2 { expect table.request(1, 5, 0) == :proceed }
+  table.change(per_second(1, 4), 1000, 0, 0)
+  expect table.request(1, 2, 2 * second) == :proceed
+  expect table.give_back(1, 5, 0, 5, 2 * second) == left(0, 4s)
+  expect table.give_back(1, 5, 0, 5, 2 * second) == left(0, 4s)
+}
+
+test "a lower burst takes nothing from a client that it can't have forgiven" {
+  var table = new_table()
+  expect table.request(1, 4, 0) == :proceed
+  table.change(per_second(1, 5), 1000, 0, second)
+  expect table.give_back(1, 4, 0, 2, second) == left(4, 1s)
+}
+
+test "a request that follows a change at the same time gets everything back" {
+  var table = new_table()
+  burst = each(4, 20)
+  table.change(per_second(1, burst), 1000, 0, second)
+  expect table.request(1, burst, second) == :proceed
+  expect table.give_back(1, burst, second, burst, second) == left(burst, 0s)
+}
+
+test "nothing comes back for a request from before the last two changes of the limit" {
+  var table = new_table()
+  expect table.request(1, 10, 0) == :proceed
+  table.change(per_second(1, 1), 1000, 0, 0)
+  table.change(per_second(1, 10), 1000, 0, 0)
+  expect table.request(1, 9, 0) == :proceed
+  expect table.give_back(1, 10, 0, 10, 0) == left(0, 10s)
+}
+
+test "refused changes, and those that keep the limit, don't count as changes of the limit" {
+  var table = new_table()
+  expect table.request(1, 8, 0) == :proceed
+  table.change(per_second(2, 10), 1000, 0, second)
+  table.change(Limit { units: 4, per: 2s, burst: 10 }, 2000, 1, second)
+  expect table.change(per_second(0, 10), 1000, 0, second) fails :not_positive
+  expect table.give_back(1, 8, 0, 3, second) == left(6, 2s)
+}
