@@ -1,5 +1,5 @@
 // Compares the table with a plain limiter that shares no code with it.
-import random
+import random { Rng }
 import ratetable { Allowance, Limit, NoRoom, RateTable, Verdict }
 
 // A token bucket for every client that was ever seen. To keep it exact, a unit is worth as many
@@ -37,8 +37,7 @@ fn Model.request(edit self, client: u64, cost: Int, now: Int, room: Int?) -> Ver
 
   delay = @delay(client, cost, time)
   if delay > 0 { return :wait((time + delay - now) * 1us) }
-  @accounts[client] = Account { tokens: @tokens(client, time) - @price(cost), as_of: time }
-  @clock = time
+  @spend(client, cost, now)
   :proceed
 }
 
@@ -66,6 +65,19 @@ fn Model.change(edit self, limit: Limit, now: Int) {
   }
 
   self = after
+}
+
+fn Model.spend(edit self, client: u64, cost: Int, now: Int) {
+  @clock = max(now, @clock)
+  @accounts[client] = Account { tokens: @tokens(client, @clock) - @price(cost), as_of: @clock }
+}
+
+// This is only for a limit that has never been changed.
+fn Model.give_back(edit self, client: u64, cost: Int, requested_at: Int, units: Int, now: Int) {
+  @clock = max(now, @clock)
+  unregained = max(@price(cost) - (@clock - requested_at) * @limit.units, 0)
+  tokens = @tokens(client, @clock) + min(@price(units), unregained)
+  @accounts[client] = Account { tokens: min(tokens, @price(@limit.burst)), as_of: @clock }
 }
 
 type Small = Int where 1 <= it <= 12
@@ -172,6 +184,100 @@ test "a table that's changed under traffic forgets nobody, and a refused change 
   }
 
   expect changed > 10 and refused > 10
+}
+
+test "a crowded table gives back what the model does" {
+  limit = Limit { units: 7, per: 10ms, burst: 5 }
+  var table = RateTable.new(limit, 1, 0), model = Model { limit }
+  var rng = random.new(each(1..=3)), time = 100, open = List<(u64, Int, Int)>(), raised = 0
+  for _ in 0..3000 {
+    time += rng.below(200)
+    now = time - rng.below(100)
+    if open.size > rng.below(12) {
+      (client, cost, requested_at) = open.swap_remove(rng.below(open.size))
+      (units, before) = (rng.below(7), model.look(client, now))
+      model.give_back(client, cost, requested_at, units, now)
+      expect table.give_back(client, cost, requested_at, units, now) == model.look(client, now)
+      expect table.count(now) == model.count(now)
+      raised += Int(model.look(client, now) != before)
+    }
+
+    (client, cost) = (u64(rng.below(24)), rng.below(6))
+    verdict = table.request(client, cost, now)
+    expect verdict == model.request(client, cost, now, 16)
+    if verdict is :proceed { open.push((client, cost, now)) }
+  }
+
+  expect raised > 500
+}
+
+// What has happened to a table that has one client.
+type Event = spent(Int, Int) | changed(Limit, Int)
+
+fn replay(limit: Limit, events: [Event]) -> Model {
+  var model = Model { limit }
+  for event in events {
+    match event {
+      :spent(cost, now) => model.spend(7, cost, now)
+      :changed(next, now) => model.change(next, now)
+    }
+  }
+
+  model
+}
+
+fn any_limit(edit rng: Rng) -> Limit {
+  Limit { units: rng.between(1, 4), per: rng.between(1, 4) * 7us, burst: rng.between(1, 12) }
+}
+
+// This knows nothing of how much comes back. It goes through the whole past again with lower costs.
+test "no give-back leaves a client better off than if it had never spent those units" (seed: u64) {
+  var rng = random.new(seed)
+  limit = any_limit(edit rng)
+  var table = RateTable.new(limit, 1, 0), events = List<Event>(), open = List<Int>(), time = 10
+  for _ in 0..60 {
+    time += rng.below(2) * rng.below(20)
+    now = time - rng.below(2) * rng.below(10)
+    choice = rng.below(12)
+    if choice == 0 {
+      next = any_limit(edit rng)
+      table.change(next, 1, 0, now)
+      events.push(:changed(next, now))
+    } else if choice < 4 and open.size > 0 {
+      at = open.swap_remove(rng.below(open.size))
+      :spent(cost, requested_at) = events[at] else panic("only requests are open")
+      (units, before) = (rng.below(8), table.look(7, now))
+      after = table.give_back(7, cost, requested_at, units, now)
+      events[at] = :spent(cost - min(units, cost), requested_at)
+      events.push(:spent(0, now))
+      expect before.units <= after.units <= before.units + min(units, cost)
+      expect after.full_in >= replay(limit, events).look(7, now).full_in
+    } else {
+      cost = rng.between(1, 7)
+      if table.request(7, cost, now) is :proceed {
+        open.push(events.size)
+        events.push(:spent(cost, now))
+      }
+    }
+  }
+}
+
+test "a lone request is as if its units were never spent, even across a change of the rate" (
+  seed: u64,
+) {
+  var rng = random.new(seed)
+  limit = any_limit(edit rng)
+  next = Limit { ..any_limit(edit rng), burst: limit.burst + rng.below(2) }
+  (cost, units) = (rng.between(0, limit.burst), rng.between(0, limit.burst))
+  changed_at = rng.below(40)
+  now = changed_at + rng.below(40)
+
+  var table = RateTable.new(limit, 1, 0)
+  expect table.request(7, cost, 0) == :proceed
+  table.change(next, 1, 0, changed_at)
+  never_spent = replay(limit, [:spent(max(cost - units, 0), 0), :changed(next, changed_at)])
+  excess = table.give_back(7, cost, 0, units, now).full_in - never_spent.look(7, now).full_in
+  expect 0s <= excess <= if next == limit { 0s } else { 1us }
 }
 
 // The model can't follow a rate that the table has to round, so this checks the promise itself.

@@ -2,7 +2,7 @@
 import cores
 import ratetable { Allowance, Limit, NoRoom, RateTable }
 
-locked port Limiter = RateTable { request, look, count, change }
+locked port Limiter = RateTable { request, give_back, look, count, change }
 
 test "callers on several cores get one burst between them" {
   simulate(only: [], () => {
@@ -39,6 +39,24 @@ test "callers who look, count and change the table meanwhile still get one burst
       granted = cores.map([0, 1, 2, 3, 4, 5], caller => spend_and_change(limit, caller))
       expect granted.count(is_granted => is_granted) == 3
       expect Limiter.look(7, 0) == Allowance { units: 0, full_in: 3s }
+    }
+  })
+}
+
+// Each caller is charged 3 units, and only needs 1.
+fn spend_and_give_back() -> Bool {
+  if Limiter.request(7, 3, 0) is not :proceed { return false }
+  expect Limiter.give_back(7, 3, 0, 2, 0).units <= 6
+  true
+}
+
+test "callers on several cores who give units back are charged just what they kept" {
+  simulate(only: [], () => {
+    with Limiter = RateTable.new(Limit { units: 1, per: 1s, burst: 7 }, 100, 0) {
+      granted = cores.map([0, 1, 2, 3, 4, 5], _ => spend_and_give_back())
+      kept = granted.count(is_granted => is_granted)
+      expect 2 <= kept <= 5
+      expect Limiter.look(7, 0) == Allowance { units: 7 - kept, full_in: kept * 1s }
     }
   })
 }
