@@ -1,10 +1,11 @@
 // Compares the built table with its plain version at full size. Unlike tests/same.tests, this runs
 // the processor's real vector instructions.
 import random
-import ratetable { Capacity, Limit, Micros, RateTable }
+import ratetable { Capacity, Cost, Limit, Micros, RateTable }
 import /tests/plain/table { PlainTable }
 
-// Compares the two as they're made, then with a slower rate, and then with more room.
+// Compares the two as they're made, then with a slower rate, then with more room, and last with
+// give-backs.
 fn compare(limit: Limit, capacity: Capacity, start: Micros) {
   var fast = RateTable.new(limit, capacity, 0x5eed), plain = PlainTable.new(limit, capacity, 0x5eed)
   send(edit fast, edit plain, start, 10_000_000)
@@ -16,6 +17,31 @@ fn compare(limit: Limit, capacity: Capacity, start: Micros) {
     plain.change(slower, next_capacity, 0x5eed, now)
     send(edit fast, edit plain, now, 1_000_000)
   }
+
+  send_estimates(edit fast, edit plain, start + 12_000_000, 1_000_000)
+}
+
+// Sends both tables requests that give some of their cost back, up to a few hundred requests later.
+fn send_estimates(edit fast: RateTable, edit plain: PlainTable, start: Micros, requests: Int) {
+  var rng = random.new(start), open = List<(u64, Cost, Micros)>()
+  for now in start..start + requests {
+    client = u64(rng.below(1 << rng.between(10, 24))) *% 0xbf58_476d_1ce4_e5b9
+    cost = rng.between(1, 12)
+    verdict = fast.request(client, cost, now)
+    if verdict != plain.request(client, cost, now) { panic("the request at {now} was different") }
+    if verdict is :proceed { open.push((client, cost, now)) }
+    if open.size < 100 { continue }
+
+    (payer, charged, requested_at) = open.swap_remove(rng.below(open.size))
+    units = rng.between(0, charged)
+    allowance = fast.give_back(payer, charged, requested_at, units, now)
+    if allowance != plain.give_back(payer, charged, requested_at, units, now) {
+      panic("the give-back at {now} got a different answer")
+    }
+  }
+
+  end = start + requests
+  if fast.count(end) != plain.count(end) { panic("the counts at {end} are different") }
 }
 
 // Sends both tables a busy service's traffic, a microsecond apart.

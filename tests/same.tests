@@ -4,7 +4,8 @@ import random { Rng }
 import ratetable { Capacity, Cost, Limit, Micros, NoRoom, RateTable, Verdict }
 import ./plain/table { PlainTable }
 
-type Pair { fast: RateTable, plain: PlainTable }
+// `open` has the client, the cost and the time of each request that can still be given back.
+type Pair { fast: RateTable, plain: PlainTable, open: List<(u64, Cost, Micros)> = [] }
 
 fn Pair.new(limit: Limit, capacity: Capacity, seed: u64) -> Pair {
   Pair { fast: RateTable.new(limit, capacity, seed), plain: PlainTable.new(limit, capacity, seed) }
@@ -16,7 +17,20 @@ fn Pair.request(edit self, client: u64, cost: Cost, now: Micros) -> Verdict {
   expect @fast.request(client, cost, now) == verdict
   expect verdict is :full(_) or (verdict is :proceed) == (cost <= allowance.units)
   expect @fast.look(client, now) == @plain.look(client, now)
+  if verdict is :proceed { @open.push((client, cost, now)) }
   verdict
+}
+
+// Gives back some or all of a request, which is usually a recent one.
+fn Pair.give_back(edit self, edit rng: Rng, now: Micros) {
+  if @open.is_empty() { return }
+
+  age = rng.below(min(@open.size, 1 << rng.below(8)))
+  (client, cost, requested_at) = @open.remove(@open.size - 1 - age)
+  units = if rng.below(2) == 0 { cost } else { rng.between(0, cost + 1) }
+  allowance = @fast.give_back(client, cost, requested_at, units, now)
+  expect allowance == @plain.give_back(client, cost, requested_at, units, now)
+  expect allowance == @fast.look(client, now)
 }
 
 // Returns false if both refuse it for room.
@@ -60,6 +74,24 @@ test "floods of heavy debtors, with lulls of any length between them" {
     while now < end {
       now += rng.below(100)
       _ = pair.request(u64(rng.below(12)), rng.between(1, 2), now)
+    }
+  }
+}
+
+test "floods of heavy debtors who give units back, with lulls of any length between them" {
+  var pair = Pair.new(Limit { units: 1, per: 1ms, burst: 4 }, 500, 0x5eed)
+  var rng = random.new(each(1..=3)), now = 0
+  for _ in 0..12 {
+    end = now + rng.below(16_000)
+    for _ in 0..300 {
+      _ = pair.request(u64(rng.below(100)), rng.between(1, 4), now)
+      if rng.below(8) == 0 { pair.give_back(edit rng, now) }
+    }
+
+    while now < end {
+      now += rng.below(100)
+      _ = pair.request(u64(rng.below(12)), rng.between(1, 4), now)
+      if rng.below(4) == 0 { pair.give_back(edit rng, now) }
     }
   }
 }
@@ -140,5 +172,25 @@ test "any traffic, with changes between any kinds of limit" (seed: u64) {
     }
 
     expect pair.fast.count(now) == pair.plain.count(now)
+  }
+}
+
+test "any traffic, with give-backs and changes among it" (seed: u64) {
+  set_time_limit(120s)
+  var rng = random.new(seed), now = rng.below(1 << rng.below(54))
+  var limit = limits[rng.below(limits.size)]
+  capacity = 1 + rng.below(1 << rng.below(10))
+  var pair = Pair.new(limit, capacity, seed)
+  for _ in 0..4 {
+    step = limit.per.micros() * (limit.burst / limit.units + 1) / (1 << rng.between(4, 14))
+    for _ in 0..rng.below(150) {
+      now = next_time(edit rng, now, step)
+      if rng.below(4) == 0 { pair.give_back(edit rng, now) }
+      _ = pair.request(u64(rng.below(1 << rng.below(8))), any_cost(edit rng, limit.burst), now)
+    }
+
+    expect pair.fast.count(now) == pair.plain.count(now)
+    limit = limits[rng.below(limits.size)]
+    expect pair.change(limit, capacity, seed, now)
   }
 }

@@ -20,7 +20,13 @@ pub fn PlainTable.change(edit self, limit: Limit, capacity: Capacity, seed: u64,
     }
   }
 
-  self = PlainTable { pace: rate, slots: next, clock }
+  ended = PastLimit { pace: @pace, ended_at: clock, first: @past.last + 1, last: @clock }
+  self = PlainTable {
+    pace: rate,
+    slots: next,
+    clock,
+    past: if rate == @pace { @past } else { ended },
+  }
 }
 
 // Returns the debt at a new pace that's worth what's owed at a tick, rounded up and within a burst.

@@ -1,12 +1,13 @@
 // The plain version of the rate table, which looks in the buckets and writes to them on every
 // request. The package has to give exactly its answers, which same.stet proves.
 
-part change, promise, same
+part change, give_back, promise, same
 
 must only panic explicitly
 
 import /pace { BadLimit, Debt, Limit, Micros, Pace }
 import /ratetable { Allowance, Capacity, Cost, NoRoom, RateTable, Verdict }
+import /refund { PastLimit }
 import /state { State }
 import ./slots { Slots }
 
@@ -14,9 +15,10 @@ import ./slots { Slots }
 pub unique type PlainTable {
   pace: Pace,
   slots: Slots,
-  // The time of the last request that proceeded, or of a later change. The table never goes back
-  // before it, since any slot that had recovered by then may have been reused.
+  // The time of the last request that proceeded, or of a later give-back or change. The table never
+  // goes back before it, since any slot that had recovered by then may have been reused.
   clock: Micros,
+  past: PastLimit,
 }
   claim @slots.is_sound(@clock * @pace.ticks_per_micro)
   claim @slots.is_all_due_by(@clock * @pace.ticks_per_micro + @pace.burst * @pace.ticks_per_unit)
@@ -32,7 +34,13 @@ pub fn PlainTable.new(limit: Limit, capacity: Capacity, seed: u64) -> PlainTable
     }
   }
 
-  PlainTable { pace: Pace.new(limit), slots: Slots.new(capacity, seed), clock: 0 }
+  rate = Pace.new(limit)
+  PlainTable {
+    pace: rate,
+    slots: Slots.new(capacity, seed),
+    clock: 0,
+    past: PastLimit.before(rate),
+  }
 }
 
 // Charges the cost to the client if its allowance covers it, and otherwise says why not.
