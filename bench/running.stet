@@ -1,5 +1,5 @@
-// Times looks, a count and a change, on a table that holds five million clients. The arguments are
-// the capacity to change to, and 1 to change the seed or 0 to keep it.
+// Times looks, give-backs, a count and a change, on a table that holds five million clients. The
+// arguments are the capacity to change to, and 1 to change the seed or 0 to keep it.
 import random
 import ratetable { Capacity, Limit, RateTable }
 
@@ -20,6 +20,16 @@ inline fn ask_a_million(ask: fn(u64) -> Int) -> Int {
   total
 }
 
+// Every fifth client gives back half of its request.
+fn give_back_a_million(edit table: RateTable) -> Int {
+  var total = 0
+  for client in 0..clients by 5 {
+    total += table.give_back(u64(client), 2, client, 1, clients).units
+  }
+
+  total
+}
+
 fn main() -> u8 {
   numbers = Env.args().filter_map(arg => arg.to_int())
   if numbers is not [_, 0 | 1] or Capacity.of(numbers[0]) is none {
@@ -28,7 +38,7 @@ fn main() -> u8 {
   }
 
   var table = RateTable.new(Limit { units: 1, per: 1m, burst: 10 }, clients, seed)
-  for client in 0..clients { _ = table.request(u64(client), 1, client) }
+  for client in 0..clients { _ = table.request(u64(client), 2, client) }
 
   report("a million looks", () => ask_a_million(client => table.look(client, clients).units))
 
@@ -37,6 +47,7 @@ fn main() -> u8 {
     ask_a_million(client => Int(table.request(client, 10, clients) is :wait(_)))
   })
 
+  report("a million give-backs", () => give_back_a_million(edit table))
   report("a count", () => table.count(clients))
   report("a change", () => {
     table.change(

@@ -1,5 +1,5 @@
 // Runs millions of clients through tables that are at their capacity.
-import ratetable { Limit, RateTable }
+import ratetable { Allowance, Limit, RateTable }
 
 const capacity = 5_000_000
 const second = 1_000_000
@@ -41,8 +41,26 @@ fn run_steady_turnover() {
   }
 }
 
+// No time passes, so the second generation only has the slots that the first gave up.
+fn run_give_backs() {
+  var table = RateTable.new(Limit { units: 2, per: 1s, burst: 2 }, capacity, 0x5eed)
+  for client in 0..capacity {
+    if table.request(u64(client), 2, 0) != :proceed { panic("client {client} was turned away") }
+  }
+
+  for client in 0..capacity {
+    if table.give_back(u64(client), 2, 0, 2, 0) != (Allowance { units: 2, full_in: 0s }) {
+      panic("client {client} didn't get everything back")
+    }
+  }
+
+  if table.count(0) != 0 { panic("{table.count(0)} clients still owe time") }
+  run_generation(edit table, 1 << 32, 0)
+}
+
 fn main() {
   run_steady_turnover()
+  run_give_backs()
 
   // Each generation needs the slots of the one before it.
   var table = RateTable.new(Limit { units: 2, per: 1s, burst: 2 }, capacity, 0x5eed)
