@@ -237,10 +237,12 @@ pub simd fn RateTable.give_back(
   clock = max(@clock, now)
   tick = clock * @pace.ticks_per_micro
   var full_at = tick
-  if @ledger.slots.find(client, tick) is some(slot) and @ledger.slots.full_at(slot) > tick {
+  if @ledger.slots.find(client, tick) is some(slot) {
     full_at = @ledger.slots.full_at(slot)
-    full_at -= Refund { cost, requested_at, units }.ticks(@pace, @past, full_at, clock)
-    @ledger.lower(slot, client, full_at, tick)
+    if full_at > tick {
+      full_at -= Refund { cost, requested_at, units }.ticks(@pace, @past, full_at, clock)
+      @ledger.lower(slot, client, full_at, tick)
+    }
   }
 
   @clock = clock

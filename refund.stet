@@ -36,17 +36,30 @@ pub fn PastLimit.followed_by(self, rate: Pace, clock: Micros, ended_at: Micros) 
 pub inline fn Refund.ticks(self, rate: Pace, past: PastLimit, full_at: Int, clock: Micros) -> Int {
   require full_at >= clock * rate.ticks_per_micro
 
+  if @requested_at <= past.last { return @ticks_across_change(rate, past, full_at, clock) }
+
+  // No request under this limit cost more than its burst, so these fit in 64 bits.
+  cost = min(@cost, rate.burst)
+  regained = max(clock - @requested_at, 0) * rate.ticks_per_micro
+  most = min(min(@units, cost) * rate.ticks_per_unit, cost * rate.ticks_per_unit - regained)
+  most.clamp(0, full_at - clock * rate.ticks_per_micro)
+}
+
+// The same, for a request that may have been made before the last change of the limit.
+fn Refund.ticks_across_change(
+  self,
+  rate: Pace,
+  past: PastLimit,
+  full_at: Int,
+  clock: Micros,
+) -> Int {
+  require full_at >= clock * rate.ticks_per_micro, @requested_at <= past.last
+
   if @requested_at < past.first { return 0 }
 
   tick = clock * rate.ticks_per_micro
-  (start, forgiven) = if @requested_at > past.last {
-    (i128(min(@requested_at, clock) * rate.ticks_per_micro), i128(0))
-  } else {
-    (past.start_of(@requested_at, rate), past.most_forgiven(rate, full_at))
-  }
-
-  unregained = start + i128(@cost) * rate.ticks_per_unit - tick
-  most = min(i128(@units) * rate.ticks_per_unit, unregained) - forgiven
+  unregained = past.start_of(@requested_at, rate) + i128(@cost) * rate.ticks_per_unit - tick
+  most = min(i128(@units) * rate.ticks_per_unit, unregained) - past.most_forgiven(rate, full_at)
   Int(max(min(most, full_at - tick), 0))
 }
 

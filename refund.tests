@@ -22,7 +22,8 @@ test "no more comes back than the cost, or than is owed" {
 test "the largest numbers don't overflow" {
   slowest = Pace.new(Limit { units: 1, per: 1461 * 24h, burst: 1 })
   refund = Refund { cost: Int.max_value(), requested_at: 0, units: Int.max_value() }
-  expect refund.ticks(slowest, no_past(), (1 << 53) + 5, 1 << 53) == 5
+  expect refund.ticks(slowest, no_past(), 6, 1) == 5
+  expect refund.ticks(slowest, no_past(), (1 << 53) + 5, 1 << 53) == 0
 
   fastest = Pace.new(Limit { units: 1000, per: 1us, burst: 1461 * 86_400 * 1_000_000_000 })
   past = no_past().followed_by(fastest, 0, 1 << 53)
