@@ -234,10 +234,22 @@ pub inline fn Ledger.store(edit self, slot: Slot, client: u64, full_at: Int, now
 
 // Writes an earlier timestamp for a client who owes time, in the slot that it has.
 pub inline fn Ledger.lower(edit self, slot: Slot, client: u64, full_at: Int, now: Now) {
+  spec before = old self
+  spec contents = before.settled()
+  proved require before.is_in_step(now), before.backlog.size == 0
+  proved require before.slots.has(slot), contents.is_place_for(slot, client, now)
+  proved require now < contents.due(client, now), full_at <= contents.due(client, now)
   require full_at >= now
 
+  claim never panics
+  claim @is_in_step(now) and @has_limits_of(before)
+  claim @settled() == contents.with_due(client, full_at, now)
+
+  proof lower_tick_fits(before, client, now)
   @debtors.forget(client)
+  spec forgotten = self
   @store(slot, client, full_at, now)
+  proof lowering_keeps_step(before, forgotten, self, client, full_at, now)
 }
 
 // These are for claims, and are never compiled.

@@ -63,6 +63,7 @@ pub unique type RateTable {
   // Only a give-back reads this.
   past: PastLimit,
 }
+  claim @past.ended_at <= @clock
   // The index and the marks agree with the buckets, and every charge in the backlog will fit.
   claim @ledger.is_in_step(@clock * @pace.ticks_per_micro)
   claim @ledger.debtors.max_debt == @pace.burst * @pace.ticks_per_unit
@@ -142,7 +143,7 @@ pub inline fn RateTable.request(edit self, client: u64, cost: Cost, now: Micros)
   }
 
   // Only a request that proceeds is charged, and nobody else's debt is forgotten or added to.
-  claim identical(@pace, before.pace) and @has_layout_of(before)
+  claim identical(@pace, before.pace) and identical(@past, before.past) and @has_layout_of(before)
   claim @clock == if result is :proceed { max(before.clock, now) } else { before.clock }
   claim result is :proceed or identical(@state(), before.state())
   claim if result is :proceed {
@@ -232,21 +233,51 @@ pub simd fn RateTable.give_back(
   units: Cost,
   now: Micros,
 ) -> Allowance {
+  spec before = old self
+  spec asked = Refund { cost, requested_at, units }
+  spec owed = before.debt(client, now)
+
+  claim never panics
+  claim never allocates
+  claim terminates
+
+  // Whatever it's given, it adds no debt, and takes off no more than the units or the cost.
+  claim 0 <= owed - @debt(client, now) <= min(units, cost) * @pace.ticks_per_unit
+  claim every other: u64 {
+    other == client or @debt(other, now) == before.debt(other, now)
+  }
+
+  // Just how much comes back.
+  claim if asked.may_be_real(@pace, @past, @clock) {
+    @debt(client, now)
+      == owed - asked.worth(@pace, @past, before.due_at(client, now), before.tick_at(now))
+  }
+
+  claim @has_left(client, result, now)
+  claim if owed > 0 and @debt(client, now) == 0 { not @has_no_vacancy(client, now) }
+  claim identical(@pace, before.pace) and identical(@past, before.past) and @has_layout_of(before)
+  claim @clock == max(before.clock, now)
+
   if @ledger.backlog.size > 0 { @ledger.settle(proof_only(@tick_at(0))) }
 
   clock = max(@clock, now)
   tick = clock * @pace.ticks_per_micro
+  proof ledger.time_passes(@ledger, @tick_at(0), tick)
+  spec contents = @ledger.settled()
   var full_at = tick
   if @ledger.slots.find(client, tick) is some(slot) {
+    proof slots.place_has_due(contents, slot, client, tick)
     full_at = @ledger.slots.full_at(slot)
     if full_at > tick {
       full_at -= Refund { cost, requested_at, units }.ticks(@pace, @past, full_at, clock)
       @ledger.lower(slot, client, full_at, tick)
+      proof slots.only_its_due_changes(contents, client, full_at, tick)
+      proof slots.recovered_leaves_vacancy(contents, client, tick)
     }
   }
 
   @clock = clock
-  @allowance(full_at, now)
+  @allowance(proof_only(client), full_at, now)
 }
 
 // Returns what a client has left. One who owes nothing has its whole burst, even if the table is
@@ -255,29 +286,32 @@ pub simd fn RateTable.look(self, client: u64, now: Micros) -> Allowance {
   claim never panics
   claim never allocates
   claim terminates
-  claim 0 <= result.units <= @pace.burst
-  claim @can_afford(client, result.units, now) and not @can_afford(client, result.units + 1, now)
-  claim if @debt(client, now) == 0 {
-    result.full_in == 0s
-  } else {
-    result.full_in > 0s
-      and @debt(client, now + result.full_in.micros()) == 0
-      and @debt(client, now + result.full_in.micros() - 1) > 0
-  }
+  claim @has_left(client, result, now)
 
   tick = max(@clock, now) * @pace.ticks_per_micro
   proof ledger.time_passes(@ledger, @tick_at(0), tick)
-  proof debt_is_within_burst(self, client, now)
-  @allowance(@ledger.due(client, tick), now)
+  @allowance(proof_only(client), @ledger.due(client, tick), now)
 }
 
 // Returns what's left to a client whose allowance will be full at this tick.
-inline fn RateTable.allowance(self, full_at: Int, now: Micros) -> Allowance {
+inline fn RateTable.allowance(
+  self,
+  client: ProofOnly<u64>,
+  full_at: Int,
+  now: Micros,
+) -> Allowance {
+  proved require max(full_at, @tick_at(now)) == @due_at(client, now)
+  claim never panics
+  claim @has_left(client, result, now)
+
   tick = max(@clock, now) * @pace.ticks_per_micro
+  proof debt_is_within_burst(self, client, now)
   if full_at <= tick { return Allowance { units: @pace.burst, full_in: 0s } }
 
   debt = Debt.of(full_at - tick) else panic("no debt is longer than the limit allows")
-  Allowance { units: @pace.units_left(debt), full_in: @pace.time_until(full_at, now) }
+  full_in = @pace.time_until(full_at, now)
+  proof debt_runs_out(self, client, now, now + full_in.micros())
+  Allowance { units: @pace.units_left(debt), full_in }
 }
 
 // Returns how many clients owe time. It reads the whole table.
@@ -326,6 +360,12 @@ pub fn RateTable.change(edit self, limit: Limit, capacity: Capacity, seed: u64, 
     }
   }
 
+  // It remembers the limit that it had, if that's another.
+  claim if succeeds and identical(@pace, before.pace) { identical(@past, before.past) }
+  claim if succeeds and not identical(@pace, before.pace) {
+    identical(@past, before.past.followed_by(before.pace, before.clock, max(before.clock, now)))
+  }
+
   claim if succeeds and before.has_layout(capacity, seed) and identical(@pace, before.pace) {
     @state().is_like(before.state(), now)
   }
@@ -370,6 +410,19 @@ pub spec fn RateTable.can_afford(self, client: u64, cost: Int, now: Int) -> Bool
   @debt(client, now) + cost * @pace.ticks_per_unit <= @pace.burst * @pace.ticks_per_unit
 }
 
+// Whether these are the most whole units that a client can afford, and the time until it owes none.
+pub spec fn RateTable.has_left(self, client: u64, left: Allowance, now: Int) -> Bool {
+  full_at = now + left.full_in.micros()
+  0 <= left.units <= @pace.burst
+    and @can_afford(client, left.units, now)
+    and not @can_afford(client, left.units + 1, now)
+    and if @debt(client, now) == 0 {
+      left.full_in == 0s
+    } else {
+      left.full_in > 0s and @debt(client, full_at) == 0 and @debt(client, full_at - 1) > 0
+    }
+}
+
 // Whether every slot in the client's two buckets holds a client who still owes time.
 pub spec fn RateTable.has_no_vacancy(self, client: u64, now: Int) -> Bool {
   @ledger.settled().is_all_occupied(client, @tick_at(now))
@@ -392,5 +445,5 @@ pub spec fn RateTable.debtors(self, now: Int) -> [u64] {
 
 // All that decides the table's answers. The index, the marks and the bases aren't part of it.
 internal spec fn RateTable.state(self) -> State {
-  State { pace: @pace, clock: @clock, contents: @ledger.settled() }
+  State { pace: @pace, clock: @clock, contents: @ledger.settled(), past: @past }
 }

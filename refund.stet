@@ -35,6 +35,12 @@ pub fn PastLimit.followed_by(self, rate: Pace, clock: Micros, ended_at: Micros) 
 // Returns how many ticks come off a debt that would end at the tick `full_at`.
 pub inline fn Refund.ticks(self, rate: Pace, past: PastLimit, full_at: Int, clock: Micros) -> Int {
   require full_at >= clock * rate.ticks_per_micro
+  spec tick = clock * rate.ticks_per_micro
+
+  claim never panics
+  claim 0 <= result <= full_at - tick
+  claim if past.ended_at <= clock { result <= min(@units, @cost) * rate.ticks_per_unit }
+  claim if @may_be_real(rate, past, clock) { result == @worth(rate, past, full_at, tick) }
 
   if @requested_at <= past.last { return @ticks_across_change(rate, past, full_at, clock) }
 
@@ -67,6 +73,7 @@ fn Refund.ticks_across_change(
 // from a request's time. It's rounded against the client.
 fn PastLimit.start_of(self, requested_at: Micros, rate: Pace) -> i128 {
   require requested_at <= @last
+  claim result == @ended_at * rate.ticks_per_micro - @regained_since(requested_at, rate)
 
   worth = i128((@ended_at - requested_at) * @pace.ticks_per_micro) * rate.ticks_per_unit
   @ended_at * rate.ticks_per_micro - (worth + @pace.ticks_per_unit - 1) / @pace.ticks_per_unit
@@ -77,4 +84,47 @@ fn PastLimit.start_of(self, requested_at: Micros, rate: Pace) -> i128 {
 fn PastLimit.most_forgiven(self, rate: Pace, full_at: Int) -> i128 {
   if full_at < @ended_at * rate.ticks_per_micro + rate.max_debt() { return 0 }
   i128(max(@pace.burst - rate.burst, 0)) * rate.ticks_per_unit
+}
+
+// These are for claims, and are never compiled.
+
+// Whether a request with this cost and time can have proceeded.
+pub spec fn Refund.may_be_real(self, rate: Pace, past: PastLimit, clock: Int) -> Bool {
+  @requested_at <= clock and (@cost <= rate.burst or @requested_at <= past.last)
+}
+
+// How many ticks come back at the tick `now`.
+pub spec fn Refund.worth(self, rate: Pace, past: PastLimit, full_at: Int, now: Int) -> Int {
+  may_be_forgiven = @requested_at <= past.last and full_at >= past.new_burst_at(rate)
+  most = min(@units * rate.ticks_per_unit, past.regained_at(@cost, @requested_at, rate) - now)
+  max(min(most - if may_be_forgiven { past.drop_in_burst(rate) } else { 0 }, full_at - now), 0)
+}
+
+// The tick by which all of a request's cost has been regained. For one that's too old, it's 0.
+pub spec fn PastLimit.regained_at(self, cost: Int, requested_at: Int, rate: Pace) -> Int {
+  price = cost * rate.ticks_per_unit
+  if requested_at > @last { return requested_at * rate.ticks_per_micro + price }
+  if requested_at < @first { return 0 }
+  @ended_at * rate.ticks_per_micro + price - @regained_since(requested_at, rate)
+}
+
+// What this limit regained from a time to its end, in the new ticks and rounded up.
+pub spec fn PastLimit.regained_since(self, time: Int, rate: Pace) -> Int {
+  opaque
+
+  require time <= @ended_at
+
+  spec exact = (@ended_at - time) * @pace.ticks_per_micro * rate.ticks_per_unit
+  claim result >= 0 and (result - 1) * @pace.ticks_per_unit < exact <= result * @pace.ticks_per_unit
+
+  ((@ended_at - time) * @pace.ticks_per_micro * rate.ticks_per_unit).ceil_div(@pace.ticks_per_unit)
+}
+
+// The tick at which a client who owed the whole of the new burst at the change would recover.
+pub spec fn PastLimit.new_burst_at(self, rate: Pace) -> Int {
+  @ended_at * rate.ticks_per_micro + rate.burst * rate.ticks_per_unit
+}
+
+pub spec fn PastLimit.drop_in_burst(self, rate: Pace) -> Int {
+  max(@pace.burst - rate.burst, 0) * rate.ticks_per_unit
 }

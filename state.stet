@@ -3,9 +3,10 @@
 
 import ./pace { Limit, Micros, Pace }
 import ./ratetable { Cost, Verdict }
+import ./refund { PastLimit }
 import ./slots { Capacity, Contents }
 
-pub spec data State { pace: Pace, clock: Micros, contents: Contents }
+pub spec data State { pace: Pace, clock: Micros, contents: Contents, past: PastLimit }
 
 // Whether a request gets this verdict, and leaves that state.
 pub spec fn State.leads_to(
@@ -40,7 +41,7 @@ pub spec fn State.leads_to(
       and has_slot
       and affordable_at <= tick
       and identical(after, State {
-        pace: @pace,
+        ..self,
         clock,
         contents: @contents.with_due(client, full_at, tick),
       })
@@ -67,6 +68,7 @@ pub proof fn has_one_outcome(
 pub spec fn State.is_like(self, other: State, since: Micros) -> Bool {
   clock = max(@clock, since)
   identical(@pace, other.pace)
+    and identical(@past, other.past)
     and clock == max(other.clock, since)
     and @contents.is_like(other.contents, clock * @pace.ticks_per_micro)
 }
@@ -113,5 +115,6 @@ pub spec fn State.is_new(self, limit: Limit, capacity: Capacity, seed: u64) -> B
   Pace.new(limit) returns pace
     and identical(@pace, pace)
     and @clock == 0
+    and identical(@past, PastLimit.before(pace))
     and @contents.is_new(capacity, seed)
 }

@@ -18,6 +18,7 @@ proof fn answer_is_fair(
   claim (verdict is :full(_)) == (cost <= before.pace.burst and is_crowded_out)
   claim (verdict is :proceed) == (before.can_afford(client, cost, now) and not is_crowded_out)
   claim identical(after.pace, before.pace) and after.has_layout_of(before)
+  claim identical(after.past, before.past)
   claim after.clock == if verdict is :proceed { max(before.clock, now) } else { before.clock }
   claim verdict is :proceed or identical(after.state(), before.state())
 
@@ -124,6 +125,7 @@ proof fn same_settings_leave_alike(before: RateTable, after: RateTable, now: Mic
   spec next = after.ledger.settled()
 
   require after.clock == handover.clock
+  require if identical(after.pace, before.pace) { identical(after.past, before.past) }
 
   claim if identical(after.pace, before.pace) and next.is_in_place(from, handover) {
     after.state().is_like(before.state(), now)

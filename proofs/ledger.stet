@@ -49,6 +49,41 @@ pub proof fn storing_keeps_step(before: Ledger, after: Ledger, charge: Charge) {
   prove after.marks_agree(after.settled(), now)
 }
 
+// Lowering a debt.
+
+proof fn lower_tick_fits(ledger: Ledger, client: u64, now: Int) {
+  require ledger.is_in_step(now)
+  claim ledger.slots.remembers(now) and ledger.debtors.max_debt <= ledger.slots.max_debt()
+  claim ledger.settled().due(client, now) <= now + ledger.debtors.max_debt
+}
+
+proof fn lowering_keeps_step(
+  before: Ledger,
+  forgotten: Ledger,
+  after: Ledger,
+  client: u64,
+  full_at: Int,
+  now: Int,
+) {
+  spec contents = before.settled()
+
+  require before.is_in_step(now), before.backlog.size == 0
+  require now < contents.due(client, now), 0 <= now <= full_at <= contents.due(client, now)
+  require identical(forgotten.slots, before.slots), identical(forgotten.backlog, before.backlog)
+  require forgotten.has_limits_of(before), forgotten.debtors.has_forgotten(before.debtors, client)
+  require full_at <= Int.max_value(), after.has_stored(forgotten, client, full_at, now)
+
+  claim after.is_in_step(now) and after.settled() == contents.with_due(client, full_at, now)
+
+  unfold before.is_in_step(now)
+  lower_tick_fits(before, client, now)
+  slots.only_its_due_changes(contents, client, full_at, now)
+  slots.only_its_slot_changes(contents, client, full_at, now)
+  prove after.settled() == contents.with_due(client, full_at, now)
+  prove after.index_agrees(after.settled(), 0, now)
+  prove after.marks_agree(after.settled(), now)
+}
+
 // Deferring a charge.
 
 spec fn Ledger.has_room_for(self, client: u64, now: Int) -> Bool {

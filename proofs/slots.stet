@@ -180,6 +180,12 @@ pub proof fn only_its_slot_changes(before: Contents, client: u64, full_at: Int, 
   }
 }
 
+// A tick that has passed leaves its slot vacant.
+pub proof fn recovered_leaves_vacancy(before: Contents, client: u64, now: Int) {
+  require 0 <= now <= Int.max_value()
+  claim not before.with_due(client, now, now).is_all_occupied(client, now)
+}
+
 pub proof fn blank_has_no_debts(contents: Contents) {
   require contents.is_blank()
   claim contents.is_sound(0) and contents.is_all_due_by(0)

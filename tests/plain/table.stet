@@ -142,5 +142,5 @@ pub spec fn PlainTable.has_no_vacancy(self, client: u64, now: Int) -> Bool {
 }
 
 pub spec fn PlainTable.state(self) -> State {
-  State { pace: @pace, clock: @clock, contents: @slots.contents() }
+  State { pace: @pace, clock: @clock, contents: @slots.contents(), past: @past }
 }
