@@ -9,7 +9,7 @@
 
 pub module
 
-part proofs/answers, proofs/changes, proofs/promise
+part proofs/answers, proofs/changes, proofs/give_backs, proofs/promise
 
 // A service calls this on every request, so each index and sum has to be proved safe.
 must only panic explicitly
@@ -19,7 +19,7 @@ import ./debtors { Debtors }
 import ./handover { Handover }
 import ./ledger { Ledger }
 import ./pace { Debt, Pace }
-import ./refund { PastLimit, Refund }
+import ./refund { Grant, PastLimit, Refund }
 import ./slots
 import ./state { State }
 

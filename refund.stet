@@ -5,6 +5,8 @@
 // burst. So all that's been regained since a request is counted against that request, and so is all
 // that a lower burst may have forgiven.
 
+part proofs/refund
+
 import ./pace { Micros, Pace }
 
 // Some `units` of a request that was charged `cost` at the time `requested_at`.

@@ -1,0 +1,201 @@
+// Why no give-back takes off a debt what a later request put there. A client's debt always covers
+// all that its open requests could still have back, which is called their reserve.
+part of refund
+
+// A request that proceeded, and hasn't been given back.
+pub data Grant { cost: Int, at: Micros } where cost >= 0
+
+// The ticks of a request's cost that haven't been regained by the tick `now`.
+spec fn PastLimit.share(self, grant: Grant, rate: Pace, now: Int) -> Int {
+  opaque
+
+  claim result >= 0
+
+  max(@regained_at(grant.cost, grant.at, rate) - now, 0)
+}
+
+// The shares of the requests from before the last change of the limit, or of those from after it.
+spec fn PastLimit.shares(self, open: [Grant], is_earlier: Bool, rate: Pace, now: Int) -> Int {
+  claim result >= 0
+
+  open.sum(grant => if (grant.at <= @last) == is_earlier { @share(grant, rate, now) } else { 0 })
+}
+
+// A lower burst may have forgiven part of the earlier shares, but then it left a whole burst owed.
+pub spec fn PastLimit.reserve(self, open: [Grant], rate: Pace, now: Int) -> Int {
+  opaque
+
+  claim result >= 0 and (open.size > 0 or result == 0)
+
+  earlier = @shares(open, true, rate, now)
+  least_kept = max(earlier - @drop_in_burst(rate), max(@new_burst_at(rate) - now, 0))
+  min(earlier, least_kept) + @shares(open, false, rate, now)
+}
+
+pub spec fn PastLimit.are_real(self, open: [Grant], rate: Pace, clock: Int) -> Bool {
+  every grant in open {
+    grant.at <= clock and (grant.cost <= rate.burst or grant.at <= @last)
+  }
+}
+
+// The reserve falls at least as fast as a debt does.
+pub proof fn time_passes(past: PastLimit, open: [Grant], rate: Pace, before: Int, now: Int) {
+  require before <= now
+  claim now + past.reserve(open, rate, now) <= max(before + past.reserve(open, rate, before), now)
+
+  shares_fall(past, open, true, rate, before, now)
+  shares_fall(past, open, false, rate, before, now)
+  unfold past.reserve(open, rate, before)
+  unfold past.reserve(open, rate, now)
+}
+
+proof fn shares_fall(
+  past: PastLimit,
+  open: [Grant],
+  is_earlier: Bool,
+  rate: Pace,
+  before: Int,
+  now: Int,
+) {
+  require before <= now
+  decreases open.size
+  claim now + past.shares(open, is_earlier, rate, now)
+    <= max(before + past.shares(open, is_earlier, rate, before), now)
+
+  if open.size > 0 {
+    shares_fall(past, open[..open.size - 1], is_earlier, rate, before, now)
+    unfold past.share(open[open.size - 1], rate, before)
+    unfold past.share(open[open.size - 1], rate, now)
+  }
+}
+
+// A request adds no more to the reserve than it does to the debt.
+pub proof fn request_is_covered(
+  past: PastLimit,
+  open: [Grant],
+  grant: Grant,
+  rate: Pace,
+  clock: Micros,
+) {
+  spec now = clock * rate.ticks_per_micro
+
+  require grant.at <= clock, past.ended_at <= clock
+
+  claim past.reserve(open + [grant], rate, now)
+    <= past.reserve(open, rate, now) + grant.cost * rate.ticks_per_unit
+
+  prove past.share(grant, rate, now) <= grant.cost * rate.ticks_per_unit by {
+    unfold past.share(grant, rate, now)
+  }
+
+  unfold past.reserve(open, rate, now)
+  unfold past.reserve(open + [grant], rate, now)
+}
+
+// A give-back takes no more off the debt than it does off the reserve, as of any earlier tick.
+pub proof fn give_back_is_covered(
+  past: PastLimit,
+  open: [Grant],
+  index: Int,
+  asked: Refund,
+  rate: Pace,
+  full_at: Int,
+  since: Int,
+  now: Int,
+) {
+  require 0 <= index < open.size, open[index] == Grant { cost: asked.cost, at: asked.requested_at }
+  require since <= now, since + past.reserve(open, rate, since) <= full_at
+  claim past.reserve(open.without(index), rate, since)
+    <= past.reserve(open, rate, since) - asked.worth(rate, past, full_at, now)
+
+  shares_without(past, open, index, true, rate, since)
+  shares_without(past, open, index, false, rate, since)
+  unfold past.share(open[index], rate, since)
+  unfold past.reserve(open, rate, since)
+  unfold past.reserve(open.without(index), rate, since)
+}
+
+proof fn shares_without(
+  past: PastLimit,
+  open: [Grant],
+  index: Int,
+  is_earlier: Bool,
+  rate: Pace,
+  now: Int,
+) {
+  require 0 <= index < open.size
+  claim past.shares(open.without(index), is_earlier, rate, now)
+    == past.shares(open, is_earlier, rate, now)
+      - if (open[index].at <= past.last) == is_earlier {
+        past.share(open[index], rate, now)
+      } else {
+        0
+      }
+}
+
+// A debt that covered the reserve still does once it's been carried over to another limit.
+pub proof fn change_is_covered(
+  past: PastLimit,
+  next: PastLimit,
+  open: [Grant],
+  rate: Pace,
+  old_debt: Int,
+  debt: Int,
+) {
+  spec from = next.pace
+  spec old_now = next.ended_at * from.ticks_per_micro
+  spec now = next.ended_at * rate.ticks_per_micro
+
+  require next.first == past.last + 1, past.are_real(open, from, next.last)
+  require past.reserve(open, from, old_now) <= old_debt <= from.burst * from.ticks_per_unit
+  require rate.is_same_units(debt, from, old_debt)
+
+  claim next.reserve(open, rate, now) <= debt
+
+  earlier = next.shares(open, true, rate, now)
+  shares_are_carried(past, next, open, rate)
+  prove past.shares(open, false, from, old_now) <= old_debt by {
+    unfold past.reserve(open, from, old_now)
+  }
+
+  prove earlier * from.ticks_per_unit <= old_debt * rate.ticks_per_unit
+  prove earlier <= from.burst * rate.ticks_per_unit
+  prove earlier <= debt or debt == rate.burst * rate.ticks_per_unit
+  unfold next.reserve(open, rate, now)
+}
+
+// The shares since the past limit become the earlier ones, and are worth no more units than before.
+proof fn shares_are_carried(past: PastLimit, next: PastLimit, open: [Grant], rate: Pace) {
+  spec from = next.pace
+  spec old_now = next.ended_at * from.ticks_per_micro
+  spec now = next.ended_at * rate.ticks_per_micro
+
+  require next.first == past.last + 1, every grant in open { grant.at <= next.last }
+  decreases open.size
+
+  claim next.shares(open, false, rate, now) == 0
+  claim next.shares(open, true, rate, now) * from.ticks_per_unit
+    <= past.shares(open, false, from, old_now) * rate.ticks_per_unit
+
+  if open.size > 0 {
+    shares_are_carried(past, next, open[..open.size - 1], rate)
+    share_is_carried(past, next, open[open.size - 1], rate)
+  }
+}
+
+proof fn share_is_carried(past: PastLimit, next: PastLimit, grant: Grant, rate: Pace) {
+  spec from = next.pace
+  spec was = past.share(grant, from, next.ended_at * from.ticks_per_micro)
+  spec share = next.share(grant, rate, next.ended_at * rate.ticks_per_micro)
+
+  require next.first == past.last + 1, grant.at <= next.last
+
+  claim if grant.at <= past.last {
+    share == 0
+  } else {
+    share * from.ticks_per_unit <= was * rate.ticks_per_unit
+  }
+
+  unfold past.share(grant, from, next.ended_at * from.ticks_per_micro)
+  unfold next.share(grant, rate, next.ended_at * rate.ticks_per_micro)
+}
