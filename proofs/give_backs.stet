@@ -57,11 +57,6 @@ proof fn full_in_is_due(table: RateTable, client: u64, now: Micros, left: Allowa
   claim if table.debt(client, now) > 0 {
     (end - 1) * per_micro < table.due_at(client, now) <= end * per_micro
   }
-
-  if table.debt(client, now) > 0 {
-    slots.time_passes(table.ledger.settled(), table.tick_at(now), table.tick_at(end))
-    slots.time_passes(table.ledger.settled(), table.tick_at(now), table.tick_at(end - 1))
-  }
 }
 
 // Takes a new table through any history, and then through a stretch of calls under one limit, whose
@@ -94,6 +89,8 @@ fn units_kept(
       :give_back(back) => {
         clock = table.clock
         close_request(edit table, edit open, client, back, clock, 0)
+
+        // The give-back may have moved the table's time on.
         proof cover_lasts(table, client, open, clock, table.clock)
       }
       :change(next, change) => change_limit(edit table, open, client, next, change)
@@ -162,7 +159,6 @@ proof fn cover_lasts(table: RateTable, client: u64, open: [Grant], since: Int, l
   claim table.covers(client, open, later, 0)
 
   refund.time_passes(table.past, open, table.pace, since * per_micro, later * per_micro)
-  slots.time_passes(table.ledger.settled(), table.tick_at(since), table.tick_at(later))
 }
 
 // Makes a request in the history. If the client is granted it, it's open.
@@ -250,7 +246,6 @@ fn keep_request(
 
   proof slots.time_passes(table.ledger.settled(), table.tick_at(since), table.tick_at(request.now))
   verdict = table.request(request.client, request.cost, request.now)
-  proof debt_is_within_burst(table, client, since)
   verdict is :proceed and request.client == client
 }
 
@@ -284,7 +279,6 @@ fn keep_limit(
   proof slots.time_passes(table.ledger.settled(), table.tick_at(since), table.tick_at(change.now))
   proof debt_is_within_burst(table, client, change.now)
   table.change(limit, change.capacity, change.seed, change.now) catch _ { return }
-  prove table.debt(client, change.now) == before.debt(client, change.now)
 }
 
 // Whether this is a table with the same limit, whose time has moved on no further than `now`.

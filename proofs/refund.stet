@@ -45,8 +45,6 @@ pub proof fn time_passes(past: PastLimit, open: [Grant], rate: Pace, before: Int
 
   shares_fall(past, open, true, rate, before, now)
   shares_fall(past, open, false, rate, before, now)
-  unfold past.reserve(open, rate, before)
-  unfold past.reserve(open, rate, now)
 }
 
 proof fn shares_fall(
@@ -64,8 +62,6 @@ proof fn shares_fall(
 
   if open.size > 0 {
     shares_fall(past, open[..open.size - 1], is_earlier, rate, before, now)
-    unfold past.share(open[open.size - 1], rate, before)
-    unfold past.share(open[open.size - 1], rate, now)
   }
 }
 
@@ -84,12 +80,7 @@ pub proof fn request_is_covered(
   claim past.reserve(open + [grant], rate, now)
     <= past.reserve(open, rate, now) + grant.cost * rate.ticks_per_unit
 
-  prove past.share(grant, rate, now) <= grant.cost * rate.ticks_per_unit by {
-    unfold past.share(grant, rate, now)
-  }
-
-  unfold past.reserve(open, rate, now)
-  unfold past.reserve(open + [grant], rate, now)
+  prove past.share(grant, rate, now) <= grant.cost * rate.ticks_per_unit
 }
 
 // A give-back takes no more off the debt than it does off the reserve, as of any earlier tick.
@@ -108,11 +99,9 @@ pub proof fn give_back_is_covered(
   claim past.reserve(open.without(index), rate, since)
     <= past.reserve(open, rate, since) - asked.worth(rate, past, full_at, now)
 
+  // The request's share leaves whichever of the two sums it was in.
   shares_without(past, open, index, true, rate, since)
   shares_without(past, open, index, false, rate, since)
-  unfold past.share(open[index], rate, since)
-  unfold past.reserve(open, rate, since)
-  unfold past.reserve(open.without(index), rate, since)
 }
 
 proof fn shares_without(
@@ -160,8 +149,6 @@ pub proof fn change_is_covered(
 
   prove earlier * from.ticks_per_unit <= old_debt * rate.ticks_per_unit
   prove earlier <= from.burst * rate.ticks_per_unit
-  prove earlier <= debt or debt == rate.burst * rate.ticks_per_unit
-  unfold next.reserve(open, rate, now)
 }
 
 // The shares since the past limit become the earlier ones, and are worth no more units than before.
@@ -195,7 +182,4 @@ proof fn share_is_carried(past: PastLimit, next: PastLimit, grant: Grant, rate: 
   } else {
     share * from.ticks_per_unit <= was * rate.ticks_per_unit
   }
-
-  unfold past.share(grant, from, next.ended_at * from.ticks_per_micro)
-  unfold next.share(grant, rate, next.ended_at * rate.ticks_per_micro)
 }
