@@ -2,7 +2,7 @@
 
 ## Open questions about the spec
 - **Should a late give-back return less than it names?** The ticket takes as many units as it can off the debt. Taking them all would break rule 1: with a burst of 10, a client could spend 10, recover, spend 10 more, give back the first 10 and spend a third 10 at once. One timestamp can't say which request a debt is from. So only the part of the request's cost that the rate hasn't regained since its time comes back, even if the client in fact still owes for it because of an earlier debt. Returning more would take a record of each request.
-- **How far back should a table remember its limits?** What's been regained depends on the limits since the request. A table keeps just the one before its own, so that its memory stays fixed, and nothing comes back for a request that's older than that.
+- **How far back should a table remember its limits?** What's been regained depends on the limits since the request. A table keeps just the one before its own, so that its memory stays fixed, and nothing comes back for a request that's older than that. A lower burst can cut what comes back too, as README.md says.
 
 ## Rules that must always hold
 1. No client ever gets more than its rate plus its burst, over any stretch of time in which the limit stays the same. That holds across changes of the capacity or the seed. Units that are given back count as never spent, so long as each give-back names a real request, and names it only once.
@@ -31,7 +31,5 @@
 - A look at an early time gives no time to go if the client owes nothing as of the time that it counts as.
 - A change to a capacity that needs the same number of buckets, with the same seed, also moves nobody and is never refused for room.
 - Clients are never moved between buckets to make room for another.
-- A give-back of more units than the request's cost gives back its cost. It's never refused, and answers as a look just afterward would.
-- A client who is left owing nothing by a give-back frees its slot at once, so a newcomer may find room sooner than it was told.
 - A give-back that returns nothing still moves the table's time.
 - A give-back that names a request later than its own time counts that request as just made.

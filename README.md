@@ -1,5 +1,5 @@
 # ratetable
-A rate limiter for millions of clients, in memory that's allocated once. Give it a client number, a cost and the time, and it says whether to proceed or how long to wait. While it runs, you can read what a client has left, count the clients who owe time, and change its limit or its size without forgetting a debt.
+A rate limiter for millions of clients, in memory that's allocated once. Give it a client number, a cost and the time, and it says whether to proceed or how long to wait. While it runs, you can give back units that a request didn't use, read what a client has left, count the clients who owe time, and change its limit or its size without forgetting a debt.
 
 It keeps one timestamp for each client, which is when its allowance will be full again, in one of two hash buckets of eight slots. Once that moment has passed, the slot is free for anyone, so there's nothing to sweep.
 
@@ -25,7 +25,7 @@ fn main() {
     match table.request(42, cost, Clock.monotonic_micros()) {
       :proceed => Console.print("go ahead")
       :wait(wait) => Console.print("try again in {wait}")
-      :full(wait) => Console.print("no room for a newcomer for at least {wait}")
+      :full(wait) => Console.print("no room for a newcomer, so try again in {wait}")
       :over_burst => Console.print("that can never be afforded")
     }
   }
@@ -40,6 +40,14 @@ fn main() {
   }
 
   Console.print(headers(table.look(42, now)))
+
+  // Charge client 7 for an estimate before its work is done, and then give back the rest.
+  (estimate, began) = (3, Clock.monotonic_micros())
+  if table.request(7, estimate, began) is :proceed {
+    used = 1  // The work goes here.
+    left = table.give_back(7, estimate, began, estimate - used, Clock.monotonic_micros())
+    Console.print("client 7 has {left.units} units left")
+  }
 }
 ```
 
@@ -49,6 +57,7 @@ demo/main.stet is a longer example. Build it with `stet build demo/main.stet -o 
 |-|-|
 | `RateTable.new(limit, capacity, seed)` | Allocates about 20 bytes for each client of the capacity, or 26 if a burst is very long (see Speed). It fails with a `BadLimit` if the limit is out of range. |
 | `request(client, cost, now)` | Charges the cost, or says why not. `client` is any u64, and `now` is in microseconds. |
+| `give_back(client, cost, requested_at, units, now)` | Gives back some `units` of a request that proceeded with that cost at that time, and answers as a look just afterward would. It's never refused. See Giving units back for how much comes back. |
 | `look(client, now)` | Gives the whole `units` that the client has left, and `full_in`, the time until its whole burst is back. A client who owes nothing has its whole burst and no time to go, even if the table is full. |
 | `count(now)` | Gives exactly how many clients owe time. It reads the whole table. |
 | `change(limit, capacity, seed, now)` | Gives the table new settings, and keeps every debt. It fails with a `BadLimit` as `new` would, or else with `NoRoom` if a client who owes time would have no slot. Then nothing has changed. |
@@ -56,11 +65,28 @@ demo/main.stet is a longer example. Build it with `stet build demo/main.stet -o 
 
 - **Capacity** counts the clients who owe time at once, and not all that you've ever seen. It's a guide and not a hard limit. At capacity, a large table tells a few newcomers in a million that it's full, and a table for under a thousand clients tells a few dozen. Size it for the peak, and leave room if that matters. Someone who can make up client numbers can fill it with about twice the capacity of them.
 - **The seed** should be random and secret, since someone who knows it can fill another client's buckets. The hash is fast, and isn't cryptographic.
-- **Time** should come from a monotonic clock. In every call, a time before that of an admitted request or a completed change counts as that time. So one of those that's far in the future clears every debt once, and then stops all recovery until the clock gets there. Meanwhile the table fills up.
+- **Time** should come from a monotonic clock. In every call, a time before that of an admitted request, a give-back or a completed change counts as that time. So one of those that's far in the future clears every debt once, and then stops all recovery until the clock gets there. Meanwhile the table fills up.
 - **Memory** is reserved by `new`, but the system may only supply each page when a request first uses it. So a new table grows quickly to its full size, some of its first requests take a few tenths of a millisecond, and a shortage of memory may only show under traffic.
 - **Rates** are exact if `units` is at most 1,000, or reduces to that as a fraction of the period's microseconds. Others may be slowed by up to 0.2%.
-- **Sharing.** To share a table between cores, declare `locked port Limiter = RateTable { request, look, count, change }`, as tests/sharing.tests does. Requests wait for as long as a count or a change takes (see Speed), and another core's request may come between your request and your look.
-- **Ranges.** Every moment has to fit in 64 bits, so a rate can be up to a billion units a second, a whole burst has to recover within four years (at the slowed rate, if it's slowed), and `now` is from 0 to 2^53. A capacity is from 1 to 2^32, and a cost isn't negative. The types of those last three are checked where you call, and a value outside them panics, so convert outside input with `Micros.of`, `Capacity.of` or `Cost.of`.
+- **Sharing.** To share a table between cores, declare `locked port Limiter = RateTable { request, give_back, look, count, change }`, as tests/sharing.tests does. Requests wait for as long as a count or a change takes (see Speed), and another core's request may come between your request and your look.
+- **Ranges.** Every moment has to fit in 64 bits, so a rate can be up to a billion units a second, a whole burst has to recover within four years (at the slowed rate, if it's slowed), and `now` is from 0 to 2^53. A capacity is from 1 to 2^32, and a cost isn't negative. A give-back's `requested_at` and `units` have the ranges of a time and a cost. The types of times, capacities and costs are checked where you call, and a value outside them panics, so convert outside input with `Micros.of`, `Capacity.of` or `Cost.of`.
+
+### Giving units back
+What comes off the client's debt is the least of these three, fractions included:
+- the `units` that you give back
+- the request's cost, less all that the rate has regained since `requested_at`, or nothing if that's more than the cost
+- what the client owes
+
+Say that the limit is 100 a second, and a request is charged 800. After 2 s, 200 have been regained, so up to 600 can come back. After 5 s it's 300, and after 8 s nothing. That's so even if the client still owes for other requests. It may have spent the regained units again, which one timestamp can't tell, and then giving them back would let it exceed its burst.
+
+- **Name a real request, and only once.** The table can't check, and a made-up or repeated give-back can hand out extra units.
+- **Pass the time that you gave the request.** If that was early, what's been regained is still counted from it, so less may come back.
+- **A client who is left owing nothing frees its slot at once.** So a wait that was given earlier, or the time that came with `full`, may turn out longer than it needed to be.
+- **A change that keeps the limit** makes no difference to what comes back.
+- **If the limit has been changed since the request,** what's been regained is counted at the old rate up to the change, and at the new rate from then. Rounding goes against the client, so even giving everything back can leave it owing up to a microsecond.
+- **If that change lowered the burst,** it may have forgiven those units already. So the drop in the burst is taken off the first two amounts above, unless the client will have recovered sooner than one who owed the whole new burst at the change.
+- **If the limit has been changed twice since,** nothing comes back.
+- **A request counts as made before a change** unless its time is after the table's time just before that change. The table's time is that of the last admitted request, give-back or completed change, and starts at 0.
 
 ### Changing a table
 - **Debts are kept in units.** Clients recover at the old rate up to the change, and at the new rate from then. Each goes on owing the same units, fractions included. Rounding goes against the client and adds under a microsecond, and there's none if the rate is the same.
@@ -89,10 +115,13 @@ bench/running.stet times the other calls, on a table that holds five million cli
 | Call | Time | Peak memory |
 |-|-|-|
 | A look | 85 to 150 ns, as for a request that reads its buckets | nothing more |
+| A give-back | 140 to 240 ns | nothing more |
 | A count | 7 to 17 ms | nothing more |
 | A change that keeps the capacity and the seed | 0.12 to 0.21 s | 192 MB |
 | A change of the seed | 0.55 to 0.67 s | 194 MB |
 | A change to a capacity of six million | 0.45 to 0.70 s | 212 MB |
+
+A give-back waits for its buckets once, as a look does. The processor overlaps fewer of them in a tight loop like that one, so there it takes about half as long again. When each call has to wait for the one before, the two take about as long.
 
 Timestamps take 32 bits if a whole burst recovers within 62 minutes, and otherwise 64. For a rate that isn't a whole number of microseconds for each unit, divide that time by the denominator, so it's about 9 minutes at 7 units a second. Short timestamps count from a base that moves as time passes. The first write to a group of 32 buckets after that adds about 250 ns.
 
@@ -101,14 +130,21 @@ These are proved of the table that you call, for every limit, capacity, seed and
 
 **The spec's promises**
 - No client is granted more than its burst plus its rate over any stretch of time, even across changes that keep the limit. That's by the times that you pass, and if they arrive out of order, the stretch runs to the latest one so far.
+- With give-backs, the same holds of the units that a client was granted and didn't give back, so long as each of its give-backs names a real request once. That's for any run of calls under one limit, from its earliest time to the latest so far, whatever requests, give-backs and changes came before it.
 - A refused request uses no allowance, and changes no later answer. The table goes on as one that was never asked would.
 - A request that proceeds is charged exactly its cost. No request changes what another client owes as of its time, so nobody who owes time is evicted.
 - A request is told that the table is full exactly when its cost is within the burst, its client owes nothing, and all 16 of that client's slots hold clients who owe time. Any other request that the allowance covers proceeds.
 
 **The other answers**
 - `over_burst` is answered exactly when the cost is over the burst.
-- A wait is exact to the microsecond: the allowance covers the cost then, and no sooner. Likewise, the time that comes with `full` is when the first of the 16 slots recovers. Requests that are made meanwhile may use that allowance or take that slot.
+- A wait is exact to the microsecond: the allowance covers the cost then, and no sooner. Likewise, the time that comes with `full` is when the first of the 16 slots recovers. Requests that are made meanwhile may use that allowance or take that slot, and give-backs may free either sooner.
 - `request` always returns, never panics and never allocates. The explicit panics in its code are proved to be unreachable.
+
+**A give-back**
+- For a request that can have proceeded, just the amount in Giving units back comes off the debt.
+- Whatever it's given, it never lowers an allowance, and never raises it by more than the units or the cost, or above the burst. It changes what no other client owes as of its time.
+- It answers as a look just afterward does, and its time counts as an admitted request's. If it clears a debt, one of that client's slots is vacant.
+- It always returns, never panics and never allocates.
 
 **A look and a count**
 - A look gives the most whole units that the allowance covers. A request at the same time proceeds just if it costs no more, unless it's told that the table is full. The time to a whole burst is exact to the microsecond, and is zero just if the client owes nothing.
@@ -123,7 +159,7 @@ These are proved of the table that you call, for every limit, capacity, seed and
 - A change to the settings that a table has makes no difference to any request from its time on.
 
 **The shortcuts**
-- Every answer to a run of requests is the one that the plain table in tests/plain gives, which reads and writes whole timestamps for every request. Comparing the two on looks, on counts and across changes is only tested.
+- Every answer to a run of requests is the one that the plain table in tests/plain gives, which reads and writes whole timestamps for every request. Comparing the two on looks, counts and give-backs, and across changes, is only tested.
 - The index is never wrong about a heavy debt, a bucket that isn't marked has a vacant slot, and every charge in the backlog fits when its turn comes.
 - A 32-bit timestamp reads back as it was stored, through any change of base. One that has already passed may read as another that has.
 
@@ -131,13 +167,14 @@ These are proved of the table that you call, for every limit, capacity, seed and
 - Nobody starts in debt. The rate is never faster than the limit's, is exact where Rates says so, and is otherwise at most 0.2% slower.
 - `new` refuses every limit that's outside the ranges above, with the right reason, and accepts the rest. The one exception is a rate that has to be slowed, which may be refused if its burst takes within 0.2% of four years.
 
-The laws about many calls are in proofs/promise.stet, proofs/changes.stet and tests/plain/same.stet, and state.stet says what one request does. `stet prove` in a program that imports the package repeats part of the proof, which takes about half a minute the first time, and test/importer.sh and test/importer-claims.sh check that it passes. Such a program can put `claim never panics` on a function that calls `request`, but `must not panic` rejects the call, because of those explicit panics.
+The laws about many calls are in proofs/promise.stet, proofs/changes.stet, proofs/give_backs.stet and tests/plain/same.stet, and state.stet says what one request does. `stet prove` in a program that imports the package repeats part of the proof, which takes about half a minute the first time, and test/importer.sh and test/importer-claims.sh check that it passes. Such a program can put `claim never panics` on a function that calls `request`, but `must not panic` rejects the call, because of those explicit panics.
 
 ### Where the proofs stop
 - **Checked at run time:** that `now`, a cost and a capacity are in their ranges. No proof covers running out of memory. "Never allocates" is about the program's heap, and not the system's pages (see Memory above).
 - **The hash is only tested.** The proofs hold however it spreads clients, and however many slots a capacity gets, so they don't say how seldom a newcomer is told that the table is full.
 - **Finding room in a change is only tested.** The proofs would allow `NoRoom` for any change that gives clients other buckets.
 - **That the same rate isn't rounded is only tested,** if it's written another way, such as 2 in 2 seconds for 1 in 1.
+- **That a give-back leaves a client no better off than if it had never spent those units is only tested.** What's proved is the bound on its rate and burst.
 - **Speed is only tested and measured.** The proofs would pass if no shortcut were ever taken, so tests check that they are. The memory that a table takes is measured by hand.
 - **Sharing between cores is only tested.** The proofs are about one call at a time, which is what the lock gives.
-- **The proofs are about the source.** Scripts compare a built table with the plain one on 48 million requests and looks, with changes among them, and run and change five million clients at once. Tests also compare it with a token bucket that shares no code with it.
+- **The proofs are about the source.** Scripts compare a built table with the plain one on 52 million requests, with looks, give-backs and changes among them, and run, give back and change five million clients at once. Tests also compare it with a token bucket that shares no code with it.

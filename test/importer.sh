@@ -18,4 +18,4 @@ stet build
 # The third answer and the headers' numbers depend on the real clock.
 tmp/main | sed -E '3d; s/: [0-9]+$/: N/' > answers
 printf '%s\n' 'go ahead' 'go ahead' 'that can never be afforded' \
-  'RateLimit-Remaining: N' 'RateLimit-Reset: N' | diff - answers
+  'RateLimit-Remaining: N' 'RateLimit-Reset: N' 'client 7 has 2 units left' | diff - answers
