@@ -363,7 +363,10 @@ pub fn RateTable.change(edit self, limit: Limit, capacity: Capacity, seed: u64, 
   // It remembers the limit that it had, if that's another.
   claim if succeeds and identical(@pace, before.pace) { identical(@past, before.past) }
   claim if succeeds and not identical(@pace, before.pace) {
-    identical(@past, before.past.followed_by(before.pace, before.clock, max(before.clock, now)))
+    identical(@past.pace, before.pace)
+      and @past.ended_at == @clock
+      and @past.first == before.past.last + 1
+      and @past.last == before.clock
   }
 
   claim if succeeds and before.has_layout(capacity, seed) and identical(@pace, before.pace) {

@@ -24,6 +24,8 @@ pub data PastLimit {
 
 // No request was made before a table's first limit.
 pub fn PastLimit.before(rate: Pace) -> PastLimit {
+  claim result.first == 0 and result.last < 0
+
   PastLimit { pace: rate, ended_at: 0, first: 0, last: -1 }
 }
 

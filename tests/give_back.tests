@@ -130,7 +130,7 @@ test "units that a faster rate regained don't come back under a slower one" {
   expect table.give_back(1, 10, 0, 10, second) == left(0, 10h)
 }
 
-test "after a change of the rate, rounding leaves a client owing under a microsecond" {
+test "after a change of the rate, rounding can leave a client owing a microsecond" {
   var table = RateTable.new(per_second(1, 3), 1000, 0)
   expect table.request(1, 1, 0) == :proceed
   table.change(Limit { units: 1, per: 10us, burst: 3 }, 1000, 0, 1)
