@@ -128,21 +128,23 @@ Timestamps take 32 bits if a whole burst recovers within 62 minutes, and otherwi
 ## What's proved
 These are proved of the table that you call, for every limit, capacity, seed and order of calls. No claim is left to tests.
 
+Where a rule compares debts before and after a call, both are as of that call's time. So no rule stops a time that's far in the future from clearing every debt (see Time above).
+
 **The spec's promises**
-- No client is granted more than its burst plus its rate over any stretch of time, even across changes that keep the limit. That's by the times that you pass, and if they arrive out of order, the stretch runs to the latest one so far.
-- With give-backs, the same holds of the units that a client was granted and didn't give back, so long as each of its give-backs names a real request once. That's for any run of calls under one limit, from its earliest time to the latest so far, whatever requests, give-backs and changes came before it.
+- No client is granted more than its burst plus its rate over any stretch of time in which the limit stays the same, even if the capacity or the seed changes. That's by the times that you pass, and if they arrive out of order, the stretch runs to the latest one so far.
+- Units that you give back don't count as granted. The rule still holds, so long as each give-back names a real request, and names it only once. Here, and after a change of the limit, the stretch has to be a run of calls, timed from the earliest of them.
 - A refused request uses no allowance, and changes no later answer. The table goes on as one that was never asked would.
-- A request that proceeds is charged exactly its cost. No request changes what another client owes as of its time, so nobody who owes time is evicted.
+- A request that proceeds is charged exactly its cost. No request changes what another client owes, so nobody who owes time is evicted.
 - A request is told that the table is full exactly when its cost is within the burst, its client owes nothing, and all 16 of that client's slots hold clients who owe time. Any other request that the allowance covers proceeds.
 
 **The other answers**
 - `over_burst` is answered exactly when the cost is over the burst.
-- A wait is exact to the microsecond: the allowance covers the cost then, and no sooner. Likewise, the time that comes with `full` is when the first of the 16 slots recovers. Requests that are made meanwhile may use that allowance or take that slot, and give-backs may free either sooner.
+- A wait is exact to the microsecond: the allowance covers the cost then, and no sooner. Likewise, the time that comes with `full` is when the first of the 16 slots recovers. A request, a give-back or a change that comes meanwhile can make either time too short or too long.
 - `request` always returns, never panics and never allocates. The explicit panics in its code are proved to be unreachable.
 
 **A give-back**
-- For a request that can have proceeded, just the amount in Giving units back comes off the debt.
-- Whatever it's given, it never lowers an allowance, and never raises it by more than the units or the cost, or above the burst. It changes what no other client owes as of its time.
+- For a real request, exactly the amount in Giving units back comes off the debt. That can be nothing, even while the client still owes for that request.
+- Even for a made-up request, it never lowers an allowance, and never raises it by more than the units or the cost, or above the burst. It never changes what another client owes.
 - It answers as a look just afterward does, and its time counts as an admitted request's. If it clears a debt, one of that client's slots is vacant.
 - It always returns, never panics and never allocates.
 
@@ -155,12 +157,12 @@ These are proved of the table that you call, for every limit, capacity, seed and
 - It's refused for its limit exactly when `new` would be, and with the same reason. With the same capacity and seed, it's never refused for room. It always returns, and never panics.
 - After a refusal, every debt and the table's time are as they were, and later requests get the answers that they would have.
 - Otherwise the table has the rate and the buckets that a new one would, and the change's time counts as an admitted request's.
-- Each client owes the units that it did at that time, up to the new burst, with under a microsecond added. So a client owes time afterward just if it did before, and a look gains no more units than the burst does.
-- A change to the settings that a table has makes no difference to any request from its time on.
+- Each client owes the units that it did at that time, up to the new burst, with under a microsecond added. So a client owes time afterward exactly when it did before, and its allowance rises only if the burst does, and by no more.
+- Giving a table the settings that it already has makes no difference to any request from its time on.
 
 **The shortcuts**
 - Every answer to a run of requests is the one that the plain table in tests/plain gives, which reads and writes whole timestamps for every request. Comparing the two on looks, counts and give-backs, and across changes, is only tested.
-- The index is never wrong about a heavy debt, a bucket that isn't marked has a vacant slot, and every charge in the backlog fits when its turn comes.
+- The index of clients who owe over half a burst is never wrong about what they owe. A charge that's written later always finds a slot.
 - A 32-bit timestamp reads back as it was stored, through any change of base. One that has already passed may read as another that has.
 
 **A new table**
@@ -170,10 +172,10 @@ These are proved of the table that you call, for every limit, capacity, seed and
 The laws about many calls are in proofs/promise.stet, proofs/changes.stet, proofs/give_backs.stet and tests/plain/same.stet, and state.stet says what one request does. `stet prove` in a program that imports the package repeats part of the proof, which takes about half a minute the first time, and test/importer.sh and test/importer-claims.sh check that it passes. Such a program can put `claim never panics` on a function that calls `request`, but `must not panic` rejects the call, because of those explicit panics.
 
 ### Where the proofs stop
-- **Checked at run time:** that `now`, a cost and a capacity are in their ranges. No proof covers running out of memory. "Never allocates" is about the program's heap, and not the system's pages (see Memory above).
+- **Checked at run time:** that times, costs, units and capacities are in their ranges. A value outside them panics. No proof covers running out of memory. "Never allocates" is about the program's heap, and not the system's pages (see Memory above).
 - **The hash is only tested.** The proofs hold however it spreads clients, and however many slots a capacity gets, so they don't say how seldom a newcomer is told that the table is full.
 - **Finding room in a change is only tested.** The proofs would allow `NoRoom` for any change that gives clients other buckets.
-- **That the same rate isn't rounded is only tested,** if it's written another way, such as 2 in 2 seconds for 1 in 1.
+- **That a limit is the same when it's written another way is only tested,** such as 2 in 2 seconds for 1 in 1. A change between the two rounds no debt, and makes no difference to a give-back.
 - **That a give-back leaves a client no better off than if it had never spent those units is only tested.** What's proved is the bound on its rate and burst.
 - **Speed is only tested and measured.** The proofs would pass if no shortcut were ever taken, so tests check that they are. The memory that a table takes is measured by hand.
 - **Sharing between cores is only tested.** The proofs are about one call at a time, which is what the lock gives.
