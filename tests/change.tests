@@ -115,3 +115,11 @@ test "a change to the same settings makes no difference to any answer from its t
     expect changed.request(client, cost, now) == left.request(client, cost, now)
   }
 }
+
+test "a change to over ten million and over ten times the capacity is refused" {
+  limit = per_second(1, 10)
+  var table = RateTable.new(limit, 1000, 0)
+  expect table.request(1, 5, 0) == :proceed
+  expect table.change(limit, 10_000_001, 0, 60 * second) fails _
+  expect table.look(1, 0) == Allowance { units: 5, full_in: 5s }
+}
