@@ -57,6 +57,8 @@ pub NoRoom is Shown {
 pub unique type RateTable {
   pace: Pace,
   ledger: Ledger,
+  // What it was last sized for. Only a change reads this.
+  capacity: Capacity,
   // The time of the last request that proceeded, or of a later give-back or change. The table never
   // goes back before it, since any slot that had recovered by then may have been reused.
   clock: Micros,
@@ -64,6 +66,7 @@ pub unique type RateTable {
   past: PastLimit,
 }
   claim @past.ended_at <= @clock
+  claim @has_layout(@capacity, @ledger.settled().seed)
   // The index and the marks agree with the buckets, and every charge in the backlog will fit.
   claim @ledger.is_in_step(@clock * @pace.ticks_per_micro)
   claim @ledger.debtors.max_debt == @pace.burst * @pace.ticks_per_unit
@@ -104,6 +107,7 @@ pub fn RateTable.new(limit: Limit, capacity: Capacity, seed: u64) -> RateTable f
   table = RateTable {
     pace: rate,
     ledger: Ledger.new(capacity, rate.max_debt(), rate.max_light_debt(), seed),
+    capacity,
     clock: 0,
     past: PastLimit.before(rate),
   }
@@ -337,9 +341,14 @@ pub simd fn RateTable.count(self, now: Micros) -> Int {
 pub fn RateTable.change(edit self, limit: Limit, capacity: Capacity, seed: u64, now: Micros)
     fails BadLimit | NoRoom {
   spec before = old self
+  spec largest = max(10_000_000, 10 * before.capacity)
 
   claim never panics
   claim terminates
+
+  // Running out of memory would end the program, so not even a change that's refused asks for more.
+  claim before slots.Slots.new(wanted, _, _) { wanted <= largest }
+  claim before Debtors.new(wanted, _, _, _) { wanted <= largest }
 
   // Which changes are refused, and why.
   claim (fails BadLimit.not_positive) == (Pace.new(limit) fails :not_positive)
@@ -353,7 +362,7 @@ pub fn RateTable.change(edit self, limit: Limit, capacity: Capacity, seed: u64, 
     Pace.new(limit) returns rate and identical(@pace, rate) and @has_layout(capacity, seed)
   }
 
-  claim if succeeds { @clock == max(before.clock, now) }
+  claim if succeeds { @capacity == capacity and @clock == max(before.clock, now) }
   claim if succeeds {
     every client: u64 {
       @pace.is_same_units(@debt(client, now), before.pace, before.debt(client, now))
@@ -382,6 +391,7 @@ pub fn RateTable.change(edit self, limit: Limit, capacity: Capacity, seed: u64, 
   self = RateTable {
     pace: rate,
     ledger: Ledger.of(filled, index, handover.new_now()),
+    capacity,
     clock: handover.clock,
     past: if rate == @pace { @past } else { @past.followed_by(@pace, @clock, handover.clock) },
   }
@@ -437,7 +447,8 @@ pub spec fn RateTable.has_layout(self, capacity: Capacity, seed: u64) -> Bool {
 }
 
 pub spec fn RateTable.has_layout_of(self, other: RateTable) -> Bool {
-  @ledger.settled().pairs == other.ledger.settled().pairs
+  @capacity == other.capacity
+    and @ledger.settled().pairs == other.ledger.settled().pairs
     and @ledger.settled().seed == other.ledger.settled().seed
 }
 
@@ -448,5 +459,11 @@ pub spec fn RateTable.debtors(self, now: Int) -> [u64] {
 
 // All that decides the table's answers. The index, the marks and the bases aren't part of it.
 internal spec fn RateTable.state(self) -> State {
-  State { pace: @pace, clock: @clock, contents: @ledger.settled(), past: @past }
+  State {
+    pace: @pace,
+    capacity: @capacity,
+    clock: @clock,
+    contents: @ledger.settled(),
+    past: @past,
+  }
 }

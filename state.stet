@@ -6,7 +6,13 @@ import ./ratetable { Cost, Verdict }
 import ./refund { PastLimit }
 import ./slots { Capacity, Contents }
 
-pub spec data State { pace: Pace, clock: Micros, contents: Contents, past: PastLimit }
+pub spec data State {
+  pace: Pace,
+  capacity: Capacity,
+  clock: Micros,
+  contents: Contents,
+  past: PastLimit,
+}
 
 // Whether a request gets this verdict, and leaves that state.
 pub spec fn State.leads_to(
@@ -64,7 +70,7 @@ pub proof fn has_one_outcome(
   claim verdict == other_verdict and identical(after, other_after)
 }
 
-// Whether two states differ in nothing that matters from a time on.
+// Whether two states differ in nothing that matters to requests from a time on.
 pub spec fn State.is_like(self, other: State, since: Micros) -> Bool {
   clock = max(@clock, since)
   identical(@pace, other.pace)
@@ -114,6 +120,7 @@ pub proof fn has_like_outcome(
 pub spec fn State.is_new(self, limit: Limit, capacity: Capacity, seed: u64) -> Bool {
   Pace.new(limit) returns pace
     and identical(@pace, pace)
+    and @capacity == capacity
     and @clock == 0
     and identical(@past, PastLimit.before(pace))
     and @contents.is_new(capacity, seed)

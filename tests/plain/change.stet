@@ -24,6 +24,7 @@ pub fn PlainTable.change(edit self, limit: Limit, capacity: Capacity, seed: u64,
   self = PlainTable {
     pace: rate,
     slots: next,
+    capacity,
     clock,
     past: if rate == @pace { @past } else { ended },
   }

@@ -15,6 +15,7 @@ import ./slots { Slots }
 pub unique type PlainTable {
   pace: Pace,
   slots: Slots,
+  capacity: Capacity,
   // The time of the last request that proceeded, or of a later give-back or change. The table never
   // goes back before it, since any slot that had recovered by then may have been reused.
   clock: Micros,
@@ -38,6 +39,7 @@ pub fn PlainTable.new(limit: Limit, capacity: Capacity, seed: u64) -> PlainTable
   PlainTable {
     pace: rate,
     slots: Slots.new(capacity, seed),
+    capacity,
     clock: 0,
     past: PastLimit.before(rate),
   }
@@ -142,5 +144,11 @@ pub spec fn PlainTable.has_no_vacancy(self, client: u64, now: Int) -> Bool {
 }
 
 pub spec fn PlainTable.state(self) -> State {
-  State { pace: @pace, clock: @clock, contents: @slots.contents(), past: @past }
+  State {
+    pace: @pace,
+    capacity: @capacity,
+    clock: @clock,
+    contents: @slots.contents(),
+    past: @past,
+  }
 }
