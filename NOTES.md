@@ -17,6 +17,7 @@
 10. A look, a count or a refused change changes no later answer, whatever time it's given.
 11. A give-back never lowers an allowance, and never raises it by more than the units given back, or above the burst.
 12. A give-back never changes what another client owes as of its time.
+13. A change never allocates for a capacity that's both over ten million and over ten times the table's present one.
 
 ## Other rules
 - A new client starts with its whole burst, and a request is granted in full or not at all.
@@ -30,6 +31,7 @@
 - A table has one limit at a time.
 - A look at an early time gives no time to go if the client owes nothing as of the time that it counts as.
 - A change to a capacity that needs the same number of buckets, with the same seed, also moves nobody and is never refused for room.
+- The present capacity, which a step is measured from, is exactly the one that was given to `new` or to the last completed change.
 - Clients are never moved between buckets to make room for another.
 - A give-back that returns nothing still moves the table's time.
 - A give-back that names a request later than its own time counts that request as just made.

@@ -7,7 +7,7 @@ It keeps one timestamp for each client, which is when its allowance will be full
 Add this folder to your program with `stet add DIR local/ratetable`.
 
 ```stet
-import local/ratetable { Allowance, BadLimit, Limit, NoRoom, RateTable }
+import local/ratetable { Allowance, BadLimit, Limit, NoRoom, RateTable, TooLargeStep }
 
 // The headers for a reply. The seconds are rounded up, so that a caller isn't back too soon.
 fn headers(left: Allowance) -> Text {
@@ -35,6 +35,7 @@ fn main() {
   table.change(Limit { units: 1, per: 1m, burst: 3 }, 2_000_000, seed, now) catch e {
     match e {
       BadLimit(reason) => Console.print("the limit wasn't changed, since {reason}")
+      TooLargeStep(_) => Console.print("that's too much more room to add at once")
       NoRoom(_) => Console.print("that's too small for {table.count(now)} clients")
     }
   }
@@ -60,7 +61,7 @@ demo/main.stet is a longer example. Build it with `stet build demo/main.stet -o 
 | `give_back(client, cost, requested_at, units, now)` | Gives back some `units` of a request that proceeded with that cost at that time, and answers as a look just afterward would. It's never refused. See Giving units back for how much comes back. |
 | `look(client, now)` | Gives the whole `units` that the client has left, and `full_in`, the time until its whole burst is back. A client who owes nothing has its whole burst and no time to go, even if the table is full. |
 | `count(now)` | Gives exactly how many clients owe time. It reads the whole table. |
-| `change(limit, capacity, seed, now)` | Gives the table new settings, and keeps every debt. It fails with a `BadLimit` as `new` would, or else with `NoRoom` if a client who owes time would have no slot. Then nothing has changed. |
+| `change(limit, capacity, seed, now)` | Gives the table new settings, and keeps every debt. It fails with a `BadLimit` as `new` would, or else with `TooLargeStep` if the capacity grows too much at once (see Changing a table), or else with `NoRoom` if a client who owes time would have no slot. Then nothing has changed. |
 | `prefetch(client)` | Starts loading the client's buckets. In a batch, call it about eight requests ahead. |
 
 - **Capacity** counts the clients who owe time at once, and not all that you've ever seen. It's a guide and not a hard limit. At capacity, a large table tells a few newcomers in a million that it's full, and a table for under a thousand clients tells a few dozen. Size it for the peak, and leave room if that matters. Someone who can make up client numbers can fill it with about twice the capacity of them.
@@ -94,6 +95,8 @@ Say that the limit is 100 a second, and a request is charged 800. After 2 s, 200
 - **With the same capacity and seed,** nobody moves, so it's never refused for room, even in a flood.
 - **Otherwise** clients are placed afresh. A capacity of at least `count` is enough, about as surely as if they came to a new table.
 - **It builds a second table and then frees the first,** so there has to be memory for both. Afterward the table is as small and as fast as a new one with those settings.
+- **A capacity that's both over ten million and over ten times the table's present one** is refused as too large a step. Grow further in steps. `new` has no such limit.
+- **A smaller change can still exhaust memory.** That ends the process, which can't be caught, and every debt is lost.
 
 ## Speed
 Most requests are answered without waiting for a bucket to come from memory, and the answers are just what they would have been.
@@ -154,8 +157,8 @@ Where a rule compares debts before and after a call, both are as of that call's 
 - Both always return, never panic and never allocate. They can only read the table, so they change no later answer.
 
 **A change**
-- It's refused for its limit exactly when `new` would be, and with the same reason. With the same capacity and seed, it's never refused for room. It always returns, and never panics.
-- After a refusal, every debt and the table's time are as they were, and later requests get the answers that they would have.
+- It's refused for its limit exactly when `new` would be, and with the same reason. Otherwise it's too large a step exactly when its capacity is over ten million and over ten times the table's, and then it allocates no slots or index. With the same capacity and seed, it's never refused for either room or its step. It always returns, and never panics.
+- After a refusal, every debt and the table's time and capacity are as they were, and later requests get the answers that they would have.
 - Otherwise the table has the rate and the buckets that a new one would, and the change's time counts as an admitted request's.
 - Each client owes the units that it did at that time, up to the new burst, with under a microsecond added. So a client owes time afterward exactly when it did before, and its allowance rises only if the burst does, and by no more.
 - Giving a table the settings that it already has makes no difference to any request from its time on.

@@ -53,6 +53,19 @@ pub NoRoom is Shown {
   }
 }
 
+// A change was refused, because its capacity is over ten million and over ten times the table's.
+pub data TooLargeStep {}
+
+pub TooLargeStep is Shown {
+  fn text(self) -> Text {
+    "that's too large a step, since a capacity over ten million can be at most ten times the last"
+  }
+}
+
+// Running out of memory ends the program, so extra zeros in a change's capacity have to be refused.
+const max_growth = 10
+const max_capacity_in_one_step = 10_000_000
+
 // It's unique because a copy would give every client a second allowance.
 pub unique type RateTable {
   pace: Pace,
@@ -339,7 +352,7 @@ pub simd fn RateTable.count(self, now: Micros) -> Int {
 // Gives the table a limit, a capacity and a seed. Each client goes on owing the same units, up to
 // the new burst. It fills a second table and then frees the first, so a refusal changes nothing.
 pub fn RateTable.change(edit self, limit: Limit, capacity: Capacity, seed: u64, now: Micros)
-    fails BadLimit | NoRoom {
+    fails BadLimit | TooLargeStep | NoRoom {
   spec before = old self
   spec largest = max(10_000_000, 10 * before.capacity)
 
@@ -354,7 +367,8 @@ pub fn RateTable.change(edit self, limit: Limit, capacity: Capacity, seed: u64, 
   claim (fails BadLimit.not_positive) == (Pace.new(limit) fails :not_positive)
   claim (fails BadLimit.too_fast) == (Pace.new(limit) fails :too_fast)
   claim (fails BadLimit.too_slow) == (Pace.new(limit) fails :too_slow)
-  claim if before.has_layout(capacity, seed) { never fails NoRoom }
+  claim (fails TooLargeStep) == (Pace.new(limit) returns _ and capacity > largest)
+  claim if before.has_layout(capacity, seed) { not fails NoRoom and not fails TooLargeStep }
   claim if fails { identical(@state(), before.state()) }
 
   // The settings are a new table's, and each client owes the units that it did.
@@ -383,6 +397,8 @@ pub fn RateTable.change(edit self, limit: Limit, capacity: Capacity, seed: u64, 
   }
 
   rate = Pace.new(limit)
+  if capacity > max(max_capacity_in_one_step, max_growth * @capacity) { fail TooLargeStep {} }
+
   handover = Handover { from: @pace, to: rate, clock: max(@clock, now) }
   @ledger.settle(proof_only(@tick_at(0)))
   proof ledger.time_passes(@ledger, @tick_at(0), handover.old_now())

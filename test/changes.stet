@@ -51,8 +51,19 @@ fn shrink_sparse_tables() {
   }
 }
 
+// A new table can start at a size that a change takes more than one step to reach.
+fn grow_in_steps() {
+  var table = RateTable.new(one_in(1m), 1000, 0x5eed)
+  debtors = admit(edit table, 1000)
+  for capacity in [10_000_000, 30_000_000] { change(edit table, 1m, capacity, 0x5eed, debtors) }
+
+  var large = RateTable.new(one_in(1m), 30_000_000, 0x5eed)
+  if admit(edit large, 1000) != debtors { panic("a large new table turned a client away") }
+}
+
 fn main() {
   change_a_flooded_table()
   change_five_million()
   shrink_sparse_tables()
+  grow_in_steps()
 }

@@ -1,6 +1,6 @@
 // Changes running tables, through the calls that a user has.
 import random
-import ratetable { Allowance, BadLimit, Limit, NoRoom, RateTable }
+import ratetable { Allowance, BadLimit, Limit, NoRoom, RateTable, TooLargeStep }
 
 const second = 1_000_000
 
@@ -120,6 +120,30 @@ test "a change to over ten million and over ten times the capacity is refused" {
   limit = per_second(1, 10)
   var table = RateTable.new(limit, 1000, 0)
   expect table.request(1, 5, 0) == :proceed
-  expect table.change(limit, 10_000_001, 0, 60 * second) fails _
+  for capacity in [2_000_000_000, 10_000_001, 1 << 32] {
+    expect table.change(limit, capacity, 0, 60 * second) fails TooLargeStep {}
+  }
+
+  expect table.change(per_second(1, 0), 2_000_000_000, 0, 60 * second) fails BadLimit.not_positive
+  expect table.look(1, 0) == Allowance { units: 5, full_in: 5s }
+  table.change(limit, 10_000_000, 0, 0)
   expect table.look(1, 0) == Allowance { units: 5, full_in: 5s }
 }
+
+test "a step is measured from the capacity that the table has now" {
+  limit = per_second(1, 10)
+  var table = RateTable.new(limit, 2_000_000, 0)
+  expect table.change(limit, 20_000_001, 0, 0) fails TooLargeStep {}
+  table.change(limit, 20_000_000, 0, 0)
+  table.change(limit, 1000, 0, 0)
+  expect table.change(limit, 20_000_000, 0, 0) fails TooLargeStep {}
+}
+
+test "a step is measured from the exact capacity, even if another has the same buckets" {
+  limit = per_second(1, 10)
+  var table = RateTable.new(limit, 2_000_000, 0)
+  table.change(limit, 1_999_991, 0, 0)
+  expect table.change(limit, 19_999_911, 0, 0) fails TooLargeStep {}
+}
+
+expect "{TooLargeStep {}}".contains("too large a step")

@@ -3,8 +3,10 @@ part of table
 
 // Gives the table a limit, a capacity and a seed. Each client goes on owing the same units.
 pub fn PlainTable.change(edit self, limit: Limit, capacity: Capacity, seed: u64, now: Micros)
-    fails BadLimit | NoRoom {
+    fails BadLimit | TooLargeStep | NoRoom {
   rate = Pace.new(limit)
+  if capacity > 10_000_000 and capacity > 10 * @capacity { fail TooLargeStep {} }
+
   clock = max(@clock, now)
   old_tick = clock * @pace.ticks_per_micro
   tick = clock * rate.ticks_per_micro

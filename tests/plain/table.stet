@@ -6,7 +6,7 @@ part change, give_back, promise, same
 must only panic explicitly
 
 import /pace { BadLimit, Debt, Limit, Micros, Pace }
-import /ratetable { Allowance, Capacity, Cost, NoRoom, RateTable, Verdict }
+import /ratetable { Allowance, Capacity, Cost, NoRoom, RateTable, TooLargeStep, Verdict }
 import /refund { PastLimit }
 import /state { State }
 import ./slots { Slots }
