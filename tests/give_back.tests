@@ -187,3 +187,22 @@ test "refused changes, and those that keep the limit, don't count as changes of 
   expect table.change(per_second(0, 10), 1000, 0, second) fails :not_positive
   expect table.give_back(1, 8, 0, 3, second) == left(6, 2s)
 }
+
+test "a give-back with the wrong clock takes nothing off, and stops nobody" {
+  var table = new_table()
+  expect table.request(1, 10, 0) == :proceed
+  expect table.request(2, 1, 0) == :proceed
+  expect table.give_back(2, 1, 0, 1, 1_800_000_000 * second) == left(10, 0s)
+  expect table.look(1, second) == left(1, 9s)
+  expect table.request(1, 10, 10 * second) == :proceed
+  expect table.request(1, 1, 11 * second) == :proceed
+}
+
+test "a give-back moves the table's time only if it takes something off" {
+  var table = new_table()
+  for _ in 0..2 { expect table.request(1, 4, 0) == :proceed }
+  expect table.give_back(1, 4, 0, 0, 4 * second) == left(6, 4s)
+  expect table.look(1, second) == left(3, 7s)
+  expect table.give_back(1, 4, 0, 1, 2 * second) == left(5, 5s)
+  expect table.look(1, second) == left(5, 6s)
+}
