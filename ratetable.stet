@@ -265,7 +265,7 @@ pub simd fn RateTable.give_back(
   }
 
   // Just how much comes back.
-  claim if asked.may_be_real(@pace, @past, @clock) {
+  claim if asked.may_be_real(@pace, @past, max(before.clock, now)) {
     @debt(client, now)
       == owed - asked.worth(@pace, @past, before.due_at(client, now), before.tick_at(now))
   }
@@ -273,7 +273,10 @@ pub simd fn RateTable.give_back(
   claim @has_left(client, result, now)
   claim if owed > 0 and @debt(client, now) == 0 { not @has_no_vacancy(client, now) }
   claim identical(@pace, before.pace) and identical(@past, before.past) and @has_layout_of(before)
-  claim @clock == max(before.clock, now)
+
+  // If it takes nothing off, it leaves all that decides a later answer, and that includes the time.
+  claim if @debt(client, now) == owed { identical(@state(), before.state()) }
+  claim if @debt(client, now) < owed { @clock == max(before.clock, now) }
 
   if @ledger.backlog.size > 0 { @ledger.settle(proof_only(@tick_at(0))) }
 
