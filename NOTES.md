@@ -14,7 +14,7 @@
 7. The index of heavy debtors and the backlog of charges change no answer. Each is the one that the plain table in tests/plain gives.
 8. A change never forgets a client who owes time, and raises an allowance only by as much as it raises the burst.
 9. A look agrees with a request at the same time: that many units proceed, unless the table is full for that client, and one more doesn't.
-10. A look, a count or a refused change changes no later answer, whatever time it's given.
+10. A look, a count, a refused change or a give-back that takes nothing off changes no later answer, whatever time it's given.
 11. A give-back never lowers an allowance, and never raises it by more than the units given back, or above the burst.
 12. A give-back never changes what another client owes as of its time.
 13. A change never allocates for a capacity that's both over ten million and over ten times the table's present one.
@@ -23,8 +23,8 @@
 - A new client starts with its whole burst, and a request is granted in full or not at all.
 - A cost over the burst is answered with `over_burst`, even if the table is full.
 - A request that costs nothing holds no slot, but a newcomer whose buckets are occupied is still told that the table is full.
-- A time before that of the last admitted request, give-back or completed change counts as that time, in every call. A wait is still measured from the time that was given.
-- No leap in time is refused. So one admitted request, give-back or completed change with a time far in the future clears every debt once, and then stops all recovery until the clock gets there.
+- A time before that of the last admitted request, give-back that took something off or completed change counts as that time, in every call. A wait is still measured from the time that was given.
+- No leap in time is refused. So one admitted request or completed change with a time far in the future clears every debt once, and then stops all recovery until the clock gets there.
 - The caller decides what to do when it's told that the table is full. The table charges nothing and records nothing.
 - A new table only reserves its memory.
 - A wait reserves nothing. A client that has fully recovered by the end of its wait is a newcomer again, and may find the table full.
@@ -33,5 +33,4 @@
 - A change to a capacity that needs the same number of buckets, with the same seed, also moves nobody and is never refused for room.
 - The present capacity, which a step is measured from, is exactly the one that was given to `new` or to the last completed change.
 - Clients are never moved between buckets to make room for another.
-- A give-back that returns nothing still moves the table's time.
 - A give-back that names a request later than its own time counts that request as just made.

@@ -58,7 +58,7 @@ demo/main.stet is a longer example. Build it with `stet build demo/main.stet -o 
 |-|-|
 | `RateTable.new(limit, capacity, seed)` | Allocates about 20 bytes for each client of the capacity, or 26 if a burst is very long (see Speed). It fails with a `BadLimit` if the limit is out of range. |
 | `request(client, cost, now)` | Charges the cost, or says why not. `client` is any u64, and `now` is in microseconds. |
-| `give_back(client, cost, requested_at, units, now)` | Gives back some `units` of a request that proceeded with that cost at that time, and answers as a look just afterward would. It's never refused. See Giving units back for how much comes back. |
+| `give_back(client, cost, requested_at, units, now)` | Gives back some `units` of a request that proceeded with that cost at that time, and answers as a look just afterward would. It's never refused, and if it takes nothing off the debt, it changes no later answer. See Giving units back for how much comes back. |
 | `look(client, now)` | Gives the whole `units` that the client has left, and `full_in`, the time until its whole burst is back. A client who owes nothing has its whole burst and no time to go, even if the table is full. |
 | `count(now)` | Gives exactly how many clients owe time. It reads the whole table. |
 | `change(limit, capacity, seed, now)` | Gives the table new settings, and keeps every debt. It fails with a `BadLimit` as `new` would, or else with `TooLargeStep` if the capacity grows too much at once (see Changing a table), or else with `NoRoom` if a client who owes time would have no slot. Then nothing has changed. |
@@ -66,7 +66,7 @@ demo/main.stet is a longer example. Build it with `stet build demo/main.stet -o 
 
 - **Capacity** counts the clients who owe time at once, and not all that you've ever seen. It's a guide and not a hard limit. At capacity, a large table tells a few newcomers in a million that it's full, and a table for under a thousand clients tells a few dozen. Size it for the peak, and leave room if that matters. Someone who can make up client numbers can fill it with about twice the capacity of them.
 - **The seed** should be random and secret, since someone who knows it can fill another client's buckets. The hash is fast, and isn't cryptographic.
-- **Time** should come from a monotonic clock. In every call, a time before that of an admitted request, a give-back or a completed change counts as that time. So one of those that's far in the future clears every debt once, and then stops all recovery until the clock gets there. Meanwhile the table fills up.
+- **Time** should come from a monotonic clock. In every call, a time before that of an admitted request, a give-back that took something off or a completed change counts as that time. So one of those that's far in the future clears every debt once, and then stops all recovery until the clock gets there. Meanwhile the table fills up.
 - **Memory** is reserved by `new`, but the system may only supply each page when a request first uses it. So a new table grows quickly to its full size, some of its first requests take a few tenths of a millisecond, and a shortage of memory may only show under traffic.
 - **Rates** are exact if `units` is at most 1,000, or reduces to that as a fraction of the period's microseconds. Others may be slowed by up to 0.2%.
 - **Sharing.** To share a table between cores, declare `locked port Limiter = RateTable { request, give_back, look, count, change }`, as tests/sharing.tests does. Requests wait for as long as a count or a change takes (see Speed), and another core's request may come between your request and your look.
@@ -87,7 +87,7 @@ Say that the limit is 100 a second, and a request is charged 800. After 2 s, 200
 - **If the limit has been changed since the request,** what's been regained is counted at the old rate up to the change, and at the new rate from then. Rounding goes against the client, so even giving everything back can leave it owing up to a microsecond.
 - **If that change lowered the burst,** it may have forgiven those units already. So the drop in the burst is taken off the first two amounts above, unless the client will have recovered sooner than one who owed the whole new burst at the change.
 - **If the limit has been changed twice since,** nothing comes back.
-- **A request counts as made before a change** unless its time is after the table's time just before that change. The table's time is that of the last admitted request, give-back or completed change, and starts at 0.
+- **A request counts as made before a change** unless its time is after the table's time just before that change. The table's time is that of the last admitted request, give-back that took something off or completed change, and starts at 0.
 
 ### Changing a table
 - **Debts are kept in units.** Clients recover at the old rate up to the change, and at the new rate from then. Each goes on owing the same units, fractions included. Rounding goes against the client and adds under a microsecond, and there's none if the rate is the same.
@@ -131,7 +131,7 @@ Timestamps take 32 bits if a whole burst recovers within 62 minutes, and otherwi
 ## What's proved
 These are proved of the table that you call, for every limit, capacity, seed and order of calls. No claim is left to tests.
 
-Where a rule compares debts before and after a call, both are as of that call's time. So no rule stops a time that's far in the future from clearing every debt (see Time above).
+Where a rule compares debts before and after a call, both are as of that call's time. So no rule stops an admitted request or a completed change that's far in the future from clearing every debt (see Time above).
 
 **The spec's promises**
 - No client is granted more than its burst plus its rate over any stretch of time in which the limit stays the same, even if the capacity or the seed changes. That's by the times that you pass, and if they arrive out of order, the stretch runs to the latest one so far.
@@ -148,7 +148,8 @@ Where a rule compares debts before and after a call, both are as of that call's 
 **A give-back**
 - For a real request, exactly the amount in Giving units back comes off the debt. That can be nothing, even while the client still owes for that request.
 - Even for a made-up request, it never lowers an allowance, and never raises it by more than the units or the cost, or above the burst. It never changes what another client owes.
-- It answers as a look just afterward does, and its time counts as an admitted request's. If it clears a debt, one of that client's slots is vacant.
+- It answers as a look just afterward does. If it takes anything off, its time counts as an admitted request's, and if it clears a debt, one of that client's slots is vacant.
+- If it takes nothing off, then whatever time it's given, every debt and the table's time are as they were, and later requests get the answers that they would have.
 - It always returns, never panics and never allocates.
 
 **A look and a count**

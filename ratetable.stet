@@ -72,8 +72,9 @@ pub unique type RateTable {
   ledger: Ledger,
   // What it was last sized for. Only a change reads this.
   capacity: Capacity,
-  // The time of the last request that proceeded, or of a later give-back or change. The table never
-  // goes back before it, since any slot that had recovered by then may have been reused.
+  // The latest time of a request that proceeded, a give-back that took something off, or a change.
+  // The table never goes back before it, since any slot that had recovered by then may have been
+  // reused.
   clock: Micros,
   // Only a give-back reads this.
   past: PastLimit,
@@ -241,7 +242,8 @@ simd fn RateTable.request_from_buckets(edit self, client: u64, cost: Cost, now: 
 
 // Gives back some units of a request that proceeded, and returns what its client then has left. No
 // more comes back than the part of the cost that hasn't been regained since the request's time. The
-// caller has to name a real request, and to name it only once.
+// caller has to name a real request, and to name it only once. If nothing comes back, it's just a
+// look.
 pub simd fn RateTable.give_back(
   edit self,
   client: u64,
@@ -284,20 +286,18 @@ pub simd fn RateTable.give_back(
   tick = clock * @pace.ticks_per_micro
   proof ledger.time_passes(@ledger, @tick_at(0), tick)
   spec contents = @ledger.settled()
-  var full_at = tick
-  if @ledger.slots.find(client, tick) is some(slot) {
-    proof slots.place_has_due(contents, slot, client, tick)
-    full_at = @ledger.slots.full_at(slot)
-    if full_at > tick {
-      full_at -= Refund { cost, requested_at, units }.ticks(@pace, @past, full_at, clock)
-      @ledger.lower(slot, client, full_at, tick)
-      proof slots.only_its_due_changes(contents, client, full_at, tick)
-      proof slots.recovered_leaves_vacancy(contents, client, tick)
-    }
+  slot = @ledger.slots.find(client, tick) else return @allowance(proof_only(client), tick, now)
+  proof slots.place_has_due(contents, slot, client, tick)
+  full_at = max(@ledger.slots.full_at(slot), tick)
+  back = Refund { cost, requested_at, units }.ticks(@pace, @past, full_at, clock)
+  if back > 0 {
+    @ledger.lower(slot, client, full_at - back, tick)
+    proof slots.only_its_due_changes(contents, client, full_at - back, tick)
+    proof slots.recovered_leaves_vacancy(contents, client, tick)
+    @clock = clock
   }
 
-  @clock = clock
-  @allowance(proof_only(client), full_at, now)
+  @allowance(proof_only(client), full_at - back, now)
 }
 
 // Returns what a client has left. One who owes nothing has its whole burst, even if the table is

@@ -95,7 +95,7 @@ test "a client who has no slot in a full table is answered, and evicts nobody" {
   expect table.request(17, 1, 0) == :proceed
   for client in 1..=16 { expect table.request(u64(client), 2, second) == :proceed }
   expect table.give_back(17, 1, 0, 1, 2 * second) == left(10, 0s)
-  for client in 1..=16 { expect table.look(u64(client), 0) == left(9, 3s) }
+  for client in 1..=16 { expect table.look(u64(client), 0) == left(8, 3s) }
 }
 
 // The flood pauses the index of heavy debtors.

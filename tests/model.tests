@@ -74,10 +74,14 @@ fn Model.spend(edit self, client: u64, cost: Int, now: Int) {
 
 // This is only for a limit that has never been changed.
 fn Model.give_back(edit self, client: u64, cost: Int, requested_at: Int, units: Int, now: Int) {
-  @clock = max(now, @clock)
-  unregained = max(@price(cost) - (@clock - requested_at) * @limit.units, 0)
-  tokens = @tokens(client, @clock) + min(@price(units), unregained)
-  @accounts[client] = Account { tokens: min(tokens, @price(@limit.burst)), as_of: @clock }
+  time = max(now, @clock)
+  unregained = max(@price(cost) - (time - requested_at) * @limit.units, 0)
+  had = @tokens(client, time)
+  tokens = min(had + min(@price(units), unregained), @price(@limit.burst))
+  if tokens == had { return }
+
+  @clock = time
+  @accounts[client] = Account { tokens, as_of: time }
 }
 
 type Small = Int where 1 <= it <= 12
@@ -249,6 +253,9 @@ test "no give-back leaves a client better off than if it had never spent those u
       (units, before) = (rng.below(8), table.look(7, now))
       after = table.give_back(7, cost, requested_at, units, now)
       events[at] = :spent(cost - min(units, cost), requested_at)
+
+      // Whether or not anything came back, this brings the table and its replay to the same time.
+      expect table.request(7, 0, now) == :proceed
       events.push(:spent(0, now))
       expect before.units <= after.units <= before.units + min(units, cost)
       expect after.full_in >= replay(limit, events).look(7, now).full_in

@@ -16,10 +16,12 @@ pub fn PlainTable.give_back(
   if @slots.find(client, tick) is some(slot) and @slots.full_at(slot) > tick {
     full_at = @slots.full_at(slot)
     back = @ticks_back(cost, min(requested_at, clock), units, full_at, clock)
-    @slots.store(slot, client, Int(max(full_at - back, tick)))
+    if back > 0 {
+      @slots.store(slot, client, Int(max(full_at - back, tick)))
+      @clock = clock
+    }
   }
 
-  @clock = clock
   @look(client, now)
 }
 

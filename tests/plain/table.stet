@@ -16,8 +16,9 @@ pub unique type PlainTable {
   pace: Pace,
   slots: Slots,
   capacity: Capacity,
-  // The time of the last request that proceeded, or of a later give-back or change. The table never
-  // goes back before it, since any slot that had recovered by then may have been reused.
+  // The latest time of a request that proceeded, a give-back that took something off, or a change.
+  // The table never goes back before it, since any slot that had recovered by then may have been
+  // reused.
   clock: Micros,
   past: PastLimit,
 }
