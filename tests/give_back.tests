@@ -206,3 +206,35 @@ test "a give-back moves the table's time only if it takes something off" {
   expect table.give_back(1, 4, 0, 1, 2 * second) == left(5, 5s)
   expect table.look(1, second) == left(5, 6s)
 }
+
+test "raising the burst twice cancels no give-back" {
+  var table = RateTable.new(per_second(100, 1000), 1000, 0)
+  expect table.request(1, 800, 0) == :proceed
+  table.change(per_second(100, 1001), 1000, 0, 250_000)
+  table.change(per_second(100, 1002), 1000, 0, 500_000)
+  expect table.give_back(1, 800, 0, 800, second) == left(1002, 0s)
+}
+
+test "a lower burst that forgives nobody takes nothing from a request that was larger" {
+  var table = RateTable.new(per_second(100, 1000), 1000, 0)
+  expect table.request(1, 800, 0) == :proceed
+  table.change(per_second(100, 500), 1000, 0, 4 * second)
+  expect table.request(1, 100, 4 * second) == :proceed
+  expect table.give_back(1, 800, 0, 800, 4 * second) == left(400, 1s)
+}
+
+test "lowering an empty table's burst takes nothing from a request at the same time" {
+  var table = new_table()
+  table.change(per_second(1, 5), 1000, 0, 0)
+  expect table.request(1, 5, 0) == :proceed
+  expect table.give_back(1, 5, 0, 5, 0) == left(5, 0s)
+}
+
+test "a change that forgave keeps its own drop in the burst when the burst is raised again" {
+  var table = new_table()
+  expect table.request(1, 10, 0) == :proceed
+  table.change(per_second(1, 2), 1000, 0, 0)
+  table.change(per_second(1, 10), 1000, 0, 0)
+  expect table.request(1, 8, 0) == :proceed
+  expect table.give_back(1, 10, 0, 10, 0) == left(2, 8s)
+}
