@@ -154,6 +154,11 @@ pub spec fn Pace.is_close_to(self, limit: Limit) -> Bool {
   1000 * given >= 998 * asked and (given == asked or not limit.is_round())
 }
 
+// Whether the two differ at most in their bursts.
+pub spec fn Pace.is_same_rate(self, other: Pace) -> Bool {
+  @ticks_per_micro == other.ticks_per_micro and @ticks_per_unit == other.ticks_per_unit
+}
+
 // Whether a debt is worth the units that one at another pace was, with under a tick added. If those
 // are over this pace's burst, it has to be just the burst.
 pub spec fn Pace.is_same_units(self, debt: Int, other: Pace, other_debt: Int) -> Bool {
