@@ -1,8 +1,7 @@
 # Notes
 
 ## Open questions about the spec
-- **Should a late give-back return less than it names?** The ticket takes as many units as it can off the debt. Taking them all would break rule 1: with a burst of 10, a client could spend 10, recover, spend 10 more, give back the first 10 and spend a third 10 at once. One timestamp can't say which request a debt is from. So only the part of the request's cost that the rate hasn't regained since its time comes back, even if the client in fact still owes for it because of an earlier debt. Returning more would take a record of each request.
-- **How far back should a table remember its limits?** What's been regained depends on the limits since the request. A table keeps just the one before its own, so that its memory stays fixed, and nothing comes back for a request that's older than that. A lower burst can cut what comes back too, as README.md says.
+None.
 
 ## Rules that must always hold
 1. No client ever gets more than its rate plus its burst, over any stretch of time in which the limit stays the same. That holds across changes of the capacity or the seed. Units that are given back count as never spent, so long as each give-back names a real request, and names it only once.
@@ -18,6 +17,7 @@
 11. A give-back never lowers an allowance, and never raises it by more than the units given back, or above the burst.
 12. A give-back never changes what another client owes as of its time.
 13. A change never allocates for a capacity that's both over ten million and over ten times the table's present one.
+14. A change that keeps the rate and forgives nobody makes no difference to what a give-back takes off.
 
 ## Other rules
 - A new client starts with its whole burst, and a request is granted in full or not at all.
@@ -34,3 +34,4 @@
 - The present capacity, which a step is measured from, is exactly the one that was given to `new` or to the last completed change.
 - Clients are never moved between buckets to make room for another.
 - A give-back that names a request later than its own time counts that request as just made.
+- A give-back's cost counts in full even if it's over the burst, since the burst may have been higher when the request was made.

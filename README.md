@@ -83,10 +83,10 @@ Say that the limit is 100 a second, and a request is charged 800. After 2 s, 200
 - **Name a real request, and only once.** The table can't check, and a made-up or repeated give-back can hand out extra units.
 - **Pass the time that you gave the request.** If that was early, what's been regained is still counted from it, so less may come back.
 - **A client who is left owing nothing frees its slot at once.** So a wait that was given earlier, or the time that came with `full`, may turn out longer than it needed to be.
-- **A change that keeps the limit** makes no difference to what comes back.
-- **If the limit has been changed since the request,** what's been regained is counted at the old rate up to the change, and at the new rate from then. Rounding goes against the client, so even giving everything back can leave it owing up to a microsecond.
-- **If that change lowered the burst,** it may have forgiven those units already. So the drop in the burst is taken off the first two amounts above, unless the client will have recovered sooner than one who owed the whole new burst at the change.
-- **If the limit has been changed twice since,** nothing comes back.
+- **A change that keeps the rate and forgives nobody** makes no difference to what comes back, for requests before it or after it, however many there are. It forgives nobody if no client owes more than the new burst at its time. The rest of this list is about the changes that count, which are those that set another rate or forgive any client anything.
+- **After one such change,** what's been regained since an earlier request is counted at the old rate up to the change, and at the new rate from then. Rounding goes against the client, so even giving everything back can leave it owing up to a microsecond.
+- **If that change lowered the burst,** it may have forgiven those units already. So its own drop in the burst is taken off the first two amounts above, unless the client will have recovered sooner than one who owed the whole new burst at the change. That's so whatever the burst has become since.
+- **After two such changes,** nothing comes back for a request from before both.
 - **A request counts as made before a change** unless its time is after the table's time just before that change. The table's time is that of the last admitted request, give-back that took something off or completed change, and starts at 0.
 
 ### Changing a table
@@ -147,6 +147,7 @@ Where a rule compares debts before and after a call, both are as of that call's 
 
 **A give-back**
 - For a real request, exactly the amount in Giving units back comes off the debt. That can be nothing, even while the client still owes for that request.
+- A change is remembered for give-backs just if it sets another rate or forgives some client. With calls in order of time, any number of other changes leave a client owing just what it would have without them, so long as the same requests of its are admitted.
 - Even for a made-up request, it never lowers an allowance, and never raises it by more than the units or the cost, or above the burst. It never changes what another client owes.
 - It answers as a look just afterward does. If it takes anything off, its time counts as an admitted request's, and if it clears a debt, one of that client's slots is vacant.
 - If it takes nothing off, then whatever time it's given, every debt and the table's time are as they were, and later requests get the answers that they would have.
@@ -179,7 +180,7 @@ The laws about many calls are in proofs/promise.stet, proofs/changes.stet, proof
 - **Checked at run time:** that times, costs, units and capacities are in their ranges. A value outside them panics. No proof covers running out of memory. "Never allocates" is about the program's heap, and not the system's pages (see Memory above).
 - **The hash is only tested.** The proofs hold however it spreads clients, and however many slots a capacity gets, so they don't say how seldom a newcomer is told that the table is full.
 - **Finding room in a change is only tested.** The proofs would allow `NoRoom` for any change that gives clients other buckets.
-- **That a limit is the same when it's written another way is only tested,** such as 2 in 2 seconds for 1 in 1. A change between the two rounds no debt, and makes no difference to a give-back.
+- **That a rate is the same when it's written another way is only tested,** such as 2 in 2 seconds for 1 in 1. A change between the two keeps the rate, so it rounds no debt.
 - **That a give-back leaves a client no better off than if it had never spent those units is only tested.** What's proved is the bound on its rate and burst.
 - **Speed is only tested and measured.** The proofs would pass if no shortcut were ever taken, so tests check that they are. The memory that a table takes is measured by hand.
 - **Sharing between cores is only tested.** The proofs are about one call at a time, which is what the lock gives.

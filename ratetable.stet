@@ -271,10 +271,8 @@ pub simd fn RateTable.give_back(
   }
 
   // Just how much comes back.
-  claim if asked.may_be_real(@pace, @past, max(before.clock, now)) {
-    @debt(client, now)
-      == owed - asked.worth(@pace, @past, before.due_at(client, now), before.tick_at(now))
-  }
+  claim @debt(client, now)
+    == owed - asked.worth(@pace, @past, before.due_at(client, now), before.tick_at(now))
 
   claim @has_left(client, result, now)
   claim if owed > 0 and @debt(client, now) == 0 { not @has_no_vacancy(client, now) }
@@ -390,11 +388,12 @@ pub fn RateTable.change(edit self, limit: Limit, capacity: Capacity, seed: u64, 
     }
   }
 
-  // It remembers the limit that it had, if that's another.
-  claim if succeeds and identical(@pace, before.pace) { identical(@past, before.past) }
-  claim if succeeds and not identical(@pace, before.pace) {
+  // It remembers the limit that it had, just if the rate is another or somebody was forgiven.
+  claim if succeeds and before.is_gentle_change(@pace, now) { identical(@past, before.past) }
+  claim if succeeds and not before.is_gentle_change(@pace, now) {
     identical(@past.pace, before.pace)
       and @past.ended_at == @clock
+      and @past.next_burst == limit.burst
       and @past.first == before.past.last + 1
       and @past.last == before.clock
   }
@@ -411,16 +410,36 @@ pub fn RateTable.change(edit self, limit: Limit, capacity: Capacity, seed: u64, 
   proof ledger.time_passes(@ledger, @tick_at(0), handover.old_now())
   filled = @ledger.slots.carried_over(capacity, seed, handover) else fail NoRoom {}
   index = Debtors.new(capacity, rate.max_debt(), rate.max_light_debt(), seed)
+  past = if @is_gentle(handover) { @past } else { @past.followed_by(handover, @clock) }
   self = RateTable {
     pace: rate,
     ledger: Ledger.of(filled, index, handover.new_now()),
     capacity,
     clock: handover.clock,
-    past: if rate == @pace { @past } else { @past.followed_by(@pace, @clock, handover.clock) },
+    past,
   }
 
   proof units_are_kept(before, self, now)
   proof same_settings_leave_alike(before, self, now)
+}
+
+// Returns whether a change keeps the rate and forgives nobody. Only a lower burst reads the table.
+simd fn RateTable.is_gentle(self, handover: Handover) -> Bool {
+  proved require identical(handover.from, @pace), handover.clock >= @clock
+  proved require @ledger.backlog.size == 0
+
+  claim never panics
+  claim result == @is_gentle_change(handover.to, handover.clock)
+
+  next = handover.to
+  if next.ticks_per_micro != @pace.ticks_per_micro { return false }
+  if next.ticks_per_unit != @pace.ticks_per_unit { return false }
+
+  // Anyone who owes more than the new burst would still owe time once that had been regained.
+  regained_at = handover.old_now() + next.max_debt()
+  proof ledger.time_passes(@ledger, @tick_at(0), handover.old_now())
+  proof slots.empty_means_recovered(@ledger.settled(), handover.old_now(), regained_at)
+  next.burst >= @pace.burst or @ledger.slots.count(regained_at) == 0
 }
 
 // Starts loading a client's buckets into the processor's cache, and changes no answer. In a batch,

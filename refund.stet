@@ -7,33 +7,43 @@
 
 part proofs/refund
 
+import ./handover { Handover }
 import ./pace { Micros, Pace }
 
 // Some `units` of a request that was charged `cost` at the time `requested_at`.
 pub data Refund { cost: Int, requested_at: Micros, units: Int } where cost >= 0, units >= 0
 
-// The limit that a table had before its own, which lasted until `ended_at`.
+// The limit that a table had until `ended_at`, which is when it last changed its rate or forgave a
+// debt. Other changes have no bearing on a give-back, and aren't remembered.
 pub data PastLimit {
   pace: Pace,
   ended_at: Micros,
+  // The burst that followed it, which the table may no longer have.
+  next_burst: Int,
   // The requests that may have been made under it have times in first..=last. Earlier ones may be
   // older still, and later ones came after it.
   first: Int,
   last: Int,
-} where last <= ended_at
+} where last <= ended_at, next_burst >= 1
 
 // No request was made before a table's first limit.
 pub fn PastLimit.before(rate: Pace) -> PastLimit {
   claim result.first == 0 and result.last < 0
 
-  PastLimit { pace: rate, ended_at: 0, first: 0, last: -1 }
+  PastLimit { pace: rate, ended_at: 0, next_burst: rate.burst, first: 0, last: -1 }
 }
 
-// Returns the next past limit, for a change at `ended_at` to a table whose time was `clock`.
-pub fn PastLimit.followed_by(self, rate: Pace, clock: Micros, ended_at: Micros) -> PastLimit {
-  require clock <= ended_at
+// Returns the next past limit, for a change to a table whose time was `clock`.
+pub fn PastLimit.followed_by(self, change: Handover, clock: Micros) -> PastLimit {
+  require clock <= change.clock
 
-  PastLimit { pace: rate, ended_at, first: @last + 1, last: clock }
+  PastLimit {
+    pace: change.from,
+    ended_at: change.clock,
+    next_burst: change.to.burst,
+    first: @last + 1,
+    last: clock,
+  }
 }
 
 // Returns how many ticks come off a debt that would end at the tick `full_at`.
@@ -44,18 +54,19 @@ pub inline fn Refund.ticks(self, rate: Pace, past: PastLimit, full_at: Int, cloc
   claim never panics
   claim 0 <= result <= full_at - tick
   claim if past.ended_at <= clock { result <= min(@units, @cost) * rate.ticks_per_unit }
-  claim if @may_be_real(rate, past, clock) { result == @worth(rate, past, full_at, tick) }
+  claim if past.ended_at <= clock { result == @worth(rate, past, full_at, tick) }
 
-  if @requested_at <= past.last { return @ticks_across_change(rate, past, full_at, clock) }
+  if @requested_at <= past.last or @cost > rate.burst {
+    return @ticks_across_change(rate, past, full_at, clock)
+  }
 
-  // No request under this limit cost more than its burst, so these fit in 64 bits.
-  cost = min(@cost, rate.burst)
+  // The cost is within the burst, so these fit in 64 bits.
   regained = max(clock - @requested_at, 0) * rate.ticks_per_micro
-  most = min(min(@units, cost) * rate.ticks_per_unit, cost * rate.ticks_per_unit - regained)
+  most = min(min(@units, @cost) * rate.ticks_per_unit, @cost * rate.ticks_per_unit - regained)
   most.clamp(0, full_at - clock * rate.ticks_per_micro)
 }
 
-// The same, for a request that may have been made before the last change of the limit.
+// The same, for a request that may have been made under another limit.
 fn Refund.ticks_across_change(
   self,
   rate: Pace,
@@ -63,13 +74,18 @@ fn Refund.ticks_across_change(
   full_at: Int,
   clock: Micros,
 ) -> Int {
-  require full_at >= clock * rate.ticks_per_micro, @requested_at <= past.last
+  require full_at >= clock * rate.ticks_per_micro
 
-  if @requested_at < past.first { return 0 }
+  var start = i128(@requested_at) * rate.ticks_per_micro, forgiven = i128(0)
+  if @requested_at <= past.last {
+    if @requested_at < past.first { return 0 }
+    start = past.start_of(@requested_at, rate)
+    forgiven = past.most_forgiven(rate, full_at)
+  }
 
   tick = clock * rate.ticks_per_micro
-  unregained = past.start_of(@requested_at, rate) + i128(@cost) * rate.ticks_per_unit - tick
-  most = min(i128(@units) * rate.ticks_per_unit, unregained) - past.most_forgiven(rate, full_at)
+  unregained = start + i128(@cost) * rate.ticks_per_unit - tick
+  most = min(i128(min(@units, @cost)) * rate.ticks_per_unit, unregained) - forgiven
   Int(max(min(most, full_at - tick), 0))
 }
 
@@ -86,21 +102,18 @@ fn PastLimit.start_of(self, requested_at: Micros, rate: Pace) -> i128 {
 // Returns the most that the change can have forgiven a client, in the new ticks. One who was
 // forgiven anything was left owing the whole of the new burst.
 fn PastLimit.most_forgiven(self, rate: Pace, full_at: Int) -> i128 {
-  if full_at < @ended_at * rate.ticks_per_micro + rate.max_debt() { return 0 }
-  i128(max(@pace.burst - rate.burst, 0)) * rate.ticks_per_unit
+  per_unit = i128(rate.ticks_per_unit)
+  if full_at < @ended_at * rate.ticks_per_micro + @next_burst * per_unit { return 0 }
+  max(@pace.burst - @next_burst, 0) * per_unit
 }
 
 // These are for claims, and are never compiled.
 
-// Whether a request with this cost and time can have proceeded.
-pub spec fn Refund.may_be_real(self, rate: Pace, past: PastLimit, clock: Int) -> Bool {
-  @requested_at <= clock and (@cost <= rate.burst or @requested_at <= past.last)
-}
-
-// How many ticks come back at the tick `now`.
+// How many ticks come back at the tick `now`. The present burst has no part in it.
 pub spec fn Refund.worth(self, rate: Pace, past: PastLimit, full_at: Int, now: Int) -> Int {
   may_be_forgiven = @requested_at <= past.last and full_at >= past.new_burst_at(rate)
-  most = min(@units * rate.ticks_per_unit, past.regained_at(@cost, @requested_at, rate) - now)
+  unregained = past.regained_at(@cost, @requested_at, rate) - now
+  most = min(min(@units, @cost) * rate.ticks_per_unit, unregained)
   max(min(most - if may_be_forgiven { past.drop_in_burst(rate) } else { 0 }, full_at - now), 0)
 }
 
@@ -126,9 +139,9 @@ pub spec fn PastLimit.regained_since(self, time: Int, rate: Pace) -> Int {
 
 // The tick at which a client who owed the whole of the new burst at the change would recover.
 pub spec fn PastLimit.new_burst_at(self, rate: Pace) -> Int {
-  @ended_at * rate.ticks_per_micro + rate.burst * rate.ticks_per_unit
+  @ended_at * rate.ticks_per_micro + @next_burst * rate.ticks_per_unit
 }
 
 pub spec fn PastLimit.drop_in_burst(self, rate: Pace) -> Int {
-  max(@pace.burst - rate.burst, 0) * rate.ticks_per_unit
+  max(@pace.burst - @next_burst, 0) * rate.ticks_per_unit
 }

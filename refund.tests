@@ -23,10 +23,11 @@ test "the largest numbers don't overflow" {
   slowest = Pace.new(Limit { units: 1, per: 1461 * 24h, burst: 1 })
   refund = Refund { cost: Int.max_value(), requested_at: 0, units: Int.max_value() }
   expect refund.ticks(slowest, no_past(), 6, 1) == 5
-  expect refund.ticks(slowest, no_past(), (1 << 53) + 5, 1 << 53) == 0
+  expect refund.ticks(slowest, no_past(), (1 << 53) + 5, 1 << 53) == 5
+  expect Refund { ..refund, cost: 1 }.ticks(slowest, no_past(), (1 << 53) + 5, 1 << 53) == 0
 
   fastest = Pace.new(Limit { units: 1000, per: 1us, burst: 1461 * 86_400 * 1_000_000_000 })
-  past = no_past().followed_by(fastest, 0, 1 << 53)
+  past = no_past().followed_by(Handover { from: fastest, to: slowest, clock: 1 << 53 }, 0)
   expect refund.ticks(slowest, past, (1 << 53) + 5, 1 << 53) == 5
   expect Refund { ..refund, cost: 1 }.ticks(slowest, past, (1 << 53) + 5, 1 << 53) == 0
 }

@@ -147,7 +147,7 @@ pub inline fn Slots.bucket(self, index: Size) -> Bucket {
 }
 
 // Returns how many slots are occupied.
-pub inline fn Slots.count(self, now: Now) -> Int {
+pub inline fn Slots.count(self, now: Int) -> Int {
   proved require @remembers(now)
   claim result == @contents().load(now) and 0 <= result <= bucket_size * 2 * @pairs
 
@@ -158,7 +158,7 @@ pub inline fn Slots.count(self, now: Now) -> Int {
 }
 
 // Returns how many of a bucket's slots are occupied.
-pub inline fn Slots.count_in(self, index: Size, now: Now) -> Int {
+pub inline fn Slots.count_in(self, index: Size, now: Int) -> Int {
   require index < 2 * @pairs
   proved require @remembers(now)
   claim result == @contents().buckets[index].load(now) and 0 <= result <= bucket_size

@@ -83,6 +83,7 @@ fn are_gentle_changes_harmless(
     proof slots.time_passes(changed.ledger.settled(), changed.tick_at(time), changed.tick_at(now))
     proof slots.time_passes(left.ledger.settled(), left.tick_at(time), left.tick_at(now))
     time = now
+    prove if were_gentle { changed.gives_back_like(left, client, now) }
     match call {
       :request(request) => {
         first = changed.request(request.client, request.cost, now)
@@ -92,20 +93,41 @@ fn are_gentle_changes_harmless(
         if request.client == client and (first is :proceed) != (second is :proceed) {
           return proof_only(true)
         }
+
+        prove if were_gentle { changed.gives_back_like(left, client, now) }
       }
-      :give_back(back) => {
-        _ = changed.give_back(back.client, back.cost, back.requested_at, back.units, now)
-        _ = left.give_back(back.client, back.cost, back.requested_at, back.units, now)
-      }
+      :give_back(back) => give_back_to_both(edit changed, edit left, back, client)
       :change(limit, change) => {
         spec before = changed
         changed.change(limit, change.capacity, change.seed, now) catch _ { continue }
         spec were_gentle = were_gentle and before.is_gentle_change(changed.pace, now)
+        prove if were_gentle { changed.debt(client, now) == before.debt(client, now) }
       }
     }
   }
 
   proof_only(not were_gentle or changed.debt(client, time) == left.debt(client, time))
+}
+
+fn give_back_to_both(edit one: RateTable, edit other: RateTable, back: GiveBack, client: u64) {
+  spec were_alike = (old one).gives_back_like(old other, client, back.now)
+  proved require one.clock <= back.now, other.clock <= back.now
+  claim one.clock <= back.now and other.clock <= back.now
+  claim if were_alike { one.gives_back_like(other, client, back.now) }
+
+  proof if were_alike {
+    refund.burst_is_ignored(
+      Refund { cost: back.cost, requested_at: back.requested_at, units: back.units },
+      one.pace,
+      other.pace,
+      one.past,
+      one.due_at(client, back.now),
+      one.tick_at(back.now),
+    )
+  }
+
+  _ = one.give_back(back.client, back.cost, back.requested_at, back.units, back.now)
+  _ = other.give_back(back.client, back.cost, back.requested_at, back.units, back.now)
 }
 
 // Whether two tables agree on all that a client's give-back depends on.
@@ -201,7 +223,7 @@ fn GiveBack.grant(self) -> Grant { Grant { cost: @cost, at: @requested_at } }
 // have had back, and for the units that it has kept since.
 spec fn RateTable.covers(self, client: u64, open: [Grant], since: Int, kept: Int) -> Bool {
   tick = since * @pace.ticks_per_micro
-  @past.are_real(open, @pace, @clock)
+  (every grant in open { grant.at <= @clock })
     and kept >= 0
     and tick + @past.reserve(open, @pace, tick) + kept * @pace.ticks_per_unit
       <= @due_at(client, since)
@@ -277,8 +299,9 @@ fn change_limit(edit table: RateTable, open: [Grant], client: u64, limit: Limit,
   table.change(limit, change.capacity, change.seed, change.now) catch _ { return }
   spec old_debt = before.debt(client, change.now)
   spec debt = table.debt(client, change.now)
-  prove if identical(table.pace, before.pace) { debt == old_debt }
-  prove if not identical(table.pace, before.pace) {
+  spec is_gentle = before.is_gentle_change(table.pace, change.now)
+  prove if is_gentle { debt == old_debt }
+  prove if not is_gentle {
     table.past.reserve(open, table.pace, table.tick_at(0)) <= debt
   } by {
     refund.change_is_covered(before.past, table.past, open, table.pace, old_debt, debt)

@@ -14,7 +14,7 @@ spec fn PastLimit.share(self, grant: Grant, rate: Pace, now: Int) -> Int {
   max(@regained_at(grant.cost, grant.at, rate) - now, 0)
 }
 
-// The shares of the requests from before the last change of the limit, or of those from after it.
+// The shares of the requests from before the past limit ended, or of those from after it.
 spec fn PastLimit.shares(self, open: [Grant], is_earlier: Bool, rate: Pace, now: Int) -> Int {
   claim result >= 0
 
@@ -32,9 +32,21 @@ pub spec fn PastLimit.reserve(self, open: [Grant], rate: Pace, now: Int) -> Int 
   min(earlier, least_kept) + @shares(open, false, rate, now)
 }
 
-pub spec fn PastLimit.are_real(self, open: [Grant], rate: Pace, clock: Int) -> Bool {
-  every grant in open {
-    grant.at <= clock and (grant.cost <= rate.burst or grant.at <= @last)
+// What comes back is the same under any burst.
+pub proof fn burst_is_ignored(
+  asked: Refund,
+  one: Pace,
+  other: Pace,
+  past: PastLimit,
+  full_at: Int,
+  now: Int,
+) {
+  require one.is_same_rate(other)
+  claim asked.worth(one, past, full_at, now) == asked.worth(other, past, full_at, now)
+
+  if asked.requested_at <= past.last {
+    unfold past.regained_since(asked.requested_at, one)
+    unfold past.regained_since(asked.requested_at, other)
   }
 }
 
@@ -135,7 +147,8 @@ pub proof fn change_is_covered(
   spec old_now = next.ended_at * from.ticks_per_micro
   spec now = next.ended_at * rate.ticks_per_micro
 
-  require next.first == past.last + 1, past.are_real(open, from, next.last)
+  require next.first == past.last + 1, next.next_burst == rate.burst
+  require every grant in open { grant.at <= next.last }
   require past.reserve(open, from, old_now) <= old_debt <= from.burst * from.ticks_per_unit
   require rate.is_same_units(debt, from, old_debt)
 

@@ -221,6 +221,23 @@ pub proof fn occupants_are_debtors(contents: Contents, now: Int) {
   occupants_add_up(contents, now, contents.buckets.size)
 }
 
+// So no slot is occupied at a later tick just if every client will have recovered by then.
+pub proof fn empty_means_recovered(contents: Contents, now: Int, later: Int) {
+  require contents.is_sound(now), now <= later
+  claim (contents.load(later) == 0) == every client: u64 { contents.due(client, now) <= later }
+
+  all = contents.occupants(later, contents.buckets.size)
+  time_passes(contents, now, later)
+  occupants_are_debtors(contents, later)
+  if all.size > 0 {
+    prove all.count_of(all[0]) > 0
+    prove contents.due(all[0], now) > later
+  } else {
+    prove every client: u64 { all.count_of(client) == 0 }
+    prove every client: u64 { contents.due(client, now) <= later }
+  }
+}
+
 proof fn occupants_add_up(contents: Contents, now: Int, count: Int) {
   require 0 <= count <= contents.buckets.size
   claim contents.occupants(now, count).size

@@ -170,9 +170,10 @@ test "a request that follows a change at the same time gets everything back" {
   expect table.give_back(1, burst, second, burst, second) == left(burst, 0s)
 }
 
-test "nothing comes back for a request from before the last two changes of the limit" {
+test "nothing comes back for a request from before two changes that forgive or set a new rate" {
   var table = new_table()
   expect table.request(1, 10, 0) == :proceed
+  table.change(each(per_second(1, 2), per_second(2, 10)), 1000, 0, 0)
   table.change(per_second(1, 1), 1000, 0, 0)
   table.change(per_second(1, 10), 1000, 0, 0)
   expect table.request(1, 9, 0) == :proceed
@@ -237,4 +238,34 @@ test "a change that forgave keeps its own drop in the burst when the burst is ra
   table.change(per_second(1, 10), 1000, 0, 0)
   expect table.request(1, 8, 0) == :proceed
   expect table.give_back(1, 10, 0, 10, 0) == left(2, 8s)
+}
+
+test "a change counts for everyone if it forgives any client a microsecond" {
+  var table = new_table()
+  expect table.request(1, 6, 0) == :proceed
+
+  // This charge is still in the backlog when the burst is lowered.
+  expect table.request(2, 5, 2 * second) == :proceed
+  (now, after) = each((3 * second, left(3, 1s)), (3 * second - 1, left(0, 4s)))
+  table.change(Limit { units: 2, per: 2s, burst: 4 }, 1000, each(0, 1), now)
+  expect table.request(1, 1, 3 * second) == :proceed
+  expect table.give_back(1, 6, 0, 6, 3 * second) == after
+}
+
+test "a change that forgives has its own drop, from the burst that the table had just before it" {
+  var table = new_table()
+  expect table.request(1, 6, 0) == :proceed
+  (burst, after) = each((6, left(4, 0s)), (9, left(1, 3s)))
+  table.change(per_second(1, burst), 1000, 0, 0)
+  table.change(per_second(1, 4), 1000, 0, 0)
+  expect table.give_back(1, 6, 0, 6, 0) == after
+}
+
+test "a burst can be lowered at the end of time, with or without forgiving" {
+  (burst, end) = (1461 * 86_400 * 1_000_000_000, 1 << 53)
+  var table = RateTable.new(per_second(1_000_000_000, burst), 1, 0)
+  (cost, after) = each((burst - 1, left(5, 1461 * 24h)), (burst, left(4, 1461 * 24h)))
+  expect table.request(1, cost, end) == :proceed
+  table.change(per_second(1_000_000_000, burst - 1), 1, 0, end)
+  expect table.give_back(1, cost, end, 5, end) == after
 }

@@ -239,12 +239,18 @@ test "no give-back leaves a client better off than if it had never spent those u
   var rng = random.new(seed)
   limit = any_limit(edit rng)
   var table = RateTable.new(limit, 1, 0), events = List<Event>(), open = List<Int>(), time = 10
+  var present = limit
   for _ in 0..60 {
     time += rng.below(2) * rng.below(20)
     now = time - rng.below(2) * rng.below(10)
-    choice = rng.below(12)
+    choice = rng.below(13)
     if choice == 0 {
       next = any_limit(edit rng)
+      table.change(next, 1, 0, now)
+      present = next
+      events.push(:changed(next, now))
+    } else if choice == 12 {
+      next = Limit { ..present, burst: rng.between(1, 12) }
       table.change(next, 1, 0, now)
       events.push(:changed(next, now))
     } else if choice < 4 and open.size > 0 {

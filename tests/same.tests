@@ -181,7 +181,7 @@ test "any traffic, with give-backs and changes among it" (seed: u64) {
   var limit = limits[rng.below(limits.size)]
   capacity = 1 + rng.below(1 << rng.below(10))
   var pair = Pair.new(limit, capacity, seed)
-  for _ in 0..4 {
+  for _ in 0..8 {
     step = limit.per.micros() * (limit.burst / limit.units + 1) / (1 << rng.between(4, 14))
     for _ in 0..rng.below(150) {
       now = next_time(edit rng, now, step)
@@ -190,7 +190,13 @@ test "any traffic, with give-backs and changes among it" (seed: u64) {
     }
 
     expect pair.fast.count(now) == pair.plain.count(now)
-    limit = limits[rng.below(limits.size)]
+    next = limits[rng.below(limits.size)]
+    limit = if rng.below(2) == 0 {
+      next
+    } else {
+      Limit { ..limit, burst: rng.between(1, limit.burst) }
+    }
+
     expect pair.change(limit, capacity, seed, now)
   }
 }

@@ -22,13 +22,23 @@ pub fn PlainTable.change(edit self, limit: Limit, capacity: Capacity, seed: u64,
     }
   }
 
-  ended = PastLimit { pace: @pace, ended_at: clock, first: @past.last + 1, last: @clock }
+  is_gentle = rate.ticks_per_micro == @pace.ticks_per_micro
+    and rate.ticks_per_unit == @pace.ticks_per_unit
+    and @slots.in_order_of_moving().all(((_, full_at)) => full_at <= old_tick + rate.max_debt())
+  ended = PastLimit {
+    pace: @pace,
+    ended_at: clock,
+    next_burst: limit.burst,
+    first: @past.last + 1,
+    last: @clock,
+  }
+
   self = PlainTable {
     pace: rate,
     slots: next,
     capacity,
     clock,
-    past: if rate == @pace { @past } else { ended },
+    past: if is_gentle { @past } else { ended },
   }
 }
 

@@ -45,9 +45,9 @@ fn PlainTable.ticks_back(
     old_ticks = i128(changed_at - requested_at) * from.ticks_per_micro
     regained = (old_ticks * per_unit + from.ticks_per_unit - 1) / from.ticks_per_unit
       + (clock - changed_at) * @pace.ticks_per_micro
-    if from.burst > @pace.burst
-        and full_at >= changed_at * @pace.ticks_per_micro + @pace.max_debt() {
-      forgiven = (from.burst - @pace.burst) * per_unit
+    if from.burst > @past.next_burst
+        and full_at >= changed_at * @pace.ticks_per_micro + @past.next_burst * per_unit {
+      forgiven = (from.burst - @past.next_burst) * per_unit
     }
   }
 
