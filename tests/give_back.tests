@@ -269,3 +269,12 @@ test "a burst can be lowered at the end of time, with or without forgiving" {
   table.change(per_second(1_000_000_000, burst - 1), 1, 0, end)
   expect table.give_back(1, cost, end, 5, end) == after
 }
+
+test "a raise of the burst doesn't put a request before a change that it followed" {
+  var table = new_table()
+  expect table.request(2, 10, 0) == :proceed
+  if each(false, true) { table.change(per_second(1, 11), 1000, 0, second) }
+  table.change(per_second(1, 4), 1000, 0, second)
+  expect table.request(1, 4, second) == :proceed
+  expect table.give_back(1, 4, second, 4, second) == left(4, 0s)
+}
