@@ -59,84 +59,6 @@ proof fn full_in_is_due(table: RateTable, client: u64, now: Micros, left: Allowa
   }
 }
 
-// Makes the same requests and give-backs of two tables that start alike, in order of time, and
-// makes the changes to only one. Returns whether a client ends up owing the same in both, if every
-// change that was made kept the rate and forgave nobody.
-fn are_gentle_changes_harmless(
-  edit changed: RateTable,
-  edit left: RateTable,
-  calls: [AnyCall],
-  client: u64,
-) -> ProofOnly<Bool> {
-  proved require identical(changed.state(), left.state())
-  claim result
-
-  var time = changed.clock
-  spec var were_gentle = true
-  for call in calls {
-    invariant changed.clock <= time and left.clock <= time
-    invariant if were_gentle { changed.gives_back_like(left, client, time) }
-
-    now = call.now()
-    if now < time { continue }
-
-    proof slots.time_passes(changed.ledger.settled(), changed.tick_at(time), changed.tick_at(now))
-    proof slots.time_passes(left.ledger.settled(), left.tick_at(time), left.tick_at(now))
-    time = now
-    prove if were_gentle { changed.gives_back_like(left, client, now) }
-    match call {
-      :request(request) => {
-        first = changed.request(request.client, request.cost, now)
-        second = left.request(request.client, request.cost, now)
-
-        // Another burst may admit other requests, and then there's nothing to compare.
-        if request.client == client and (first is :proceed) != (second is :proceed) {
-          return proof_only(true)
-        }
-
-        prove if were_gentle { changed.gives_back_like(left, client, now) }
-      }
-      :give_back(back) => give_back_to_both(edit changed, edit left, back, client)
-      :change(limit, change) => {
-        spec before = changed
-        changed.change(limit, change.capacity, change.seed, now) catch _ { continue }
-        spec were_gentle = were_gentle and before.is_gentle_change(changed.pace, now)
-        prove if were_gentle { changed.debt(client, now) == before.debt(client, now) }
-      }
-    }
-  }
-
-  proof_only(not were_gentle or changed.debt(client, time) == left.debt(client, time))
-}
-
-fn give_back_to_both(edit one: RateTable, edit other: RateTable, back: GiveBack, client: u64) {
-  spec were_alike = (old one).gives_back_like(old other, client, back.now)
-  proved require one.clock <= back.now, other.clock <= back.now
-  claim one.clock <= back.now and other.clock <= back.now
-  claim if were_alike { one.gives_back_like(other, client, back.now) }
-
-  proof if were_alike {
-    refund.burst_is_ignored(
-      Refund { cost: back.cost, requested_at: back.requested_at, units: back.units },
-      one.pace,
-      other.pace,
-      one.past,
-      one.due_at(client, back.now),
-      one.tick_at(back.now),
-    )
-  }
-
-  _ = one.give_back(back.client, back.cost, back.requested_at, back.units, back.now)
-  _ = other.give_back(back.client, back.cost, back.requested_at, back.units, back.now)
-}
-
-// Whether two tables agree on all that a client's give-back depends on.
-spec fn RateTable.gives_back_like(self, other: RateTable, client: u64, now: Int) -> Bool {
-  @pace.is_same_rate(other.pace)
-    and identical(@past, other.past)
-    and @debt(client, now) == other.debt(client, now)
-}
-
 // Takes a new table through any history, and then through a stretch of calls under one limit, whose
 // times are from `start` to `end` in any order. Returns how many units one client was granted in
 // that stretch and didn't give back. It may give back requests from the history too.

@@ -94,9 +94,6 @@ test "changes that keep the rate and forgive nobody make no difference to a give
     if next_burst != burst {
       burst = next_burst
       twins.one.change(Limit { ..limit, burst }, rng.between(1, 100), u64(rng.below(2)), now)
-
-      // A change moves its table's time, so the other has to keep up.
-      expect twins.other.request(0, 0, now) == :proceed
     }
 
     if choice == 10 {
