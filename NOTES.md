@@ -31,6 +31,7 @@ None.
 - A table has one limit at a time.
 - A look at an early time gives no time to go if the client owes nothing as of the time that it counts as.
 - A change to a capacity that needs the same number of buckets, with the same seed, also moves nobody and is never refused for room.
+- A change that keeps the rate and forgives nobody still moves the table's time, as every completed change does. So a later give-back with an early time counts as being at that change's.
 - The present capacity, which a step is measured from, is exactly the one that was given to `new` or to the last completed change.
 - Clients are never moved between buckets to make room for another.
 - A give-back that names a request later than its own time counts that request as just made.

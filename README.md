@@ -87,7 +87,7 @@ Say that the limit is 100 a second, and a request is charged 800. After 2 s, 200
 - **After one such change,** what's been regained since an earlier request is counted at the old rate up to the change, and at the new rate from then. Rounding goes against the client, so even giving everything back can leave it owing up to a microsecond.
 - **If that change lowered the burst,** it may have forgiven those units already. So its own drop in the burst is taken off the first two amounts above, unless the client will have recovered sooner than one who owed the whole new burst at the change. That's so whatever the burst has become since.
 - **After two such changes,** nothing comes back for a request from before both.
-- **A request counts as made before a change** unless its time is after the table's time just before that change. The table's time is that of the last admitted request, give-back that took something off or completed change, and starts at 0.
+- **A request counts as made before such a change** unless its time is after that of every earlier admitted request, give-back that took something off and change that counts, and is after 0.
 
 ### Changing a table
 - **Debts are kept in units.** Clients recover at the old rate up to the change, and at the new rate from then. Each goes on owing the same units, fractions included. Rounding goes against the client and adds under a microsecond, and there's none if the rate is the same.
@@ -147,7 +147,7 @@ Where a rule compares debts before and after a call, both are as of that call's 
 
 **A give-back**
 - For a real request, exactly the amount in Giving units back comes off the debt. That can be nothing, even while the client still owes for that request.
-- A change is remembered for give-backs just if it sets another rate or forgives some client. With calls in order of time, any number of other changes leave a client owing just what it would have without them, so long as the same requests of its are admitted.
+- A change is remembered for give-backs just if it sets another rate or forgives some client. With calls in order of time, any number of other changes leave every client owing just what it would have without them. That's so long as the same requests are admitted, and each change that counts starts from the same burst and isn't refused.
 - Even for a made-up request, it never lowers an allowance, and never raises it by more than the units or the cost, or above the burst. It never changes what another client owes.
 - It answers as a look just afterward does. If it takes anything off, its time counts as an admitted request's, and if it clears a debt, one of that client's slots is vacant.
 - If it takes nothing off, then whatever time it's given, every debt and the table's time are as they were, and later requests get the answers that they would have.

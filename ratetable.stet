@@ -80,10 +80,13 @@ pub unique type RateTable {
   // The table never goes back before it, since any slot that had recovered by then may have been
   // reused.
   clock: Micros,
+  // The same, but leaving out gentle changes, which keep the rate and forgive nobody. It tells
+  // which requests came before the next change that counts, and they mustn't have a say in that.
+  counted_clock: Micros,
   // Only a give-back reads this.
   past: PastLimit,
 }
-  claim @past.ended_at <= @clock
+  claim @past.ended_at <= @clock and @counted_clock <= @clock
   claim @has_layout(@capacity, @ledger.settled().seed)
   // The index and the marks agree with the buckets, and every charge in the backlog will fit.
   claim @ledger.is_in_step(@clock * @pace.ticks_per_micro)
@@ -127,6 +130,7 @@ pub fn RateTable.new(limit: Limit, capacity: Capacity, seed: u64) -> RateTable f
     ledger: Ledger.new(capacity, rate.max_debt(), rate.max_light_debt(), seed),
     capacity,
     clock: 0,
+    counted_clock: 0,
     past: PastLimit.before(rate),
   }
 
@@ -167,6 +171,7 @@ pub inline fn RateTable.request(edit self, client: u64, cost: Cost, now: Micros)
   // Only a request that proceeds is charged, and nobody else's debt is forgotten or added to.
   claim identical(@pace, before.pace) and identical(@past, before.past) and @has_layout_of(before)
   claim @clock == if result is :proceed { max(before.clock, now) } else { before.clock }
+  claim if result is :proceed { @counted_clock == max(before.counted_clock, now) }
   claim result is :proceed or identical(@state(), before.state())
   claim if result is :proceed {
     @debt(client, now) == before.debt(client, now) + cost * @pace.ticks_per_unit
@@ -201,6 +206,7 @@ pub inline fn RateTable.request(edit self, client: u64, cost: Cost, now: Micros)
   }
 
   @clock = clock
+  @counted_clock = max(@counted_clock, now)
   :proceed
 }
 
@@ -241,6 +247,7 @@ simd fn RateTable.request_from_buckets(edit self, client: u64, cost: Cost, now: 
   @ledger.store(slot, client, full_at + cost * @pace.ticks_per_unit, tick)
   proof ledger.storing_keeps_step(ready, @ledger, Charge { client, tick, price })
   @clock = clock
+  @counted_clock = max(@counted_clock, now)
   :proceed
 }
 
@@ -280,7 +287,9 @@ pub simd fn RateTable.give_back(
 
   // If it takes nothing off, it leaves all that decides a later answer, and that includes the time.
   claim if @debt(client, now) == owed { identical(@state(), before.state()) }
-  claim if @debt(client, now) < owed { @clock == max(before.clock, now) }
+  claim if @debt(client, now) < owed {
+    @clock == max(before.clock, now) and @counted_clock == max(before.counted_clock, now)
+  }
 
   if @ledger.backlog.size > 0 { @ledger.settle(proof_only(@tick_at(0))) }
 
@@ -297,6 +306,7 @@ pub simd fn RateTable.give_back(
     proof slots.only_its_due_changes(contents, client, full_at - back, tick)
     proof slots.recovered_leaves_vacancy(contents, client, tick)
     @clock = clock
+    @counted_clock = max(@counted_clock, now)
   }
 
   @allowance(proof_only(client), full_at - back, now)
@@ -389,13 +399,17 @@ pub fn RateTable.change(edit self, limit: Limit, capacity: Capacity, seed: u64, 
   }
 
   // It remembers the limit that it had, just if the rate is another or somebody was forgiven.
-  claim if succeeds and before.is_gentle_change(@pace, now) { identical(@past, before.past) }
+  claim if succeeds and before.is_gentle_change(@pace, now) {
+    identical(@past, before.past) and @counted_clock == before.counted_clock
+  }
+
   claim if succeeds and not before.is_gentle_change(@pace, now) {
     identical(@past.pace, before.pace)
       and @past.ended_at == @clock
       and @past.next_burst == limit.burst
       and @past.first == before.past.last + 1
-      and @past.last == before.clock
+      and @past.last == before.counted_clock
+      and @counted_clock == max(before.counted_clock, now)
   }
 
   claim if succeeds and before.has_layout(capacity, seed) and identical(@pace, before.pace) {
@@ -410,13 +424,14 @@ pub fn RateTable.change(edit self, limit: Limit, capacity: Capacity, seed: u64, 
   proof ledger.time_passes(@ledger, @tick_at(0), handover.old_now())
   filled = @ledger.slots.carried_over(capacity, seed, handover) else fail NoRoom {}
   index = Debtors.new(capacity, rate.max_debt(), rate.max_light_debt(), seed)
-  past = if @is_gentle(handover) { @past } else { @past.followed_by(handover, @clock) }
+  is_gentle = @is_gentle(handover)
   self = RateTable {
     pace: rate,
     ledger: Ledger.of(filled, index, handover.new_now()),
     capacity,
     clock: handover.clock,
-    past,
+    counted_clock: if is_gentle { @counted_clock } else { max(@counted_clock, now) },
+    past: if is_gentle { @past } else { @past.followed_by(handover, @counted_clock) },
   }
 
   proof units_are_kept(before, self, now)
@@ -511,6 +526,7 @@ internal spec fn RateTable.state(self) -> State {
     pace: @pace,
     capacity: @capacity,
     clock: @clock,
+    counted_clock: @counted_clock,
     contents: @ledger.settled(),
     past: @past,
   }

@@ -33,16 +33,16 @@ pub fn PastLimit.before(rate: Pace) -> PastLimit {
   PastLimit { pace: rate, ended_at: 0, next_burst: rate.burst, first: 0, last: -1 }
 }
 
-// Returns the next past limit, for a change to a table whose time was `clock`.
-pub fn PastLimit.followed_by(self, change: Handover, clock: Micros) -> PastLimit {
-  require clock <= change.clock
+// Returns the next past limit, for a change that came after no request later than `last`.
+pub fn PastLimit.followed_by(self, change: Handover, last: Micros) -> PastLimit {
+  require last <= change.clock
 
   PastLimit {
     pace: change.from,
     ended_at: change.clock,
     next_burst: change.to.burst,
     first: @last + 1,
-    last: clock,
+    last,
   }
 }
 

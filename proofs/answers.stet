@@ -20,6 +20,7 @@ proof fn answer_is_fair(
   claim identical(after.pace, before.pace) and after.has_layout_of(before)
   claim identical(after.past, before.past)
   claim after.clock == if verdict is :proceed { max(before.clock, now) } else { before.clock }
+  claim if verdict is :proceed { after.counted_clock == max(before.counted_clock, now) }
   claim verdict is :proceed or identical(after.state(), before.state())
 
   unfold before.state().leads_to(after.state(), client, cost, now, verdict)

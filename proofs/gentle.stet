@@ -61,6 +61,7 @@ fn TwinCall.now(self) -> Micros {
 spec fn RateTable.is_twin_of(self, other: RateTable, now: Int) -> Bool {
   @pace.is_same_rate(other.pace)
     and identical(@past, other.past)
+    and @counted_clock == other.counted_clock
     and every client: u64 { @debt(client, now) == other.debt(client, now) }
 }
 

@@ -145,7 +145,7 @@ fn GiveBack.grant(self) -> Grant { Grant { cost: @cost, at: @requested_at } }
 // have had back, and for the units that it has kept since.
 spec fn RateTable.covers(self, client: u64, open: [Grant], since: Int, kept: Int) -> Bool {
   tick = since * @pace.ticks_per_micro
-  (every grant in open { grant.at <= @clock })
+  (every grant in open { grant.at <= @counted_clock })
     and kept >= 0
     and tick + @past.reserve(open, @pace, tick) + kept * @pace.ticks_per_unit
       <= @due_at(client, since)

@@ -30,7 +30,7 @@ pub fn PlainTable.change(edit self, limit: Limit, capacity: Capacity, seed: u64,
     ended_at: clock,
     next_burst: limit.burst,
     first: @past.last + 1,
-    last: @clock,
+    last: @counted_clock,
   }
 
   self = PlainTable {
@@ -38,6 +38,7 @@ pub fn PlainTable.change(edit self, limit: Limit, capacity: Capacity, seed: u64,
     slots: next,
     capacity,
     clock,
+    counted_clock: if is_gentle { @counted_clock } else { max(@counted_clock, now) },
     past: if is_gentle { @past } else { ended },
   }
 }

@@ -19,6 +19,7 @@ pub fn PlainTable.give_back(
     if back > 0 {
       @slots.store(slot, client, Int(max(full_at - back, tick)))
       @clock = clock
+      @counted_clock = max(@counted_clock, now)
     }
   }
 

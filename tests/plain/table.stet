@@ -20,8 +20,11 @@ pub unique type PlainTable {
   // The table never goes back before it, since any slot that had recovered by then may have been
   // reused.
   clock: Micros,
+  // The same, but leaving out changes that keep the rate and forgive nobody.
+  counted_clock: Micros,
   past: PastLimit,
 }
+  claim @counted_clock <= @clock
   claim @slots.is_sound(@clock * @pace.ticks_per_micro)
   claim @slots.is_all_due_by(@clock * @pace.ticks_per_micro + @pace.burst * @pace.ticks_per_unit)
 
@@ -42,6 +45,7 @@ pub fn PlainTable.new(limit: Limit, capacity: Capacity, seed: u64) -> PlainTable
     slots: Slots.new(capacity, seed),
     capacity,
     clock: 0,
+    counted_clock: 0,
     past: PastLimit.before(rate),
   }
 }
@@ -105,6 +109,7 @@ pub fn PlainTable.request(edit self, client: u64, cost: Cost, now: Micros) -> Ve
 
   @slots.store(slot, client, full_at + cost * @pace.ticks_per_unit)
   @clock = clock
+  @counted_clock = max(@counted_clock, now)
   :proceed
 }
 
@@ -149,6 +154,7 @@ pub spec fn PlainTable.state(self) -> State {
     pace: @pace,
     capacity: @capacity,
     clock: @clock,
+    counted_clock: @counted_clock,
     contents: @slots.contents(),
     past: @past,
   }
