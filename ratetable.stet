@@ -18,14 +18,10 @@ import ./backlog { Charge }
 import ./debtors { Debtors }
 import ./handover { Handover }
 import ./ledger { Ledger }
-import ./pace
+import ./pace { Debt, Pace }
 import ./refund { Grant, PastLimit, Refund }
 import ./slots
 import ./state { State }
-
-pub type Debt = pace.Debt
-
-pub type Pace = pace.Pace
 
 pub type Limit = pace.Limit
 pub type BadLimit = pace.BadLimit
@@ -510,7 +506,7 @@ pub spec fn RateTable.has_layout_of(self, other: RateTable) -> Bool {
 }
 
 // Whether a change to this pace keeps the rate, and finds nobody owing more than its burst.
-pub spec fn RateTable.is_gentle_change(self, next: Pace, now: Int) -> Bool {
+spec fn RateTable.is_gentle_change(self, next: Pace, now: Int) -> Bool {
   next.is_same_rate(@pace)
     and every client: u64 { @debt(client, now) <= next.burst * @pace.ticks_per_unit }
 }
