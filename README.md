@@ -118,7 +118,7 @@ bench/running.stet times the other calls, on a table that holds five million cli
 | Call | Time | Peak memory |
 |-|-|-|
 | A look | 85 to 150 ns, as for a request that reads its buckets | nothing more |
-| A give-back | 140 to 240 ns | nothing more |
+| A give-back | 170 to 310 ns | nothing more |
 | A count | 7 to 17 ms | nothing more |
 | A change that keeps the capacity and the seed | 0.12 to 0.21 s | 192 MB |
 | A change of the seed | 0.55 to 0.67 s | 194 MB |

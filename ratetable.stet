@@ -18,7 +18,7 @@ import ./backlog { Charge }
 import ./debtors { Debtors }
 import ./handover { Handover }
 import ./ledger { Ledger }
-import ./pace { Debt, Pace }
+import ./pace { Debt, Now, Pace }
 import ./refund { Grant, PastLimit, Refund }
 import ./slots
 import ./state { State }
@@ -293,19 +293,23 @@ pub simd fn RateTable.give_back(
   tick = clock * @pace.ticks_per_micro
   proof ledger.time_passes(@ledger, @tick_at(0), tick)
   spec contents = @ledger.settled()
-  slot = @ledger.slots.find(client, tick) else return @allowance(proof_only(client), tick, now)
+  slot =
+    @ledger.slots.find(client, tick) else return @allowance(proof_only(client), tick, tick, now)
   proof slots.place_has_due(contents, slot, client, tick)
-  full_at = max(@ledger.slots.full_at(slot), tick)
-  back = Refund { cost, requested_at, units }.ticks(@pace, @past, full_at, clock)
-  if back > 0 {
-    @ledger.lower(slot, client, full_at - back, tick)
-    proof slots.only_its_due_changes(contents, client, full_at - back, tick)
-    proof slots.recovered_leaves_vacancy(contents, client, tick)
-    @clock = clock
-    @counted_clock = max(@counted_clock, now)
+  var full_at = @ledger.slots.full_at(slot)
+  if full_at > tick {
+    back = Refund { cost, requested_at, units }.ticks(@pace, @past, full_at, clock)
+    if back > 0 {
+      full_at -= back
+      @ledger.lower(slot, client, full_at, tick)
+      proof slots.only_its_due_changes(contents, client, full_at, tick)
+      proof slots.recovered_leaves_vacancy(contents, client, tick)
+      @clock = clock
+      @counted_clock = max(@counted_clock, now)
+    }
   }
 
-  @allowance(proof_only(client), full_at - back, now)
+  @allowance(proof_only(client), full_at, tick, now)
 }
 
 // Returns what a client has left. One who owes nothing has its whole burst, even if the table is
@@ -318,21 +322,22 @@ pub simd fn RateTable.look(self, client: u64, now: Micros) -> Allowance {
 
   tick = max(@clock, now) * @pace.ticks_per_micro
   proof ledger.time_passes(@ledger, @tick_at(0), tick)
-  @allowance(proof_only(client), @ledger.due(client, tick), now)
+  @allowance(proof_only(client), @ledger.due(client, tick), tick, now)
 }
 
-// Returns what's left to a client whose allowance will be full at this tick.
+// Returns what's left to a client whose allowance will be full at `full_at`. The time counts as
+// `tick`.
 inline fn RateTable.allowance(
   self,
   client: ProofOnly<u64>,
   full_at: Int,
+  tick: Now,
   now: Micros,
 ) -> Allowance {
-  proved require max(full_at, @tick_at(now)) == @due_at(client, now)
+  proved require tick == @tick_at(now), max(full_at, tick) == @due_at(client, now)
   claim never panics
   claim @has_left(client, result, now)
 
-  tick = max(@clock, now) * @pace.ticks_per_micro
   proof debt_is_within_burst(self, client, now)
   if full_at <= tick { return Allowance { units: @pace.burst, full_in: 0s } }
 

@@ -63,7 +63,8 @@ pub inline fn Refund.ticks(self, rate: Pace, past: PastLimit, full_at: Int, cloc
   // The cost is within the burst, so these fit in 64 bits.
   regained = max(clock - @requested_at, 0) * rate.ticks_per_micro
   most = min(min(@units, @cost) * rate.ticks_per_unit, @cost * rate.ticks_per_unit - regained)
-  most.clamp(0, full_at - clock * rate.ticks_per_micro)
+  if most <= 0 { return 0 }
+  min(most, full_at - clock * rate.ticks_per_micro)
 }
 
 // The same, for a request that may have been made under another limit.
