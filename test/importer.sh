@@ -19,3 +19,9 @@ stet build
 tmp/main | sed -E '3d; s/: [0-9]+$/: N/' > answers
 printf '%s\n' 'go ahead' 'go ahead' 'that can never be afforded' \
   'RateLimit-Remaining: N' 'RateLimit-Reset: N' 'client 7 has 2 units left' | diff - answers
+
+# Work that costs more than its estimate gets nothing back.
+sed 's/used = 1 /used = 4 /' src/main.stet > dearer.stet
+mv dearer.stet src/main.stet
+stet build
+[ "$(tmp/main | tail -n 1)" = 'client 7 has 0 units left' ]
