@@ -20,8 +20,13 @@ tmp/main | sed -E '3d; s/: [0-9]+$/: N/' > answers
 printf '%s\n' 'go ahead' 'go ahead' 'that can never be afforded' \
   'RateLimit-Remaining: N' 'RateLimit-Reset: N' 'client 7 has 2 units left' | diff - answers
 
-# Work that costs more than its estimate gets nothing back.
-sed 's/used = 1 /used = 4 /' src/main.stet > dearer.stet
-mv dearer.stet src/main.stet
+# Whatever the work costs, no check in the example can fail, and the client pays at most 3 for it.
+mv src/main.stet example
+any_amount='Size.of(Env.args().first()?.to_int() else 0) else 0'
+sed "s/^fn headers/must only panic explicitly\n\n&/; s/used = 1 /used = $any_amount /" example \
+  > src/main.stet
+
+stet prove
 stet build
-[ "$(tmp/main | tail -n 1)" = 'client 7 has 0 units left' ]
+for used in 0 2 3 4 1000000; do tmp/main "$used" | tail -n 1; done > answers
+printf 'client 7 has %s units left\n' 3 1 0 0 0 | diff - answers
