@@ -46,7 +46,8 @@ fn main() {
   (estimate, began) = (3, Clock.monotonic_micros())
   if table.request(7, estimate, began) is :proceed {
     used = 1  // The work goes here.
-    left = table.give_back(7, estimate, began, estimate - used, Clock.monotonic_micros())
+    unused = max(estimate - used, 0)  // Work that goes over the estimate isn't charged for more.
+    left = table.give_back(7, estimate, began, unused, Clock.monotonic_micros())
     Console.print("client 7 has {left.units} units left")
   }
 }
@@ -81,6 +82,7 @@ What comes off the client's debt is the least of these three, fractions included
 Say that the limit is 100 a second, and a request is charged 800. After 2 s, 200 have been regained, so up to 600 can come back. After 5 s it's 300, and after 8 s nothing. That's so even if the client still owes for other requests. It may have spent the regained units again, which one timestamp can't tell, and then giving them back would let it exceed its burst.
 
 - **Name a real request, and only once.** The table can't check, and a made-up or repeated give-back can hand out extra units.
+- **If the work costs more than its estimate,** give back nothing, as the example does. The excess isn't charged. Negative units are out of range, and panic.
 - **Pass the time that you gave the request.** If that was early, what's been regained is still counted from it, so less may come back.
 - **A client who is left owing nothing frees its slot at once.** So a wait that was given earlier, or the time that came with `full`, may turn out longer than it needed to be.
 - **A change that keeps the rate and forgives nobody** makes no difference to what comes back, for requests before it or after it, however many there are. It forgives nobody if no client owes more than the new burst at its time. The rest of this list is about the changes that count, which are those that set another rate or forgive any client anything.
