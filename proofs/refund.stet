@@ -43,11 +43,6 @@ pub proof fn burst_is_ignored(
 ) {
   require one.is_same_rate(other)
   claim asked.worth(one, past, full_at, now) == asked.worth(other, past, full_at, now)
-
-  if asked.requested_at <= past.last {
-    unfold past.regained_since(asked.requested_at, one)
-    unfold past.regained_since(asked.requested_at, other)
-  }
 }
 
 // The reserve falls at least as fast as a debt does.

@@ -229,13 +229,9 @@ pub proof fn empty_means_recovered(contents: Contents, now: Int, later: Int) {
   all = contents.occupants(later, contents.buckets.size)
   time_passes(contents, now, later)
   occupants_are_debtors(contents, later)
-  if all.size > 0 {
-    prove all.count_of(all[0]) > 0
-    prove contents.due(all[0], now) > later
-  } else {
-    prove every client: u64 { all.count_of(client) == 0 }
-    prove every client: u64 { contents.due(client, now) <= later }
-  }
+
+  // If any slot is occupied, the first one has a client who has yet to recover.
+  if all.size > 0 { prove all.count_of(all[0]) > 0 }
 }
 
 proof fn occupants_add_up(contents: Contents, now: Int, count: Int) {
