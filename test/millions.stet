@@ -48,6 +48,11 @@ fn run_give_backs() {
     if table.request(u64(client), 2, 0) != :proceed { panic("client {client} was turned away") }
   }
 
+  // Neither of these forgives anyone.
+  for burst in [5, 2] {
+    table.change(Limit { units: 2, per: 1s, burst }, capacity, 0x5eed, 0)
+  }
+
   for client in 0..capacity {
     if table.give_back(u64(client), 2, 0, 2, 0) != (Allowance { units: 2, full_in: 0s }) {
       panic("client {client} didn't get everything back")
