@@ -89,7 +89,7 @@ Say that the limit is 100 a second, and a request is charged 800. After 2 s, 200
 - **After one such change,** what's been regained since an earlier request is counted at the old rate up to the change, and at the new rate from then. Rounding goes against the client, so even giving everything back can leave it owing up to a microsecond.
 - **If that change lowered the burst,** it may have forgiven those units already. So its own drop in the burst is taken off the first two amounts above, unless the client will have recovered sooner than one who owed the whole new burst at the change. That's so whatever the burst has become since.
 - **After two such changes,** nothing comes back for a request from before both.
-- **A request counts as made before such a change** unless its time is after that of every earlier admitted request, give-back that took something off and change that counts, and is after 0.
+- **A request counts as made before such a change** unless its time is later than 0, and later than that of each call before the change that was an admitted request, a give-back that took something off, or a change that counts.
 
 ### Changing a table
 - **Debts are kept in units.** Clients recover at the old rate up to the change, and at the new rate from then. Each goes on owing the same units, fractions included. Rounding goes against the client and adds under a microsecond, and there's none if the rate is the same.
@@ -115,7 +115,7 @@ A request does read its buckets if it costs over half a burst, if its first buck
 | 1 million | 20 MB | 48 to 59 ns | 20 to 35 ns |
 | 5 million | 99 MB | 92 to 109 ns | 32 to 43 ns |
 
-bench/running.stet times the other calls, on a table that holds five million clients and takes 97 MB. A change's time grows with the old capacity plus the new, and it needs a third more memory for each of the two tables whose timestamps take 64 bits.
+bench/running.stet times the other calls, on a table that holds five million clients and takes 97 MB. A change's time grows with the old capacity plus the new, and it needs a third more memory for each of the two tables whose timestamps take 64 bits. One that keeps the rate and lowers the burst also takes the time of a count.
 
 | Call | Time | Peak memory |
 |-|-|-|
@@ -149,7 +149,7 @@ Where a rule compares debts before and after a call, both are as of that call's 
 
 **A give-back**
 - For a real request, exactly the amount in Giving units back comes off the debt. That can be nothing, even while the client still owes for that request.
-- A change is remembered for give-backs just if it sets another rate or forgives some client. With calls in order of time, any number of other changes leave every client owing just what it would have without them. That's so long as the same requests are admitted, and each change that counts starts from the same burst and isn't refused.
+- That amount doesn't depend on the present burst, and a change counts for it just if it sets another rate or forgives some client. With calls in order of time, any number of other changes leave every client owing just what it would have without them. That's so long as the same requests are admitted, and each change that counts starts from the same burst and isn't refused.
 - Even for a made-up request, it never lowers an allowance, and never raises it by more than the units or the cost, or above the burst. It never changes what another client owes.
 - It answers as a look just afterward does. If it takes anything off, its time counts as an admitted request's, and if it clears a debt, one of that client's slots is vacant.
 - If it takes nothing off, then whatever time it's given, every debt and the table's time are as they were, and later requests get the answers that they would have.
@@ -176,7 +176,7 @@ Where a rule compares debts before and after a call, both are as of that call's 
 - Nobody starts in debt. The rate is never faster than the limit's, is exact where Rates says so, and is otherwise at most 0.2% slower.
 - `new` refuses every limit that's outside the ranges above, with the right reason, and accepts the rest. The one exception is a rate that has to be slowed, which may be refused if its burst takes within 0.2% of four years.
 
-The laws about many calls are in proofs/promise.stet, proofs/changes.stet, proofs/give_backs.stet and tests/plain/same.stet, and state.stet says what one request does. `stet prove` in a program that imports the package repeats part of the proof, which takes about half a minute the first time, and test/importer.sh and test/importer-claims.sh check that it passes. Such a program can put `claim never panics` on a function that calls `request`, but `must not panic` rejects the call, because of those explicit panics.
+The laws about many calls are in proofs/promise.stet, proofs/changes.stet, proofs/give_backs.stet, proofs/gentle.stet and tests/plain/same.stet, and state.stet says what one request does. `stet prove` in a program that imports the package repeats part of the proof, which takes about half a minute the first time, and test/importer.sh and test/importer-claims.sh check that it passes. Such a program can put `claim never panics` on a function that calls `request`, but `must not panic` rejects the call, because of those explicit panics.
 
 ### Where the proofs stop
 - **Checked at run time:** that times, costs, units and capacities are in their ranges. A value outside them panics. No proof covers running out of memory. "Never allocates" is about the program's heap, and not the system's pages (see Memory above).

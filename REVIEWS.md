@@ -42,3 +42,6 @@ README.md or NOTES.md allows each of these too. The worst is first.
 5. **A client who waits just as long as it's told can lose its slot.** The capacity is 1, and the limit is 1 a second with a burst of 10. At 0, client 1 spends 1 and 15 others spend 10. It asks for 10, and is told to wait 1 s. At 1 s a newcomer comes first, and client 1 is told that the table is full for 9 s.
 6. **A brief spike of heavy debtors slows requests for two whole recoveries.** The capacity is five million, and the limit is 1,000 a day with a burst of 1,000. Half a million clients spend 600, and give it all back at once. Ordinary requests go from about 60 ns to about 125, and are still that slow 40 hours later. They're back to 60 ns after 60 hours. README.md says when this starts, but not that it lasts.
 7. **With the same seed, a change to less than `count` is refused more often than a new table would overflow.** Taking 3,000 clients from a capacity of 6,000 to 2,400 was refused 287 times in 1,000. With another seed it was 29 times, and a new table overflowed 24 times. Nothing is promised below `count`, and no refusal was seen at `count`.
+
+## Since those reviews
+The ticket "Five faults in changes and give-backs" mended 3 and 4 of the first review's list, and 2 for give-backs, and 5 where the change forgives nobody. It settled that 1 stays as it is. It mended 3 of the second list, and 2 for a capacity that's too large a step.
