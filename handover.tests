@@ -1,10 +1,9 @@
 import ./pace { Limit }
+import ./tests/helpers { per_second }
 
 fn between(from: Limit, to: Limit, clock: Micros = 0) -> Handover {
   Handover { from: Pace.new(from), to: Pace.new(to), clock }
 }
-
-fn per_second(units: Int, burst: Int) -> Limit { Limit { units, per: 1s, burst } }
 
 test "a debt of the same units is counted from the same time, in the new ticks" {
   // Two units are owed at 5 seconds, and the new ticks are a third of a microsecond.

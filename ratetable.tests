@@ -1,9 +1,4 @@
-const second = 1_000_000
-
-// The smallest table has 16 slots, which every client shares.
-fn small_table(units: Int, burst: Int) -> RateTable {
-  RateTable.new(Limit { units, per: 1s, burst }, 1, 0)
-}
+import ./tests/helpers { left, per_second, second, small_table }
 
 test "a client gets its burst at once, and then its rate" {
   var table = small_table(10, 3)
@@ -78,7 +73,7 @@ test "the finest ticks and the largest burst work at the end of time" {
   expect table.request(client, burst, 1 << 53) == :proceed
   expect table.request(client, 1, 1 << 53) == :wait(1us)
   expect table.request(client, burst, 0) == :wait((1 << 53) * 1us + 1461 * 24h)
-  expect table.look(client, 0) == Allowance { units: 0, full_in: (1 << 53) * 1us + 1461 * 24h }
+  expect table.look(client, 0) == left(0, (1 << 53) * 1us + 1461 * 24h)
 }
 
 test "prefetching changes no answer" {
@@ -90,7 +85,7 @@ test "prefetching changes no answer" {
 }
 
 test "a charge that's still in the backlog counts against its client" {
-  var table = RateTable.new(Limit { units: 1, per: 1s, burst: 4 }, 1000, 0)
+  var table = RateTable.new(per_second(1, 4), 1000, 0)
   expect table.request(7, 2, 0) == :proceed
   expect table.ledger.backlog.size == 1
   expect table.request(7, 2, 0) == :proceed
@@ -103,7 +98,7 @@ test "a charge that's still in the backlog counts against its client" {
 }
 
 test "a charge is settled as of its own time, however long it has waited" {
-  var table = RateTable.new(Limit { units: 1, per: 1s, burst: 4 }, 1000, 0)
+  var table = RateTable.new(per_second(1, 4), 1000, 0)
   expect table.request(7, 2, 0) == :proceed
   expect table.request(7, 4, second) == :wait(1s)
 
@@ -113,7 +108,7 @@ test "a charge is settled as of its own time, however long it has waited" {
 }
 
 test "a full backlog is settled, and nobody's charge is lost" {
-  var table = RateTable.new(Limit { units: 1, per: 1s, burst: 4 }, 20_000, 0), most = 0
+  var table = RateTable.new(per_second(1, 4), 20_000, 0), most = 0
   for client in 0..50 {
     expect table.request(u64(client), 2, client) == :proceed
     most = max(most, table.ledger.backlog.size)
@@ -145,7 +140,7 @@ test "a client who has almost spent a large burst isn't granted a small cost uns
 // The proofs would pass if no shortcut were ever taken. Reading the buckets settles the backlog, so
 // its size shows which way a request went.
 test "a heavy debtor is answered from the index, even when its charge makes the backlog settle" {
-  var table = RateTable.new(Limit { units: 1, per: 1s, burst: 4 }, 20_000, 0)
+  var table = RateTable.new(per_second(1, 4), 20_000, 0)
   expect table.request(99, 3, 0) == :proceed
   for client in 0..16 { expect table.request(u64(client), 1, 0) == :proceed }
   expect table.ledger.backlog.size == 16
@@ -158,7 +153,7 @@ test "a heavy debtor is answered from the index, even when its charge makes the 
 
 // A serial number that's read in the wrong byte order has all of its changing bytes at the top.
 test "heavy debtors whose numbers differ only in their top bytes are answered from the index" {
-  var table = RateTable.new(Limit { units: 1, per: 1s, burst: 4 }, 20_000, 0)
+  var table = RateTable.new(per_second(1, 4), 20_000, 0)
   debtors = List.filled_by(200, n => u64(n).swap_bytes())
   for client in debtors { expect table.request(client, 4, 0) == :proceed }
   expect table.request(7, 1, 0) == :proceed
@@ -167,12 +162,12 @@ test "heavy debtors whose numbers differ only in their top bytes are answered fr
 }
 
 test "a look gives what a client has left, and a count gives how many owe time" {
-  var table = RateTable.new(Limit { units: 5, per: 1s, burst: 3 }, 1000, 0)
+  var table = RateTable.new(per_second(5, 3), 1000, 0)
   expect table.request(42, 3, 0) == :proceed
-  expect table.look(42, 0) == Allowance { units: 0, full_in: 600ms }
-  expect table.look(42, 250_000) == Allowance { units: 1, full_in: 350ms }
-  expect table.look(42, 600_000) == Allowance { units: 3, full_in: 0s }
-  expect table.look(7, 0) == Allowance { units: 3, full_in: 0s }
+  expect table.look(42, 0) == left(0, 600ms)
+  expect table.look(42, 250_000) == left(1, 350ms)
+  expect table.look(42, 600_000) == left(3, 0s)
+  expect table.look(7, 0) == left(3, 0s)
   expect table.count(599_999) == 1 and table.count(600_000) == 0
 
   // None of those let time pass.
@@ -183,23 +178,23 @@ test "a look at an early time is measured from that time, unless the client owes
   var table = small_table(1, 5)
   expect table.request(7, 1, 0) == :proceed
   expect table.request(8, 3, 2 * second) == :proceed
-  expect table.look(8, second) == Allowance { units: 2, full_in: 4s }
-  expect table.look(7, 0) == Allowance { units: 5, full_in: 0s }
+  expect table.look(8, second) == left(2, 4s)
+  expect table.look(7, 0) == left(5, 0s)
 }
 
 test "a look counts a charge that's in the backlog as of its own time, and leaves it there" {
-  var table = RateTable.new(Limit { units: 1, per: 1s, burst: 4 }, 1000, 0)
+  var table = RateTable.new(per_second(1, 4), 1000, 0)
   expect table.request(7, 3, 0) == :proceed
   expect table.request(7, 1, second) == :proceed
   expect table.request(8, 2, second) == :proceed
-  expect table.look(7, 2 * second) == Allowance { units: 2, full_in: 2s }
-  expect table.look(8, 2 * second) == Allowance { units: 3, full_in: 1s }
-  expect table.look(8, 4 * second) == Allowance { units: 4, full_in: 0s }
+  expect table.look(7, 2 * second) == left(2, 2s)
+  expect table.look(8, 2 * second) == left(3, 1s)
+  expect table.look(8, 4 * second) == left(4, 0s)
   expect table.ledger.backlog.size == 2
 }
 
 test "a count has each debtor once, whether it's in the buckets, the backlog or both" {
-  var table = RateTable.new(Limit { units: 1, per: 1s, burst: 8 }, 1000, 0)
+  var table = RateTable.new(per_second(1, 8), 1000, 0)
   for client in [1, 2] { expect table.request(u64(client), 5, 0) == :proceed }
   for client in [2, 3] { expect table.request(u64(client), 2, 0) == :proceed }
   expect table.request(4, 0, 0) == :proceed
@@ -215,9 +210,9 @@ test "a count at an early time leaves out a client who has recovered since" {
 }
 
 test "after a change, heavy debtors are answered from the index and small costs are deferred" {
-  var table = RateTable.new(Limit { units: 1, per: 1s, burst: 100 }, 1000, 0)
+  var table = RateTable.new(per_second(1, 100), 1000, 0)
   for client in 0..200 { expect table.request(u64(client), 4, 0) == :proceed }
-  table.change(Limit { units: 1, per: 1s, burst: 4 }, 20_000, 1, 0)
+  table.change(per_second(1, 4), 20_000, 1, 0)
   expect table.request(1000, 1, 0) == :proceed
   for client in 0..200 { expect table.request(u64(client), 1, 0) == :wait(1s) }
   expect table.ledger.backlog.size == 1

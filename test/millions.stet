@@ -1,8 +1,8 @@
 // Runs millions of clients through tables that are at their capacity.
-import ratetable { Allowance, Limit, RateTable }
+import ratetable { RateTable }
+import /tests/helpers { left, per_second, second }
 
 const capacity = 5_000_000
-const second = 1_000_000
 
 // Hardly anyone should be turned away while a table is filling.
 const most_turned_away = 5
@@ -31,7 +31,7 @@ fn run_generation(edit table: RateTable, first_client: u64, now: Int) {
 
 // One newcomer arrives in each microsecond, and one earlier client recovers.
 fn run_steady_turnover() {
-  var table = RateTable.new(Limit { units: 1, per: 1s, burst: 1 }, second, 0x5eed), turned_away = 0
+  var table = RateTable.new(per_second(1, 1), second, 0x5eed), turned_away = 0
   for now in 0..5 * second {
     turned_away += Int(table.request(u64(now), 1, now) != :proceed)
   }
@@ -43,18 +43,16 @@ fn run_steady_turnover() {
 
 // No time passes, so the second generation only has the slots that the first gave up.
 fn run_give_backs() {
-  var table = RateTable.new(Limit { units: 2, per: 1s, burst: 2 }, capacity, 0x5eed)
+  var table = RateTable.new(per_second(2, 2), capacity, 0x5eed)
   for client in 0..capacity {
     if table.request(u64(client), 2, 0) != :proceed { panic("client {client} was turned away") }
   }
 
   // Neither of these forgives anyone.
-  for burst in [5, 2] {
-    table.change(Limit { units: 2, per: 1s, burst }, capacity, 0x5eed, 0)
-  }
+  for burst in [5, 2] { table.change(per_second(2, burst), capacity, 0x5eed, 0) }
 
   for client in 0..capacity {
-    if table.give_back(u64(client), 2, 0, 2, 0) != (Allowance { units: 2, full_in: 0s }) {
+    if table.give_back(u64(client), 2, 0, 2, 0) != left(2, 0s) {
       panic("client {client} didn't get everything back")
     }
   }
@@ -68,7 +66,7 @@ fn main() {
   run_give_backs()
 
   // Each generation needs the slots of the one before it.
-  var table = RateTable.new(Limit { units: 2, per: 1s, burst: 2 }, capacity, 0x5eed)
+  var table = RateTable.new(per_second(2, 2), capacity, 0x5eed)
   for generation in 0..3 {
     run_generation(edit table, u64(generation) << 32, generation * second)
   }

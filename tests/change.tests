@@ -1,28 +1,25 @@
 // Changes running tables, through the calls that a user has.
 import random
-import ratetable { Allowance, BadLimit, Limit, NoRoom, RateTable, TooLargeStep }
-
-const second = 1_000_000
-
-fn per_second(units: Int, burst: Int) -> Limit { Limit { units, per: 1s, burst } }
+import ratetable { BadLimit, Limit, NoRoom, RateTable, TooLargeStep }
+import ./helpers { left, new_table, per_second, second, small_table }
 
 test "a client recovers at the old rate up to a change, and at the new rate from then" {
-  var table = RateTable.new(per_second(1, 10), 1000, 0)
+  var table = new_table()
   expect table.request(1, 8, 0) == :proceed
   table.change(per_second(2, 20), 1000, 0, 2 * second)
-  expect table.look(1, 2 * second) == Allowance { units: 14, full_in: 3s }
-  expect table.look(1, second) == Allowance { units: 14, full_in: 4s }
+  expect table.look(1, 2 * second) == left(14, 3s)
+  expect table.look(1, second) == left(14, 4s)
   expect table.request(1, 15, 2 * second) == :wait(500ms)
-  expect table.look(2, 2 * second) == Allowance { units: 20, full_in: 0s }
+  expect table.look(2, 2 * second) == left(20, 0s)
 }
 
 test "a client who owes more than the new burst owes just that burst" {
-  var table = RateTable.new(per_second(1, 10), 1000, 0)
+  var table = new_table()
   expect table.request(1, 8, 0) == :proceed
   expect table.request(2, 3, 0) == :proceed
   table.change(Limit { units: 1, per: 2s, burst: 4 }, 1000, 0, 2 * second)
-  expect table.look(1, 2 * second) == Allowance { units: 0, full_in: 8s }
-  expect table.look(2, 2 * second) == Allowance { units: 3, full_in: 2s }
+  expect table.look(1, 2 * second) == left(0, 8s)
+  expect table.look(2, 2 * second) == left(3, 2s)
   expect table.request(1, 1, 2 * second) == :wait(2s)
   expect table.request(1, 5, 2 * second) == :over_burst
 }
@@ -31,16 +28,16 @@ test "a fraction of a unit is still owed after a change" {
   var table = RateTable.new(per_second(3, 3), 1000, 0)
   expect table.request(1, 1, 0) == :proceed
   table.change(per_second(7, 3), 1000, 0, 200_000)
-  expect table.look(1, 200_000) == Allowance { units: 2, full_in: 57_143us }
+  expect table.look(1, 200_000) == left(2, 57_143us)
   expect table.request(1, 3, 200_000) == :wait(57_143us)
 }
 
 test "a full table stays full under a new rate, and has room at a new capacity" {
-  var table = RateTable.new(per_second(1, 2), 1, 0)
+  var table = small_table(1, 2)
   for client in 1..=16 { expect table.request(u64(client), 2, 0) == :proceed }
   expect table.count(0) == 16
   expect table.request(17, 1, 0) == :full(2s)
-  expect table.look(17, 0) == Allowance { units: 2, full_in: 0s }
+  expect table.look(17, 0) == left(2, 0s)
 
   slower = Limit { units: 1, per: 2s, burst: 2 }
   table.change(slower, 1, 0, 0)
@@ -68,11 +65,11 @@ test "a change is refused for its limit, or else for room, and then lets no time
 }
 
 test "a change at an early time counts as being at the last admitted one" {
-  var table = RateTable.new(per_second(1, 10), 1000, 0)
+  var table = new_table()
   expect table.request(1, 8, 0) == :proceed
   expect table.request(2, 1, 2 * second) == :proceed
   table.change(per_second(2, 10), 1000, 0, 0)
-  expect table.look(1, 2 * second) == Allowance { units: 4, full_in: 3s }
+  expect table.look(1, 2 * second) == left(4, 3s)
 }
 
 test "more room doesn't give a client a second burst" {
@@ -107,12 +104,13 @@ test "with the same capacity and seed, a change is never refused, however full t
 test "a change to the same settings makes no difference to any answer from its time on" {
   limit = Limit { units: 7, per: 10s, burst: 3 }
   start = each(2000, 1_500_000, 3 * second)
-  var changed = flooded_table(limit, 1), left = flooded_table(limit, 1), rng = random.new(start)
+  var changed = flooded_table(limit, 1), unchanged = flooded_table(limit, 1)
+  var rng = random.new(start)
   changed.change(limit, 200, 1, start)
   for n in 0..3000 {
     (client, cost, now) = (u64(rng.below(2000)), rng.below(4), start + rng.between(0, n * 1000))
-    expect changed.look(client, now) == left.look(client, now)
-    expect changed.request(client, cost, now) == left.request(client, cost, now)
+    expect changed.look(client, now) == unchanged.look(client, now)
+    expect changed.request(client, cost, now) == unchanged.request(client, cost, now)
   }
 }
 
@@ -125,9 +123,9 @@ test "a change to over ten million and over ten times the capacity is refused" {
   }
 
   expect table.change(per_second(1, 0), 2_000_000_000, 0, 60 * second) fails BadLimit.not_positive
-  expect table.look(1, 0) == Allowance { units: 5, full_in: 5s }
+  expect table.look(1, 0) == left(5, 5s)
   table.change(limit, 10_000_000, 0, 0)
-  expect table.look(1, 0) == Allowance { units: 5, full_in: 5s }
+  expect table.look(1, 0) == left(5, 5s)
 }
 
 test "a step is measured from the capacity that the table has now" {

@@ -1,11 +1,6 @@
 // Gives back units, through the calls that a user has.
-import ratetable { Allowance, Limit, RateTable }
-
-const second = 1_000_000
-
-fn per_second(units: Int, burst: Int) -> Limit { Limit { units, per: 1s, burst } }
-fn new_table() -> RateTable { RateTable.new(per_second(1, 10), 1000, 0) }
-fn left(units: Int, full_in: Duration) -> Allowance { Allowance { units, full_in } }
+import ratetable { Limit, RateTable }
+import ./helpers { left, new_table, per_second, second, small_table }
 
 test "a client who gives everything back owes nothing" {
   var table = new_table()
@@ -47,7 +42,7 @@ test "a fraction of a unit is still owed after a give-back" {
 }
 
 test "a client who is left owing nothing frees its slot at once" {
-  var table = RateTable.new(per_second(1, 10), 1, 0)
+  var table = small_table(1, 10)
   for client in 1..=16 { expect table.request(u64(client), 2, 0) == :proceed }
   expect table.request(17, 1, 0) == :full(2s)
   expect table.give_back(5, 2, 0, 2, 0) == left(10, 0s)
@@ -91,7 +86,7 @@ test "a give-back at an early time counts as being at the last admitted one" {
 }
 
 test "a client who has no slot in a full table is answered, and evicts nobody" {
-  var table = RateTable.new(per_second(1, 10), 1, 0)
+  var table = small_table(1, 10)
   expect table.request(17, 1, 0) == :proceed
   for client in 1..=16 { expect table.request(u64(client), 2, second) == :proceed }
   expect table.give_back(17, 1, 0, 1, 2 * second) == left(10, 0s)
@@ -109,7 +104,7 @@ test "a heavy debtor can spend what it gave back, during a flood of others and a
 
 test "the finest ticks and the largest burst can be given back at the end of time" {
   (burst, end) = (1461 * 86_400 * 1_000_000_000, 1 << 53)
-  var table = RateTable.new(per_second(1_000_000_000, burst), 1, 0)
+  var table = small_table(1_000_000_000, burst)
   expect table.request(1, burst, end) == :proceed
   expect table.give_back(1, burst, end, burst - 1, end) == left(burst - 1, 1us)
 }
@@ -263,7 +258,7 @@ test "a change that forgives has its own drop, from the burst that the table had
 
 test "a burst can be lowered at the end of time, with or without forgiving" {
   (burst, end) = (1461 * 86_400 * 1_000_000_000, 1 << 53)
-  var table = RateTable.new(per_second(1_000_000_000, burst), 1, 0)
+  var table = small_table(1_000_000_000, burst)
   (cost, after) = each((burst - 1, left(5, 1461 * 24h)), (burst, left(4, 1461 * 24h)))
   expect table.request(1, cost, end) == :proceed
   table.change(per_second(1_000_000_000, burst - 1), 1, 0, end)

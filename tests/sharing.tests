@@ -1,12 +1,13 @@
 // Shares a table between cores, in the way that README.md shows.
 import cores
-import ratetable { Allowance, Limit, NoRoom, RateTable }
+import ratetable { Limit, NoRoom, RateTable }
+import ./helpers { left, per_second }
 
 locked port Limiter = RateTable { request, give_back, look, count, change }
 
 test "callers on several cores get one burst between them" {
   simulate(only: [], () => {
-    with Limiter = RateTable.new(Limit { units: 1, per: 1s, burst: 3 }, 100, 0) {
+    with Limiter = RateTable.new(per_second(1, 3), 100, 0) {
       // Each caller read the clock before it got the lock, so the times arrive in any order.
       verdicts = cores.map([0, 1, 2, 3, 4, 5], now => Limiter.request(7, 1, now))
       expect verdicts.count(verdict => verdict is :proceed) == 3
@@ -33,12 +34,12 @@ fn spend_and_change(limit: Limit, caller: Int) -> Bool {
 
 test "callers who look, count and change the table meanwhile still get one burst between them" {
   simulate(only: [], () => {
-    limit = Limit { units: 1, per: 1s, burst: 3 }
+    limit = per_second(1, 3)
     with Limiter = RateTable.new(limit, 100, 0) {
       for client in 100..117 { expect Limiter.request(u64(client), 1, 0) == :proceed }
       granted = cores.map([0, 1, 2, 3, 4, 5], caller => spend_and_change(limit, caller))
       expect granted.count(is_granted => is_granted) == 3
-      expect Limiter.look(7, 0) == Allowance { units: 0, full_in: 3s }
+      expect Limiter.look(7, 0) == left(0, 3s)
     }
   })
 }
@@ -52,11 +53,11 @@ fn spend_and_give_back() -> Bool {
 
 test "callers on several cores who give units back are charged just what they kept" {
   simulate(only: [], () => {
-    with Limiter = RateTable.new(Limit { units: 1, per: 1s, burst: 7 }, 100, 0) {
+    with Limiter = RateTable.new(per_second(1, 7), 100, 0) {
       granted = cores.map([0, 1, 2, 3, 4, 5], _ => spend_and_give_back())
       kept = granted.count(is_granted => is_granted)
       expect 2 <= kept <= 5
-      expect Limiter.look(7, 0) == Allowance { units: 7 - kept, full_in: kept * 1s }
+      expect Limiter.look(7, 0) == left(7 - kept, kept * 1s)
     }
   })
 }
