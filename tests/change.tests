@@ -101,6 +101,16 @@ test "with the same capacity and seed, a change is never refused, however full t
   }
 }
 
+test "a smaller capacity that needs the same buckets isn't refused either" {
+  limit = per_second(1, 10)
+  var table = RateTable.new(limit, 200, 1)
+  for client in 1..=2000 { _ = table.request(u64(client), 1, 0) }
+  expect table.count(0) == 320
+  expect table.change(limit, 190, 1, 0) fails NoRoom {}
+  table.change(limit, 191, 1, 0)
+  expect table.count(0) == 320
+}
+
 test "a change to the same settings makes no difference to any answer from its time on" {
   limit = Limit { units: 7, per: 10s, burst: 3 }
   start = each(2000, 1_500_000, 3 * second)

@@ -109,6 +109,19 @@ test "a give-back at an early time counts as being at the last admitted one" {
   expect table.give_back(1, 4, 0, 4, second) == left(2, 10s)
 }
 
+test "what's been regained is counted from a request's own time, even if that was early" {
+  var table = new_table()
+  expect table.request(2, 1, 10 * second) == :proceed
+  expect table.request(1, 5, 7 * second) == :proceed
+  expect table.give_back(1, 5, 7 * second, 5, 10 * second) == left(7, 3s)
+}
+
+test "a request that's named with a later time than its give-back counts as just made" {
+  var table = new_table()
+  for cost in [6, 2] { expect table.request(1, cost, 0) == :proceed }
+  expect table.give_back(1, 2, 5 * second, 9, second) == left(5, 5s)
+}
+
 test "a give-back moves the table's time only if it takes something off" {
   var table = new_table()
   for _ in 0..2 { expect table.request(1, 4, 0) == :proceed }

@@ -1,5 +1,5 @@
 // Makes requests, through the calls that a user has.
-import ./helpers { left, second, small_table }
+import ./helpers { left, new_table, second, small_table }
 
 // The rate and the burst.
 
@@ -62,6 +62,22 @@ test "a request that costs nothing holds no slot" {
   expect table.request(99, 0, 0) == :full(1s)
 }
 
+test "a cost over the burst is answered as that, even if the table is full" {
+  var table = small_table(1, 10)
+  for client in 1..=16 { expect table.request(u64(client), 2, 0) == :proceed }
+  expect table.request(17, 11, 0) == :over_burst
+  expect table.request(17, 10, 0) == :full(2s)
+}
+
+test "a wait reserves no slot for a client who has recovered by its end" {
+  var table = small_table(1, 10)
+  expect table.request(1, 1, 0) == :proceed
+  for client in 2..=16 { expect table.request(u64(client), 10, 0) == :proceed }
+  expect table.request(1, 10, 0) == :wait(1s)
+  expect table.request(17, 10, second) == :proceed
+  expect table.request(1, 10, second) == :full(9s)
+}
+
 // Early and late times.
 
 test "going back in time doesn't win a forgotten client a second burst" {
@@ -71,6 +87,15 @@ test "going back in time doesn't win a forgotten client a second burst" {
   expect table.request(7, 1, 0) == :proceed           // This counts as being at 5 seconds.
   expect table.request(7, 1, second) == :wait(5s)
   expect table.request(7, 1, 6 * second) == :proceed
+}
+
+test "an admitted request far in the future clears every debt once, and then stops recovery" {
+  var table = new_table()
+  expect table.request(1, 10, 0) == :proceed
+  expect table.request(2, 1, 1000 * second) == :proceed
+  expect table.look(1, second) == left(10, 0s)
+  expect table.request(1, 10, second) == :proceed
+  expect table.request(1, 1, 2 * second) == :wait(999s)
 }
 
 test "the finest ticks and the largest burst work at the end of time" {
