@@ -3,6 +3,7 @@
 import random
 import ratetable { Capacity, Cost, Limit, Micros, RateTable }
 import /tests/plain/table { PlainTable }
+import /tests/traffic { OpenRequests, busy_request }
 
 // Compares the two as they're made, then with a slower rate, then with more room, and last with
 // give-backs.
@@ -23,19 +24,20 @@ fn compare(limit: Limit, capacity: Capacity, start: Micros) {
 
 // Sends both tables requests that give some of their cost back, up to a few hundred requests later.
 fn send_estimates(edit fast: RateTable, edit plain: PlainTable, start: Micros, requests: Int) {
-  var rng = random.new(start), open = List<(u64, Cost, Micros)>()
+  var rng = random.new(start), open = OpenRequests()
   for now in start..start + requests {
     client = u64(rng.below(1 << rng.between(10, 24))) *% 0xbf58_476d_1ce4_e5b9
     cost = rng.between(1, 12)
     verdict = fast.request(client, cost, now)
     if verdict != plain.request(client, cost, now) { panic("the request at {now} was different") }
-    if verdict is :proceed { open.push((client, cost, now)) }
-    if open.size < 100 { continue }
+    if verdict is :proceed { open.add(client, cost, now) }
+    if open.size() < 100 { continue }
 
-    (payer, charged, requested_at) = open.swap_remove(rng.below(open.size))
-    units = rng.between(0, charged)
-    allowance = fast.give_back(payer, charged, requested_at, units, now)
-    if allowance != plain.give_back(payer, charged, requested_at, units, now) {
+    earlier = open.draw_any(edit rng)
+    units = rng.between(0, earlier.cost)
+    allowance = fast.give_back(earlier.client, earlier.cost, earlier.requested_at, units, now)
+    if allowance
+        != plain.give_back(earlier.client, earlier.cost, earlier.requested_at, units, now) {
       panic("the give-back at {now} got a different answer")
     }
   }
@@ -48,14 +50,8 @@ fn send_estimates(edit fast: RateTable, edit plain: PlainTable, start: Micros, r
 fn send(edit fast: RateTable, edit plain: PlainTable, start: Micros, requests: Int) {
   var rng = random.new(start)
   for n in 0..requests {
-    number = match rng.below(10) {
-      0..=4 => rng.below(50_000)
-      5..=8 => 50_000 + rng.below(20_000_000)
-      else => 20_050_000 + n
-    }
-
-    client = u64(number) *% 0xbf58_476d_1ce4_e5b9
-    cost = if rng.below(10) < 9 { 1 } else { rng.between(2, 10) }
+    (number, cost) = busy_request(edit rng, 50_000, n)
+    client = number *% 0xbf58_476d_1ce4_e5b9
     if fast.request(client, cost, start + n) != plain.request(client, cost, start + n) {
       panic("request {n} from {start} got a different answer")
     }

@@ -42,7 +42,7 @@ test "a burst can be lowered at the end of time, with or without forgiving" {
   expect table.give_back(1, cost, end, 5, end) == after
 }
 
-// A change that doesn't count makes no difference.
+// A change that doesn't count makes no difference, except to the table's time.
 
 test "raising the burst twice cancels no give-back" {
   var table = RateTable.new(per_second(100, 1000), 1000, 0)
@@ -65,6 +65,13 @@ test "a lower burst takes nothing from a client that it can't have forgiven" {
   expect table.request(1, 4, 0) == :proceed
   table.change(per_second(1, 5), 1000, 0, second)
   expect table.give_back(1, 4, 0, 2, second) == left(4, 1s)
+}
+
+test "a change that doesn't count still moves the time that an early give-back counts as" {
+  var table = new_table()
+  for _ in 0..2 { expect table.request(1, 4, 0) == :proceed }
+  table.change(per_second(1, 12), 1000, 0, 3 * second)
+  expect table.give_back(1, 4, 0, 4, second) == left(8, 6s)
 }
 
 // After a change of the rate.

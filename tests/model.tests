@@ -1,6 +1,7 @@
 // Compares the table with a plain limiter that shares no code with it.
 import random { Rng }
 import ratetable { Allowance, Limit, NoRoom, RateTable, Verdict }
+import ./traffic { OpenRequest, OpenRequests, draw }
 
 // A token bucket for every client that was ever seen. To keep it exact, a unit is worth as many
 // tokens as there are microseconds in the period.
@@ -193,12 +194,12 @@ test "a table that's changed under traffic forgets nobody, and a refused change 
 test "a crowded table gives back what the model does" {
   limit = Limit { units: 7, per: 10ms, burst: 5 }
   var table = RateTable.new(limit, 1, 0), model = Model { limit }
-  var rng = random.new(each(1..=3)), time = 100, open = List<(u64, Int, Int)>(), raised = 0
+  var rng = random.new(each(1..=3)), time = 100, open = OpenRequests(), raised = 0
   for _ in 0..3000 {
     time += rng.below(200)
     now = time - rng.below(100)
-    if open.size > rng.below(12) {
-      (client, cost, requested_at) = open.swap_remove(rng.below(open.size))
+    if open.size() > rng.below(12) {
+      OpenRequest { client, cost, requested_at } = open.draw_any(edit rng)
       (units, before) = (rng.below(7), model.look(client, now))
       model.give_back(client, cost, requested_at, units, now)
       expect table.give_back(client, cost, requested_at, units, now) == model.look(client, now)
@@ -209,7 +210,7 @@ test "a crowded table gives back what the model does" {
     (client, cost) = (u64(rng.below(24)), rng.below(6))
     verdict = table.request(client, cost, now)
     expect verdict == model.request(client, cost, now, 16)
-    if verdict is :proceed { open.push((client, cost, now)) }
+    if verdict is :proceed { open.add(client, cost, now) }
   }
 
   expect raised > 500
@@ -230,46 +231,59 @@ fn replay(limit: Limit, events: [Event]) -> Model {
   model
 }
 
-fn any_limit(edit rng: Rng) -> Limit {
+fn small_limit(edit rng: Rng) -> Limit {
   Limit { units: rng.between(1, 4), per: rng.between(1, 4) * 7us, burst: rng.between(1, 12) }
 }
+
+type Action = change_limit | give_back | request | change_burst
+
+const actions: [(Action, Int)] = [
+  (:change_limit, 1),
+  (:give_back, 3),
+  (:request, 8),
+  (:change_burst, 1),
+]
 
 // This knows nothing of how much comes back. It goes through the whole past again with lower costs.
 test "no give-back leaves a client better off than if it had never spent those units" (seed: u64) {
   var rng = random.new(seed)
-  limit = any_limit(edit rng)
+  limit = small_limit(edit rng)
   var table = RateTable.new(limit, 1, 0), events = List<Event>(), open = List<Int>(), time = 10
   var present = limit
   for _ in 0..60 {
     time += rng.below(2) * rng.below(20)
     now = time - rng.below(2) * rng.below(10)
-    choice = rng.below(13)
-    if choice == 0 {
-      next = any_limit(edit rng)
-      table.change(next, 1, 0, now)
-      present = next
-      events.push(:changed(next, now))
-    } else if choice == 12 {
-      next = Limit { ..present, burst: rng.between(1, 12) }
-      table.change(next, 1, 0, now)
-      events.push(:changed(next, now))
-    } else if choice < 4 and open.size > 0 {
-      at = open.swap_remove(rng.below(open.size))
-      :spent(cost, requested_at) = events[at] else panic("only requests are open")
-      (units, before) = (rng.below(8), table.look(7, now))
-      after = table.give_back(7, cost, requested_at, units, now)
-      events[at] = :spent(cost - min(units, cost), requested_at)
+    match draw(edit rng, actions) {
+      :change_limit => {
+        next = small_limit(edit rng)
+        table.change(next, 1, 0, now)
+        present = next
+        events.push(:changed(next, now))
+      }
+      :change_burst => {
+        next = Limit { ..present, burst: rng.between(1, 12) }
+        table.change(next, 1, 0, now)
+        events.push(:changed(next, now))
+      }
+      :give_back if open.size > 0 => {
+        at = open.swap_remove(rng.below(open.size))
+        :spent(cost, requested_at) = events[at] else panic("only requests are open")
+        (units, before) = (rng.below(8), table.look(7, now))
+        after = table.give_back(7, cost, requested_at, units, now)
+        events[at] = :spent(cost - min(units, cost), requested_at)
 
-      // Whether or not anything came back, this brings the table and its replay to the same time.
-      expect table.request(7, 0, now) == :proceed
-      events.push(:spent(0, now))
-      expect before.units <= after.units <= before.units + min(units, cost)
-      expect after.full_in >= replay(limit, events).look(7, now).full_in
-    } else {
-      cost = rng.between(1, 7)
-      if table.request(7, cost, now) is :proceed {
-        open.push(events.size)
-        events.push(:spent(cost, now))
+        // Whether or not anything came back, this brings the table and its replay to the same time.
+        expect table.request(7, 0, now) == :proceed
+        events.push(:spent(0, now))
+        expect before.units <= after.units <= before.units + min(units, cost)
+        expect after.full_in >= replay(limit, events).look(7, now).full_in
+      }
+      :give_back | :request => {
+        cost = rng.between(1, 7)
+        if table.request(7, cost, now) is :proceed {
+          open.push(events.size)
+          events.push(:spent(cost, now))
+        }
       }
     }
   }
@@ -279,8 +293,8 @@ test "a lone request is as if its units were never spent, even across a change o
   seed: u64,
 ) {
   var rng = random.new(seed)
-  limit = any_limit(edit rng)
-  next = Limit { ..any_limit(edit rng), burst: limit.burst + rng.below(2) }
+  limit = small_limit(edit rng)
+  next = Limit { ..small_limit(edit rng), burst: limit.burst + rng.below(2) }
   (cost, units) = (rng.between(0, limit.burst), rng.between(0, limit.burst))
   changed_at = rng.below(40)
   now = changed_at + rng.below(40)

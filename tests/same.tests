@@ -3,9 +3,9 @@
 import random { Rng }
 import ratetable { Capacity, Cost, Limit, Micros, NoRoom, RateTable, Verdict }
 import ./plain/table { PlainTable }
+import ./traffic { OpenRequest, OpenRequests, busy_request, draw }
 
-// `open` has the client, the cost and the time of each request that can still be given back.
-type Pair { fast: RateTable, plain: PlainTable, open: List<(u64, Cost, Micros)> = [] }
+type Pair { fast: RateTable, plain: PlainTable, open: OpenRequests = OpenRequests() }
 
 fn Pair.new(limit: Limit, capacity: Capacity, seed: u64) -> Pair {
   Pair { fast: RateTable.new(limit, capacity, seed), plain: PlainTable.new(limit, capacity, seed) }
@@ -17,16 +17,15 @@ fn Pair.request(edit self, client: u64, cost: Cost, now: Micros) -> Verdict {
   expect @fast.request(client, cost, now) == verdict
   expect verdict is :full(_) or (verdict is :proceed) == (cost <= allowance.units)
   expect @fast.look(client, now) == @plain.look(client, now)
-  if verdict is :proceed { @open.push((client, cost, now)) }
+  if verdict is :proceed { @open.add(client, cost, now) }
   verdict
 }
 
 // Gives back some or all of a request, which is usually a recent one.
 fn Pair.give_back(edit self, edit rng: Rng, now: Micros) {
-  if @open.is_empty() { return }
+  if @open.size() == 0 { return }
 
-  age = rng.below(min(@open.size, 1 << rng.below(8)))
-  (client, cost, requested_at) = @open.remove(@open.size - 1 - age)
+  OpenRequest { client, cost, requested_at } = @open.draw_recent(edit rng)
   units = if rng.below(2) == 0 { cost } else { rng.between(0, cost + 1) }
   allowance = @fast.give_back(client, cost, requested_at, units, now)
   expect allowance == @plain.give_back(client, cost, requested_at, units, now)
@@ -49,14 +48,8 @@ test "a busy service's traffic, at a thousandth of its size" {
   var pair = Pair.new(Limit { units: 10, per: 1m, burst: 20 }, each(5000, 2500), 0x5eed)
   var rng = random.new(1), waited = 0
   for n in 0..40_000 {
-    client = match rng.below(10) {
-      0..=4 => rng.below(50)
-      5..=8 => 50 + rng.below(20_000)
-      else => 20_050 + n
-    }
-
-    cost = if rng.below(10) < 9 { 1 } else { rng.between(2, 10) }
-    waited += Int(pair.request(u64(client), cost, n * 1000) is :wait(_))
+    (client, cost) = busy_request(edit rng, 50, n)
+    waited += Int(pair.request(client, cost, n * 1000) is :wait(_))
   }
 
   expect 17_000 < waited < 20_000
@@ -110,23 +103,30 @@ const limits = [
   Limit { units: 1_000_000_000, per: 1s, burst: 1461 * 86_400 * 1_000_000_000 },
 ]
 
+type CostKind = extreme | about_half | uniform | small
+
+const cost_kinds: [(CostKind, Int)] = [(:extreme, 1), (:about_half, 1), (:uniform, 2), (:small, 4)]
+
 // Favors the costs at the ends and in the middle of the range.
 fn any_cost(edit rng: Rng, burst: Int) -> Cost {
-  match rng.below(8) {
-    0 => rng.below(2) * burst + rng.below(2)
-    1 => burst / 2 + rng.below(2)
-    2 | 3 => rng.between(0, burst)
-    else => burst.ceil_div(8)
+  match draw(edit rng, cost_kinds) {
+    :extreme => rng.below(2) * burst + rng.below(2)
+    :about_half => burst / 2 + rng.below(2)
+    :uniform => rng.between(0, burst)
+    :small => burst.ceil_div(8)
   }
 }
 
-// Mostly moves on by about a step, but sometimes stands still, goes back or leaps.
+type Move = leap | go_back | stand_still | go_on
+
+const moves: [(Move, Int)] = [(:leap, 1), (:go_back, 20), (:stand_still, 80), (:go_on, 299)]
+
 fn next_time(edit rng: Rng, now: Micros, step: Int) -> Micros {
-  change = match rng.below(400) {
-    0 => rng.below(1 << rng.below(36))
-    1..=20 => -rng.below(step * 8 + 1)
-    21..=100 => 0
-    else => rng.below(step + 2)
+  change = match draw(edit rng, moves) {
+    :leap => rng.below(1 << rng.below(36))
+    :go_back => -rng.below(step * 8 + 1)
+    :stand_still => 0
+    :go_on => rng.below(step + 2)
   }
 
   (now + change).clamp(0, 1 << 53)
