@@ -9,6 +9,7 @@
 
 pub module
 
+part internals, terms
 part proofs/answers, proofs/changes, proofs/gentle, proofs/give_backs, proofs/promise
 
 // A service calls this on every request, so each index and sum has to be proved safe.
@@ -16,6 +17,7 @@ must only panic explicitly
 
 import ./backlog { Charge }
 import ./debtors { Debtors }
+import ./growth
 import ./handover { Handover }
 import ./ledger { Ledger }
 import ./pace { Debt, Now, Pace }
@@ -61,10 +63,6 @@ pub TooLargeStep is Shown {
     "that's too large a step, since a capacity over ten million can be at most ten times the last"
   }
 }
-
-// Running out of memory ends the program, so extra zeros in a change's capacity have to be refused.
-const max_growth = 10
-const max_capacity_in_one_step = 10_000_000
 
 // It's unique because a copy would give every client a second allowance.
 pub unique type RateTable {
@@ -206,47 +204,6 @@ pub inline fn RateTable.request(edit self, client: u64, cost: Cost, now: Micros)
   :proceed
 }
 
-// Answers a request whatever its client owes, and however full its buckets are.
-simd fn RateTable.request_from_buckets(edit self, client: u64, cost: Cost, now: Micros) -> Verdict {
-  claim never panics
-  claim (old self).state().leads_to(@state(), client, cost, now, result)
-
-  if cost > @pace.burst { return :over_burst }
-  if @ledger.backlog.size > 0 { @ledger.settle(proof_only(@tick_at(0))) }
-
-  clock = max(@clock, now)
-  tick = clock * @pace.ticks_per_micro
-  proof ledger.time_passes(@ledger, @tick_at(0), tick)
-  spec ready = @ledger
-  spec contents = ready.settled()
-  slot = @ledger.slots.find(client, tick) else {
-    vacant_at = @ledger.slots.first_vacancy(client)
-    if vacant_at <= tick { panic("a client that has no slot has no vacant one") }
-    wait = @pace.time_until(vacant_at, now)
-    proof slots.occupied_is_bounded(contents, client, vacant_at - 1, tick + @pace.max_debt())
-    prove now + wait.micros() > clock
-    prove tick <= (now + wait.micros() - 1) * @pace.ticks_per_micro < vacant_at
-    prove contents.is_all_occupied(client, (now + wait.micros() - 1) * @pace.ticks_per_micro)
-    return :full(wait)
-  }
-
-  proof slots.place_has_due(contents, slot, client, tick)
-
-  // A vacant slot's tick is in the past, so a newcomer starts with a full allowance.
-  full_at = max(@ledger.slots.full_at(slot), tick)
-  affordable_at = @pace.affordable_at(full_at, cost)
-  spec price = cost * @pace.ticks_per_unit
-  prove affordable_at == (old self).due_at(client, now) + price - @pace.burst * @pace.ticks_per_unit
-  prove affordable_at <= tick + @pace.max_debt() and tick <= pace.max_micros * @pace.ticks_per_micro
-  if affordable_at > tick { return :wait(@pace.time_until(affordable_at, now)) }
-
-  @ledger.store(slot, client, full_at + cost * @pace.ticks_per_unit, tick)
-  proof ledger.storing_keeps_step(ready, @ledger, Charge { client, tick, price })
-  @clock = clock
-  @counted_clock = max(@counted_clock, now)
-  :proceed
-}
-
 // Gives back some units of a request that proceeded, and returns what its client then has left. No
 // more comes back than the part of the cost that hasn't been regained since the request's time. The
 // caller has to name a real request, and to name it only once. If nothing comes back, it's just a
@@ -325,28 +282,6 @@ pub simd fn RateTable.look(self, client: u64, now: Micros) -> Allowance {
   @allowance(proof_only(client), @ledger.due(client, tick), tick, now)
 }
 
-// Returns what's left to a client whose allowance will be full at `full_at`. The time counts as
-// `tick`.
-inline fn RateTable.allowance(
-  self,
-  client: ProofOnly<u64>,
-  full_at: Int,
-  tick: Now,
-  now: Micros,
-) -> Allowance {
-  proved require tick == @tick_at(now), max(full_at, tick) == @due_at(client, now)
-  claim never panics
-  claim @has_left(client, result, now)
-
-  proof debt_is_within_burst(self, client, now)
-  if full_at <= tick { return Allowance { units: @pace.burst, full_in: 0s } }
-
-  debt = Debt.of(full_at - tick) else panic("no debt is longer than the limit allows")
-  full_in = @pace.time_until(full_at, now)
-  proof debt_runs_out(self, client, now, now + full_in.micros())
-  Allowance { units: @pace.units_left(debt), full_in }
-}
-
 // Returns how many clients owe time. It reads the whole table.
 pub simd fn RateTable.count(self, now: Micros) -> Int {
   claim never panics
@@ -418,7 +353,7 @@ pub fn RateTable.change(edit self, limit: Limit, capacity: Capacity, seed: u64, 
   }
 
   rate = Pace.new(limit)
-  if capacity > max(max_capacity_in_one_step, max_growth * @capacity) { fail TooLargeStep {} }
+  if growth.is_too_large_step(@capacity, capacity) { fail TooLargeStep {} }
 
   handover = Handover { from: @pace, to: rate, clock: max(@clock, now) }
   @ledger.settle(proof_only(@tick_at(0)))
@@ -439,96 +374,6 @@ pub fn RateTable.change(edit self, limit: Limit, capacity: Capacity, seed: u64, 
   proof same_settings_leave_alike(before, self, now)
 }
 
-// Returns whether a change keeps the rate and forgives nobody. Only a lower burst reads the table.
-simd fn RateTable.is_gentle(self, handover: Handover) -> Bool {
-  proved require identical(handover.from, @pace), handover.clock >= @clock
-  proved require @ledger.backlog.size == 0
-
-  claim never panics
-  claim result == @is_gentle_change(handover.to, handover.clock)
-
-  next = handover.to
-  if next.ticks_per_micro != @pace.ticks_per_micro { return false }
-  if next.ticks_per_unit != @pace.ticks_per_unit { return false }
-
-  // Anyone who owes more than the new burst would still owe time once that had been regained.
-  regained_at = handover.old_now() + next.max_debt()
-  proof ledger.time_passes(@ledger, @tick_at(0), handover.old_now())
-  proof slots.empty_means_recovered(@ledger.settled(), handover.old_now(), regained_at)
-  next.burst >= @pace.burst or @ledger.slots.count(regained_at) == 0
-}
-
 // Starts loading a client's buckets into the processor's cache, and changes no answer. In a batch,
 // call it about eight requests ahead, if many of them have to read their buckets.
 pub inline fn RateTable.prefetch(self, client: u64) { @ledger.slots.prefetch(client) }
-
-// The claims above are written in terms of these definitions, which are never compiled.
-
-// The tick that a time counts as.
-pub spec fn RateTable.tick_at(self, now: Int) -> Int { max(@clock, now) * @pace.ticks_per_micro }
-
-// The tick at which a client's allowance will be full.
-spec fn RateTable.due_at(self, client: u64, now: Int) -> Int {
-  @ledger.settled().due(client, @tick_at(now))
-}
-
-// How many ticks a client's allowance needs to be full again.
-pub spec fn RateTable.debt(self, client: u64, now: Int) -> Int {
-  @ledger.settled().due(client, @tick_at(now)) - @tick_at(now)
-}
-
-pub spec fn RateTable.can_afford(self, client: u64, cost: Int, now: Int) -> Bool {
-  @debt(client, now) + cost * @pace.ticks_per_unit <= @pace.burst * @pace.ticks_per_unit
-}
-
-// Whether these are the most whole units that a client can afford, and the time until it owes none.
-pub spec fn RateTable.has_left(self, client: u64, left: Allowance, now: Int) -> Bool {
-  full_at = now + left.full_in.micros()
-  0 <= left.units <= @pace.burst
-    and @can_afford(client, left.units, now)
-    and not @can_afford(client, left.units + 1, now)
-    and if @debt(client, now) == 0 {
-      left.full_in == 0s
-    } else {
-      left.full_in > 0s and @debt(client, full_at) == 0 and @debt(client, full_at - 1) > 0
-    }
-}
-
-// Whether every slot in the client's two buckets holds a client who still owes time.
-pub spec fn RateTable.has_no_vacancy(self, client: u64, now: Int) -> Bool {
-  @ledger.settled().is_all_occupied(client, @tick_at(now))
-}
-
-// Whether clients have the buckets that they would in a new table with this capacity and seed.
-pub spec fn RateTable.has_layout(self, capacity: Capacity, seed: u64) -> Bool {
-  @ledger.settled().has_layout(capacity, seed)
-}
-
-pub spec fn RateTable.has_layout_of(self, other: RateTable) -> Bool {
-  @capacity == other.capacity
-    and @ledger.settled().pairs == other.ledger.settled().pairs
-    and @ledger.settled().seed == other.ledger.settled().seed
-}
-
-// Whether a change to this pace keeps the rate, and finds nobody owing more than its burst.
-spec fn RateTable.is_gentle_change(self, next: Pace, now: Int) -> Bool {
-  next.is_same_rate(@pace)
-    and every client: u64 { @debt(client, now) <= next.burst * @pace.ticks_per_unit }
-}
-
-// The client in each occupied slot.
-pub spec fn RateTable.debtors(self, now: Int) -> [u64] {
-  @ledger.settled().occupants(@tick_at(now), @ledger.settled().buckets.size)
-}
-
-// All that decides the table's answers. The index, the marks and the bases aren't part of it.
-internal spec fn RateTable.state(self) -> State {
-  State {
-    pace: @pace,
-    capacity: @capacity,
-    clock: @clock,
-    counted_clock: @counted_clock,
-    contents: @ledger.settled(),
-    past: @past,
-  }
-}

@@ -1,0 +1,71 @@
+// The definitions that the table's claims are written in. None of this is compiled.
+part of ratetable
+
+// The tick that a time counts as.
+pub spec fn RateTable.tick_at(self, now: Int) -> Int { max(@clock, now) * @pace.ticks_per_micro }
+
+// The tick at which a client's allowance will be full.
+spec fn RateTable.due_at(self, client: u64, now: Int) -> Int {
+  @ledger.settled().due(client, @tick_at(now))
+}
+
+// How many ticks a client's allowance needs to be full again.
+pub spec fn RateTable.debt(self, client: u64, now: Int) -> Int {
+  @ledger.settled().due(client, @tick_at(now)) - @tick_at(now)
+}
+
+pub spec fn RateTable.can_afford(self, client: u64, cost: Int, now: Int) -> Bool {
+  @debt(client, now) + cost * @pace.ticks_per_unit <= @pace.burst * @pace.ticks_per_unit
+}
+
+// Whether these are the most whole units that a client can afford, and the time until it owes none.
+pub spec fn RateTable.has_left(self, client: u64, left: Allowance, now: Int) -> Bool {
+  full_at = now + left.full_in.micros()
+  0 <= left.units <= @pace.burst
+    and @can_afford(client, left.units, now)
+    and not @can_afford(client, left.units + 1, now)
+    and if @debt(client, now) == 0 {
+      left.full_in == 0s
+    } else {
+      left.full_in > 0s and @debt(client, full_at) == 0 and @debt(client, full_at - 1) > 0
+    }
+}
+
+// Whether every slot in the client's two buckets holds a client who still owes time.
+pub spec fn RateTable.has_no_vacancy(self, client: u64, now: Int) -> Bool {
+  @ledger.settled().is_all_occupied(client, @tick_at(now))
+}
+
+// Whether clients have the buckets that they would in a new table with this capacity and seed.
+pub spec fn RateTable.has_layout(self, capacity: Capacity, seed: u64) -> Bool {
+  @ledger.settled().has_layout(capacity, seed)
+}
+
+pub spec fn RateTable.has_layout_of(self, other: RateTable) -> Bool {
+  @capacity == other.capacity
+    and @ledger.settled().pairs == other.ledger.settled().pairs
+    and @ledger.settled().seed == other.ledger.settled().seed
+}
+
+// Whether a change to this pace keeps the rate, and finds nobody owing more than its burst.
+spec fn RateTable.is_gentle_change(self, next: Pace, now: Int) -> Bool {
+  next.is_same_rate(@pace)
+    and every client: u64 { @debt(client, now) <= next.burst * @pace.ticks_per_unit }
+}
+
+// The client in each occupied slot.
+pub spec fn RateTable.debtors(self, now: Int) -> [u64] {
+  @ledger.settled().occupants(@tick_at(now), @ledger.settled().buckets.size)
+}
+
+// All that decides the table's answers. The index, the marks and the bases aren't part of it.
+internal spec fn RateTable.state(self) -> State {
+  State {
+    pace: @pace,
+    capacity: @capacity,
+    clock: @clock,
+    counted_clock: @counted_clock,
+    contents: @ledger.settled(),
+    past: @past,
+  }
+}
