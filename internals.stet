@@ -9,7 +9,7 @@ simd fn RateTable.request_from_buckets(edit self, client: u64, cost: Cost, now: 
   if cost > @pace.burst { return :over_burst }
   if @ledger.backlog.size > 0 { @ledger.settle(proof_only(@tick_at(0))) }
 
-  clock = max(@clock, now)
+  clock = @timeline.time_of(now)
   tick = clock * @pace.ticks_per_micro
   proof ledger.time_passes(@ledger, @tick_at(0), tick)
   spec ready = @ledger
@@ -37,8 +37,7 @@ simd fn RateTable.request_from_buckets(edit self, client: u64, cost: Cost, now: 
 
   @ledger.store(slot, client, full_at + cost * @pace.ticks_per_unit, tick)
   proof ledger.storing_keeps_step(ready, @ledger, Charge { client, tick, price })
-  @clock = clock
-  @counted_clock = max(@counted_clock, now)
+  @timeline.advance(now)
   :proceed
 }
 
@@ -64,21 +63,22 @@ inline fn RateTable.allowance(
   Allowance { units: @pace.units_left(debt), full_in }
 }
 
-// Returns whether a change keeps the rate and forgives nobody. Only a lower burst reads the table.
-simd fn RateTable.is_gentle(self, handover: Handover) -> Bool {
-  proved require identical(handover.from, @pace), handover.clock >= @clock
+// Returns whether a change sets another rate or forgives a debt. It only has to read the slots if
+// the burst is lower.
+simd fn RateTable.change_counts(self, handover: Handover) -> Bool {
+  proved require identical(handover.from, @pace), handover.clock >= @clock()
   proved require @ledger.backlog.size == 0
 
   claim never panics
-  claim result == @is_gentle_change(handover.to, handover.clock)
+  claim result == @would_count(handover.to, handover.clock)
 
   next = handover.to
-  if next.ticks_per_micro != @pace.ticks_per_micro { return false }
-  if next.ticks_per_unit != @pace.ticks_per_unit { return false }
+  if next.ticks_per_micro != @pace.ticks_per_micro { return true }
+  if next.ticks_per_unit != @pace.ticks_per_unit { return true }
 
   // Anyone who owes more than the new burst would still owe time once that had been regained.
   regained_at = handover.old_now() + next.max_debt()
   proof ledger.time_passes(@ledger, @tick_at(0), handover.old_now())
   proof slots.empty_means_recovered(@ledger.settled(), handover.old_now(), regained_at)
-  next.burst >= @pace.burst or @ledger.slots.count(regained_at) == 0
+  next.burst < @pace.burst and @ledger.slots.count(regained_at) != 0
 }

@@ -21,9 +21,10 @@ import ./growth
 import ./handover { Handover }
 import ./ledger { Ledger }
 import ./pace { Debt, Now, Pace }
-import ./refund { Grant, PastLimit, Refund }
+import ./refund { Grant, Refund }
 import ./slots
 import ./state { State }
+import ./timeline { Timeline }
 
 pub type Limit = pace.Limit
 pub type BadLimit = pace.BadLimit
@@ -70,27 +71,18 @@ pub unique type RateTable {
   ledger: Ledger,
   // What it was last sized for. Only a change reads this.
   capacity: Capacity,
-  // The latest time of a request that proceeded, a give-back that took something off, or a change.
-  // The table never goes back before it, since any slot that had recovered by then may have been
-  // reused.
-  clock: Micros,
-  // The same, but leaving out gentle changes, which keep the rate and forgive nobody. It tells
-  // which requests came before the next change that counts, and they mustn't have a say in that.
-  counted_clock: Micros,
-  // Only a give-back reads this.
-  past: PastLimit,
+  timeline: Timeline,
 }
-  claim @past.ended_at <= @clock and @counted_clock <= @clock
   claim @has_layout(@capacity, @ledger.settled().seed)
   // The index and the marks agree with the buckets, and every charge in the backlog will fit.
-  claim @ledger.is_in_step(@clock * @pace.ticks_per_micro)
+  claim @ledger.is_in_step(@clock() * @pace.ticks_per_micro)
   claim @ledger.debtors.max_debt == @pace.burst * @pace.ticks_per_unit
   claim @ledger.debtors.max_light_debt + @pace.max_small_cost() * @pace.ticks_per_unit
     == @ledger.debtors.max_debt
-  claim @ledger.slots.remembers(@clock * @pace.ticks_per_micro)
-  claim @ledger.settled().is_sound(@clock * @pace.ticks_per_micro)
+  claim @ledger.slots.remembers(@clock() * @pace.ticks_per_micro)
+  claim @ledger.settled().is_sound(@clock() * @pace.ticks_per_micro)
   claim @ledger.settled()
-    .is_all_due_by(@clock * @pace.ticks_per_micro + @pace.burst * @pace.ticks_per_unit)
+    .is_all_due_by(@clock() * @pace.ticks_per_micro + @pace.burst * @pace.ticks_per_unit)
 
 // Allocates a table in which `capacity` clients can owe time at once, at about 20 bytes for each,
 // or 26 if a burst is very long. The seed decides which clients share buckets, so it should be
@@ -109,7 +101,7 @@ pub fn RateTable.new(limit: Limit, capacity: Capacity, seed: u64) -> RateTable f
   }
 
   claim if succeeds {
-    result.clock == 0 and result.state().is_new(limit, capacity, seed)
+    result.clock() == 0 and result.state().is_new(limit, capacity, seed)
   }
 
   claim if succeeds {
@@ -123,9 +115,7 @@ pub fn RateTable.new(limit: Limit, capacity: Capacity, seed: u64) -> RateTable f
     pace: rate,
     ledger: Ledger.new(capacity, rate.max_debt(), rate.max_light_debt(), seed),
     capacity,
-    clock: 0,
-    counted_clock: 0,
-    past: PastLimit.before(rate),
+    timeline: Timeline.new(rate),
   }
 
   proof slots.blank_has_no_debts(table.ledger.settled())
@@ -163,9 +153,14 @@ pub inline fn RateTable.request(edit self, client: u64, cost: Cost, now: Micros)
   }
 
   // Only a request that proceeds is charged, and nobody else's debt is forgotten or added to.
-  claim identical(@pace, before.pace) and identical(@past, before.past) and @has_layout_of(before)
-  claim @clock == if result is :proceed { max(before.clock, now) } else { before.clock }
-  claim if result is :proceed { @counted_clock == max(before.counted_clock, now) }
+  claim identical(@pace, before.pace)
+    and identical(@timeline.past, before.timeline.past)
+    and @has_layout_of(before)
+  claim @clock() == if result is :proceed { max(before.clock(), now) } else { before.clock() }
+  claim if result is :proceed {
+    @timeline.give_back_cutoff == max(before.timeline.give_back_cutoff, now)
+  }
+
   claim result is :proceed or identical(@state(), before.state())
   claim if result is :proceed {
     @debt(client, now) == before.debt(client, now) + cost * @pace.ticks_per_unit
@@ -178,7 +173,7 @@ pub inline fn RateTable.request(edit self, client: u64, cost: Cost, now: Micros)
   // This also catches a cost that's over the burst.
   if cost > @pace.max_small_cost() { return @request_from_buckets(client, cost, now) }
 
-  clock = max(@clock, now)
+  clock = @timeline.time_of(now)
   tick = clock * @pace.ticks_per_micro
   price = cost * @pace.ticks_per_unit
   proof ledger.time_passes(@ledger, @tick_at(0), tick)
@@ -199,8 +194,7 @@ pub inline fn RateTable.request(edit self, client: u64, cost: Cost, now: Micros)
     return @request_from_buckets(client, cost, now)
   }
 
-  @clock = clock
-  @counted_clock = max(@counted_clock, now)
+  @timeline.advance(now)
   :proceed
 }
 
@@ -232,21 +226,24 @@ pub simd fn RateTable.give_back(
 
   // Just how much comes back.
   claim @debt(client, now)
-    == owed - asked.worth(@pace, @past, before.due_at(client, now), before.tick_at(now))
+    == owed - asked.worth(@pace, @timeline.past, before.due_at(client, now), before.tick_at(now))
 
   claim @has_left(client, result, now)
   claim if owed > 0 and @debt(client, now) == 0 { not @has_no_vacancy(client, now) }
-  claim identical(@pace, before.pace) and identical(@past, before.past) and @has_layout_of(before)
+  claim identical(@pace, before.pace)
+    and identical(@timeline.past, before.timeline.past)
+    and @has_layout_of(before)
 
   // If it takes nothing off, it leaves all that decides a later answer, and that includes the time.
   claim if @debt(client, now) == owed { identical(@state(), before.state()) }
   claim if @debt(client, now) < owed {
-    @clock == max(before.clock, now) and @counted_clock == max(before.counted_clock, now)
+    @clock() == max(before.clock(), now)
+      and @timeline.give_back_cutoff == max(before.timeline.give_back_cutoff, now)
   }
 
   if @ledger.backlog.size > 0 { @ledger.settle(proof_only(@tick_at(0))) }
 
-  clock = max(@clock, now)
+  clock = @timeline.time_of(now)
   tick = clock * @pace.ticks_per_micro
   proof ledger.time_passes(@ledger, @tick_at(0), tick)
   spec contents = @ledger.settled()
@@ -255,14 +252,13 @@ pub simd fn RateTable.give_back(
   proof slots.place_has_due(contents, slot, client, tick)
   var full_at = @ledger.slots.full_at(slot)
   if full_at > tick {
-    back = Refund { cost, requested_at, units }.ticks(@pace, @past, full_at, clock)
+    back = Refund { cost, requested_at, units }.ticks(@pace, @timeline.past, full_at, clock)
     if back > 0 {
       full_at -= back
       @ledger.lower(slot, client, full_at, tick)
       proof slots.only_its_due_changes(contents, client, full_at, tick)
       proof slots.recovered_leaves_vacancy(contents, client, tick)
-      @clock = clock
-      @counted_clock = max(@counted_clock, now)
+      @timeline.advance(now)
     }
   }
 
@@ -277,7 +273,7 @@ pub simd fn RateTable.look(self, client: u64, now: Micros) -> Allowance {
   claim terminates
   claim @has_left(client, result, now)
 
-  tick = max(@clock, now) * @pace.ticks_per_micro
+  tick = @timeline.time_of(now) * @pace.ticks_per_micro
   proof ledger.time_passes(@ledger, @tick_at(0), tick)
   @allowance(proof_only(client), @ledger.due(client, tick), tick, now)
 }
@@ -294,7 +290,7 @@ pub simd fn RateTable.count(self, now: Micros) -> Int {
     @debtors(now).count_of(client) == Int(@debt(client, now) > 0)
   }
 
-  tick = max(@clock, now) * @pace.ticks_per_micro
+  tick = @timeline.time_of(now) * @pace.ticks_per_micro
   proof ledger.time_passes(@ledger, @tick_at(0), tick)
   proof slots.occupants_are_debtors(@ledger.settled(), tick)
   @ledger.count(tick)
@@ -327,7 +323,10 @@ pub fn RateTable.change(edit self, limit: Limit, capacity: Capacity, seed: u64, 
     Pace.new(limit) returns rate and identical(@pace, rate) and @has_layout(capacity, seed)
   }
 
-  claim if succeeds { @capacity == capacity and @clock == max(before.clock, now) }
+  claim if succeeds {
+    @capacity == capacity and @clock() == max(before.clock(), now)
+  }
+
   claim if succeeds {
     every client: u64 {
       @pace.is_same_units(@debt(client, now), before.pace, before.debt(client, now))
@@ -335,17 +334,18 @@ pub fn RateTable.change(edit self, limit: Limit, capacity: Capacity, seed: u64, 
   }
 
   // It remembers the limit that it had, just if the rate is another or somebody was forgiven.
-  claim if succeeds and before.is_gentle_change(@pace, now) {
-    identical(@past, before.past) and @counted_clock == before.counted_clock
+  claim if succeeds and not before.would_count(@pace, now) {
+    identical(@timeline.past, before.timeline.past)
+      and @timeline.give_back_cutoff == before.timeline.give_back_cutoff
   }
 
-  claim if succeeds and not before.is_gentle_change(@pace, now) {
-    identical(@past.pace, before.pace)
-      and @past.ended_at == @clock
-      and @past.next_burst == limit.burst
-      and @past.first == before.past.last + 1
-      and @past.last == before.counted_clock
-      and @counted_clock == max(before.counted_clock, now)
+  claim if succeeds and before.would_count(@pace, now) {
+    identical(@timeline.past.pace, before.pace)
+      and @timeline.past.ended_at == @clock()
+      and @timeline.past.next_burst == limit.burst
+      and @timeline.past.cutoffs.previous == before.timeline.past.cutoffs.last
+      and @timeline.past.cutoffs.last == before.timeline.give_back_cutoff
+      and @timeline.give_back_cutoff == max(before.timeline.give_back_cutoff, now)
   }
 
   claim if succeeds and before.has_layout(capacity, seed) and identical(@pace, before.pace) {
@@ -355,19 +355,18 @@ pub fn RateTable.change(edit self, limit: Limit, capacity: Capacity, seed: u64, 
   rate = Pace.new(limit)
   if growth.is_too_large_step(@capacity, capacity) { fail TooLargeStep {} }
 
-  handover = Handover { from: @pace, to: rate, clock: max(@clock, now) }
+  handover = Handover { from: @pace, to: rate, clock: @timeline.time_of(now) }
   @ledger.settle(proof_only(@tick_at(0)))
   proof ledger.time_passes(@ledger, @tick_at(0), handover.old_now())
   filled = @ledger.slots.carried_over(capacity, seed, handover) else fail NoRoom {}
   index = Debtors.new(capacity, rate.max_debt(), rate.max_light_debt(), seed)
-  is_gentle = @is_gentle(handover)
+  var next_timeline = @timeline
+  next_timeline.record_change(@pace, rate, @change_counts(handover), now)
   self = RateTable {
     pace: rate,
     ledger: Ledger.of(filled, index, handover.new_now()),
     capacity,
-    clock: handover.clock,
-    counted_clock: if is_gentle { @counted_clock } else { max(@counted_clock, now) },
-    past: if is_gentle { @past } else { @past.followed_by(handover, @counted_clock) },
+    timeline: next_timeline,
   }
 
   proof units_are_kept(before, self, now)

@@ -7,43 +7,27 @@
 
 part proofs/refund
 
-import ./handover { Handover }
 import ./pace { Micros, Pace }
+import ./timeline { Cutoffs, no_cutoffs }
 
 // Some `units` of a request that was charged `cost` at the time `requested_at`.
 pub data Refund { cost: Int, requested_at: Micros, units: Int } where cost >= 0, units >= 0
 
-// The limit that a table had until `ended_at`, which is when it last changed its rate or forgave a
-// debt. Other changes have no bearing on a give-back, and aren't remembered.
+// The limit that a table had until `ended_at`, which is the time of its last change that counted.
+// timeline.stet says which changes count, and which requests came before them.
 pub data PastLimit {
   pace: Pace,
   ended_at: Micros,
   // The burst that followed it, which the table may no longer have.
   next_burst: Int,
-  // The requests that may have been made under it have times in first..=last. Earlier ones may be
-  // older still, and later ones came after it.
-  first: Int,
-  last: Int,
-} where last <= ended_at, next_burst >= 1
+  cutoffs: Cutoffs,
+} where cutoffs.last <= ended_at, next_burst >= 1
 
 // No request was made before a table's first limit.
 pub fn PastLimit.before(rate: Pace) -> PastLimit {
-  claim result.first == 0 and result.last < 0
+  claim result.cutoffs.previous == -1 and result.cutoffs.last < 0
 
-  PastLimit { pace: rate, ended_at: 0, next_burst: rate.burst, first: 0, last: -1 }
-}
-
-// Returns the next past limit, for a change that came after no request later than `last`.
-pub fn PastLimit.followed_by(self, change: Handover, last: Micros) -> PastLimit {
-  require last <= change.clock
-
-  PastLimit {
-    pace: change.from,
-    ended_at: change.clock,
-    next_burst: change.to.burst,
-    first: @last + 1,
-    last,
-  }
+  PastLimit { pace: rate, ended_at: 0, next_burst: rate.burst, cutoffs: no_cutoffs }
 }
 
 // Returns how many ticks come off a debt that would end at the tick `full_at`.
@@ -56,7 +40,7 @@ pub inline fn Refund.ticks(self, rate: Pace, past: PastLimit, full_at: Int, cloc
   claim if past.ended_at <= clock { result <= min(@units, @cost) * rate.ticks_per_unit }
   claim if past.ended_at <= clock { result == @worth(rate, past, full_at, tick) }
 
-  if @requested_at <= past.last or @cost > rate.burst {
+  if past.cutoffs.is_before_last(@requested_at) or @cost > rate.burst {
     return @ticks_across_change(rate, past, full_at, clock)
   }
 
@@ -78,8 +62,8 @@ fn Refund.ticks_across_change(
   require full_at >= clock * rate.ticks_per_micro
 
   var start = i128(@requested_at) * rate.ticks_per_micro, forgiven = i128(0)
-  if @requested_at <= past.last {
-    if @requested_at < past.first { return 0 }
+  if past.cutoffs.is_before_last(@requested_at) {
+    if past.cutoffs.is_before_previous(@requested_at) { return 0 }
     start = past.start_of(@requested_at, rate)
     forgiven = past.most_forgiven(rate, full_at)
   }
@@ -93,7 +77,7 @@ fn Refund.ticks_across_change(
 // Returns the tick from which the new rate would have regained, by the change, what this limit did
 // from a request's time. It's rounded against the client.
 fn PastLimit.start_of(self, requested_at: Micros, rate: Pace) -> i128 {
-  require requested_at <= @last
+  require requested_at <= @cutoffs.last
   claim result == @ended_at * rate.ticks_per_micro - @regained_since(requested_at, rate)
 
   worth = i128((@ended_at - requested_at) * @pace.ticks_per_micro) * rate.ticks_per_unit
@@ -112,7 +96,7 @@ fn PastLimit.most_forgiven(self, rate: Pace, full_at: Int) -> i128 {
 
 // How many ticks come back at the tick `now`. The present burst has no part in it.
 pub spec fn Refund.worth(self, rate: Pace, past: PastLimit, full_at: Int, now: Int) -> Int {
-  may_be_forgiven = @requested_at <= past.last and full_at >= past.new_burst_at(rate)
+  may_be_forgiven = @requested_at <= past.cutoffs.last and full_at >= past.new_burst_at(rate)
   unregained = past.regained_at(@cost, @requested_at, rate) - now
   most = min(min(@units, @cost) * rate.ticks_per_unit, unregained)
   max(min(most - if may_be_forgiven { past.drop_in_burst(rate) } else { 0 }, full_at - now), 0)
@@ -121,8 +105,8 @@ pub spec fn Refund.worth(self, rate: Pace, past: PastLimit, full_at: Int, now: I
 // The tick by which all of a request's cost has been regained. For one that's too old, it's 0.
 pub spec fn PastLimit.regained_at(self, cost: Int, requested_at: Int, rate: Pace) -> Int {
   price = cost * rate.ticks_per_unit
-  if requested_at > @last { return requested_at * rate.ticks_per_micro + price }
-  if requested_at < @first { return 0 }
+  if requested_at > @cutoffs.last { return requested_at * rate.ticks_per_micro + price }
+  if requested_at <= @cutoffs.previous { return 0 }
   @ended_at * rate.ticks_per_micro + price - @regained_since(requested_at, rate)
 }
 

@@ -1,4 +1,5 @@
 import ./pace { Limit }
+import ./timeline { Timeline }
 
 // A tick is a microsecond, and a unit takes ten.
 fn tenths() -> Pace { Pace.new(Limit { units: 1, per: 10us, burst: 10 }) }
@@ -27,7 +28,9 @@ test "the largest numbers don't overflow" {
   expect Refund { ..refund, cost: 1 }.ticks(slowest, no_past(), (1 << 53) + 5, 1 << 53) == 0
 
   fastest = Pace.new(Limit { units: 1000, per: 1us, burst: 1461 * 86_400 * 1_000_000_000 })
-  past = no_past().followed_by(Handover { from: fastest, to: slowest, clock: 1 << 53 }, 0)
+  var changed = Timeline.new(fastest)
+  changed.record_change(fastest, slowest, true, 1 << 53)
+  past = changed.past
   expect refund.ticks(slowest, past, (1 << 53) + 5, 1 << 53) == 5
   expect Refund { ..refund, cost: 1 }.ticks(slowest, past, (1 << 53) + 5, 1 << 53) == 0
 }

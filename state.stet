@@ -10,7 +10,7 @@ pub spec data State {
   pace: Pace,
   capacity: Capacity,
   clock: Micros,
-  counted_clock: Micros,
+  give_back_cutoff: Micros,
   contents: Contents,
   past: PastLimit,
 }
@@ -50,7 +50,7 @@ pub spec fn State.leads_to(
       and identical(after, State {
         ..self,
         clock,
-        counted_clock: max(@counted_clock, now),
+        give_back_cutoff: max(@give_back_cutoff, now),
         contents: @contents.with_due(client, full_at, tick),
       })
   }
@@ -124,7 +124,7 @@ pub spec fn State.is_new(self, limit: Limit, capacity: Capacity, seed: u64) -> B
     and identical(@pace, pace)
     and @capacity == capacity
     and @clock == 0
-    and @counted_clock == 0
+    and @give_back_cutoff == 0
     and identical(@past, PastLimit.before(pace))
     and @contents.is_new(capacity, seed)
 }

@@ -1,8 +1,11 @@
 // The definitions that the table's claims are written in. None of this is compiled.
 part of ratetable
 
+// The table's time. An earlier one counts as this.
+spec fn RateTable.clock(self) -> Micros { @timeline.clock }
+
 // The tick that a time counts as.
-pub spec fn RateTable.tick_at(self, now: Int) -> Int { max(@clock, now) * @pace.ticks_per_micro }
+pub spec fn RateTable.tick_at(self, now: Int) -> Int { max(@clock(), now) * @pace.ticks_per_micro }
 
 // The tick at which a client's allowance will be full.
 spec fn RateTable.due_at(self, client: u64, now: Int) -> Int {
@@ -47,10 +50,10 @@ pub spec fn RateTable.has_layout_of(self, other: RateTable) -> Bool {
     and @ledger.settled().seed == other.ledger.settled().seed
 }
 
-// Whether a change to this pace keeps the rate, and finds nobody owing more than its burst.
-spec fn RateTable.is_gentle_change(self, next: Pace, now: Int) -> Bool {
-  next.is_same_rate(@pace)
-    and every client: u64 { @debt(client, now) <= next.burst * @pace.ticks_per_unit }
+// Whether a change to this pace would count, by setting another rate or by forgiving a debt.
+spec fn RateTable.would_count(self, next: Pace, now: Int) -> Bool {
+  not next.is_same_rate(@pace)
+    or not every client: u64 { @debt(client, now) <= next.burst * @pace.ticks_per_unit }
 }
 
 // The client in each occupied slot.
@@ -63,9 +66,9 @@ internal spec fn RateTable.state(self) -> State {
   State {
     pace: @pace,
     capacity: @capacity,
-    clock: @clock,
-    counted_clock: @counted_clock,
+    clock: @clock(),
+    give_back_cutoff: @timeline.give_back_cutoff,
     contents: @ledger.settled(),
-    past: @past,
+    past: @timeline.past,
   }
 }

@@ -18,9 +18,12 @@ proof fn answer_is_fair(
   claim (verdict is :full(_)) == (cost <= before.pace.burst and is_crowded_out)
   claim (verdict is :proceed) == (before.can_afford(client, cost, now) and not is_crowded_out)
   claim identical(after.pace, before.pace) and after.has_layout_of(before)
-  claim identical(after.past, before.past)
-  claim after.clock == if verdict is :proceed { max(before.clock, now) } else { before.clock }
-  claim if verdict is :proceed { after.counted_clock == max(before.counted_clock, now) }
+  claim identical(after.timeline.past, before.timeline.past)
+  claim after.clock() == if verdict is :proceed { max(before.clock(), now) } else { before.clock() }
+  claim if verdict is :proceed {
+    after.timeline.give_back_cutoff == max(before.timeline.give_back_cutoff, now)
+  }
+
   claim verdict is :proceed or identical(after.state(), before.state())
 
   unfold before.state().leads_to(after.state(), client, cost, now, verdict)
@@ -53,7 +56,7 @@ proof fn wait_is_exact(
   unfold before.state().leads_to(after.state(), client, cost, now, verdict)
   if verdict is :wait(wait) {
     end = now + wait.micros()
-    prove end > max(before.clock, now)
+    prove end > max(before.clock(), now)
     slots.time_passes(before.ledger.settled(), before.tick_at(now), before.tick_at(end))
     slots.time_passes(before.ledger.settled(), before.tick_at(now), before.tick_at(end - 1))
   }
@@ -108,9 +111,9 @@ proof fn debt_runs_out(table: RateTable, client: u64, now: Micros, end: Int) {
 }
 
 proof fn units_are_kept(before: RateTable, after: RateTable, now: Micros) {
-  spec handover = Handover { from: before.pace, to: after.pace, clock: max(before.clock, now) }
+  spec handover = Handover { from: before.pace, to: after.pace, clock: max(before.clock(), now) }
 
-  require after.clock == handover.clock
+  require after.clock() == handover.clock
   require after.ledger.settled().has_debts_of(before.ledger.settled(), handover)
 
   claim every client: u64 {
@@ -121,12 +124,15 @@ proof fn units_are_kept(before: RateTable, after: RateTable, now: Micros) {
 }
 
 proof fn same_settings_leave_alike(before: RateTable, after: RateTable, now: Micros) {
-  spec handover = Handover { from: before.pace, to: after.pace, clock: max(before.clock, now) }
+  spec handover = Handover { from: before.pace, to: after.pace, clock: max(before.clock(), now) }
+
   spec from = before.ledger.settled()
   spec next = after.ledger.settled()
 
-  require after.clock == handover.clock
-  require if identical(after.pace, before.pace) { identical(after.past, before.past) }
+  require after.clock() == handover.clock
+  require if identical(after.pace, before.pace) {
+    identical(after.timeline.past, before.timeline.past)
+  }
 
   claim if identical(after.pace, before.pace) and next.is_in_place(from, handover) {
     after.state().is_like(before.state(), now)

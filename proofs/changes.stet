@@ -48,17 +48,14 @@ fn units_granted_across_changes(
   var table = RateTable.new(limit, capacity, seed), granted = 0
   spec pace = table.pace
   for call in calls {
-    invariant identical(table.pace, pace) and table.clock <= end and granted >= 0
+    invariant identical(table.pace, pace) and table.clock() <= end and granted >= 0
     invariant granted * pace.ticks_per_unit + start * pace.ticks_per_micro
       <= max(table.due_at(client, 0), start * pace.ticks_per_micro)
 
-    proof slots.time_passes(table.ledger.settled(), table.tick_at(0), table.tick_at(call.now()))
     match call {
-      :request(request) => {
-        verdict = table.request(request.client, request.cost, request.now)
-        if verdict is :proceed and request.client == client and request.now >= start {
-          granted += request.cost
-        }
+      :request(request) => if make_request(edit table, request, client) and request.now >= start {
+        proof debt_is_within_burst(table, client, 0)
+        granted += request.cost
       }
       :change(change) => try_keeping_limit(edit table, limit, change, client)
     }
@@ -76,13 +73,29 @@ fn Call.now(self) -> Micros {
   }
 }
 
+// Makes any client's request, and returns whether it was granted to this one.
+fn make_request(edit table: RateTable, request: Request, client: u64) -> Bool {
+  spec before = old table
+  spec charged_from = max(before.due_at(client, 0), request.now * before.pace.ticks_per_micro)
+
+  claim never panics
+  claim table.is_later(before, request.now)
+  claim table.due_at(client, 0) >= before.due_at(client, 0)
+  claim if result {
+    table.due_at(client, 0) == charged_from + request.cost * before.pace.ticks_per_unit
+  }
+
+  proof slots.time_passes(table.ledger.settled(), table.tick_at(0), table.tick_at(request.now))
+  table.request(request.client, request.cost, request.now) is :proceed and request.client == client
+}
+
 // Whether it's refused or not, a change to the limit that a table has brings no timestamp forward.
 fn try_keeping_limit(edit table: RateTable, limit: Limit, change: Change, client: u64) {
   spec before = old table
   proved require Pace.new(limit) returns rate and identical(before.pace, rate)
 
   claim never panics
-  claim identical(table.pace, before.pace) and table.clock <= max(before.clock, change.now)
+  claim identical(table.pace, before.pace) and table.clock() <= max(before.clock(), change.now)
   claim table.due_at(client, 0) >= before.due_at(client, 0)
 
   proof debt_is_within_burst(table, client, change.now)

@@ -1,13 +1,13 @@
-// The promise about gentle changes, which keep the rate and forgive nobody. Like promise.stet, this
-// code is only here to be proved.
+// The promise about changes that don't count. Like promise.stet, this code is only here
+// to be proved.
 part of ratetable
 
 type TwinCall = both(AnyCall) | extra(Limit, Change)
 
 // Makes the same calls of two tables that start alike, in order of time, and makes extra changes to
-// only one. Returns whether every client ends up owing the same in both, if those were all gentle.
+// only one. Returns whether every client ends up owing the same in both, if none of those counted.
 // It stops at a call that another burst or capacity could have made the two answer differently.
-fn are_gentle_changes_harmless(
+fn are_uncounted_changes_harmless(
   edit one: RateTable,
   edit other: RateTable,
   calls: [TwinCall],
@@ -15,16 +15,16 @@ fn are_gentle_changes_harmless(
   proved require identical(one.state(), other.state())
   claim result
 
-  var time = one.clock
-  spec var were_gentle = true
+  var time = one.timeline.clock
+  spec var none_counted = true
   for call in calls {
-    invariant one.clock <= time and other.clock <= time
-    invariant if were_gentle { one.is_twin_of(other, time) }
+    invariant one.clock() <= time and other.clock() <= time
+    invariant if none_counted { one.is_twin_of(other, time) }
 
     now = call.now()
     if now < time { continue }
 
-    proof if were_gentle { twins_last(one, other, time, now) }
+    proof if none_counted { twins_last(one, other, time, now) }
     time = now
     match call {
       :both(:request(request)) => if not request_of_both(edit one, edit other, request) {
@@ -37,8 +37,8 @@ fn are_gentle_changes_harmless(
       :extra(limit, change) => {
         spec before = one
         one.change(limit, change.capacity, change.seed, now) catch _ { continue }
-        spec were_gentle = were_gentle and before.is_gentle_change(one.pace, now)
-        prove if were_gentle {
+        spec none_counted = none_counted and not before.would_count(one.pace, now)
+        prove if none_counted {
           every client: u64 { one.debt(client, now) == before.debt(client, now) }
         }
       }
@@ -46,7 +46,7 @@ fn are_gentle_changes_harmless(
   }
 
   proof_only(
-    not were_gentle or every client: u64 { one.debt(client, time) == other.debt(client, time) }
+    not none_counted or every client: u64 { one.debt(client, time) == other.debt(client, time) }
   )
 }
 
@@ -60,13 +60,13 @@ fn TwinCall.now(self) -> Micros {
 // Whether two tables agree on all that a give-back depends on.
 spec fn RateTable.is_twin_of(self, other: RateTable, now: Int) -> Bool {
   @pace.is_same_rate(other.pace)
-    and identical(@past, other.past)
-    and @counted_clock == other.counted_clock
+    and identical(@timeline.past, other.timeline.past)
+    and @timeline.give_back_cutoff == other.timeline.give_back_cutoff
     and every client: u64 { @debt(client, now) == other.debt(client, now) }
 }
 
 proof fn twins_last(one: RateTable, other: RateTable, since: Micros, now: Micros) {
-  require one.is_twin_of(other, since), max(one.clock, other.clock) <= since <= now
+  require one.is_twin_of(other, since), max(one.clock(), other.clock()) <= since <= now
   claim one.is_twin_of(other, now)
 
   slots.time_passes(one.ledger.settled(), one.tick_at(since), one.tick_at(now))
@@ -76,8 +76,8 @@ proof fn twins_last(one: RateTable, other: RateTable, since: Micros, now: Micros
 // Returns false if only one of them admits it.
 fn request_of_both(edit one: RateTable, edit other: RateTable, request: Request) -> Bool {
   spec were_twins = (old one).is_twin_of(old other, request.now)
-  proved require max(one.clock, other.clock) <= request.now
-  claim max(one.clock, other.clock) <= request.now
+  proved require max(one.clock(), other.clock()) <= request.now
+  claim max(one.clock(), other.clock()) <= request.now
   claim if were_twins and result { one.is_twin_of(other, request.now) }
 
   first = one.request(request.client, request.cost, request.now)
@@ -87,8 +87,8 @@ fn request_of_both(edit one: RateTable, edit other: RateTable, request: Request)
 
 fn give_back_to_both(edit one: RateTable, edit other: RateTable, back: GiveBack) {
   spec were_twins = (old one).is_twin_of(old other, back.now)
-  proved require max(one.clock, other.clock) <= back.now
-  claim max(one.clock, other.clock) <= back.now
+  proved require max(one.clock(), other.clock()) <= back.now
+  claim max(one.clock(), other.clock()) <= back.now
   claim if were_twins { one.is_twin_of(other, back.now) }
 
   proof if were_twins {
@@ -96,7 +96,7 @@ fn give_back_to_both(edit one: RateTable, edit other: RateTable, back: GiveBack)
       Refund { cost: back.cost, requested_at: back.requested_at, units: back.units },
       one.pace,
       other.pace,
-      one.past,
+      one.timeline.past,
       one.due_at(back.client, back.now),
       one.tick_at(back.now),
     )
@@ -111,8 +111,8 @@ fn change_both(edit one: RateTable, edit other: RateTable, limit: Limit, change:
   spec was = old one
   spec other_was = old other
   spec were_twins = was.is_twin_of(other_was, change.now)
-  proved require max(one.clock, other.clock) <= change.now
-  claim max(one.clock, other.clock) <= change.now
+  proved require max(one.clock(), other.clock()) <= change.now
+  claim max(one.clock(), other.clock()) <= change.now
   claim if were_twins and result { one.is_twin_of(other, change.now) }
 
   if one.pace.burst != other.pace.burst { return false }

@@ -37,7 +37,7 @@ proof fn left_follows_debt(
 ) {
   spec fall = before.debt(client, now) - after.debt(client, now)
 
-  require identical(before.pace, after.pace), max(before.clock, now) == max(after.clock, now)
+  require identical(before.pace, after.pace), max(before.clock(), now) == max(after.clock(), now)
   require before.has_left(client, had, now), after.has_left(client, has, now)
   require 0 <= fall <= most * before.pace.ticks_per_unit
 
@@ -82,16 +82,16 @@ fn units_kept(
 
   var table = RateTable.new(first_limit, capacity, seed), open = List<Grant>()
   for call in history {
-    invariant table.covers(client, open, table.clock, 0) and table.clock <= end
+    invariant table.covers(client, open, table.clock(), 0) and table.clock() <= end
 
     match call {
       :request(request) => open_request(edit table, edit open, client, request)
       :give_back(back) => {
-        clock = table.clock
+        clock = table.timeline.clock
         close_request(edit table, edit open, client, back, clock, 0)
 
         // The give-back may have moved the table's time on.
-        proof cover_lasts(table, client, open, clock, table.clock)
+        proof cover_lasts(table, client, open, clock, table.clock())
       }
       :change(next, change) => change_limit(edit table, open, client, next, change)
     }
@@ -101,13 +101,13 @@ fn units_kept(
   rate = Pace.new(limit)
   if table.pace != rate { return 0 }
 
-  since = max(table.clock, start)
-  proof cover_lasts(table, client, open, table.clock, since)
+  since = max(table.timeline.clock, start)
+  proof cover_lasts(table, client, open, table.clock(), since)
   var recent = List<Grant>(), kept = 0
   for call in stretch {
     invariant identical(table.pace, rate)
-      and max(table.clock, start) >= since
-      and table.clock <= end
+      and max(table.clock(), start) >= since
+      and table.clock() <= end
     invariant table.covers(client, open, since, kept) and kept >= recent.sum(grant => grant.cost)
 
     match call {
@@ -145,9 +145,9 @@ fn GiveBack.grant(self) -> Grant { Grant { cost: @cost, at: @requested_at } }
 // have had back, and for the units that it has kept since.
 spec fn RateTable.covers(self, client: u64, open: [Grant], since: Int, kept: Int) -> Bool {
   tick = since * @pace.ticks_per_micro
-  (every grant in open { grant.at <= @counted_clock })
+  (every grant in open { grant.at <= @timeline.give_back_cutoff })
     and kept >= 0
-    and tick + @past.reserve(open, @pace, tick) + kept * @pace.ticks_per_unit
+    and tick + @timeline.past.reserve(open, @pace, tick) + kept * @pace.ticks_per_unit
       <= @due_at(client, since)
 }
 
@@ -158,21 +158,22 @@ proof fn cover_lasts(table: RateTable, client: u64, open: [Grant], since: Int, l
 
   claim table.covers(client, open, later, 0)
 
-  refund.time_passes(table.past, open, table.pace, since * per_micro, later * per_micro)
+  refund.time_passes(table.timeline.past, open, table.pace, since * per_micro, later * per_micro)
 }
 
 // Makes a request in the history. If the client is granted it, it's open.
 fn open_request(edit table: RateTable, edit open: List<Grant>, client: u64, request: Request) {
   spec before = old table
   spec was_open = old open
-  proved require before.covers(client, was_open, before.clock, 0)
-  claim table.covers(client, open, table.clock, 0) and table.clock <= max(before.clock, request.now)
+  proved require before.covers(client, was_open, before.clock(), 0)
+  claim table.covers(client, open, table.clock(), 0)
+    and table.clock() <= max(before.clock(), request.now)
 
-  proof cover_lasts(table, client, open, table.clock, max(table.clock, request.now))
+  proof cover_lasts(table, client, open, table.clock(), max(table.clock(), request.now))
   verdict = table.request(request.client, request.cost, request.now)
   if verdict is :proceed and request.client == client {
     grant = Grant { cost: request.cost, at: request.now }
-    proof refund.request_is_covered(table.past, open, grant, table.pace, table.clock)
+    proof refund.request_is_covered(table.timeline.past, open, grant, table.pace, table.clock())
     open.push(grant)
   }
 }
@@ -188,14 +189,15 @@ fn close_request(
 ) {
   spec before = old table
   spec was_open = old open
-  proved require before.covers(client, was_open, since, kept), since <= max(before.clock, back.now)
+  proved require before.covers(client, was_open, since, kept),
+    since <= max(before.clock(), back.now)
   claim table.covers(client, open, since, kept) and table.is_later(before, back.now)
 
   proof slots.time_passes(table.ledger.settled(), table.tick_at(since), table.tick_at(back.now))
   if back.client == client {
     index = open.find(back.grant()) else return
     proof refund.give_back_is_covered(
-      table.past,
+      table.timeline.past,
       open,
       index,
       Refund { cost: back.cost, requested_at: back.requested_at, units: back.units },
@@ -213,20 +215,23 @@ fn close_request(
 // Tries to make a change in the history.
 fn change_limit(edit table: RateTable, open: [Grant], client: u64, limit: Limit, change: Change) {
   spec before = old table
-  proved require before.covers(client, open, before.clock, 0)
-  claim table.covers(client, open, table.clock, 0) and table.clock <= max(before.clock, change.now)
+  proved require before.covers(client, open, before.clock(), 0)
+  claim table.covers(client, open, table.clock(), 0)
+    and table.clock() <= max(before.clock(), change.now)
 
-  proof cover_lasts(table, client, open, table.clock, max(table.clock, change.now))
+  proof cover_lasts(table, client, open, table.clock(), max(table.clock(), change.now))
   proof debt_is_within_burst(table, client, change.now)
   table.change(limit, change.capacity, change.seed, change.now) catch _ { return }
   spec old_debt = before.debt(client, change.now)
   spec debt = table.debt(client, change.now)
-  spec is_gentle = before.is_gentle_change(table.pace, change.now)
-  prove if is_gentle { debt == old_debt }
-  prove if not is_gentle {
-    table.past.reserve(open, table.pace, table.tick_at(0)) <= debt
+  spec counts = before.would_count(table.pace, change.now)
+  prove if not counts { debt == old_debt }
+  prove if counts {
+    table.timeline.past.reserve(open, table.pace, table.tick_at(0)) <= debt
   } by {
-    refund.change_is_covered(before.past, table.past, open, table.pace, old_debt, debt)
+    refund.change_is_covered(
+      before.timeline.past, table.timeline.past, open, table.pace, old_debt, debt,
+    )
   }
 }
 
@@ -240,7 +245,7 @@ fn keep_request(
   kept: Int,
 ) -> Bool {
   spec before = old table
-  proved require before.covers(client, open, since, kept), since <= max(before.clock, request.now)
+  proved require before.covers(client, open, since, kept), since <= max(before.clock(), request.now)
   claim table.covers(client, open, since, if result { kept + request.cost } else { kept })
   claim table.is_later(before, request.now)
     and (not result or kept + request.cost <= Int.max_value())
@@ -254,7 +259,7 @@ fn keep_request(
 fn give_back_kept(edit table: RateTable, open: [Grant], back: GiveBack, since: Micros, kept: Int) {
   spec before = old table
   proved require before.covers(back.client, open, since, kept), back.cost <= kept
-  proved require since <= max(before.clock, back.now)
+  proved require since <= max(before.clock(), back.now)
   claim table.covers(back.client, open, since, kept - min(back.units, back.cost))
   claim table.is_later(before, back.now)
 
@@ -274,7 +279,7 @@ fn keep_limit(
 ) {
   spec before = old table
   proved require Pace.new(limit) returns rate and identical(before.pace, rate)
-  proved require before.covers(client, open, since, kept), since <= max(before.clock, change.now)
+  proved require before.covers(client, open, since, kept), since <= max(before.clock(), change.now)
   claim table.covers(client, open, since, kept) and table.is_later(before, change.now)
 
   proof slots.time_passes(table.ledger.settled(), table.tick_at(since), table.tick_at(change.now))
@@ -284,5 +289,5 @@ fn keep_limit(
 
 // Whether this is a table with the same limit, whose time has moved on no further than `now`.
 spec fn RateTable.is_later(self, before: RateTable, now: Int) -> Bool {
-  identical(@pace, before.pace) and before.clock <= @clock <= max(before.clock, now)
+  identical(@pace, before.pace) and before.clock() <= @clock() <= max(before.clock(), now)
 }

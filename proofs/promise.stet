@@ -27,7 +27,7 @@ fn units_granted(
   var table = RateTable.new(limit, capacity, seed), granted = 0
   spec pace = table.pace
   for request in requests {
-    invariant identical(table.pace, pace) and table.clock <= end and granted >= 0
+    invariant identical(table.pace, pace) and table.clock() <= end and granted >= 0
 
     // Every unit that was granted has pushed the client's timestamp further past the start.
     invariant granted * pace.ticks_per_unit + start * pace.ticks_per_micro
@@ -62,7 +62,7 @@ fn is_account_honored(
   var table = RateTable.new(limit, capacity, seed), clock: Micros = 0, full_at = 0
   pace = table.pace
   for request in requests {
-    invariant identical(table.pace, pace) and table.clock == clock
+    invariant identical(table.pace, pace) and table.clock() == clock
     invariant table.due_at(client, 0) == max(full_at, clock * pace.ticks_per_micro)
 
     proof debt_is_within_burst(table, client, request.now)

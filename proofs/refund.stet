@@ -18,7 +18,9 @@ spec fn PastLimit.share(self, grant: Grant, rate: Pace, now: Int) -> Int {
 spec fn PastLimit.shares(self, open: [Grant], is_earlier: Bool, rate: Pace, now: Int) -> Int {
   claim result >= 0
 
-  open.sum(grant => if (grant.at <= @last) == is_earlier { @share(grant, rate, now) } else { 0 })
+  open.sum(grant => {
+    if (grant.at <= @cutoffs.last) == is_earlier { @share(grant, rate, now) } else { 0 }
+  })
 }
 
 // A lower burst may have forgiven part of the earlier shares, but then it left a whole burst owed.
@@ -122,7 +124,7 @@ proof fn shares_without(
   require 0 <= index < open.size
   claim past.shares(open.without(index), is_earlier, rate, now)
     == past.shares(open, is_earlier, rate, now)
-      - if (open[index].at <= past.last) == is_earlier {
+      - if (open[index].at <= past.cutoffs.last) == is_earlier {
         past.share(open[index], rate, now)
       } else {
         0
@@ -142,8 +144,8 @@ pub proof fn change_is_covered(
   spec old_now = next.ended_at * from.ticks_per_micro
   spec now = next.ended_at * rate.ticks_per_micro
 
-  require next.first == past.last + 1, next.next_burst == rate.burst
-  require every grant in open { grant.at <= next.last }
+  require next.cutoffs.previous == past.cutoffs.last, next.next_burst == rate.burst
+  require every grant in open { grant.at <= next.cutoffs.last }
   require past.reserve(open, from, old_now) <= old_debt <= from.burst * from.ticks_per_unit
   require rate.is_same_units(debt, from, old_debt)
 
@@ -165,7 +167,8 @@ proof fn shares_are_carried(past: PastLimit, next: PastLimit, open: [Grant], rat
   spec old_now = next.ended_at * from.ticks_per_micro
   spec now = next.ended_at * rate.ticks_per_micro
 
-  require next.first == past.last + 1, every grant in open { grant.at <= next.last }
+  require next.cutoffs.previous == past.cutoffs.last,
+    every grant in open { grant.at <= next.cutoffs.last }
   decreases open.size
 
   claim next.shares(open, false, rate, now) == 0
@@ -183,9 +186,9 @@ proof fn share_is_carried(past: PastLimit, next: PastLimit, grant: Grant, rate: 
   spec was = past.share(grant, from, next.ended_at * from.ticks_per_micro)
   spec share = next.share(grant, rate, next.ended_at * rate.ticks_per_micro)
 
-  require next.first == past.last + 1, grant.at <= next.last
+  require next.cutoffs.previous == past.cutoffs.last, grant.at <= next.cutoffs.last
 
-  claim if grant.at <= past.last {
+  claim if grant.at <= past.cutoffs.last {
     share == 0
   } else {
     share * from.ticks_per_unit <= was * rate.ticks_per_unit

@@ -22,15 +22,14 @@ pub fn PlainTable.change(edit self, limit: Limit, capacity: Capacity, seed: u64,
     }
   }
 
-  is_gentle = rate.ticks_per_micro == @pace.ticks_per_micro
-    and rate.ticks_per_unit == @pace.ticks_per_unit
-    and @slots.in_order_of_moving().all(((_, full_at)) => full_at <= old_tick + rate.max_debt())
+  counts = rate.ticks_per_micro != @pace.ticks_per_micro
+    or rate.ticks_per_unit != @pace.ticks_per_unit
+    or @slots.in_order_of_moving().any(((_, full_at)) => full_at > old_tick + rate.max_debt())
   ended = PastLimit {
     pace: @pace,
     ended_at: clock,
     next_burst: limit.burst,
-    first: @past.last + 1,
-    last: @counted_clock,
+    cutoffs: Cutoffs { previous: @past.cutoffs.last, last: @give_back_cutoff },
   }
 
   self = PlainTable {
@@ -38,8 +37,8 @@ pub fn PlainTable.change(edit self, limit: Limit, capacity: Capacity, seed: u64,
     slots: next,
     capacity,
     clock,
-    counted_clock: if is_gentle { @counted_clock } else { max(@counted_clock, now) },
-    past: if is_gentle { @past } else { ended },
+    give_back_cutoff: if counts { max(@give_back_cutoff, now) } else { @give_back_cutoff },
+    past: if counts { ended } else { @past },
   }
 }
 

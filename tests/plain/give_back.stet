@@ -19,7 +19,7 @@ pub fn PlainTable.give_back(
     if back > 0 {
       @slots.store(slot, client, Int(max(full_at - back, tick)))
       @clock = clock
-      @counted_clock = max(@counted_clock, now)
+      @give_back_cutoff = max(@give_back_cutoff, now)
     }
   }
 
@@ -37,11 +37,11 @@ fn PlainTable.ticks_back(
 ) -> i128 {
   claim result >= 0
 
-  if requested_at < @past.first { return 0 }
+  if requested_at <= @past.cutoffs.previous { return 0 }
 
   per_unit = i128(@pace.ticks_per_unit)
   var regained = i128(clock - requested_at) * @pace.ticks_per_micro, forgiven = i128(0)
-  if requested_at <= @past.last {
+  if requested_at <= @past.cutoffs.last {
     (from, changed_at) = (@past.pace, @past.ended_at)
     old_ticks = i128(changed_at - requested_at) * from.ticks_per_micro
     regained = (old_ticks * per_unit + from.ticks_per_unit - 1) / from.ticks_per_unit

@@ -9,6 +9,7 @@ import /pace { BadLimit, Debt, Limit, Micros, Pace }
 import /ratetable { Allowance, Capacity, Cost, NoRoom, RateTable, TooLargeStep, Verdict }
 import /refund { PastLimit }
 import /state { State }
+import /timeline { Cutoffs }
 import ./slots { Slots }
 
 // It's unique because a copy would give every client a second allowance.
@@ -21,10 +22,10 @@ pub unique type PlainTable {
   // reused.
   clock: Micros,
   // The same, but leaving out changes that keep the rate and forgive nobody.
-  counted_clock: Micros,
+  give_back_cutoff: Micros,
   past: PastLimit,
 }
-  claim @counted_clock <= @clock
+  claim @give_back_cutoff <= @clock
   claim @slots.is_sound(@clock * @pace.ticks_per_micro)
   claim @slots.is_all_due_by(@clock * @pace.ticks_per_micro + @pace.burst * @pace.ticks_per_unit)
 
@@ -45,7 +46,7 @@ pub fn PlainTable.new(limit: Limit, capacity: Capacity, seed: u64) -> PlainTable
     slots: Slots.new(capacity, seed),
     capacity,
     clock: 0,
-    counted_clock: 0,
+    give_back_cutoff: 0,
     past: PastLimit.before(rate),
   }
 }
@@ -109,7 +110,7 @@ pub fn PlainTable.request(edit self, client: u64, cost: Cost, now: Micros) -> Ve
 
   @slots.store(slot, client, full_at + cost * @pace.ticks_per_unit)
   @clock = clock
-  @counted_clock = max(@counted_clock, now)
+  @give_back_cutoff = max(@give_back_cutoff, now)
   :proceed
 }
 
@@ -154,7 +155,7 @@ pub spec fn PlainTable.state(self) -> State {
     pace: @pace,
     capacity: @capacity,
     clock: @clock,
-    counted_clock: @counted_clock,
+    give_back_cutoff: @give_back_cutoff,
     contents: @slots.contents(),
     past: @past,
   }
