@@ -153,14 +153,8 @@ pub inline fn RateTable.request(edit self, client: u64, cost: Cost, now: Micros)
   }
 
   // Only a request that proceeds is charged, and nobody else's debt is forgotten or added to.
-  claim identical(@pace, before.pace)
-    and identical(@timeline.past, before.timeline.past)
-    and @has_layout_of(before)
-  claim @clock() == if result is :proceed { max(before.clock(), now) } else { before.clock() }
-  claim if result is :proceed {
-    @timeline.give_back_cutoff == max(before.timeline.give_back_cutoff, now)
-  }
-
+  claim @has_settings_of(before)
+  claim if result is :proceed { @has_advanced(before, now) }
   claim result is :proceed or identical(@state(), before.state())
   claim if result is :proceed {
     @debt(client, now) == before.debt(client, now) + cost * @pace.ticks_per_unit
@@ -230,16 +224,11 @@ pub simd fn RateTable.give_back(
 
   claim @has_left(client, result, now)
   claim if owed > 0 and @debt(client, now) == 0 { not @has_no_vacancy(client, now) }
-  claim identical(@pace, before.pace)
-    and identical(@timeline.past, before.timeline.past)
-    and @has_layout_of(before)
+  claim @has_settings_of(before)
 
   // If it takes nothing off, it leaves all that decides a later answer, and that includes the time.
   claim if @debt(client, now) == owed { identical(@state(), before.state()) }
-  claim if @debt(client, now) < owed {
-    @clock() == max(before.clock(), now)
-      and @timeline.give_back_cutoff == max(before.timeline.give_back_cutoff, now)
-  }
+  claim if @debt(client, now) < owed { @has_advanced(before, now) }
 
   if @ledger.backlog.size > 0 { @ledger.settle(proof_only(@tick_at(0))) }
 
@@ -318,36 +307,10 @@ pub fn RateTable.change(edit self, limit: Limit, capacity: Capacity, seed: u64, 
   claim if before.has_layout(capacity, seed) { not fails NoRoom and not fails TooLargeStep }
   claim if fails { identical(@state(), before.state()) }
 
-  // The settings are a new table's, and each client owes the units that it did.
-  claim if succeeds {
-    Pace.new(limit) returns rate and identical(@pace, rate) and @has_layout(capacity, seed)
-  }
-
-  claim if succeeds {
-    @capacity == capacity and @clock() == max(before.clock(), now)
-  }
-
-  claim if succeeds {
-    every client: u64 {
-      @pace.is_same_units(@debt(client, now), before.pace, before.debt(client, now))
-    }
-  }
-
-  // It remembers the limit that it had, just if the rate is another or somebody was forgiven.
-  claim if succeeds and not before.would_count(@pace, now) {
-    identical(@timeline.past, before.timeline.past)
-      and @timeline.give_back_cutoff == before.timeline.give_back_cutoff
-  }
-
-  claim if succeeds and before.would_count(@pace, now) {
-    identical(@timeline.past.pace, before.pace)
-      and @timeline.past.ended_at == @clock()
-      and @timeline.past.next_burst == limit.burst
-      and @timeline.past.cutoffs.previous == before.timeline.past.cutoffs.last
-      and @timeline.past.cutoffs.last == before.timeline.give_back_cutoff
-      and @timeline.give_back_cutoff == max(before.timeline.give_back_cutoff, now)
-  }
-
+  // What a completed change does.
+  claim if succeeds { @has_settings(limit, capacity, seed) }
+  claim if succeeds { @owes_same_units_as(before, now) }
+  claim if succeeds { @has_recorded_change(before, now) }
   claim if succeeds and before.has_layout(capacity, seed) and identical(@pace, before.pace) {
     @state().is_like(before.state(), now)
   }

@@ -44,10 +44,53 @@ pub spec fn RateTable.has_layout(self, capacity: Capacity, seed: u64) -> Bool {
   @ledger.settled().has_layout(capacity, seed)
 }
 
+// Whether clients have the same buckets in both tables.
 pub spec fn RateTable.has_layout_of(self, other: RateTable) -> Bool {
-  @capacity == other.capacity
-    and @ledger.settled().pairs == other.ledger.settled().pairs
+  @ledger.settled().pairs == other.ledger.settled().pairs
     and @ledger.settled().seed == other.ledger.settled().seed
+}
+
+// Whether the table has the pace, the capacity and the buckets that a new one would.
+spec fn RateTable.has_settings(self, limit: Limit, capacity: Capacity, seed: u64) -> Bool {
+  Pace.new(limit) returns rate
+    and identical(@pace, rate)
+    and @capacity == capacity
+    and @has_layout(capacity, seed)
+}
+
+spec fn RateTable.has_settings_of(self, other: RateTable) -> Bool {
+  identical(@pace, other.pace) and @capacity == other.capacity and @has_layout_of(other)
+}
+
+// Whether each client owes the units that it did, up to this table's burst.
+spec fn RateTable.owes_same_units_as(self, before: RateTable, now: Int) -> Bool {
+  every client: u64 {
+    @pace.is_same_units(@debt(client, now), before.pace, before.debt(client, now))
+  }
+}
+
+// Whether the timeline has moved on for a request or a give-back at this time.
+spec fn RateTable.has_advanced(self, before: RateTable, now: Int) -> Bool {
+  @clock() == max(before.clock(), now)
+    and @timeline.give_back_cutoff == max(before.timeline.give_back_cutoff, now)
+    and identical(@timeline.past, before.timeline.past)
+}
+
+// Whether it has moved on for a change at this time. It remembers the old limit just if that
+// counts.
+spec fn RateTable.has_recorded_change(self, before: RateTable, now: Int) -> Bool {
+  (was, past) = (before.timeline, @timeline.past)
+  @clock() == max(was.clock, now)
+    and if before.would_count(@pace, now) {
+      identical(past.pace, before.pace)
+        and past.ended_at == @clock()
+        and past.next_burst == @pace.burst
+        and past.cutoffs.previous == was.past.cutoffs.last
+        and past.cutoffs.last == was.give_back_cutoff
+        and @timeline.give_back_cutoff == max(was.give_back_cutoff, now)
+    } else {
+      identical(past, was.past) and @timeline.give_back_cutoff == was.give_back_cutoff
+    }
 }
 
 // Whether a change to this pace would count, by setting another rate or by forgiving a debt.

@@ -17,13 +17,8 @@ proof fn answer_is_fair(
   claim (verdict is :over_burst) == (cost > before.pace.burst)
   claim (verdict is :full(_)) == (cost <= before.pace.burst and is_crowded_out)
   claim (verdict is :proceed) == (before.can_afford(client, cost, now) and not is_crowded_out)
-  claim identical(after.pace, before.pace) and after.has_layout_of(before)
-  claim identical(after.timeline.past, before.timeline.past)
-  claim after.clock() == if verdict is :proceed { max(before.clock(), now) } else { before.clock() }
-  claim if verdict is :proceed {
-    after.timeline.give_back_cutoff == max(before.timeline.give_back_cutoff, now)
-  }
-
+  claim after.has_settings_of(before)
+  claim if verdict is :proceed { after.has_advanced(before, now) }
   claim verdict is :proceed or identical(after.state(), before.state())
 
   unfold before.state().leads_to(after.state(), client, cost, now, verdict)

@@ -105,7 +105,7 @@ fn is_refusal_harmless(
 fn answer_alike(edit one: RateTable, edit other: RateTable, requests: [Request]) -> Bool {
   proved require identical(one.state(), other.state())
   claim result and identical(one.state(), other.state())
-  claim identical(one.pace, (old one).pace) and one.has_layout_of(old one)
+  claim one.has_settings_of(old one)
 
   for request in requests {
     // The same state gives the same answer, and the same state again.
