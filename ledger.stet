@@ -286,8 +286,7 @@ pub spec fn can_take(contents: Contents, charge: Charge, max_debt: Int) -> Bool 
     and contents.due(charge.client, charge.tick) + charge.price <= charge.tick + max_debt
 }
 
-// What the ledger keeps true between requests. `now` is the tick of the last one that proceeded, or
-// any later one.
+// What the ledger keeps true between calls. `now` is the tick of the table's clock, or a later one.
 pub spec fn Ledger.is_in_step(self, now: Int) -> Bool {
   opaque
 

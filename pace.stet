@@ -18,7 +18,7 @@ const max_recovery_micros = 1461 * 86_400 * 1_000_000  // four years
 
 const max_recovery_ticks = max_recovery_micros * max_ticks_per_micro
 
-// The tick that a request is made at.
+// The tick that a call counts as being at. A caller's own times are Micros.
 pub type Now = Int where 0 <= it <= max_now
 
 pub const max_now = max_micros * max_ticks_per_micro

@@ -40,8 +40,11 @@ pub inline fn Refund.ticks(self, rate: Pace, past: PastLimit, full_at: Int, cloc
   claim if past.ended_at <= clock { result <= min(@units, @cost) * rate.ticks_per_unit }
   claim if past.ended_at <= clock { result == @worth(rate, past, full_at, tick) }
 
+  // Two rare kinds of request need 128 bits. One from before a change that counted was regained at
+  // two rates. A cost over the burst has no bound, yet it may be real, since the burst may have
+  // been lowered by a change that didn't count.
   if past.cutoffs.is_before_last(@requested_at) or @cost > rate.burst {
-    return @ticks_across_change(rate, past, full_at, clock)
+    return @wide_ticks(rate, past, full_at, clock)
   }
 
   // The cost is within the burst, so these fit in 64 bits.
@@ -51,14 +54,8 @@ pub inline fn Refund.ticks(self, rate: Pace, past: PastLimit, full_at: Int, cloc
   min(most, full_at - clock * rate.ticks_per_micro)
 }
 
-// The same, for a request that may have been made under another limit.
-fn Refund.ticks_across_change(
-  self,
-  rate: Pace,
-  past: PastLimit,
-  full_at: Int,
-  clock: Micros,
-) -> Int {
+// The same in 128 bits, which is slower but works for any request.
+fn Refund.wide_ticks(self, rate: Pace, past: PastLimit, full_at: Int, clock: Micros) -> Int {
   require full_at >= clock * rate.ticks_per_micro
 
   var start = i128(@requested_at) * rate.ticks_per_micro, forgiven = i128(0)
@@ -94,12 +91,12 @@ fn PastLimit.most_forgiven(self, rate: Pace, full_at: Int) -> i128 {
 
 // These are for claims, and are never compiled.
 
-// How many ticks come back at the tick `now`. The present burst has no part in it.
-pub spec fn Refund.worth(self, rate: Pace, past: PastLimit, full_at: Int, now: Int) -> Int {
+// How many ticks come back at `tick`. The present burst has no part in it.
+pub spec fn Refund.worth(self, rate: Pace, past: PastLimit, full_at: Int, tick: Int) -> Int {
   may_be_forgiven = @requested_at <= past.cutoffs.last and full_at >= past.new_burst_at(rate)
-  unregained = past.regained_at(@cost, @requested_at, rate) - now
+  unregained = past.regained_at(@cost, @requested_at, rate) - tick
   most = min(min(@units, @cost) * rate.ticks_per_unit, unregained)
-  max(min(most - if may_be_forgiven { past.drop_in_burst(rate) } else { 0 }, full_at - now), 0)
+  max(min(most - if may_be_forgiven { past.drop_in_burst(rate) } else { 0 }, full_at - tick), 0)
 }
 
 // The tick by which all of a request's cost has been regained. For one that's too old, it's 0.
