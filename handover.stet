@@ -23,10 +23,11 @@ inline fn Handover.carry_debt(self, debt: Int) -> Debt {
   require debt >= 0
   claim result == @carried_debt(debt)
 
-  // A number of ticks that's too large for an Int is over any burst.
-  ticks =
-    debt.mul_div(@to.ticks_per_unit, @from.ticks_per_unit, :ceiling) else return @to.max_debt()
-  min(ticks, @to.max_debt())
+  // A number of ticks that's too large for an Int, or for a Debt, is over any burst.
+  most = @to.max_debt()
+  ticks = debt.mul_div(@to.ticks_per_unit, @from.ticks_per_unit, :ceiling) else return most
+  new_debt = Debt.of(ticks) else return most
+  min(new_debt, most)
 }
 
 // These are for claims, and are never compiled.

@@ -13,7 +13,10 @@ stet add "$package" local/ratetable
 sed -n '/^```stet$/,/^```$/p' "$package/README.md" | grep -v '^```' > src/main.stet
 
 stet prove
-stet build
+
+# An importer can't act on a message about the package's own files.
+stet build > built 2>&1 || { cat built; exit 1; }
+if grep deps/ built; then exit 1; fi
 
 # The third answer and the headers' numbers depend on the real clock.
 tmp/main | sed -E '3d; s/: [0-9]+$/: N/' > answers
