@@ -28,8 +28,9 @@ fn is_change_fair(edit table: RateTable, limit: Limit, change: Change, client: u
     and after.units - before.units <= max(limit.burst - burst, 0)
 }
 
-// This is `units_granted`, with any changes that keep the limit among the requests.
-fn units_granted_across_changes(
+// Makes any requests of a new table, and any changes that keep its limit, in any order of time up
+// to `end`. Returns how many units one client was granted by requests at `start` or later.
+fn units_granted(
   limit: Limit,
   capacity: Capacity,
   seed: u64,

@@ -4,48 +4,6 @@ part of ratetable
 
 data Request { client: u64, cost: Cost, now: Micros }
 
-// Makes any requests of a new table, in any order of time, up to the time `end`. Returns how many
-// units one client was granted by those that were made at `start` or later.
-fn units_granted(
-  limit: Limit,
-  capacity: Capacity,
-  seed: u64,
-  requests: [Request],
-  client: u64,
-  start: Micros,
-  end: Micros,
-) -> Int {
-  require start <= end, requests.all(request => request.now <= end)
-
-  claim never panics
-
-  // This says that result <= burst + rate * (end - start), without dividing.
-  claim if succeeds {
-    (result - limit.burst) * limit.per.micros() <= limit.units * (end - start)
-  }
-
-  var table = RateTable.new(limit, capacity, seed), granted = 0
-  spec pace = table.pace
-  for request in requests {
-    invariant identical(table.pace, pace) and table.clock() <= end and granted >= 0
-
-    // Every unit that was granted has pushed the client's timestamp further past the start.
-    invariant granted * pace.ticks_per_unit + start * pace.ticks_per_micro
-      <= max(table.due_at(client, 0), start * pace.ticks_per_micro)
-
-    proof slots.time_passes(table.ledger.settled(), table.tick_at(0), table.tick_at(request.now))
-    verdict = table.request(request.client, request.cost, request.now)
-    if verdict is :proceed and request.client == client and request.now >= start {
-      granted += request.cost
-    }
-  }
-
-  // The timestamp is never more than a burst ahead of the clock.
-  proof debt_is_within_burst(table, client, 0)
-  prove (granted - pace.burst) * pace.ticks_per_unit <= (end - start) * pace.ticks_per_micro
-  granted
-}
-
 // Makes any requests of a new table, and keeps one client's account apart from it, where nobody
 // else can evict it or add to it. Returns whether that client got just what the account allowed. It
 // may be told that the table is full instead, but only while it owes nothing.

@@ -1,6 +1,8 @@
 // That the real table's shortcuts change no answer. This code is only here to be proved.
 part of table
 
+data Request { client: u64, cost: Cost, now: Micros }
+
 // Makes any requests of a new table of each kind, and returns whether all their answers agree.
 fn answers_agree(limit: Limit, capacity: Capacity, seed: u64, requests: [Request]) -> Bool {
   claim never panics

@@ -1,7 +1,7 @@
 // The plain version of the rate table, which looks in the buckets and writes to them on every
 // request. The package has to give exactly its answers, which same.stet proves.
 
-part change, give_back, promise, same
+part change, give_back, same
 
 must only panic explicitly
 

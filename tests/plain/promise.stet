@@ -1,47 +1,0 @@
-// The package's main promise, in a user's terms and with no mention of ticks. A law about many
-// calls is a function that makes them, so this code is only here to be proved.
-part of table
-
-data Request { client: u64, cost: Cost, now: Micros }
-
-// Makes any requests of a new table, in any order of time, up to the time `end`. Returns how many
-// units one client was granted by those that were made at `start` or later.
-fn units_granted(
-  limit: Limit,
-  capacity: Capacity,
-  seed: u64,
-  requests: [Request],
-  client: u64,
-  start: Micros,
-  end: Micros,
-) -> Int {
-  require start <= end, requests.all(request => request.now <= end)
-
-  // This says that result <= burst + rate * (end - start), without dividing.
-  claim if succeeds {
-    (result - limit.burst) * limit.per.micros() <= limit.units * (end - start)
-  }
-
-  var table = PlainTable.new(limit, capacity, seed), granted = 0
-  spec pace = table.pace
-  for request in requests {
-    invariant identical(table.pace, pace) and table.clock <= end and granted >= 0
-
-    // Every unit that was granted has pushed the client's timestamp further past the start.
-    invariant granted * pace.ticks_per_unit + start * pace.ticks_per_micro
-      <= max(table.due(client), start * pace.ticks_per_micro)
-
-    proof slots.time_passes(table.slots, table.tick_at(0), table.tick_at(request.now))
-    verdict = table.request(request.client, request.cost, request.now)
-    if verdict is :proceed and request.client == client and request.now >= start {
-      granted += request.cost
-    }
-  }
-
-  // The timestamp is never more than a burst ahead of the clock.
-  prove (granted - pace.burst) * pace.ticks_per_unit <= (end - start) * pace.ticks_per_micro
-  granted
-}
-
-// The tick at which a client's allowance will be full.
-spec fn PlainTable.due(self, client: u64) -> Int { @slots.due(client, @tick_at(0)) }
