@@ -10,7 +10,7 @@
 pub module
 
 part internals, terms
-part proofs/answers, proofs/changes, proofs/gentle, proofs/give_backs, proofs/promise
+part proofs/answers, proofs/calls, proofs/changes, proofs/gentle, proofs/give_backs, proofs/promise
 
 // A service calls this on every request, so each index and sum has to be proved safe.
 must only panic explicitly

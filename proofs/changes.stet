@@ -1,20 +1,16 @@
 // The promises about changes. Like promise.stet, this code is only here to be proved.
 part of ratetable
 
-data Change { capacity: Capacity, seed: u64, now: Micros }
-
-type Call = request(Request) | change(Change)
-
 // Looks at a client just before and just after a change to any table. Returns whether it owes time
 // afterward just if it did before, and has gained no more units than the burst has.
-fn is_change_fair(edit table: RateTable, limit: Limit, change: Change, client: u64) -> Bool {
+fn is_change_fair(edit table: RateTable, change: Change, client: u64) -> Bool {
   claim never panics
   claim if succeeds { result }
 
   spec was = table
   burst = table.pace.burst
   before = table.look(client, change.now)
-  table.change(limit, change.capacity, change.seed, change.now)
+  table.change(change.limit, change.capacity, change.seed, change.now)
   after = table.look(client, change.now)
   proof pace.units_rise_with_burst(
     was.pace,
@@ -25,7 +21,7 @@ fn is_change_fair(edit table: RateTable, limit: Limit, change: Change, client: u
     before.units,
   )
   (after.full_in > 0s) == (before.full_in > 0s)
-    and after.units - before.units <= max(limit.burst - burst, 0)
+    and after.units - before.units <= max(change.limit.burst - burst, 0)
 }
 
 // Makes any requests of a new table, and any changes that keep its limit, in any order of time up
@@ -58,20 +54,14 @@ fn units_granted(
         proof debt_is_within_burst(table, client, 0)
         granted += request.cost
       }
-      :change(change) => try_keeping_limit(edit table, limit, change, client)
+      :give_back(_) => {}
+      :change(change) => keep_limit(edit table, limit, change, client, 0)
     }
   }
 
   proof debt_is_within_burst(table, client, 0)
   prove (granted - pace.burst) * pace.ticks_per_unit <= (end - start) * pace.ticks_per_micro
   granted
-}
-
-fn Call.now(self) -> Micros {
-  match self {
-    :request(request) => request.now
-    :change(change) => change.now
-  }
 }
 
 // Makes any client's request, and returns whether it was granted to this one.
@@ -90,14 +80,18 @@ fn make_request(edit table: RateTable, request: Request, client: u64) -> Bool {
   table.request(request.client, request.cost, request.now) is :proceed and request.client == client
 }
 
-// Whether it's refused or not, a change to the limit that a table has brings no timestamp forward.
-fn try_keeping_limit(edit table: RateTable, limit: Limit, change: Change, client: u64) {
+// Tries to change the capacity and the seed, with the limit that the table has. Whether it's
+// refused or not, that takes nothing off a debt as of the time `since`, and doesn't count for
+// give-backs.
+fn keep_limit(edit table: RateTable, limit: Limit, change: Change, client: u64, since: Micros) {
   spec before = old table
   proved require Pace.new(limit) returns rate and identical(before.pace, rate)
 
   claim never panics
-  claim identical(table.pace, before.pace) and table.clock() <= max(before.clock(), change.now)
-  claim table.due_at(client, 0) >= before.due_at(client, 0)
+  claim table.is_later(before, change.now)
+  claim table.due_at(client, since) >= before.due_at(client, since)
+  claim identical(table.timeline.past, before.timeline.past)
+  claim table.timeline.give_back_cutoff == before.timeline.give_back_cutoff
 
   proof debt_is_within_burst(table, client, change.now)
   table.change(limit, change.capacity, change.seed, change.now) catch _ { return }
@@ -111,7 +105,6 @@ fn is_refused_change_harmless(
   capacity: Capacity,
   seed: u64,
   history: [Request],
-  new_limit: Limit,
   change: Change,
   later: [Request],
 ) -> Bool {
@@ -120,7 +113,7 @@ fn is_refused_change_harmless(
 
   var asked = RateTable.new(limit, capacity, seed), unasked = RateTable.new(limit, capacity, seed)
   _ = answer_alike(edit asked, edit unasked, history)
-  asked.change(new_limit, change.capacity, change.seed, change.now) catch _ {
+  asked.change(change.limit, change.capacity, change.seed, change.now) catch _ {
     return answer_alike(edit asked, edit unasked, later)
   }
 

@@ -2,22 +2,22 @@
 // to be proved.
 part of ratetable
 
-type TwinCall = both(AnyCall) | extra(Limit, Change)
-
-// Makes the same calls of two tables that start alike, in order of time, and makes extra changes to
-// only one. Returns whether every client ends up owing the same in both, if none of those counted.
-// It stops at a call that another burst or capacity could have made the two answer differently.
+// Makes the same calls of two tables that start alike, in order of time, except that only one gets
+// the changes at the positions in `extras`. Returns whether every client ends up owing the same in
+// both, if none of those counted. It stops at a call that another burst or capacity could have made
+// the two answer differently.
 fn are_uncounted_changes_harmless(
   edit one: RateTable,
   edit other: RateTable,
-  calls: [TwinCall],
+  calls: [Call],
+  extras: [Int],
 ) -> ProofOnly<Bool> {
   proved require identical(one.state(), other.state())
   claim result
 
   var time = one.timeline.clock
   spec var none_counted = true
-  for call in calls {
+  for at, call in calls {
     invariant one.clock() <= time and other.clock() <= time
     invariant if none_counted { one.is_twin_of(other, time) }
 
@@ -27,20 +27,20 @@ fn are_uncounted_changes_harmless(
     proof if none_counted { twins_last(one, other, time, now) }
     time = now
     match call {
-      :both(:request(request)) => if not request_of_both(edit one, edit other, request) {
+      :request(request) => if not request_of_both(edit one, edit other, request) {
         return proof_only(true)
       }
-      :both(:give_back(back)) => give_back_to_both(edit one, edit other, back)
-      :both(:change(limit, change)) => if not change_both(edit one, edit other, limit, change) {
-        return proof_only(true)
-      }
-      :extra(limit, change) => {
+      :give_back(back) => give_back_to_both(edit one, edit other, back)
+      :change(change) if extras.has(at) => {
         spec before = one
-        one.change(limit, change.capacity, change.seed, now) catch _ { continue }
+        one.change(change.limit, change.capacity, change.seed, now) catch _ { continue }
         spec none_counted = none_counted and not before.would_count(one.pace, now)
         prove if none_counted {
           every client: u64 { one.debt(client, now) == before.debt(client, now) }
         }
+      }
+      :change(change) => if not change_both(edit one, edit other, change) {
+        return proof_only(true)
       }
     }
   }
@@ -48,13 +48,6 @@ fn are_uncounted_changes_harmless(
   proof_only(
     not none_counted or every client: u64 { one.debt(client, time) == other.debt(client, time) }
   )
-}
-
-fn TwinCall.now(self) -> Micros {
-  match self {
-    :both(call) => call.now()
-    :extra(_, change) => change.now
-  }
 }
 
 // Whether two tables agree on all that a give-back depends on.
@@ -107,7 +100,7 @@ fn give_back_to_both(edit one: RateTable, edit other: RateTable, back: GiveBack)
 }
 
 // Returns false if it's refused, or if the two would each have their own drop in the burst.
-fn change_both(edit one: RateTable, edit other: RateTable, limit: Limit, change: Change) -> Bool {
+fn change_both(edit one: RateTable, edit other: RateTable, change: Change) -> Bool {
   spec was = old one
   spec other_was = old other
   spec were_twins = was.is_twin_of(other_was, change.now)
@@ -117,8 +110,8 @@ fn change_both(edit one: RateTable, edit other: RateTable, limit: Limit, change:
 
   if one.pace.burst != other.pace.burst { return false }
 
-  one.change(limit, change.capacity, change.seed, change.now) catch _ { return false }
-  other.change(limit, change.capacity, change.seed, change.now) catch _ { return false }
+  one.change(change.limit, change.capacity, change.seed, change.now) catch _ { return false }
+  other.change(change.limit, change.capacity, change.seed, change.now) catch _ { return false }
   prove if were_twins {
     every client: u64 {
       one.debt(client, change.now) == other.debt(client, change.now)

@@ -1,10 +1,6 @@
 // The promises about give-backs. Like promise.stet, this code is only here to be proved.
 part of ratetable
 
-data GiveBack { client: u64, cost: Cost, requested_at: Micros, units: Cost, now: Micros }
-
-type AnyCall = request(Request) | give_back(GiveBack) | change(Limit, Change)
-
 // Looks at a client just before and just after any give-back, whether or not it's that client's.
 // Returns whether its own gave it no less than it had, no more than it was due, and the answer that
 // the look did, or whether another's left it as it was.
@@ -66,9 +62,9 @@ fn units_kept(
   first_limit: Limit,
   capacity: Capacity,
   seed: u64,
-  history: [AnyCall],
+  history: [Call],
   limit: Limit,
-  stretch: [AnyCall],
+  stretch: [Call],
   client: u64,
   start: Micros,
   end: Micros,
@@ -93,7 +89,7 @@ fn units_kept(
         // The give-back may have moved the table's time on.
         proof cover_lasts(table, client, open, clock, table.clock())
       }
-      :change(next, change) => change_limit(edit table, open, client, next, change)
+      :change(change) => change_limit(edit table, open, client, change)
     }
   }
 
@@ -122,21 +118,13 @@ fn units_kept(
       } else {
         close_request(edit table, edit open, client, back, since, kept)
       }
-      :change(_, change) => keep_limit(edit table, open, client, limit, change, since, kept)
+      :change(change) => keep_limit(edit table, limit, change, client, since)
     }
   }
 
   proof debt_is_within_burst(table, client, since)
   prove (kept - rate.burst) * rate.ticks_per_unit <= (end - start) * rate.ticks_per_micro
   kept
-}
-
-fn AnyCall.now(self) -> Micros {
-  match self {
-    :request(request) => request.now
-    :give_back(back) => back.now
-    :change(_, change) => change.now
-  }
 }
 
 fn GiveBack.grant(self) -> Grant { Grant { cost: @cost, at: @requested_at } }
@@ -213,7 +201,7 @@ fn close_request(
 }
 
 // Tries to make a change in the history.
-fn change_limit(edit table: RateTable, open: [Grant], client: u64, limit: Limit, change: Change) {
+fn change_limit(edit table: RateTable, open: [Grant], client: u64, change: Change) {
   spec before = old table
   proved require before.covers(client, open, before.clock(), 0)
   claim table.covers(client, open, table.clock(), 0)
@@ -221,7 +209,7 @@ fn change_limit(edit table: RateTable, open: [Grant], client: u64, limit: Limit,
 
   proof cover_lasts(table, client, open, table.clock(), max(table.clock(), change.now))
   proof debt_is_within_burst(table, client, change.now)
-  table.change(limit, change.capacity, change.seed, change.now) catch _ { return }
+  table.change(change.limit, change.capacity, change.seed, change.now) catch _ { return }
   spec old_debt = before.debt(client, change.now)
   spec debt = table.debt(client, change.now)
   spec counts = before.would_count(table.pace, change.now)
@@ -265,26 +253,6 @@ fn give_back_kept(edit table: RateTable, open: [Grant], back: GiveBack, since: M
 
   proof slots.time_passes(table.ledger.settled(), table.tick_at(since), table.tick_at(back.now))
   _ = table.give_back(back.client, back.cost, back.requested_at, back.units, back.now)
-}
-
-// Tries to make a change in the stretch, to the limit that the table has.
-fn keep_limit(
-  edit table: RateTable,
-  open: [Grant],
-  client: u64,
-  limit: Limit,
-  change: Change,
-  since: Micros,
-  kept: Int,
-) {
-  spec before = old table
-  proved require Pace.new(limit) returns rate and identical(before.pace, rate)
-  proved require before.covers(client, open, since, kept), since <= max(before.clock(), change.now)
-  claim table.covers(client, open, since, kept) and table.is_later(before, change.now)
-
-  proof slots.time_passes(table.ledger.settled(), table.tick_at(since), table.tick_at(change.now))
-  proof debt_is_within_burst(table, client, change.now)
-  table.change(limit, change.capacity, change.seed, change.now) catch _ { return }
 }
 
 // Whether this is a table with the same limit, whose time has moved on no further than `now`.

@@ -2,8 +2,6 @@
 // calls is a function that makes them, so this code is only here to be proved.
 part of ratetable
 
-data Request { client: u64, cost: Cost, now: Micros }
-
 // Makes any requests of a new table, and keeps one client's account apart from it, where nobody
 // else can evict it or add to it. Returns whether that client got just what the account allowed. It
 // may be told that the table is full instead, but only while it owes nothing.
