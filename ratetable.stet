@@ -10,7 +10,8 @@
 pub module
 
 part internals, terms
-part proofs/answers, proofs/calls, proofs/changes, proofs/gentle, proofs/give_backs, proofs/promise
+part proofs/answers, proofs/changes, proofs/gentle, proofs/give_backs, proofs/promise
+part proofs/laws/calls, proofs/laws/rate_and_burst, proofs/stretch
 
 // A service calls this on every request, so each index and sum has to be proved safe.
 must only panic explicitly
