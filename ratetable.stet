@@ -10,8 +10,9 @@
 pub module
 
 part internals, terms
-part proofs/answers, proofs/changes, proofs/gentle, proofs/give_backs, proofs/promise
-part proofs/laws/calls, proofs/laws/rate_and_burst, proofs/stretch
+part proofs/answers, proofs/stretch
+part proofs/laws/allowance, proofs/laws/calls, proofs/laws/harmless
+part proofs/laws/rate_and_burst, proofs/laws/uncounted_changes
 
 // A service calls this on every request, so each index and sum has to be proved safe.
 must only panic explicitly

@@ -1,4 +1,5 @@
-// Why each of `request`'s claims follows from its first.
+// Lemmas about the table's answers. The first three say why each of `request`'s claims follows from
+// its first.
 part of ratetable
 
 proof fn answer_is_fair(
@@ -135,5 +136,38 @@ proof fn same_settings_leave_alike(before: RateTable, after: RateTable, now: Mic
 
   if identical(after.pace, before.pace) and next.is_in_place(from, handover) {
     slots.same_pace_leaves_alike(next, from, handover)
+  }
+}
+
+proof fn left_follows_debt(
+  before: RateTable,
+  after: RateTable,
+  client: u64,
+  now: Micros,
+  had: Allowance,
+  has: Allowance,
+  most: Int,
+) {
+  spec fall = before.debt(client, now) - after.debt(client, now)
+
+  require identical(before.pace, after.pace), max(before.clock(), now) == max(after.clock(), now)
+  require before.has_left(client, had, now), after.has_left(client, has, now)
+  require 0 <= fall <= most * before.pace.ticks_per_unit
+
+  claim 0 <= has.units - had.units <= most and has.full_in <= had.full_in
+  claim if fall == 0 { has == had }
+
+  full_in_is_due(before, client, now, had)
+  full_in_is_due(after, client, now, has)
+}
+
+proof fn full_in_is_due(table: RateTable, client: u64, now: Micros, left: Allowance) {
+  spec per_micro = table.pace.ticks_per_micro
+  spec end = now + left.full_in.micros()
+
+  require table.has_left(client, left, now)
+
+  claim if table.debt(client, now) > 0 {
+    (end - 1) * per_micro < table.due_at(client, now) <= end * per_micro
   }
 }

@@ -1,5 +1,4 @@
-// The package's promises, in a user's terms and with no mention of ticks. A law about many
-// calls is a function that makes them, so this code is only here to be proved.
+// That a client can spend just its own allowance, and that no call adds more to it than it should.
 part of ratetable
 
 // Makes any requests of a new table, and keeps one client's account apart from it, where nobody
@@ -39,53 +38,6 @@ fn is_account_honored(
   true
 }
 
-// Takes two new tables through the same history, and then makes one more request of only the first.
-// Returns whether that proceeded, or else the two give the same answers to all later requests.
-fn is_refusal_harmless(
-  limit: Limit,
-  capacity: Capacity,
-  seed: u64,
-  history: [Request],
-  extra: Request,
-  later: [Request],
-) -> Bool {
-  claim never panics
-  claim if succeeds { result }
-
-  var asked = RateTable.new(limit, capacity, seed), unasked = RateTable.new(limit, capacity, seed)
-  _ = answer_alike(edit asked, edit unasked, history)
-  asked.request(extra.client, extra.cost, extra.now) is :proceed
-    or answer_alike(edit asked, edit unasked, later)
-}
-
-fn answer_alike(edit one: RateTable, edit other: RateTable, requests: [Request]) -> Bool {
-  proved require identical(one.state(), other.state())
-  claim result and identical(one.state(), other.state())
-  claim one.has_settings_of(old one)
-
-  for request in requests {
-    // The same state gives the same answer, and the same state again.
-    invariant identical(one.state(), other.state())
-
-    spec before = one.state()
-    first = one.request(request.client, request.cost, request.now)
-    second = other.request(request.client, request.cost, request.now)
-    proof state.has_one_outcome(
-      before,
-      request.client,
-      request.cost,
-      request.now,
-      first,
-      one.state(),
-      second,
-      other.state(),
-    )
-    if first != second { return false }
-  }
-
-  true
-}
-
 // Looks at a client, and then makes a request for it at the same time. Returns whether it proceeded
 // just if the look said that it could, or else was turned away by a full table while owing nothing.
 fn does_look_agree(edit table: RateTable, request: Request) -> Bool {
@@ -96,4 +48,48 @@ fn does_look_agree(edit table: RateTable, request: Request) -> Bool {
   verdict = table.request(request.client, request.cost, request.now)
   if verdict is :full(_) { return allowance.full_in == 0s }
   (verdict is :proceed) == (request.cost <= allowance.units)
+}
+
+// Looks at a client just before and just after any give-back, whether or not it's that client's.
+// Returns whether its own gave it no less than it had, no more than it was due, and the answer that
+// the look did, or whether another's left it as it was.
+fn is_give_back_fair(edit table: RateTable, back: GiveBack, client: u64) -> Bool {
+  claim never panics
+  claim result
+
+  spec was = table
+  before = table.look(client, back.now)
+  answer = table.give_back(back.client, back.cost, back.requested_at, back.units, back.now)
+  after = table.look(client, back.now)
+  proof left_follows_debt(was, table, client, back.now, before, after, min(back.units, back.cost))
+  if client != back.client { return after == before }
+
+  proof left_follows_debt(table, table, client, back.now, answer, after, 0)
+  answer == after
+    and after.full_in <= before.full_in
+    and 0 <= after.units - before.units <= min(back.units, back.cost)
+    and after.units <= table.pace.burst
+}
+
+// Looks at a client just before and just after a change to any table. Returns whether it owes time
+// afterward just if it did before, and has gained no more units than the burst has.
+fn is_change_fair(edit table: RateTable, change: Change, client: u64) -> Bool {
+  claim never panics
+  claim if succeeds { result }
+
+  spec was = table
+  burst = table.pace.burst
+  before = table.look(client, change.now)
+  table.change(change.limit, change.capacity, change.seed, change.now)
+  after = table.look(client, change.now)
+  proof pace.units_rise_with_burst(
+    was.pace,
+    was.debt(client, change.now),
+    table.pace,
+    table.debt(client, change.now),
+    after.units,
+    before.units,
+  )
+  (after.full_in > 0s) == (before.full_in > 0s)
+    and after.units - before.units <= max(change.limit.burst - burst, 0)
 }

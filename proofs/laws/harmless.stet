@@ -1,27 +1,23 @@
-// The promises about changes. Like promise.stet, this code is only here to be proved.
+// That a refusal, or a change to the settings that a table already has, changes no later answer.
 part of ratetable
 
-// Looks at a client just before and just after a change to any table. Returns whether it owes time
-// afterward just if it did before, and has gained no more units than the burst has.
-fn is_change_fair(edit table: RateTable, change: Change, client: u64) -> Bool {
+// Takes two new tables through the same history, and then makes one more request of only the first.
+// Returns whether that proceeded, or else the two give the same answers to all later requests.
+fn is_refusal_harmless(
+  limit: Limit,
+  capacity: Capacity,
+  seed: u64,
+  history: [Request],
+  extra: Request,
+  later: [Request],
+) -> Bool {
   claim never panics
   claim if succeeds { result }
 
-  spec was = table
-  burst = table.pace.burst
-  before = table.look(client, change.now)
-  table.change(change.limit, change.capacity, change.seed, change.now)
-  after = table.look(client, change.now)
-  proof pace.units_rise_with_burst(
-    was.pace,
-    was.debt(client, change.now),
-    table.pace,
-    table.debt(client, change.now),
-    after.units,
-    before.units,
-  )
-  (after.full_in > 0s) == (before.full_in > 0s)
-    and after.units - before.units <= max(change.limit.burst - burst, 0)
+  var asked = RateTable.new(limit, capacity, seed), unasked = RateTable.new(limit, capacity, seed)
+  _ = answer_alike(edit asked, edit unasked, history)
+  asked.request(extra.client, extra.cost, extra.now) is :proceed
+    or answer_alike(edit asked, edit unasked, later)
 }
 
 // Takes two new tables through the same history, and then tries to change only the first. Returns
@@ -82,6 +78,34 @@ fn is_needless_change_harmless(
       changed.state(),
       second,
       left.state(),
+    )
+    if first != second { return false }
+  }
+
+  true
+}
+
+fn answer_alike(edit one: RateTable, edit other: RateTable, requests: [Request]) -> Bool {
+  proved require identical(one.state(), other.state())
+  claim result and identical(one.state(), other.state())
+  claim one.has_settings_of(old one)
+
+  for request in requests {
+    // The same state gives the same answer, and the same state again.
+    invariant identical(one.state(), other.state())
+
+    spec before = one.state()
+    first = one.request(request.client, request.cost, request.now)
+    second = other.request(request.client, request.cost, request.now)
+    proof state.has_one_outcome(
+      before,
+      request.client,
+      request.cost,
+      request.now,
+      first,
+      one.state(),
+      second,
+      other.state(),
     )
     if first != second { return false }
   }

@@ -1,5 +1,4 @@
-// The promise about changes that don't count. Like promise.stet, this code is only here
-// to be proved.
+// That a change that doesn't count makes no difference to what a give-back takes off.
 part of ratetable
 
 // Makes the same calls of two tables that start alike, in order of time, except that only one gets
