@@ -19,6 +19,8 @@ fn units_granted(
   require start <= end, calls.all(call => call.now() <= end)
 
   claim never panics
+
+  // This says that result <= burst + rate * (end - start), without dividing.
   claim if succeeds {
     (result - limit.burst) * limit.per.micros() <= limit.units * (end - start)
   }
@@ -27,6 +29,8 @@ fn units_granted(
   spec pace = table.pace
   for call in calls {
     invariant identical(table.pace, pace) and table.clock() <= end and granted >= 0
+
+    // Every unit that was granted has pushed the client's timestamp further past the start.
     invariant granted * pace.ticks_per_unit + start * pace.ticks_per_micro
       <= max(table.due_at(client, 0), start * pace.ticks_per_micro)
 
@@ -40,6 +44,7 @@ fn units_granted(
     }
   }
 
+  // The timestamp is never more than a burst ahead of the clock.
   proof debt_is_within_burst(table, client, 0)
   prove (granted - pace.burst) * pace.ticks_per_unit <= (end - start) * pace.ticks_per_micro
   granted
