@@ -19,6 +19,8 @@
 - A request that costs nothing holds no slot, but a newcomer whose buckets are occupied is still told that the table is full.
 - A wait reserves nothing. A client that has fully recovered by the end of its wait is a newcomer again, and may find the table full.
 - If a call's time is early, and so counts as a later one, the time in its answer is still measured from the one that was given. But a client who owes nothing as of the later time has no time to go.
+- A look gives a client who owes nothing its whole burst, even if the table is full.
+- After a change, the table is as small and as fast as a new one with those settings.
 - A change to a capacity that needs the same number of buckets, with the same seed, moves nobody and is never refused for room.
 - The present capacity, which a step is measured from, is exactly the one that was given to `new` or to the last completed change.
 - A give-back that names a request later than its own time counts that request as just made.
