@@ -57,6 +57,7 @@ simd fn Slots.fill_in_place(edit self, from: Slots, handover: Handover) {
   claim @can_take_over(handover) and @contents().is_in_place(from.contents(), handover)
 
   for index in 0..@buckets.size {
+    // The buckets before this one have been carried over, and the rest are still vacant.
     invariant @contents().is_in_place_up_to(from.contents(), handover, index, 0)
 
     bucket = from.buckets.get(index)

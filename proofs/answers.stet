@@ -49,7 +49,6 @@ proof fn wait_is_exact(
       and after.has_no_vacancy(client, now + wait.micros() - 1)
   }
 
-  unfold before.state().leads_to(after.state(), client, cost, now, verdict)
   if verdict is :wait(wait) {
     end = now + wait.micros()
     prove end > max(before.clock(), now)

@@ -153,7 +153,6 @@ proof fn sweep_goes_on(
   require after.has_moved(before, from.buckets[index], lane, handover)
   claim after.has_swept(from, handover, lane, start, index + sweep_stride)
 
-  unfold before.has_swept(from, handover, lane, start, index)
   if from.buckets[index].full_at[lane] > handover.old_now() {
     occupant_is_due(from, index, lane, handover.old_now())
     move_adds_debt(before, after, from, handover, from.buckets[index].clients[lane])

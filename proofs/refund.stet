@@ -110,8 +110,8 @@ pub proof fn give_back_is_covered(
     <= past.reserve(open, rate, since) - asked.worth(rate, past, full_at, tick)
 
   // The request's share leaves whichever of the two sums it was in.
-  shares_without(past, open, index, true, rate, since)
-  shares_without(past, open, index, false, rate, since)
+  shares_without(past, open, index, true, rate, since)   // Those from before the change.
+  shares_without(past, open, index, false, rate, since)  // Those from after it.
 }
 
 proof fn shares_without(
@@ -154,9 +154,7 @@ pub proof fn change_is_covered(
 
   earlier = next.shares(open, true, rate, tick)
   shares_are_carried(past, next, open, rate)
-  prove past.shares(open, false, from, old_tick) <= old_debt by {
-    unfold past.reserve(open, from, old_tick)
-  }
+  prove past.shares(open, false, from, old_tick) <= old_debt
 
   prove earlier * from.ticks_per_unit <= old_debt * rate.ticks_per_unit
   prove earlier <= from.burst * rate.ticks_per_unit
